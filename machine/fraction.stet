@@ -1,0 +1,96 @@
+// Exact fractions, in which a run's results are given.
+
+import big { Nat }
+
+// A fraction in lowest terms, so that `==` compares values.
+pub type Fraction { pub readonly numerator: Nat, pub readonly denominator: Nat }
+  claim @denominator.value() > 0
+
+pub Fraction is Equal
+
+Fraction is Shown {
+  fn text(self) -> Text {
+    if @denominator.to_u64() == 1 { "{@numerator}" } else { "{@numerator}/{@denominator}" }
+  }
+}
+
+pub fn Fraction.new(numerator: Nat, denominator: Nat) -> Fraction {
+  require not denominator.is_zero()
+  claim result.is_ratio(numerator.value(), denominator.value())
+
+  common = numerator.gcd(denominator)
+  Fraction {
+    numerator: divide_exactly(numerator, common),
+    denominator: divide_exactly(denominator, common),
+  }
+}
+
+// Returns the nearest float, for display, or none if the fraction is too large for one.
+pub fn Fraction.to_float(self) -> F64? {
+  @numerator.to_integer().divide_to_float(@denominator.to_integer())
+}
+
+// Returns each weight's share of their total, or none if that total is zero.
+pub fn shares(weights: [Nat]) -> List<Fraction>? {
+  spec whole = weights.sum(weight => weight.value())
+
+  claim (result is none) == (whole == 0)
+  claim if result is some(parts) {
+    parts.size == weights.size
+      and every i in 0..parts.size { parts[i].is_ratio(weights[i].value(), whole) }
+  }
+
+  claim if result is some(parts) { add_up_to_one(parts, whole) }
+
+  var total = Nat.zero()
+  for at, weight in weights {
+    invariant total.value() == weights[..at].sum(each => each.value())
+
+    total = total.add(weight)
+  }
+
+  if total.is_zero() { return none }
+
+  var parts = List<Fraction>()
+  for at, weight in weights {
+    invariant parts.size == at
+    invariant every i in 0..at { parts[i].is_ratio(weights[i].value(), whole) }
+    invariant every part in parts { part.is_ratio(part.numerator_over(whole), whole) }
+    invariant parts.sum(part => part.numerator_over(whole))
+      == weights[..at].sum(each => each.value())
+
+    share = Fraction(weight, total)
+    proof numerator_is_unique(share, weight.value(), whole)
+    parts.push(share)
+  }
+
+  parts
+}
+
+pub fn divide_exactly(number: Nat, divisor: Nat) -> Nat {
+  claim divisor.value() > 0 and result.value() * divisor.value() == number.value()
+
+  division = number.div_rem(divisor) else panic("the divisor is never zero")
+  if not division.remainder.is_zero() { panic("the divisor is always a factor") }
+  division.quotient
+}
+
+pub spec fn Fraction.is_ratio(self, top: Int, bottom: Int) -> Bool {
+  @numerator.value() * bottom == top * @denominator.value()
+}
+
+// Every part can be written over the denominator `common`, and the numerators then add up to it.
+pub spec fn add_up_to_one(parts: [Fraction], common: Int) -> Bool {
+  common > 0
+    and (every part in parts { part.is_ratio(part.numerator_over(common), common) })
+    and parts.sum(part => part.numerator_over(common)) == common
+}
+
+pub spec fn Fraction.numerator_over(self, common: Int) -> Int {
+  @numerator.value() * common / @denominator.value()
+}
+
+proof fn numerator_is_unique(part: Fraction, top: Int, bottom: Int) {
+  require part.is_ratio(top, bottom)
+  claim part.numerator_over(bottom) == top
+}
