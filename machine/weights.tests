@@ -1,0 +1,75 @@
+import ./fraction { Fraction }
+
+fn Weights.chances(self) -> List<Fraction> {
+  List.filled_by(@count(), row => Fraction(@numerator(row), @denominator))
+}
+
+fn Weights.shown(self) -> Text { @chances().map(chance => "{chance}").join(" ") }
+
+fn times(a: Fraction, b: Fraction) -> Fraction {
+  Fraction(a.numerator.mul(b.numerator), a.denominator.mul(b.denominator))
+}
+
+fn plus(a: Fraction, b: Fraction) -> Fraction {
+  top = a.numerator.mul(b.denominator).add(b.numerator.mul(a.denominator))
+  Fraction(top, a.denominator.mul(b.denominator))
+}
+
+test "forking divides each row, and adding up joins rows" {
+  var weights = Weights.certain()
+  weights.fork([3, 1])
+  weights.fork([3, 1])
+  expect weights.shown() == "9/16 3/16 3/16 1/16"
+  weights.add_up([0, 1, 1, 2], 3)
+  expect weights.shown() == "9/16 3/8 1/16"
+  expect weights.select([2, 0]).shown() == "1/16 9/16"
+}
+
+test "choices that have been merged away don't lengthen the denominator" {
+  var weights = Weights.certain()
+  for _ in 0..1000 {
+    weights.fork([1, 6])
+    weights.add_up([0, 0], 1)
+    expect weights.width() == 1
+  }
+
+  expect weights.shown() == "1"
+}
+
+test "a carry runs through limbs that are all ones" {
+  ones = u64.max_value()
+  var sum: List<u64> = [ones, ones, ones, 0]
+  add_product(edit sum, [ones, ones], ones)
+  expect sum == [0, ones, ones - 1, 1]
+}
+
+type Share = u64 where it > 0
+
+// Each step forks the two halves of the rows in its own way, joins them, and adds them up to four.
+data Step { left: [Share; 2], right: [Share; 2], reduces: Bool }
+type Steps = List<Step> where it.size <= 8
+
+fn forked(chances: [Fraction], shares: [Share; 2]) -> List<Fraction> {
+  total = Nat.from_u64(shares[0]).add(Nat.from_u64(shares[1]))
+  shares.flat_map(share => chances.map(each => times(each, Fraction(Nat.from_u64(share), total))))
+}
+
+test "weights of any width agree with plain fractions" (steps: Steps) {
+  var weights = Weights.certain()
+  weights.fork([1, 2, 3, 4])
+  var model = weights.chances()
+  for step in steps {
+    var right = weights.select([2, 3])
+    weights = weights.select([0, 1])
+    weights.fork([step.left[0], step.left[1]])
+    right.fork([step.right[0], step.right[1]])
+    weights.append(right)
+    joined = forked(model[..2], step.left) + forked(model[2..], step.right)
+    expect weights.chances() == joined
+
+    weights.add_up([0, 1, 2, 3, 3, 2, 1, 0], 4)
+    if step.reduces { weights.reduce() }
+    model = List.filled_by(4, row => plus(joined[row], joined[7 - row]))
+    expect weights.chances() == model
+  }
+}
