@@ -1,0 +1,69 @@
+import ./fraction { Fraction }
+
+// Lists each state's values for these variables, with its chance.
+fn States.shown(self, slots: [Slot]) -> Text {
+  rows = List.filled_by(@count(), row => {
+    chance = Fraction(@weights.numerator(row), @weights.denominator)
+    "{slots.map(slot => @values(slot)[row])}={chance}"
+  })
+
+  rows.join(" ")
+}
+
+fn three_states() -> States {
+  var states = States.start()
+  states.fork([1, 2, 1], 0, [0, 1, 2])
+  states
+}
+
+test "forking keeps the other variables" {
+  var states = three_states()
+  states.fork([3, 1], 1, [7, 7, 7, -1, -2, -3])
+  expect states.shown([0, 1])
+    == "[0, 7]=3/16 [1, 7]=3/8 [2, 7]=3/16 [0, -1]=1/16 [1, -2]=1/8 [2, -3]=1/16"
+}
+
+test "a variable takes only the bits that it needs, and gives them back" {
+  var states = three_states()
+  states.store(1, [1_000_000, 1_000_001, 1_000_000])
+  states.store(2, [99, 99, 99])
+  expect states.columns.map(column => column.used) == [0b111]
+
+  states.store(3, [Int.min_value(), 0, Int.max_value()])
+  expect states.columns.size == 2 and states.values(3) == [Int.min_value(), 0, Int.max_value()]
+  for slot in 0..4 { states.clear(slot) }
+  expect states.columns.is_empty()
+}
+
+type FewSlots = Size where it < 5
+type Change = store(FewSlots, [Int; 3]) | clear(FewSlots) | rotate(FewSlots, [Int; 3])
+
+test "packed variables agree with plain lists" (changes: List<Change>) {
+  var states = three_states(), model = Map<Slot, List<Int>>.of_pairs([(0, [0, 1, 2])])
+  for change in changes {
+    match change {
+      :store(slot, values) => {
+        states.store(slot, values)
+        model[slot] = values.list()
+      }
+      :clear(slot) => {
+        states.clear(slot)
+        model.swap_remove(slot)
+      }
+      // The first row goes to the end, and the two parts each set the variable while they're apart.
+      :rotate(slot, values) => {
+        var first = states.select([0])
+        states = states.select([1, 2])
+        states.store(slot, values[..2])
+        first.store(slot, values[2..])
+        states.append(first)
+        for key in model.keys() { model[key].rotate_left(1) }
+        model[slot] = values.list()
+      }
+    }
+
+    expect states.fields.size == model.size
+    for slot, values in model { expect states.values(slot) == values }
+    for column in states.columns { expect column.words.all(word => (word & ~column.used) == 0) }
+  }
+}
