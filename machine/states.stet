@@ -4,6 +4,7 @@
 // need, so an allele takes one, and a loop counter that's the same in every state takes none. Bits
 // that no variable has are always zero, so two states are identical exactly when their words are.
 
+import ./groups { find_groups }
 import ./weights { Row, Weights }
 
 // A variable's number.
@@ -16,7 +17,13 @@ type Shift = Int where 0 <= it < 64
 // One word of every state, and the bits of it that variables have.
 type Column { used: u64, words: List<u64> }
 
-pub type States { fields: Map<Slot, Field>, columns: List<Column>, pub readonly weights: Weights }
+pub type States {
+  fields: Map<Slot, Field>,
+  columns: List<Column>,
+  pub readonly weights: Weights,
+  // While this is false, the rows are known to differ, and merging has nothing to do.
+  may_repeat: Bool = false,
+}
 
 // The one state that a program starts in, which has no variables.
 pub fn States.start() -> States {
@@ -67,6 +74,7 @@ pub simd fn States.clear(edit self, slot: Slot) {
   edit column = @columns[field.word]
   others = ~(field.mask << field.shift)
   column.used &= others
+  @may_repeat = true
   for edit word in column.words { word &= others }
   while @columns.last()?.used == 0 { @columns.pop() }
 }
@@ -97,6 +105,11 @@ pub fn States.fork(edit self, shares: [u64], slot: Slot, values: [Int]) {
   require values.size == @count() * shares.size
 
   @clear(slot)
+  count = @count()
+  if not (values.size - count).all_below(at => values[at] < values[at + count]) {
+    @may_repeat = true
+  }
+
   for edit column in @columns { column.words = column.words.repeat(shares.size) }
   @weights.fork(shares)
   @store(slot, values)
@@ -108,6 +121,7 @@ pub fn States.select(self, rows: [Row]) -> States {
     fields: @fields,
     columns: @columns.map(column => column.select(rows)),
     weights: @weights.select(rows),
+    may_repeat: @may_repeat,
   }
 }
 
@@ -131,5 +145,16 @@ pub fn States.append(edit self, take other: States) {
 
   for word, column in other.columns { @columns[word].words.extend(column.words) }
   @weights.append(other.weights)
+  @may_repeat = true
   for (slot, values) in moved { @store(slot, values) }
+}
+
+// Replaces the states that are identical by one, which has the sum of their chances.
+pub fn States.merge(edit self) {
+  if not @may_repeat { return }
+  @may_repeat = false
+  groups = find_groups(@columns.map(column => column.words[..]), @count())
+  if groups.first_rows.size == @count() { return }
+  for edit column in @columns { column = column.select(groups.first_rows) }
+  @weights.add_up(groups.group_of_row, groups.first_rows.size)
 }

@@ -35,6 +35,32 @@ test "a variable takes only the bits that it needs, and gives them back" {
   expect states.columns.is_empty()
 }
 
+test "states merge once the variable that told them apart is cleared" {
+  var states = three_states()
+  states.store(1, [5, 5, 6])
+  states.merge()
+  expect states.count() == 3
+  states.clear(0)
+  states.merge()
+  expect states.shown([1]) == "[5]=3/4 [6]=1/4"
+}
+
+test "a fork's branches merge where they have the same value" {
+  var states = three_states()
+  states.fork([1, 1], 1, [0, 0, 1, 0, 1, 1])
+  states.merge()
+  expect states.shown([0, 1]) == "[0, 0]=1/4 [1, 0]=1/4 [2, 1]=1/4 [1, 1]=1/4"
+}
+
+test "states from two sets merge, though the sets kept their variables differently" {
+  var low = three_states().select([0, 1]), high = three_states().select([2])
+  low.store(0, [8, 9])
+  high.store(0, [9])
+  low.append(high)
+  low.merge()
+  expect low.shown([0]) == "[8]=1/4 [9]=3/4"
+}
+
 type FewSlots = Size where it < 5
 type Change = store(FewSlots, [Int; 3]) | clear(FewSlots) | rotate(FewSlots, [Int; 3])
 
