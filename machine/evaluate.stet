@@ -3,10 +3,9 @@
 // Each op runs on a batch of states at once, one in each lane, so it's decoded once for the batch
 // and its loop is a tight one. Values on the stack never become part of a state.
 
+import ./failures { Reason }
 import ./formula { Formula, Op, Operator }
 import ./states { States }
-
-pub type Fault = overflow | division_by_zero
 
 // This many keeps a stack of ordinary depth in the fastest cache.
 const batch_size = 256
@@ -16,7 +15,7 @@ const batch_size = 256
 data Side { condition_at: Int, is_taken_if: Bool }
 
 // Adds the formula's value in each state to `values`.
-pub fn evaluate(formula: Formula, states: States, edit values: List<Int>) fails Fault {
+pub fn evaluate(formula: Formula, states: States, edit values: List<Int>) fails Reason {
   count = states.count()
   var stack = List.filled(greatest_depth(formula.code) * min(count, batch_size), 0)
   values.reserve(count)
@@ -85,7 +84,7 @@ inline fn select(edit conditions: [Int], yes: [Int], no: [Int]) {
   }
 }
 
-// Leaves the results in `left`. A lane that has no result is only a fault if it `matters`.
+// Leaves the results in `left`. A lane that has no result only stops the run if it `matters`.
 inline fn apply(operator: Operator, edit left: [Int], right: [Int], matters: fn(Int) -> Bool) {
   match operator {
     :add => each_lane(edit left, right, matters, (a, b) => a.checked_add(b))
@@ -113,7 +112,7 @@ inline fn each_lane(
       left[lane] = value
     } else if matters(lane) {
       // Nothing overflows when its right side is zero.
-      fail if right[lane] == 0 { Fault.division_by_zero } else { Fault.overflow }
+      fail if right[lane] == 0 { Reason.division_by_zero } else { Reason.value_overflow }
     }
   }
 }

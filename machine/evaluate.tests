@@ -30,10 +30,10 @@ test "comparisons and logic give 1 or 0" {
 }
 
 test "a value that doesn't fit, or doesn't exist, is a fault" {
-  expect over([0, Int.max_value()], x().plus(1)) fails :overflow
-  expect over([0, Int.min_value()], x().minus(1)) fails :overflow
-  expect over([1 << 32], x().times(x())) fails :overflow
-  expect over([Int.min_value()], x().divided_by(-1)) fails :overflow
+  expect over([0, Int.max_value()], x().plus(1)) fails :value_overflow
+  expect over([0, Int.min_value()], x().minus(1)) fails :value_overflow
+  expect over([1 << 32], x().times(x())) fails :value_overflow
+  expect over([Int.min_value()], x().divided_by(-1)) fails :value_overflow
   expect over([1, 0], x().divided_by(x())) fails :division_by_zero
   expect over([1, 0], x().modulo(x())) fails :division_by_zero
 }

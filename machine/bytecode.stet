@@ -1,0 +1,17 @@
+// The instructions that a program is made of.
+
+import ./formula { Formula, Symbol }
+
+// Each option is a value, and has the share at the same position. No share is zero.
+pub data Choice { options: List<Formula>, shares: List<u64> }
+  where options.size == shares.size and options.size > 0
+
+pub type Instruction = set(Symbol, Formula) | choose(Symbol, Choice)
+
+// Says what the instruction does, to complete "The run stopped while…".
+pub fn Instruction.activity(self) -> Text {
+  match self {
+    :set(target, _) => "setting \"{target.name}\""
+    :choose(target, _) => "choosing \"{target.name}\""
+  }
+}

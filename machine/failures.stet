@@ -1,0 +1,29 @@
+// The ways that building or running a program can fail.
+
+// Something that's wrong with the program itself. Each case has a variable's name.
+pub type Mistake = negative_weight(Text) | no_weight(Text)
+
+Mistake is Shown {
+  fn text(self) -> Text {
+    match self {
+      :negative_weight(name) => "an option for \"{name}\" has a negative weight"
+      :no_weight(name) => "no option for \"{name}\" has any weight"
+    }
+  }
+}
+
+// A run that ended without odds, and what it was doing then, such as `choosing "scales"`.
+pub data Stopped { reason: Reason, activity: Text }
+
+pub type Reason = value_overflow | division_by_zero
+
+Stopped is Shown {
+  fn text(self) -> Text { "the run stopped while {@activity}: {explanation(@reason)}" }
+}
+
+fn explanation(reason: Reason) -> Text {
+  match reason {
+    :value_overflow => "a value overflowed 64 bits"
+    :division_by_zero => "a value was divided by zero"
+  }
+}

@@ -1,0 +1,40 @@
+// Runs bytecode on a whole set of weighted states at once.
+
+import ./bytecode { Choice, Instruction }
+import ./evaluate { evaluate }
+import ./failures { Reason, Stopped }
+import ./formula { Symbol }
+import ./report { Odds, report }
+import ./states { States }
+
+// `values` is scratch space, for a value in each state.
+type Machine { states: States, values: List<Int> = [] }
+
+pub fn run(code: [Instruction], reported: [Symbol]) -> Odds fails Stopped {
+  var machine = Machine { states: States.start() }
+  for instruction in code {
+    machine.execute(instruction) catch reason {
+      fail Stopped { reason, activity: instruction.activity() }
+    }
+  }
+
+  report(machine.states, reported)
+}
+
+fn Machine.execute(edit self, instruction: Instruction) fails Reason {
+  @values.clear()
+  match instruction {
+    :set(target, value) => {
+      evaluate(value, @states, edit @values)
+      @states.store(target.slot, @values)
+    }
+    :choose(target, choice) => @choose(target, choice)
+  }
+}
+
+// Only a choice adds states, so merging is put off until then, when it has the most to gain.
+fn Machine.choose(edit self, target: Symbol, choice: Choice) {
+  @states.merge()
+  for option in choice.options { evaluate(option, @states, edit @values) }
+  @states.fork(choice.shares, target.slot, @values)
+}
