@@ -73,8 +73,19 @@ pub fn Program.choose_evenly(edit self, name: Str, values: [any Operand]) -> Var
 
 // Follows every branch, and returns the chance of each set of values that the `reported` variables
 // can end with. The program is left as it was, so it can be extended or run again.
-pub fn Program.run(self, reported: [Variable]) -> Odds fails Stopped {
-  machine.run(@code, reported.map(variable => symbol_of(variable)))
+pub fn Program.run(self, reported: [Variable]) -> Odds fails Mistake | Stopped {
+  symbols = reported.map(variable => symbol_of(variable))
+  for symbol in symbols { @check_own(symbol) }
+  for instruction in @code {
+    for symbol in instruction.reads() { @check_own(symbol) }
+    if instruction.target() is some(target) { @check_own(target) }
+  }
+
+  machine.run(@code, symbols)
+}
+
+fn Program.check_own(self, symbol: Symbol) fails Mistake {
+  if @names.get(symbol.slot) != symbol.name { fail :foreign_variable(symbol.name) }
 }
 
 fn Program.declare(edit self, name: Str) -> Variable {

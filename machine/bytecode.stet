@@ -8,6 +8,20 @@ pub data Choice { options: List<Formula>, shares: List<u64> }
 
 pub type Instruction = set(Symbol, Formula) | choose(Symbol, Choice)
 
+// Returns the variable that the instruction sets, if it sets one.
+pub fn Instruction.target(self) -> read Symbol? {
+  match self {
+    :set(target, _) | :choose(target, _) => target
+  }
+}
+
+pub fn Instruction.reads(self) -> Set<Symbol> {
+  match self {
+    :set(_, value) => Set.of(value.symbols())
+    :choose(_, choice) => Set.of(choice.options.flat_map(option => option.symbols()))
+  }
+}
+
 // Says what the instruction does, to complete "The run stopped while…".
 pub fn Instruction.activity(self) -> Text {
   match self {

@@ -38,6 +38,10 @@ pub fn symbol_of(variable: Variable) -> Symbol {
   variable.symbol() else panic("a Variable is a single load")
 }
 
+internal fn Formula.symbols(self) -> List<Symbol> {
+  @code.filter_map(op => if op is :load(symbol) { copy symbol } else { none })
+}
+
 pub fn Formula.plus(take self, other: any Operand) -> Formula { @apply(:add, other) }
 
 pub fn Formula.minus(take self, other: any Operand) -> Formula { @apply(:subtract, other) }

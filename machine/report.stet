@@ -11,6 +11,8 @@ pub data Outcome { values: List<Int>, chance: Fraction }
 pub type Odds {
   // Every outcome that can happen, once each, in ascending order of their values.
   pub readonly outcomes: List<Outcome>,
+  // The most states that the machine held at once.
+  pub readonly peak_states: Int,
 }
 
 // Returns the chance of exactly these values, which is 0 if they can't happen.
@@ -22,8 +24,8 @@ pub fn Odds.chance_of(self, values: [Int]) -> Fraction {
   Fraction(Nat.zero(), Nat.from_u64(1))
 }
 
-pub fn report(take states: States, reported: [Symbol]) -> Odds {
-  states.keep_only(reported.map(symbol => symbol.slot))
+// The states must have no variables left but the reported ones.
+pub fn report(take states: States, reported: [Symbol], peak_states: Int) -> Odds {
   states.merge()
   columns = reported.map(symbol => states.values(symbol.slot))
   var rows = List.filled_by(states.count(), row => (columns.map(column => column[row]), row))
@@ -33,5 +35,5 @@ pub fn report(take states: States, reported: [Symbol]) -> Odds {
   chances = shares(weights) else panic("every state has some chance")
   var outcomes = List<Outcome>()
   for at, (values, _) in take rows { outcomes.push(Outcome { values, chance: chances[at] }) }
-  Odds { outcomes }
+  Odds { outcomes, peak_states }
 }

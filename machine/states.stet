@@ -158,9 +158,3 @@ pub fn States.merge(edit self) {
   for edit column in @columns { column = column.select(groups.first_rows) }
   @weights.add_up(groups.group_of_row, groups.first_rows.size)
 }
-
-pub fn States.keep_only(edit self, slots: [Slot]) {
-  for slot in @fields.keys() {
-    if not slots.has(slot) { @clear(slot) }
-  }
-}
