@@ -71,6 +71,12 @@ pub fn Program.choose_evenly(edit self, name: Str, values: [any Operand]) -> Var
   @choose(name, values.map(value => (value.formula(), 1)))
 }
 
+// Drops the states in which the condition doesn't hold, so that the odds are those given that it
+// does. If none are left, the run's explanation has the label.
+pub fn Program.observe(edit self, label: Str, condition: any Operand) {
+  @code.push(:observe(label, condition.formula()))
+}
+
 // Follows every branch, and returns the chance of each set of values that the `reported` variables
 // can end with. The program is left as it was, so it can be extended or run again.
 pub fn Program.run(self, reported: [Variable]) -> Odds fails Mistake | Stopped {

@@ -16,7 +16,7 @@ Mistake is Shown {
 // A run that ended without odds, and what it was doing then, such as `choosing "scales"`.
 pub data Stopped { reason: Reason, activity: Text }
 
-pub type Reason = value_overflow | division_by_zero
+pub type Reason = impossible | value_overflow | division_by_zero
 
 Stopped is Shown {
   fn text(self) -> Text { "the run stopped while {@activity}: {explanation(@reason)}" }
@@ -24,6 +24,7 @@ Stopped is Shown {
 
 fn explanation(reason: Reason) -> Text {
   match reason {
+    :impossible => "the observations can't all be true"
     :value_overflow => "a value overflowed 64 bits"
     :division_by_zero => "a value was divided by zero"
   }

@@ -7,6 +7,7 @@ import ./formula { Symbol }
 import ./liveness { Deaths, find_deaths }
 import ./report { Odds, report }
 import ./states { States }
+import ./weights { Row }
 
 // `values` is scratch space, for a value in each state.
 type Machine { states: States, values: List<Int> = [], peak_states: Int = 1 }
@@ -31,6 +32,12 @@ fn Machine.execute(edit self, instruction: Instruction, deaths: Deaths) fails Re
       @states.store(target.slot, @values)
     }
     :choose(target, choice) => @choose(target, choice)
+    :observe(_, condition) => {
+      evaluate(condition, @states, edit @values)
+      rows = rows_where(@values, true)
+      if rows.is_empty() { fail :impossible }
+      if rows.size < @states.count() { @states = @states.select(rows) }
+    }
   }
 
   for slot in deaths.going_on { @states.clear(slot) }
@@ -42,4 +49,17 @@ fn Machine.choose(edit self, target: Symbol, choice: Choice) {
   for option in choice.options { evaluate(option, @states, edit @values) }
   @states.fork(choice.shares, target.slot, @values)
   @peak_states = max(@peak_states, @states.count())
+}
+
+// Returns the rows in which a condition holds, or those in which it doesn't.
+fn rows_where(conditions: [Int], holds: Bool) -> List<Row> {
+  // Conditions on random choices are hard to predict, so this loop has no branch on them.
+  var rows = List.filled(conditions.size, Row(0)), found = 0
+  for row, condition in conditions {
+    rows[found] = Row(row)
+    found += Int((condition != 0) == holds)
+  }
+
+  rows.truncate(found)
+  rows
 }

@@ -11,6 +11,9 @@ pub data Outcome { values: List<Int>, chance: Fraction }
 pub type Odds {
   // Every outcome that can happen, once each, in ascending order of their values.
   pub readonly outcomes: List<Outcome>,
+  // The chance that the program gave to the observations, all together. Of two guesses about the
+  // same fish, the one with more evidence explains them better.
+  pub readonly evidence: Fraction,
   // The most states that the machine held at once.
   pub readonly peak_states: Int,
 }
@@ -35,5 +38,6 @@ pub fn report(take states: States, reported: [Symbol], peak_states: Int) -> Odds
   chances = shares(weights) else panic("every state has some chance")
   var outcomes = List<Outcome>()
   for at, (values, _) in take rows { outcomes.push(Outcome { values, chance: chances[at] }) }
-  Odds { outcomes, peak_states }
+  evidence = Fraction(states.weights.total(), states.weights.denominator)
+  Odds { outcomes, evidence, peak_states }
 }

@@ -26,6 +26,13 @@ pub fn Weights.count(self) -> Int { @limbs.size / @width() }
 
 pub fn Weights.numerator(self, row: Int) -> Nat { Nat.from_limbs(@limbs.chunk(row, @width())) }
 
+// Returns the sum of the numerators.
+pub fn Weights.total(self) -> Nat {
+  var sum = List.filled(@width(), u64(0))
+  for numerator in @limbs.chunks(@width()) { add_product(edit sum, numerator, 1) }
+  Nat.from_limbs(sum)
+}
+
 // Divides every row in proportion to `shares`. All the rows for the first share come first.
 pub fn Weights.fork(edit self, shares: [u64]) {
   var total = Nat.zero()
