@@ -77,6 +77,29 @@ pub fn Program.observe(edit self, label: Str, condition: any Operand) {
   @code.push(:observe(label, condition.formula()))
 }
 
+// Adds steps for just the states in which the condition holds. `body` is called once, now, to add
+// them to the block that it's given. A variable that it makes can only be read in that block.
+pub fn Program.when<E>(edit self, condition: any Operand, body: fn(edit Program) fails E) fails E {
+  steps = @block(body)
+  @code.push(:jump_unless(condition.formula(), steps.size + 1))
+  @code.append(steps)
+}
+
+// The same as `when`, with other steps for the states in which the condition doesn't hold.
+pub fn Program.when_else<E>(
+  edit self,
+  condition: any Operand,
+  body: fn(edit Program) fails E,
+  otherwise: fn(edit Program) fails E,
+) fails E {
+  steps = @block(body)
+  other_steps = @block(otherwise)
+  @code.push(:jump_unless(condition.formula(), steps.size + 2))
+  @code.append(steps)
+  @code.push(:jump(other_steps.size + 1))
+  @code.append(other_steps)
+}
+
 // Follows every branch, and returns the chance of each set of values that the `reported` variables
 // can end with. The program is left as it was, so it can be extended or run again.
 pub fn Program.run(self, reported: [Variable]) -> Odds fails Mistake | Stopped {
@@ -92,6 +115,19 @@ pub fn Program.run(self, reported: [Variable]) -> Odds fails Mistake | Stopped {
 
 fn Program.check_own(self, symbol: Symbol) fails Mistake {
   if @names.get(symbol.slot) != symbol.name { fail :foreign_variable(symbol.name) }
+}
+
+// Returns the code that `body` writes. That's kept apart, so that a failure can't leave half a
+// block.
+fn Program.block<E>(edit self, body: fn(edit Program) fails E) -> List<Instruction> fails E {
+  var inner = Program { names: @names.take(), code: [] }
+  body(edit inner) catch e {
+    @names = inner.names
+    fail e
+  }
+
+  @names = inner.names
+  inner.code
 }
 
 fn Program.declare(edit self, name: Str) -> Variable {

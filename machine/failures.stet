@@ -1,7 +1,11 @@
 // The ways that building or running a program can fail.
 
 // Something that's wrong with the program itself. Each case has a variable's name.
-pub type Mistake = negative_weight(Text) | no_weight(Text) | foreign_variable(Text)
+pub type Mistake =
+  | negative_weight(Text)
+  | no_weight(Text)
+  | foreign_variable(Text)
+  | unset_variable(Text)
 
 Mistake is Shown {
   fn text(self) -> Text {
@@ -9,6 +13,7 @@ Mistake is Shown {
       :negative_weight(name) => "an option for \"{name}\" has a negative weight"
       :no_weight(name) => "no option for \"{name}\" has any weight"
       :foreign_variable(name) => "\"{name}\" is a variable of another program"
+      :unset_variable(name) => "\"{name}\" is read outside the block that made it"
     }
   }
 }

@@ -1,54 +1,88 @@
 // Runs bytecode on a whole set of weighted states at once.
 
-import ./bytecode { Choice, Instruction }
+import ./bytecode { Address, Choice, Instruction }
 import ./evaluate { evaluate }
-import ./failures { Reason, Stopped }
-import ./formula { Symbol }
+import ./failures { Mistake, Reason, Stopped }
+import ./formula { Formula, Symbol }
 import ./liveness { Deaths, find_deaths }
 import ./report { Odds, report }
-import ./states { States }
+import ./states { Slot, States }
+import ./waiting { Waiting }
 import ./weights { Row }
 
 // `values` is scratch space, for a value in each state.
-type Machine { states: States, values: List<Int> = [], peak_states: Int = 1 }
+type Machine { waiting: Waiting = Waiting(), values: List<Int> = [], peak_states: Int = 1 }
 
-pub fn run(code: [Instruction], reported: [Symbol]) -> Odds fails Stopped {
+pub fn run(code: [Instruction], reported: [Symbol]) -> Odds fails Mistake | Stopped {
   deaths = find_deaths(code, reported)
-  var machine = Machine { states: States.start() }
-  for at, instruction in code {
-    machine.execute(instruction, deaths[at]) catch reason {
-      fail Stopped { reason, activity: instruction.activity() }
+  var machine = Machine {}
+  machine.waiting.add(0, States.start())
+  while machine.waiting.next_address() is some(at) and at < code.size {
+    machine.execute(code[at], at, deaths[at]) catch reason {
+      fail Stopped { reason, activity: code[at].activity() }
     }
   }
 
-  report(machine.states, reported, machine.peak_states)
+  report(machine.waiting.take_next(), reported, machine.peak_states)
 }
 
-fn Machine.execute(edit self, instruction: Instruction, deaths: Deaths) fails Reason {
+// Runs the instruction on all the states that are waiting at it, and sends them on.
+fn Machine.execute(edit self, instruction: Instruction, at: Address, deaths: Deaths) fails Reason {
+  var states = @waiting.take_next()
   @values.clear()
   match instruction {
     :set(target, value) => {
-      evaluate(value, @states, edit @values)
-      @states.store(target.slot, @values)
+      evaluate(value, states, edit @values)
+      states.store(target.slot, @values)
+      @send(states, at + 1, deaths.going_on)
     }
-    :choose(target, choice) => @choose(target, choice)
+    :choose(target, choice) => {
+      @choose(edit states, target, choice)
+      @send(states, at + 1, deaths.going_on)
+    }
     :observe(_, condition) => {
-      evaluate(condition, @states, edit @values)
+      evaluate(condition, states, edit @values)
       rows = rows_where(@values, true)
-      if rows.is_empty() { fail :impossible }
-      if rows.size < @states.count() { @states = @states.select(rows) }
+      if rows.size == states.count() {
+        @send(states, at + 1, deaths.going_on)
+      } else if not rows.is_empty() {
+        @send(states.select(rows), at + 1, deaths.going_on)
+      } else if @waiting.state_count == 0 {
+        fail :impossible
+      }
     }
+    :jump(distance) => @send(states, at + distance, deaths.jumping)
+    :jump_unless(condition, distance) => @branch(states, condition, at, at + distance, deaths)
   }
-
-  for slot in deaths.going_on { @states.clear(slot) }
 }
 
 // Only a choice adds states, so merging is put off until then, when it has the most to gain.
-fn Machine.choose(edit self, target: Symbol, choice: Choice) {
-  @states.merge()
-  for option in choice.options { evaluate(option, @states, edit @values) }
-  @states.fork(choice.shares, target.slot, @values)
-  @peak_states = max(@peak_states, @states.count())
+fn Machine.choose(edit self, edit states: States, target: Symbol, choice: Choice) {
+  states.merge()
+  for option in choice.options { evaluate(option, states, edit @values) }
+  states.fork(choice.shares, target.slot, @values)
+  @peak_states = max(@peak_states, states.count() + @waiting.state_count)
+}
+
+fn Machine.branch(
+  edit self,
+  take states: States,
+  condition: Formula,
+  at: Address,
+  to: Address,
+  deaths: Deaths,
+) {
+  evaluate(condition, states, edit @values)
+  holding = @values.count(value => value != 0)
+  if holding == states.count() { return @send(states, at + 1, deaths.going_on) }
+  if holding == 0 { return @send(states, to, deaths.jumping) }
+  @send(states.select(rows_where(@values, false)), to, deaths.jumping)
+  @send(states.select(rows_where(@values, true)), at + 1, deaths.going_on)
+}
+
+fn Machine.send(edit self, take states: States, to: Address, dead: [Slot]) {
+  for slot in dead { states.clear(slot) }
+  @waiting.add(to, states)
 }
 
 // Returns the rows in which a condition holds, or those in which it doesn't.

@@ -1,0 +1,39 @@
+// The sets of states that have yet to run, and the instruction that each is waiting at.
+//
+// The earliest instruction always runs next. So both sides of a branch finish before anything after
+// it starts, and their states go on as one set, in which they can merge.
+
+import ./bytecode { Address }
+import ./states { States }
+
+type Entry { at: Address, states: States }
+
+// The entries are in descending order of address.
+pub type Waiting { entries: List<Entry>, pub readonly state_count: Int }
+
+pub fn Waiting.new() -> Waiting { Waiting { entries: [], state_count: 0 } }
+
+pub fn Waiting.next_address(self) -> Address? { @entries.last()?.at }
+
+pub fn Waiting.add(edit self, at: Address, take states: States) {
+  @state_count += states.count()
+  @entries.insert(@entries.partition_point(entry => entry.at >= at), Entry { at, states })
+}
+
+// Removes all the states at the next address.
+pub fn Waiting.take_next(edit self) -> States {
+  while @can_join(@entries.size) { @join(@entries.size) }
+  entry = @entries.pop() else panic("the machine stops when nothing is waiting")
+  @state_count -= entry.states.count()
+  entry.states
+}
+
+// Whether the two entries before `end` are at the same address.
+fn Waiting.can_join(self, end: Int) -> Bool {
+  end >= 2 and @entries[end - 2].at == @entries[end - 1].at
+}
+
+fn Waiting.join(edit self, end: Int) {
+  later = @entries.remove(end - 1)
+  @entries[end - 2].states.append(later.states)
+}

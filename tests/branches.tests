@@ -1,0 +1,66 @@
+import odds { Mistake, Program, Stopped, Variable }
+import ./helpers { shown }
+
+test "the two sides of a branch can make different choices" {
+  var fry = Program()
+  is_metallic = fry.choose("is metallic", [(0, 2), (1, 1)])
+  grade = fry.define("grade", 0)
+  fry.when_else(
+    is_metallic,
+    (edit bright) => { bright.set(grade, bright.choose("grade", [(1, 3), (2, 4)])) },
+    (edit dull) => { dull.set(grade, dull.choose("grade", [(0, 4), (1, 1)])) },
+  )
+
+  expect shown(fry.run([grade])) == "[0]=8/15 [1]=29/105 [2]=4/21"
+}
+
+test "an observation in a branch weighs it against the other, and may rule it out" {
+  var pond = Program()
+  father = pond.choose_evenly("father", [0, 1, 2])
+  pond.when(father.equals(0), (edit then) => then.observe("he was sold", 0))
+  pond.when(father.equals(1), (edit then) => {
+    then.observe("the fry is red", then.choose_evenly("is red", [0, 1]))
+  })
+
+  found = pond.run([father])
+  expect shown(found) == "[1]=1/3 [2]=2/3" and "{found.evidence}" == "1/2"
+
+  pond.when_else(
+    father.equals(1),
+    (edit then) => then.observe("one", 0),
+    (edit other) => { other.observe("two", 0) },
+  )
+
+  expect pond.run([father]) fails Stopped { reason: :impossible, activity: `observing "two"` }
+}
+
+test "states meet again after each branch, and merge" {
+  var program = Program()
+  reds = program.define("reds", 0)
+  for _ in 0..50 {
+    program.when(program.choose_evenly("is red", [0, 1]), (edit then) => {
+      then.set(reds, reds.plus(1))
+    })
+  }
+
+  found = program.run([reds])
+  expect "{found.chance_of([25])}" == "15801325804719/140737488355328" and found.peak_states == 100
+}
+
+test "a variable can't be read outside the block that made it" {
+  var program = Program(), escaped = List<Variable>()
+  program.when(1, (edit then) => escaped.push(then.define("inner", 5)))
+  expect program.run(escaped) fails Mistake.unset_variable("inner")
+}
+
+test "a block that fails adds nothing to the program" {
+  var program = Program()
+  size = program.define("size", 1)
+  expect program.when_else(
+    1,
+    (edit then) => then.set(size, 2),
+    (edit other) => { _ = other.choose("bad", [(0, 0)]) },
+  ) fails Mistake.no_weight("bad")
+
+  expect shown(program.run([size])) == "[1]=1"
+}
