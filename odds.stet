@@ -15,9 +15,12 @@ import ./machine/fraction
 import ./machine/machine
 import ./machine/report
 
+pub type StateLimit = machine.StateLimit
+
 pub trait Operand = formula.Operand
 pub type Formula = formula.Formula
 pub type Variable = formula.Variable
+pub type Limits = machine.Limits
 pub type Odds = report.Odds
 pub type Outcome = report.Outcome
 pub type Fraction = fraction.Fraction
@@ -102,7 +105,8 @@ pub fn Program.when_else<E>(
 
 // Follows every branch, and returns the chance of each set of values that the `reported` variables
 // can end with. The program is left as it was, so it can be extended or run again.
-pub fn Program.run(self, reported: [Variable]) -> Odds fails Mistake | Stopped {
+pub fn Program.run(self, reported: [Variable], limits: Limits = Limits {}) -> Odds
+    fails Mistake | Stopped {
   symbols = reported.map(variable => symbol_of(variable))
   for symbol in symbols { @check_own(symbol) }
   for instruction in @code {
@@ -110,7 +114,7 @@ pub fn Program.run(self, reported: [Variable]) -> Odds fails Mistake | Stopped {
     if instruction.target() is some(target) { @check_own(target) }
   }
 
-  machine.run(@code, symbols)
+  machine.run(@code, symbols, limits)
 }
 
 fn Program.check_own(self, symbol: Symbol) fails Mistake {

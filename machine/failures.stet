@@ -21,7 +21,14 @@ Mistake is Shown {
 // A run that ended without odds, and what it was doing then, such as `choosing "scales"`.
 pub data Stopped { reason: Reason, activity: Text }
 
-pub type Reason = impossible | value_overflow | division_by_zero
+pub type Reason =
+  | impossible
+  | value_overflow
+  | division_by_zero
+  // This has the limit, in bits.
+  | chance_overflow(Int)
+  // This has the number of states that were needed, and then the limit.
+  | too_many_states(Int, Int)
 
 Stopped is Shown {
   fn text(self) -> Text { "the run stopped while {@activity}: {explanation(@reason)}" }
@@ -32,5 +39,9 @@ fn explanation(reason: Reason) -> Text {
     :impossible => "the observations can't all be true"
     :value_overflow => "a value overflowed 64 bits"
     :division_by_zero => "a value was divided by zero"
+    :chance_overflow(limit) =>
+      "the chances' denominator overflowed max_bits, which is {limit.with_commas()}"
+    :too_many_states(needed, limit) =>
+      "it needs {needed.with_commas()} states at once, and max_states is {limit.with_commas()}"
   }
 }

@@ -4,18 +4,36 @@ import ./bytecode { Address, Choice, Instruction }
 import ./evaluate { evaluate }
 import ./failures { Mistake, Reason, Stopped }
 import ./formula { Formula, Symbol }
+import ./groups { max_rows }
 import ./liveness { Deaths, find_deaths }
 import ./report { Odds, report }
 import ./states { Slot, States }
 import ./waiting { Waiting }
 import ./weights { Row }
 
-// `values` is scratch space, for a value in each state.
-type Machine { waiting: Waiting = Waiting(), values: List<Int> = [], peak_states: Int = 1 }
+// What a run may use. Each state takes a little more memory than its chance's denominator does, so
+// the defaults together allow for a gigabyte of chances.
+pub data Limits {
+  // The most states to hold at once.
+  max_states: StateLimit = 1_000_000,
+  // The longest that the denominator shared by a set of states may be.
+  max_bits: Size = 8192,
+}
 
-pub fn run(code: [Instruction], reported: [Symbol]) -> Odds fails Mistake | Stopped {
+pub type StateLimit = Int where 1 <= it <= max_rows
+
+type Machine {
+  limits: Limits,
+  waiting: Waiting = Waiting(),
+  // This is scratch space, for a value in each state.
+  values: List<Int> = [],
+  peak_states: Int = 1,
+}
+
+pub fn run(code: [Instruction], reported: [Symbol], limits: Limits) -> Odds
+    fails Mistake | Stopped {
   deaths = find_deaths(code, reported)
-  var machine = Machine {}
+  var machine = Machine { limits }
   machine.waiting.add(0, States.start())
   while machine.waiting.next_address() is some(at) and at < code.size {
     machine.execute(code[at], at, deaths[at]) catch reason {
@@ -23,12 +41,16 @@ pub fn run(code: [Instruction], reported: [Symbol]) -> Odds fails Mistake | Stop
     }
   }
 
-  report(machine.waiting.take_next(), reported, machine.peak_states)
+  finished = machine.take_next() catch reason {
+    fail Stopped { reason, activity: "adding up the outcomes" }
+  }
+
+  report(finished, reported, machine.peak_states)
 }
 
 // Runs the instruction on all the states that are waiting at it, and sends them on.
 fn Machine.execute(edit self, instruction: Instruction, at: Address, deaths: Deaths) fails Reason {
-  var states = @waiting.take_next()
+  var states = @take_next()
   @values.clear()
   match instruction {
     :set(target, value) => {
@@ -59,9 +81,17 @@ fn Machine.execute(edit self, instruction: Instruction, at: Address, deaths: Dea
 // Only a choice adds states, so merging is put off until then, when it has the most to gain.
 fn Machine.choose(edit self, edit states: States, target: Symbol, choice: Choice) {
   states.merge()
+  @make_room(states.count() * choice.options.size)
   for option in choice.options { evaluate(option, states, edit @values) }
   states.fork(choice.shares, target.slot, @values)
-  @peak_states = max(@peak_states, states.count() + @waiting.state_count)
+}
+
+// Checks that there's room for this many states beside the waiting ones, before they're made.
+fn Machine.make_room(edit self, count: Int) fails Reason {
+  if count + @waiting.state_count > @limits.max_states { @waiting.merge_all() }
+  needed = count + @waiting.state_count
+  if needed > @limits.max_states { fail :too_many_states(needed, @limits.max_states) }
+  @peak_states = max(@peak_states, needed)
 }
 
 fn Machine.branch(
@@ -82,7 +112,20 @@ fn Machine.branch(
 
 fn Machine.send(edit self, take states: States, to: Address, dead: [Slot]) {
   for slot in dead { states.clear(slot) }
+  check_length(edit states, @limits.max_bits)
   @waiting.add(to, states)
+}
+
+// Sets that meet need a common denominator, which can be longer than any of their own.
+fn Machine.take_next(edit self) -> States fails Reason {
+  var states = @waiting.take_next()
+  check_length(edit states, @limits.max_bits)
+  states
+}
+
+fn check_length(edit states: States, max_bits: Size) fails Reason {
+  if states.weights.denominator.bit_length() > max_bits { states.reduce() }
+  if states.weights.denominator.bit_length() > max_bits { fail :chance_overflow(max_bits) }
 }
 
 // Returns the rows in which a condition holds, or those in which it doesn't.

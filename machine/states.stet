@@ -158,3 +158,9 @@ pub fn States.merge(edit self) {
   for edit column in @columns { column = column.select(groups.first_rows) }
   @weights.add_up(groups.group_of_row, groups.first_rows.size)
 }
+
+// Makes the chances' denominator as short as it can be.
+pub fn States.reduce(edit self) {
+  @merge()
+  @weights.reduce()
+}

@@ -28,6 +28,22 @@ pub fn Waiting.take_next(edit self) -> States {
   entry.states
 }
 
+// Merges all the identical states that are waiting at the same address.
+pub fn Waiting.merge_all(edit self) {
+  for end in reverse 2..=@entries.size {
+    if @can_join(end) { @join(end) }
+  }
+
+  for at in 0..@entries.size { @merge(at) }
+}
+
+fn Waiting.merge(edit self, position: Int) {
+  edit states = @entries[position].states
+  @state_count -= states.count()
+  states.merge()
+  @state_count += states.count()
+}
+
 // Whether the two entries before `end` are at the same address.
 fn Waiting.can_join(self, end: Int) -> Bool {
   end >= 2 and @entries[end - 2].at == @entries[end - 1].at

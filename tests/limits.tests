@@ -1,0 +1,92 @@
+import odds { Limits, Program, Stopped }
+import ./helpers { shown }
+
+test "a run may hold exactly as many states as its limit, and no more" {
+  var program = Program()
+  dice = ["a", "b", "c"].map(name => program.choose_evenly(name, [1, 2, 3, 4, 5, 6]))
+  expect program.run(dice, Limits { max_states: 216 }).outcomes.size == 216
+  expect program.run(dice, Limits { max_states: 215 }) fails Stopped {
+    reason: :too_many_states(216, 215),
+    activity: `choosing "c"`,
+  }
+}
+
+test "states that are waiting on the other side of a branch count too" {
+  var program = Program()
+  die = program.choose_evenly("die", [1, 2, 3, 4, 5, 6])
+  program.when(die.equals(6), (edit then) => then.set(die, then.choose_evenly("bonus", [7, 8])))
+  expect program.run([die], Limits { max_states: 7 }).peak_states == 7
+  expect program.run([die], Limits { max_states: 6 }) fails Stopped {
+    reason: :too_many_states(7, 6),
+    activity: `choosing "bonus"`,
+  }
+}
+
+test "waiting states that are identical are merged before the run gives up" {
+  var program = Program()
+  die = program.choose_evenly("die", [0, 1, 2, 3])
+  coin = program.define("coin", 0)
+  program.when(die, (edit then) => {
+    then.when_else(
+      die.less_than(3),
+      (edit _) => {},
+      (edit last) => { last.set(coin, last.choose_evenly("toss", [1, 2, 3])) },
+    )
+  })
+
+  // The states for 1 and 2 wait at the same place, and no longer have the die.
+  expect shown(program.run([coin], Limits { max_states: 5 }))
+    == "[0]=3/4 [1]=1/12 [2]=1/12 [3]=1/12"
+}
+
+fn all_heads(tosses: Int) -> (Program, odds.Variable) {
+  var program = Program()
+  all = program.define("all", 1)
+  for _ in 0..tosses {
+    program.set(all, all.and_also(program.choose_evenly("toss", [0, 1])))
+  }
+
+  (program, all)
+}
+
+test "a denominator may be exactly as long as its limit, and no longer" {
+  bits = each(2, 63, 64, 65, 200)
+  (program, all) = all_heads(bits - 1)
+  found = program.run([all], Limits { max_bits: bits })
+  expect found.chance_of([1]).denominator.bit_length() == bits
+
+  (longer, all_of_longer) = all_heads(bits)
+  expect longer.run([all_of_longer], Limits { max_bits: bits }) fails Stopped {
+    reason: :chance_overflow(bits),
+    activity: `choosing "toss"`,
+  }
+}
+
+test "factors that cancel don't count toward overflow" {
+  var program = Program()
+  for _ in 0..50 { _ = program.choose("unread", [(0, 1), (1, 1000)]) }
+  expect shown(program.run([], Limits { max_bits: 1 })) == "[]=1"
+}
+
+test "chances that fit apart can overflow when their branches meet" {
+  var program = Program()
+  side = program.choose_evenly("side", [0, 1])
+  program.when_else(
+    side,
+    (edit then) => { then.set(side, then.choose("a", [(2, 1), (3, 100)])) },
+    (edit other) => { other.set(side, other.choose("b", [(4, 1), (5, 102)])) },
+  )
+
+  expect program.run([side], Limits { max_bits: 8 }) fails Stopped {
+    reason: :chance_overflow(8),
+    activity: "adding up the outcomes",
+  }
+}
+
+test "an explanation names the limit to raise" {
+  expect "{Stopped { reason: :too_many_states(2_000, 1_000), activity: "choosing" }}"
+    == "the run stopped while choosing: it needs 2,000 states at once, and max_states is 1,000"
+
+  expect "{Stopped { reason: :chance_overflow(64), activity: "choosing" }}"
+    == "the run stopped while choosing: the chances' denominator overflowed max_bits, which is 64"
+}
