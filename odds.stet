@@ -8,7 +8,7 @@
 
 pub module
 
-import ./machine/bytecode { Choice, Instruction }
+import ./machine/bytecode { Choice, Instruction, subject }
 import ./machine/failures
 import ./machine/formula { Symbol, symbol_of }
 import ./machine/fraction
@@ -103,6 +103,23 @@ pub fn Program.when_else<E>(
   @code.append(other_steps)
 }
 
+// Adds steps that run this many times. Each pass makes its choices afresh.
+pub fn Program.repeat<E>(edit self, times: Size, body: fn(edit Program) fails E) fails E {
+  var steps = @block(body)
+  left = @define("passes left", times)
+  steps.push(:set(symbol_of(left), left.minus(1)))
+  @add_loop(left, steps)
+}
+
+// Adds steps that each state runs for as long as the condition holds in it. There are only odds if
+// every state leaves the loop in the end, so a condition on chance alone also needs a count.
+pub fn Program.repeat_while<E>(edit self, condition: any Operand, body: fn(edit Program) fails E)
+    fails E {
+  var steps = @block(body)
+  steps.insert(0, :count_pass(subject(condition.formula())))
+  @add_loop(condition.formula(), steps)
+}
+
 // Follows every branch, and returns the chance of each set of values that the `reported` variables
 // can end with. The program is left as it was, so it can be extended or run again.
 pub fn Program.run(self, reported: [Variable], limits: Limits = Limits {}) -> Odds
@@ -132,6 +149,13 @@ fn Program.block<E>(edit self, body: fn(edit Program) fails E) -> List<Instructi
 
   @names = inner.names
   inner.code
+}
+
+fn Program.add_loop(edit self, take condition: Formula, take steps: List<Instruction>) {
+  size = steps.size
+  @code.push(:jump_unless(condition, size + 2))
+  @code.append(steps)
+  @code.push(:jump(-size - 1))
 }
 
 fn Program.declare(edit self, name: Str) -> Variable {

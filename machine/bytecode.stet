@@ -16,12 +16,14 @@ pub type Instruction =
   | observe(Text, Formula)
   | jump(Int)
   | jump_unless(Formula, Int)
+  // Counts a pass of a loop that might never end. It has the `subject` of the loop's condition.
+  | count_pass(Text)
 
 // Returns where the instruction at this address can jump to, if it can jump.
 pub fn Instruction.destination(self, at: Address) -> Address? {
   match self {
     :jump(distance) | :jump_unless(_, distance) => at + distance
-    :set(_, _) | :choose(_, _) | :observe(_, _) => none
+    :set(_, _) | :choose(_, _) | :observe(_, _) | :count_pass(_) => none
   }
 }
 
@@ -29,7 +31,7 @@ pub fn Instruction.destination(self, at: Address) -> Address? {
 pub fn Instruction.target(self) -> read Symbol? {
   match self {
     :set(target, _) | :choose(target, _) => target
-    :observe(_, _) | :jump(_) | :jump_unless(_, _) => none
+    :observe(_, _) | :jump(_) | :jump_unless(_, _) | :count_pass(_) => none
   }
 }
 
@@ -37,7 +39,7 @@ pub fn Instruction.reads(self) -> Set<Symbol> {
   match self {
     :set(_, value) | :observe(_, value) | :jump_unless(value, _) => Set.of(value.symbols())
     :choose(_, choice) => Set.of(choice.options.flat_map(option => option.symbols()))
-    :jump(_) => Set()
+    :jump(_) | :count_pass(_) => Set()
   }
 }
 
@@ -49,11 +51,12 @@ pub fn Instruction.activity(self) -> Text {
     :observe(label, _) => "observing \"{label}\""
     :jump(_) => "leaving a block"
     :jump_unless(condition, _) => "testing {subject(condition)}"
+    :count_pass(tested) => "repeating the loop that tests {tested}"
   }
 }
 
 // A condition has no name, so it's known by the variables in it.
-fn subject(condition: Formula) -> Text {
+pub fn subject(condition: Formula) -> Text {
   names = Set.of(condition.symbols()).map(symbol => "\"{symbol.name}\"")
   if names.is_empty() { "a constant" } else { names.join(", ") }
 }

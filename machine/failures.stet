@@ -29,6 +29,8 @@ pub type Reason =
   | chance_overflow(Int)
   // This has the number of states that were needed, and then the limit.
   | too_many_states(Int, Int)
+  // This has the limit.
+  | too_many_passes(Int)
 
 Stopped is Shown {
   fn text(self) -> Text { "the run stopped while {@activity}: {explanation(@reason)}" }
@@ -43,5 +45,6 @@ fn explanation(reason: Reason) -> Text {
       "the chances' denominator overflowed max_bits, which is {limit.with_commas()}"
     :too_many_states(needed, limit) =>
       "it needs {needed.with_commas()} states at once, and max_states is {limit.with_commas()}"
+    :too_many_passes(limit) => "it may never end, and max_passes is {limit.with_commas()}"
   }
 }

@@ -17,14 +17,22 @@ pub fn find_deaths(code: [Instruction], reported: [Symbol]) -> List<Deaths> fail
     if instruction.destination(at) is some(to) { live_at[to] = Set() }
   }
 
-  var live = Set.of(reported), deaths = List.filled(code.size, Deaths {})
-  for at in reverse 0..code.size {
-    if edit live_at.get(at + 1) is some(known) { known.add_all(live) }
-    deaths[at] = step_back(code[at], at, live_at, edit live)
-  }
+  // A jump back is reached before what's live at its destination is known, so this goes through the
+  // code until a sweep learns nothing. The sets only grow, so it ends.
+  var deaths = List.filled(code.size, Deaths {})
+  loop {
+    var live = Set.of(reported), has_learned = false
+    for at in reverse 0..=code.size {
+      if at < code.size { deaths[at] = step_back(code[at], at, live_at, edit live) }
+      if edit live_at.get(at) is some(known) and not known.has_all(live) {
+        known.add_all(live)
+        has_learned = true
+      }
+    }
 
-  if not live.is_empty() { fail :unset_variable(live.key_at(0).name) }
-  deaths
+    if not live.is_empty() { fail :unset_variable(live.key_at(0).name) }
+    if not has_learned { return deaths }
+  }
 }
 
 // Changes `live` from the variables that are live at the next address to those live at this one.
@@ -42,7 +50,7 @@ fn step_back(
       live.add_all(reads)
       Deaths { going_on }
     }
-    :observe(_, _) => {
+    :observe(_, _) | :count_pass(_) => {
       going_on = slots_outside(reads, live)
       live.add_all(reads)
       Deaths { going_on }

@@ -18,6 +18,9 @@ pub data Limits {
   max_states: StateLimit = 1_000_000,
   // The longest that the denominator shared by a set of states may be.
   max_bits: Size = 8192,
+  // The most passes that all the `repeat_while` loops may make. States that go round together count
+  // as one pass.
+  max_passes: Size = 100_000,
 }
 
 pub type StateLimit = Int where 1 <= it <= max_rows
@@ -28,6 +31,7 @@ type Machine {
   // This is scratch space, for a value in each state.
   values: List<Int> = [],
   peak_states: Int = 1,
+  passes: Size = 0,
 }
 
 pub fn run(code: [Instruction], reported: [Symbol], limits: Limits) -> Odds
@@ -75,6 +79,11 @@ fn Machine.execute(edit self, instruction: Instruction, at: Address, deaths: Dea
     }
     :jump(distance) => @send(states, at + distance, deaths.jumping)
     :jump_unless(condition, distance) => @branch(states, condition, at, at + distance, deaths)
+    :count_pass(_) => {
+      if @passes == @limits.max_passes { fail :too_many_passes(@limits.max_passes) }
+      @passes += 1
+      @send(states, at + 1, deaths.going_on)
+    }
   }
 }
 

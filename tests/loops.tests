@@ -1,0 +1,72 @@
+import odds { Limits, Mistake, Program, Stopped, Variable }
+import ./helpers { shown }
+
+test "a repeat counts the red fry in a spawn" {
+  var spawn = Program()
+  reds = spawn.define("reds", 0)
+  spawn.repeat(3, (edit fry) => fry.set(reds, reds.plus(fry.choose("is red", [(0, 3), (1, 1)]))))
+  spawn.repeat(0, (edit fry) => fry.observe("this never runs", 0))
+  expect shown(spawn.run([reds], Limits { max_passes: 0 }))
+    == "[0]=27/64 [1]=27/64 [2]=9/64 [3]=1/64"
+}
+
+// Crosses until a white fry hatches, or for this many tries.
+fn cross_until_white(most_tries: Int) -> (Program, Variable) {
+  var plan = Program()
+  tries = plan.define("tries", 0)
+  is_white = plan.define("is white", 0)
+  plan.repeat_while(is_white.is_false().and_also(tries.less_than(most_tries)), (edit pass) => {
+    pass.set(is_white, pass.choose("is white", [(0, 3), (1, 1)]))
+    pass.set(tries, tries.plus(1))
+  })
+
+  (plan, tries)
+}
+
+test "each state leaves a loop in its own time" {
+  (plan, tries) = cross_until_white(4)
+  expect shown(plan.run([tries], Limits { max_passes: 4 })) == "[1]=1/4 [2]=3/16 [3]=9/64 [4]=27/64"
+  expect plan.run([tries], Limits { max_passes: 3 }) fails Stopped {
+    reason: :too_many_passes(3),
+    activity: `repeating the loop that tests "is white", "tries"`,
+  }
+}
+
+test "a loop that may go on forever gets an explanation, however small what's left is" {
+  (plan, tries) = cross_until_white(Int.max_value())
+  expect plan.run([tries], Limits { max_bits: 512 }) fails Stopped {
+    reason: :chance_overflow(512),
+    ..,
+  }
+
+  var stuck = Program()
+  stuck.repeat_while(1, (edit _) => {})
+  expect stuck.run([]) fails Stopped { reason: :too_many_passes(100_000), .. }
+}
+
+test "states that have left a loop merge while they wait" {
+  (plan, _) = cross_until_white(300)
+  expect plan.run([]).peak_states <= 5
+}
+
+test "a variable that only a later pass reads stays alive, through nested loops" {
+  var program = Program()
+  total = program.define("total", 0)
+  last = program.define("last", 0)
+  earlier = program.define("earlier", 0)
+  program.repeat(2, (edit outer) => {
+    outer.set(total, total.plus(earlier))
+    outer.repeat(2, (edit inner) => {
+      inner.set(earlier, last)
+      inner.set(last, inner.choose("draw", [(1, 1), (10, 2)]))
+    })
+  })
+
+  expect shown(program.run([total])) == "[1]=1/3 [10]=2/3"
+}
+
+test "a variable from one pass can't be read after the loop" {
+  var program = Program(), escaped = List<Variable>()
+  program.repeat(2, (edit pass) => escaped.push(pass.define("inner", 5)))
+  expect program.run(escaped) fails Mistake.unset_variable("inner")
+}
