@@ -42,44 +42,44 @@ internal fn Formula.symbols(self) -> List<Symbol> {
   @code.filter_map(op => if op is :load(symbol) { copy symbol } else { none })
 }
 
-pub fn Formula.plus(take self, other: any Operand) -> Formula { @apply(:add, other) }
+pub fn Formula.plus(self, other: any Operand) -> Formula { @apply(:add, other) }
 
-pub fn Formula.minus(take self, other: any Operand) -> Formula { @apply(:subtract, other) }
+pub fn Formula.minus(self, other: any Operand) -> Formula { @apply(:subtract, other) }
 
-pub fn Formula.times(take self, other: any Operand) -> Formula { @apply(:multiply, other) }
+pub fn Formula.times(self, other: any Operand) -> Formula { @apply(:multiply, other) }
 
 // Rounds down, so -1 divided by 2 is -1.
-pub fn Formula.divided_by(take self, other: any Operand) -> Formula { @apply(:divide, other) }
+pub fn Formula.divided_by(self, other: any Operand) -> Formula { @apply(:divide, other) }
 
 // What `divided_by` leaves over, which has the divisor's sign.
-pub fn Formula.modulo(take self, other: any Operand) -> Formula { @apply(:modulo, other) }
+pub fn Formula.modulo(self, other: any Operand) -> Formula { @apply(:modulo, other) }
 
-pub fn Formula.equals(take self, other: any Operand) -> Formula { @apply(:equal, other) }
+pub fn Formula.equals(self, other: any Operand) -> Formula { @apply(:equal, other) }
 
-pub fn Formula.differs_from(take self, other: any Operand) -> Formula { @apply(:unequal, other) }
+pub fn Formula.differs_from(self, other: any Operand) -> Formula { @apply(:unequal, other) }
 
-pub fn Formula.less_than(take self, other: any Operand) -> Formula { @apply(:less, other) }
+pub fn Formula.less_than(self, other: any Operand) -> Formula { @apply(:less, other) }
 
-pub fn Formula.at_most(take self, other: any Operand) -> Formula { @apply(:at_most, other) }
+pub fn Formula.at_most(self, other: any Operand) -> Formula { @apply(:at_most, other) }
 
-pub fn Formula.more_than(take self, other: any Operand) -> Formula { @at_most(other).is_false() }
+pub fn Formula.more_than(self, other: any Operand) -> Formula { @at_most(other).is_false() }
 
-pub fn Formula.at_least(take self, other: any Operand) -> Formula { @less_than(other).is_false() }
+pub fn Formula.at_least(self, other: any Operand) -> Formula { @less_than(other).is_false() }
 
-pub fn Formula.is_false(take self) -> Formula { @equals(0) }
+pub fn Formula.is_false(self) -> Formula { @equals(0) }
 
-pub fn Formula.and_also(take self, other: any Operand) -> Formula {
+pub fn Formula.and_also(self, other: any Operand) -> Formula {
   @then_else(other.formula().differs_from(0), 0)
 }
 
-pub fn Formula.or_else(take self, other: any Operand) -> Formula {
+pub fn Formula.or_else(self, other: any Operand) -> Formula {
   @then_else(1, other.formula().differs_from(0))
 }
 
 // Gives `yes` where this holds, and `no` elsewhere. The side that isn't taken can't end the run by
 // overflowing or dividing by zero, and the same goes for `and_also` and `or_else`.
-pub fn Formula.then_else(take self, yes: any Operand, no: any Operand) -> Formula {
-  var code = take @code
+pub fn Formula.then_else(self, yes: any Operand, no: any Operand) -> Formula {
+  var code = copy @code
   code.push(:when_true)
   code.append(yes.formula().code)
   code.push(:when_false)
@@ -88,8 +88,8 @@ pub fn Formula.then_else(take self, yes: any Operand, no: any Operand) -> Formul
   Formula { code }
 }
 
-fn Formula.apply(take self, operator: Operator, other: any Operand) -> Formula {
-  var code = take @code
+fn Formula.apply(self, operator: Operator, other: any Operand) -> Formula {
+  var code = copy @code
   code.append(other.formula().code)
   code.push(:apply(operator))
   Formula { code }
