@@ -1,0 +1,70 @@
+// Times the machine on loads that come close to its default limits.
+
+import odds { Program, Variable }
+
+fn inherit(edit plan: Program, mother: Variable, father: Variable) -> Variable {
+  egg = plan.choose_evenly("egg", [mother.at_least(1), mother.equals(2)])
+  sperm = plan.choose_evenly("sperm", [father.at_least(1), father.equals(2)])
+  plan.define("copies", egg.plus(sperm))
+}
+
+// Crosses siblings for several generations, and asks how many genes the last mother has fixed.
+fn line_breeding(edit plan: Program, genes: Size, generations: Size) -> List<Variable> {
+  pairs = List.filled_by(genes, _ => (plan.define("mother", 1), plan.define("father", 1)))
+  plan.repeat(generations, (edit generation) => {
+    for (mother, father) in pairs {
+      sister = inherit(edit generation, mother, father)
+      generation.set(father, inherit(edit generation, mother, father))
+      generation.set(mother, sister)
+    }
+  })
+
+  fixed = plan.define("fixed genes", 0)
+  for (mother, _) in pairs { plan.set(fixed, fixed.plus(mother.differs_from(1))) }
+  [fixed]
+}
+
+// Counts the red fry in a spawn, which takes long fractions.
+fn large_spawn(edit plan: Program, size: Size) -> List<Variable> {
+  reds = plan.define("reds", 0)
+  plan.repeat(size, (edit fry) => fry.set(reds, reds.plus(fry.choose("red", [(0, 7), (1, 3)]))))
+  [reds]
+}
+
+fn many_outcomes(edit plan: Program, digits: Size) -> List<Variable> {
+  List.filled_by(digits, _ => plan.choose("digit", List.filled_by(10, n => (n, n + 1))))
+}
+
+// States leave this loop a few at a time, from all through the set.
+fn uneven_loop(edit plan: Program, starts: Size) -> List<Variable> {
+  value = plan.choose_evenly("value", List.filled_by(starts, n => n + 1))
+  steps = plan.define("steps", 0)
+  plan.repeat_while(value.more_than(1), (edit pass) => {
+    pass.when_else(
+      value.modulo(2),
+      (edit odd) => odd.set(value, value.times(3).plus(1)),
+      (edit even) => even.set(value, value.divided_by(2)),
+    )
+
+    pass.set(steps, steps.plus(1))
+  })
+
+  [steps]
+}
+
+fn time<E>(title: Str, build: fn(edit Program) -> List<Variable> fails E) {
+  start = Clock.monotonic()
+  var plan = Program()
+  reported = build(edit plan)
+  found = plan.run(reported)
+  took = (Clock.monotonic() - start).ms()
+  Console.print("{title}: {took} ms, {found.peak_states} states, {found.outcomes.size} outcomes")
+}
+
+fn main() {
+  time("3 genes, 10 generations", (edit plan) => line_breeding(edit plan, 3, 10))
+  time("5 genes, 10 generations", (edit plan) => line_breeding(edit plan, 5, 10))
+  time("a spawn of 2,000", (edit plan) => large_spawn(edit plan, 2000))
+  time("a million outcomes", (edit plan) => many_outcomes(edit plan, 6))
+  time("an uneven loop", (edit plan) => uneven_loop(edit plan, 1_000_000))
+}
