@@ -40,7 +40,7 @@ pub fn shares(weights: [Nat]) -> List<Fraction>? {
       and every i in 0..parts.size { parts[i].is_ratio(weights[i].value(), whole) }
   }
 
-  claim if result is some(parts) { add_up_to_one(parts, whole) }
+  claim if result is some(parts) { add_up_to_one(parts) }
 
   var total = Nat.zero()
   for at, weight in weights {
@@ -64,6 +64,7 @@ pub fn shares(weights: [Nat]) -> List<Fraction>? {
     parts.push(share)
   }
 
+  prove make_a_whole(parts, Denominator { value: whole })
   parts
 }
 
@@ -79,14 +80,23 @@ pub spec fn Fraction.is_ratio(self, top: Int, bottom: Int) -> Bool {
   @numerator.value() * bottom == top * @denominator.value()
 }
 
-// Every part can be written over the denominator `common`, and the numerators then add up to it.
-pub spec fn add_up_to_one(parts: [Fraction], common: Int) -> Bool {
-  common > 0
-    and (every part in parts { part.is_ratio(part.numerator_over(common), common) })
-    and parts.sum(part => part.numerator_over(common)) == common
+pub spec fn add_up_to_one(parts: [Fraction]) -> Bool {
+  any common: Denominator { make_a_whole(parts, common) }
 }
 
-pub spec fn Fraction.numerator_over(self, common: Int) -> Int {
+// Unlike a plain Int, this can have any size.
+spec data Denominator { value: Int }
+
+// Every part can be written over the common denominator, and the numerators then add up to it.
+spec fn make_a_whole(parts: [Fraction], common: Denominator) -> Bool {
+  common.value > 0
+    and (every part in parts {
+      part.is_ratio(part.numerator_over(common.value), common.value)
+    })
+    and parts.sum(part => part.numerator_over(common.value)) == common.value
+}
+
+spec fn Fraction.numerator_over(self, common: Int) -> Int {
   @numerator.value() * common / @denominator.value()
 }
 

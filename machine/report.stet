@@ -2,7 +2,7 @@
 
 import big { Nat }
 import ./formula { Symbol }
-import ./fraction { Fraction, shares }
+import ./fraction { Fraction, add_up_to_one, shares }
 import ./states { States }
 
 // One value for each variable that was asked about, in the same order.
@@ -17,6 +17,7 @@ pub type Odds {
   // The most states that the machine held at once.
   pub readonly peak_states: Int,
 }
+  claim add_up_to_one(@outcomes.map(outcome => outcome.chance))
 
 // Returns the chance of exactly these values, which is 0 if they can't happen.
 pub fn Odds.chance_of(self, values: [Int]) -> Fraction {
@@ -29,15 +30,35 @@ pub fn Odds.chance_of(self, values: [Int]) -> Fraction {
 
 // The states must have no variables left but the reported ones.
 pub fn report(take states: States, reported: [Symbol], peak_states: Int) -> Odds {
+  var tally = count_up(states, reported)
+  chances = shares(tally.weights) else panic("every state has some chance")
+  spec all_chances = chances
+  var outcomes = List<Outcome>()
+  for at, chance in take chances {
+    invariant outcomes.map(outcome => outcome.chance) == all_chances[..at]
+
+    outcomes.push(Outcome { values: tally.values[at].take(), chance })
+  }
+
+  prove outcomes.map(outcome => outcome.chance) == all_chances
+  Odds { outcomes, evidence: tally.evidence, peak_states }
+}
+
+// The outcomes in order, with a weight for each.
+data Tally { values: List<List<Int>>, weights: List<Nat>, evidence: Fraction }
+
+// This takes the states, so that their memory is free before the fractions need it.
+fn count_up(take states: States, reported: [Symbol]) -> Tally {
   states.merge()
   columns = reported.map(symbol => states.values(symbol.slot))
   var rows = List.filled_by(states.count(), row => (columns.map(column => column[row]), row))
   rows.sort()
 
-  weights = rows.map(((_, row)) => states.weights.numerator(row))
-  chances = shares(weights) else panic("every state has some chance")
-  var outcomes = List<Outcome>()
-  for at, (values, _) in take rows { outcomes.push(Outcome { values, chance: chances[at] }) }
-  evidence = Fraction(states.weights.total(), states.weights.denominator)
-  Odds { outcomes, evidence, peak_states }
+  var values = List<List<Int>>(), weights = List<Nat>()
+  for (row_values, row) in take rows {
+    values.push(row_values)
+    weights.push(states.weights.numerator(row))
+  }
+
+  Tally { values, weights, evidence: Fraction(states.weights.total(), states.weights.denominator) }
 }
