@@ -16,3 +16,22 @@
 4. If my observations can't all be true, I'm told so, and I get no odds.
 5. I never get an estimate. Overflow or too many states ends the run with an explanation.
 6. Fish that no longer matter cost nothing, so more generations don't multiply the states.
+
+## Other rules
+- Overflow or division by zero in any state ends the run, even if the value is never read or a later
+  observation would drop that state. The side of `then_else`, `and_also` or `or_else` that isn't
+  taken doesn't count, and nor does an option whose weight is 0.
+- Division rounds down, and `modulo` has the divisor's sign.
+- Weights are whole numbers that are fixed when the program is built. `choose` refuses a negative
+  one, or a list with no weight at all. For odds that depend on a variable, choose inside a branch.
+- Impossible observations are reported by the one that dropped the last state. An earlier one may be
+  the one that's wrong.
+- `max_states` counts a choice's states before they merge, together with those that are waiting on
+  another branch or after a loop.
+- `max_bits` applies to chances before they're scaled up for the observations. So very unlikely
+  observations can overflow, though the answer would be a short fraction.
+- `max_passes` is shared by all of a run's `repeat_while` loops. `repeat` doesn't count toward it.
+- A run is refused if a variable could be read outside the block that made it. So is one that uses
+  another program's variable, unless this program has one with the same name at the same position,
+  which can't be told from it.
+- If the closure that builds a block fails, none of that branch or loop is added.
