@@ -15,12 +15,11 @@ import ./machine/fraction
 import ./machine/machine
 import ./machine/report
 
-pub type StateLimit = machine.StateLimit
-
 pub trait Operand = formula.Operand
 pub type Formula = formula.Formula
 pub type Variable = formula.Variable
 pub type Limits = machine.Limits
+pub type StateLimit = machine.StateLimit
 pub type Odds = report.Odds
 pub type Outcome = report.Outcome
 pub type Fraction = fraction.Fraction

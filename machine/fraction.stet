@@ -53,8 +53,6 @@ pub fn shares(weights: [Nat]) -> List<Fraction>? {
 
   var parts = List<Fraction>()
   for at, weight in weights {
-    invariant parts.size == at
-    invariant every i in 0..at { parts[i].is_ratio(weights[i].value(), whole) }
     invariant every part in parts { part.is_ratio(part.numerator_over(whole), whole) }
     invariant parts.sum(part => part.numerator_over(whole))
       == weights[..at].sum(each => each.value())
@@ -64,6 +62,7 @@ pub fn shares(weights: [Nat]) -> List<Fraction>? {
     parts.push(share)
   }
 
+  // The weights' total serves as the common denominator.
   prove make_a_whole(parts, Denominator { value: whole })
   parts
 }

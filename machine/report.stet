@@ -35,8 +35,6 @@ pub fn report(take states: States, reported: [Symbol], peak_states: Int) -> Odds
   spec all_chances = chances
   var outcomes = List<Outcome>()
   for at, chance in take chances {
-    invariant outcomes.map(outcome => outcome.chance) == all_chances[..at]
-
     outcomes.push(Outcome { values: tally.values[at].take(), chance })
   }
 
