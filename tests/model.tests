@@ -73,11 +73,12 @@ fn follow(step: Step, trail: Trail) -> List<Trail> fails Fault {
         .filter(option => option.1 > 0)
         .map(((term, weight)) => changed(trail, target, term, ratio(u64(weight), total)))
     }
-    :observe(term) => if value(term, trail) != 0 { [trail] } else { [] }
-    :when_else(term, yes, no) => follow_all(if value(term, trail) != 0 { yes } else { no }, trail)
+    :observe(term) => if value(term, trail.values) != 0 { [trail] } else { [] }
+    :when_else(term, yes, no) =>
+      follow_all(if value(term, trail.values) != 0 { yes } else { no }, trail)
     :repeat(passes, body) => follow_all(body.repeat(passes), trail)
     :repeat_while(term, passes, body) => {
-      if passes == 0 or value(term, trail) == 0 { return [trail] }
+      if passes == 0 or value(term, trail.values) == 0 { return [trail] }
       follow_all(body + [Step.repeat_while(term, passes - 1, body)], trail)
     }
   }
@@ -85,21 +86,21 @@ fn follow(step: Step, trail: Trail) -> List<Trail> fails Fault {
 
 fn changed(trail: Trail, target: Size, term: Term, chance: Ratio) -> Trail fails Fault {
   var values = trail.values
-  values[target] = value(term, trail)
+  values[target] = value(term, trail.values)
   Trail { values, chance: trail.chance.times(chance) }
 }
 
-fn value(term: Term, trail: Trail) -> Int fails Fault {
+pub fn value(term: Term, values: [Int]) -> Int fails Fault {
   match term {
     :number(n) => n
-    :variable(index) => trail.values[index]
+    :variable(index) => values[index]
     :then_else(condition, yes, no) =>
-      value(if value(condition, trail) != 0 { yes } else { no }, trail)
+      value(if value(condition, values) != 0 { yes } else { no }, values)
     :pair(sign, left, right) => {
-      a = value(left, trail)
+      a = value(left, values)
       if sign == :and_also and a == 0 { return 0 }
       if sign == :or_else and a != 0 { return 1 }
-      Int.of(exactly(sign, a, value(right, trail))) else fail :overflow
+      Int.of(exactly(sign, a, value(right, values))) else fail :overflow
     }
   }
 }

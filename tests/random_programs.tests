@@ -2,6 +2,7 @@
 
 import odds { Formula, Limits, Odds, Program, Stopped, Variable }
 import random
+import ./census { states_needed }
 import ./model { Ratio, Sign, Step, Term, Trail, all_trails, ratio, variable_count }
 
 // `trails` is how many times more the paths may multiply, which keeps the plain version quick.
@@ -186,4 +187,33 @@ test "tight limits can stop a run, but never change its answer" (seed: u64, stat
 
   expect tight.outcomes == roomy.outcomes and tight.evidence == roomy.evidence
   expect tight.peak_states <= limits.max_states
+}
+
+// Returns how many states the program needs, or none if it has no odds.
+fn compare_states(seed: u64) -> Int? {
+  steps = made_up(seed)
+  asked = questions[seed % 4]
+  needed = states_needed(steps, asked) catch _ { return none }
+  found = run(steps, asked, Limits { max_states: needed }) catch Stopped(stopped) {
+    expect stopped.reason == :impossible
+    return none
+  }
+
+  expect found.peak_states == needed
+  expect run(steps, asked, Limits { max_states: needed - 1 }) fails Stopped {
+    reason: :too_many_states(needed, needed - 1),
+    ..,
+  }
+
+  needed
+}
+
+test "a run needs one state for each way that the variables that matter can be" (seed: u64) {
+  _ = compare_states(seed)
+}
+
+test "the made-up programs need many different numbers of states" {
+  set_time_limit(120s)
+  counts = List.filled_by(200, seed => compare_states(u64(seed))).filter_map(count => count)
+  expect counts.size > 100 and Set.of(counts).size > 15
 }
