@@ -4,9 +4,14 @@
 // numerator, and every sum of them, fits in as many 64-bit limbs as the denominator has. That lets
 // them lie side by side in one list, with the lowest limb of each first.
 
-import big { Nat }
-import u128
+must only panic explicitly
+
+part proofs/weights
+
+import big { Nat, limbs_value }
+import ./chance { Chance }
 import ./fraction { divide_exactly }
+import ./limbs as table { add_product, capacity, group_sum, is_table, numbers, push_scaled, scaled }
 
 pub type Row = u32
 
@@ -16,148 +21,289 @@ pub type Weights {
   // The length in bits that the denominator may reach before it's worth reducing again.
   reduce_past: Int = 64,
 }
+  claim is_table(@limbs, @denominator.limbs.size)
+  // There's a row, every row has some chance, and together they have no more than one.
+  claim are_chances(numbers(@limbs, @denominator.limbs.size), @denominator.value())
+
+spec fn are_chances(tops: [Int], bottom: Int) -> Bool {
+  tops.size > 0 and (every top in tops { top > 0 }) and 0 < tops.sum() <= bottom
+}
+
+// Each row's numerator.
+pub spec fn Weights.tops(self) -> [Int] { numbers(@limbs, @denominator.limbs.size) }
+
+pub spec fn Weights.bottom(self) -> Int { @denominator.value() }
+
+// The chance of all the rows together.
+pub spec fn Weights.mass(self) -> Chance { Chance { top: @tops().sum(), bottom: @bottom() } }
+
+// Whether the rows' chances are these numerators over this denominator.
+pub spec fn Weights.has_chances(self, tops: [Int], bottom: Int) -> Bool {
+  scaled(@tops(), bottom) == scaled(tops, @bottom())
+}
 
 // One row, whose chance is one.
-pub fn Weights.certain() -> Weights { Weights { limbs: [1], denominator: Nat.from_u64(1) } }
+pub fn Weights.certain() -> Weights {
+  claim result.tops() == [1] and result.bottom() == 1
 
-fn Weights.width(self) -> Int { @denominator.limbs.size }
+  one = Nat.from_u64(1)
+  proof {
+    fits_its_limbs(one)
+    table.narrow_numbers([1])
+  }
 
-pub fn Weights.count(self) -> Int { @limbs.size / @width() }
+  Weights { limbs: [1], denominator: one }
+}
 
-pub fn Weights.numerator(self, row: Int) -> Nat { Nat.from_limbs(@limbs.chunk(row, @width())) }
+fn Weights.width(self) -> Size { @denominator.limbs.size }
+
+pub fn Weights.count(self) -> Size {
+  claim result == @tops().size
+
+  @limbs.size / @width()
+}
+
+pub fn Weights.numerator(self, row: Size) -> Nat {
+  proved require row < @tops().size
+  claim result.value() == @tops()[row]
+
+  proof table.row_is_number(@limbs, @width(), row)
+  Nat.from_limbs(@limbs.chunk(row, @width()))
+}
 
 // Returns the sum of the numerators.
 pub fn Weights.total(self) -> Nat {
+  claim result.value() == @tops().sum()
+
   var sum = List.filled(@width(), u64(0))
-  for numerator in @limbs.chunks(@width()) { add_product(edit sum, numerator, 1) }
+  proof {
+    big.value_of_zeros(sum)
+    fits_its_limbs(@denominator)
+  }
+
+  for row in 0..@count() {
+    invariant limbs_value(sum) == @tops()[..row].sum()
+
+    proof table.row_is_number(@limbs, @width(), row)
+    prove @tops()[..row + 1].sum() <= @tops().sum()
+    add_product(edit sum, @limbs.chunk(row, @width()), 1)
+  }
+
   Nat.from_limbs(sum)
+}
+
+// Each numerator times the first share, then each times the second, and so on.
+pub spec fn split(tops: [Int], shares: [u64]) -> [Int] {
+  claim result.size == tops.size * shares.size and result.sum() == tops.sum() * shares.sum()
+
+  last = shares.last() else return []
+  split(tops, shares[..shares.size - 1]) + scaled(tops, last)
 }
 
 // Divides every row in proportion to `shares`. All the rows for the first share come first.
 pub fn Weights.fork(edit self, shares: [u64]) {
-  var total = Nat.zero()
-  for share in shares { total = total.add(Nat.from_u64(share)) }
-  if @denominator.mul(total).bit_length() > @reduce_past { @reduce() }
+  proved require shares.size > 0, every share in shares { share > 0 }
+  claim @has_chances(split((old self).tops(), shares), (old self).bottom() * shares.sum())
+  claim @mass().is_same_as((old self).mass())
 
-  var forked = Weights { ..self, limbs: [], denominator: @denominator.mul(total) }
-  forked.limbs.reserve(@count() * shares.size * forked.width())
-  for share in shares { forked.push_scaled(self, [share]) }
-  self = forked
+  var total = Nat.zero()
+  for at, share in shares {
+    invariant total.value() == shares[..at].sum()
+
+    total = total.add(Nat.from_u64(share))
+  }
+
+  if @denominator.mul(total).bit_length() > @reduce_past { @reduce() }
+  spec before = self
+
+  denominator = @denominator.mul(total)
+  width = denominator.limbs.size
+  proof product_has_room(@denominator, total, denominator)
+  var limbs = List<u64>()
+  limbs.reserve(table.table_size(table.table_size(@count(), shares.size), width))
+  for at, share in shares {
+    invariant is_table(limbs, width) and numbers(limbs, width) == split(@tops(), shares[..at])
+
+    prove limbs_value([share]) == share and share <= total.value()
+    proof products_fit(@tops(), @denominator.value(), share, denominator)
+    push_scaled(edit limbs, width, @limbs, @width(), [share])
+  }
+
+  proof splitting_keeps_chances(@tops(), @bottom(), shares)
+  self = Weights { ..self, limbs, denominator }
+  proof splitting_in_proportion(
+    before.tops(),
+    before.bottom(),
+    (old self).tops(),
+    (old self).bottom(),
+    shares,
+  )
 }
 
-// Adds the rows of `other` at the end. The two sets' chances mustn't add up to more than one.
+// Adds the rows of `other` at the end.
 pub fn Weights.append(edit self, other: Weights) {
+  spec own = old self
+  proved require @mass().plus(other.mass()).is_at_most_one()
+  claim @has_chances(
+    scaled(own.tops(), other.bottom()) + scaled(other.tops(), own.bottom()),
+    own.bottom() * other.bottom(),
+  )
+
   common = @denominator.gcd(other.denominator)
   own_factor = divide_exactly(other.denominator, common)
   other_factor = divide_exactly(@denominator, common)
-  if own_factor.to_u64() != 1 {
-    var scaled = Weights { ..self, limbs: [], denominator: @denominator.mul(own_factor) }
-    scaled.push_scaled(self, own_factor.limbs)
-    self = scaled
+  denominator = @denominator.mul(own_factor)
+  width = denominator.limbs.size
+  prove denominator.value() == other.bottom() * other_factor.value()
+  prove own_factor.value() > 0 and other_factor.value() > 0
+  proof {
+    product_has_room(@denominator, own_factor, denominator)
+    product_has_room(other.denominator, other_factor, denominator)
+    products_fit(own.tops(), own.bottom(), own_factor.value(), denominator)
+    products_fit(other.tops(), other.bottom(), other_factor.value(), denominator)
+    joining_keeps_chances(own, other, common.value(), own_factor.value(), other_factor.value())
+    denominator.equals_by_value(@denominator)
   }
 
-  @push_scaled(other, other_factor.limbs)
+  own_width = @width()
+  var limbs = @limbs.take()
+  if own_factor.to_u64() != 1 {
+    unscaled = limbs.take()
+    push_scaled(edit limbs, width, unscaled, own_width, own_factor.limbs)
+  }
+
+  prove is_table(limbs, width) and numbers(limbs, width) == scaled(own.tops(), own_factor.value())
+  push_scaled(edit limbs, width, other.limbs, other.width(), other_factor.limbs)
+  self = Weights { limbs, denominator, reduce_past: @reduce_past }
+}
+
+// Whether these are some of `count` rows, with none twice.
+pub spec fn are_rows(rows: [Row], count: Int) -> Bool {
+  (every row in rows { row < count }) and every j in 0..rows.size {
+    every i in 0..j { rows[i] != rows[j] }
+  }
 }
 
 // Returns just these rows.
 pub fn Weights.select(self, rows: [Row]) -> Weights {
-  width = @width()
-  if width == 1 {
-    return Weights { ..self, limbs: rows.map(row => @limbs[row]) }
-  }
+  proved require rows.size > 0, are_rows(rows, @tops().size)
+  claim result.tops() == rows.map(row => @tops()[row]) and result.bottom() == @bottom()
 
-  var limbs = List<u64>()
-  limbs.reserve(rows.size * width)
-  for row in rows { limbs.extend(@limbs.chunk(row, width)) }
+  limbs = table.select(@limbs, @width(), rows)
+  prove numbers(limbs, @width()) == rows.map(row => @tops()[row])
+  proof some_rows_weigh_less(@tops(), rows)
   Weights { ..self, limbs }
 }
 
 // Replaces the rows by `count` sums, with each row added to the one that `groups` names for it.
 pub fn Weights.add_up(edit self, groups: [Row], count: Size) {
-  require groups.size == @count()
-
-  width = @width()
-  var sums = List.filled(count * width, u64(0))
-  if width == 1 {
-    for row, group in groups { sums[group] += @limbs[row] }
-  } else {
-    for row, group in groups {
-      add_product(edit sums.chunk(group, width), @limbs.chunk(row, width), 1)
-    }
+  proved require groups.size == @tops().size, every group in groups { group < count }
+  proved require every group in 0..count {
+    any row in 0..groups.size { groups[row] == group }
   }
 
-  @limbs = sums
+  claim @bottom() == (old self).bottom() and @tops().size == count
+  claim every group, top in @tops() { top == group_sum((old self).tops(), groups, group) }
+
+  proof fits_its_limbs(@denominator)
+  prove every group in 0..count { group_sum(@tops(), groups, group) > 0 } by {
+    group_has_weight(@tops(), groups, group)
+  }
+
+  @limbs = table.add_up(@limbs, @width(), groups, count)
 }
 
 // Cancels every factor that the denominator shares with all the numerators.
 pub fn Weights.reduce(edit self) {
+  claim @has_chances((old self).tops(), (old self).bottom())
+
   if @width() == 1 { @reduce_narrow() } else { @reduce_wide() }
   @reduce_past = max(64, 2 * @denominator.bit_length())
 }
 
 fn Weights.reduce_narrow(edit self) {
-  var common = @denominator.limbs[0]
-  for numerator in @limbs {
-    if numerator % common != 0 { common = common.gcd(numerator) }
+  proved require @denominator.limbs.size == 1
+  claim @has_chances((old self).tops(), (old self).bottom())
+
+  proof table.narrow_numbers(@limbs)
+  whole = @denominator.limbs[0]
+  prove whole == @bottom()
+  var common = whole
+  for row, numerator in @limbs {
+    invariant common > 0 and whole % common == 0
+    invariant every k in 0..row { @limbs[k] % common == 0 }
+
+    if numerator % common != 0 {
+      smaller = common_factor(common, numerator)
+      proof factor_of_factor(whole, common, smaller)
+      prove every k in 0..row { @limbs[k] % smaller == 0 } by {
+        factor_of_factor(@limbs[k], common, smaller)
+      }
+
+      common = smaller
+    }
+
     if common == 1 { return }
   }
 
+  denominator = Nat.from_u64(whole / common)
   for edit numerator in @limbs { numerator /= common }
-  @denominator = Nat.from_u64(@denominator.limbs[0] / common)
+  proof {
+    fits_its_limbs(denominator)
+    table.narrow_numbers(@limbs)
+  }
+
+  prove denominator.limbs.size == 1
+  prove scaled(numbers(@limbs, 1), common) == (old self).tops()
+  proof cancelling(old self, numbers(@limbs, 1), denominator.value(), common)
+  @denominator = denominator
+}
+
+// std's `gcd` doesn't claim that its result divides both numbers.
+fn common_factor(first: u64, second: u64) -> u64 {
+  proved require first > 0
+  claim result > 0 and first % result == 0 and second % result == 0
+
+  var a = first, b = second
+  while b != 0 {
+    invariant a > 0 and euclid(a, b) == euclid(first, second)
+
+    (a, b) = (b, a % b)
+  }
+
+  proof euclid_divides(first, second)
+  a
 }
 
 fn Weights.reduce_wide(edit self) {
+  claim @has_chances((old self).tops(), (old self).bottom())
+
   var common = @denominator
   for row in 0..@count() {
     common = common.gcd(@numerator(row))
     if common.to_u64() == 1 { return }
   }
 
-  var reduced = Weights { limbs: [], denominator: divide_exactly(@denominator, common) }
+  denominator = divide_exactly(@denominator, common)
+  width = denominator.limbs.size
+  prove denominator.value() > 0
+  proof fits_its_limbs(denominator)
+  var limbs = List<u64>()
   for row in 0..@count() {
-    reduced.limbs.extend(divide_exactly(@numerator(row), common).low_limbs(reduced.width()))
+    invariant is_table(limbs, width) and numbers(limbs, width).size == row
+    invariant every k in 0..row { numbers(limbs, width)[k] * common.value() == @tops()[k] }
+
+    numerator = divide_exactly(@numerator(row), common)
+    prove @tops()[row] <= @bottom()
+    prove numerator.value() <= denominator.value()
+    padded = numerator.low_limbs(width)
+    proof big.limb_place_value(width)
+    prove limbs_value(padded) == numerator.value()
+    proof table.one_more_row(limbs, padded)
+    limbs.extend(padded)
   }
 
-  self = reduced
-}
-
-// Adds a row for each of `source`'s, with its numerator multiplied by the limbs in `factor`.
-fn Weights.push_scaled(edit self, source: Weights, factor: [u64]) {
-  width = @width()
-  source_width = source.width()
-  start = @limbs.size
-  @limbs.grow_by(source.count() * width, 0)
-  edit added = @limbs[start..]
-  if width == 1 {
-    for row, numerator in source.limbs { added[row] = numerator * factor[0] }
-    return
-  }
-
-  for row in 0..source.count() {
-    edit product = added.chunk(row, width)
-    for place, limb in factor {
-      add_product(edit product[place..], source.limbs.chunk(row, source_width), limb)
-    }
-  }
-}
-
-// Adds `number` times `factor` to `sum`.
-fn add_product(edit sum: [u64], number: [u64], factor: u64) {
-  require number.size <= sum.size
-
-  var carry: u64 = 0
-  for at, limb in number {
-    product = u128.mul_wide(limb, factor)
-    low = product.low +% carry
-    total = sum[at] +% low
-    carry = product.high + u64(low < carry) + u64(total < low)
-    sum[at] = total
-  }
-
-  for edit limb in sum[number.size..] {
-    limb = limb +% carry
-    carry = u64(limb < carry)
-  }
-
-  if carry != 0 { panic("a chance is never more than one") }
+  prove scaled(numbers(limbs, width), common.value()) == @tops()
+  proof cancelling(self, numbers(limbs, width), denominator.value(), common.value())
+  self = Weights { limbs, denominator }
 }

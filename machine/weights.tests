@@ -36,13 +36,6 @@ test "choices that have been merged away don't lengthen the denominator" {
   expect weights.shown() == "1"
 }
 
-test "a carry runs through limbs that are all ones" {
-  ones = u64.max_value()
-  var sum: List<u64> = [ones, ones, ones, 0]
-  add_product(edit sum, [ones, ones], ones)
-  expect sum == [0, ones, ones - 1, 1]
-}
-
 type Share = u64 where it > 0
 
 // Each step forks the two halves of the rows in its own way, joins them, and adds them up to four.

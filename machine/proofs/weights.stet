@@ -1,0 +1,155 @@
+part of weights
+
+// A number needs all of its limbs, and no more.
+proof fn fits_its_limbs(number: Nat) {
+  require number.value() > 0
+  claim number.limbs.size > 0
+  claim capacity(number.limbs.size - 1) <= number.value() < capacity(number.limbs.size)
+  claim (number.limbs.size == 1) == (number.value() < 1 << 64)
+
+  big.value_upper_bound(number.limbs)
+  big.prefix_value_step(number.limbs, number.limbs.size - 1)
+  prove capacity(1) == 1 << 64
+  if number.limbs.size > 1 { capacity_grows(1, number.limbs.size - 1) }
+}
+
+proof fn capacity_grows(narrow: Int, wide: Int) {
+  require 0 <= narrow <= wide
+  claim capacity(narrow) <= capacity(wide)
+
+  big.place_value_of_sum(2 * narrow, 2 * (wide - narrow))
+}
+
+proof fn product_has_room(a: Nat, b: Nat, product: Nat) {
+  require a.value() > 0, b.value() > 0, product.value() == a.value() * b.value()
+  claim b.limbs.size > 0 and a.limbs.size + b.limbs.size - 1 <= product.limbs.size
+
+  fits_its_limbs(a)
+  fits_its_limbs(b)
+  fits_its_limbs(product)
+  big.place_value_of_sum(2 * (a.limbs.size - 1), 2 * (b.limbs.size - 1))
+  prove capacity(a.limbs.size + b.limbs.size - 2) <= product.value()
+  if product.limbs.size <= a.limbs.size + b.limbs.size - 2 {
+    capacity_grows(product.limbs.size, a.limbs.size + b.limbs.size - 2)
+  }
+}
+
+proof fn products_fit(tops: [Int], bottom: Int, factor: Int, denominator: Nat) {
+  require are_chances(tops, bottom), factor > 0, bottom * factor <= denominator.value()
+  claim every top in tops { top * factor < capacity(denominator.limbs.size) } by {
+    prove top <= tops.sum()
+    fits_its_limbs(denominator)
+  }
+}
+
+proof fn splitting_keeps_chances(tops: [Int], bottom: Int, shares: [u64]) {
+  require are_chances(tops, bottom), shares.size > 0, every share in shares { share > 0 }
+  claim are_chances(split(tops, shares), bottom * shares.sum())
+
+  if shares.size > 1 {
+    splitting_keeps_chances(tops, bottom, shares[..shares.size - 1])
+  }
+}
+
+proof fn splitting_in_proportion(a: [Int], a_bottom: Int, b: [Int], b_bottom: Int, shares: [u64]) {
+  require scaled(a, b_bottom) == scaled(b, a_bottom)
+  claim scaled(split(a, shares), b_bottom * shares.sum())
+    == scaled(split(b, shares), a_bottom * shares.sum())
+  claim split(a, shares).sum() * b_bottom == b.sum() * (a_bottom * shares.sum())
+
+  splitting_scaled(a, b_bottom, shares)
+  splitting_scaled(b, a_bottom, shares)
+  scaling_twice(split(a, shares), b_bottom, shares.sum())
+  scaling_twice(split(b, shares), a_bottom, shares.sum())
+}
+
+proof fn scaling_twice(items: [Int], first: Int, second: Int) {
+  claim scaled(scaled(items, first), second) == scaled(items, first * second)
+}
+
+proof fn scaling_joined(a: [Int], b: [Int], factor: Int) {
+  claim scaled(a + b, factor) == scaled(a, factor) + scaled(b, factor)
+}
+
+proof fn splitting_scaled(tops: [Int], factor: Int, shares: [u64]) {
+  claim split(scaled(tops, factor), shares) == scaled(split(tops, shares), factor)
+
+  if shares.last() is some(last) {
+    splitting_scaled(tops, factor, shares[..shares.size - 1])
+    scaling_twice(tops, factor, last)
+    scaling_twice(tops, last, factor)
+    scaling_joined(split(tops, shares[..shares.size - 1]), scaled(tops, last), factor)
+  }
+}
+
+proof fn joining_keeps_chances(a: Weights, b: Weights, common: Int, a_factor: Int, b_factor: Int) {
+  require a.mass().plus(b.mass()).is_at_most_one(), common > 0, a_factor > 0, b_factor > 0
+  require a_factor * common == b.bottom(), b_factor * common == a.bottom()
+
+  spec tops = scaled(a.tops(), a_factor) + scaled(b.tops(), b_factor)
+  spec bottom = a.bottom() * a_factor
+  claim are_chances(tops, bottom)
+  claim scaled(tops, a.bottom() * b.bottom())
+    == scaled(scaled(a.tops(), b.bottom()) + scaled(b.tops(), a.bottom()), bottom)
+
+  scaling_joined(scaled(a.tops(), a_factor), scaled(b.tops(), b_factor), common)
+  scaling_twice(a.tops(), a_factor, common)
+  scaling_twice(b.tops(), b_factor, common)
+  prove scaled(tops, common) == scaled(a.tops(), b.bottom()) + scaled(b.tops(), a.bottom())
+  prove common * bottom == a.bottom() * b.bottom()
+  scaling_twice(tops, common, bottom)
+  prove tops.sum() * common <= common * bottom
+}
+
+proof fn some_rows_weigh_less(tops: [Int], rows: [Row]) {
+  require are_rows(rows, tops.size), every top in tops { top >= 0 }
+  decreases rows.size
+  claim rows.map(row => tops[row]).sum() <= tops.sum()
+
+  if rows.last() is some(last) {
+    earlier = rows[..rows.size - 1]
+    rest = tops.with_item_at(last, 0)
+    some_rows_weigh_less(rest, earlier)
+    prove rows.map(row => tops[row]) == earlier.map(row => rest[row]) + [tops[last]]
+  }
+}
+
+proof fn group_has_weight(tops: [Int], groups: [Row], group: Int) {
+  require groups.size == tops.size, every top in tops { top > 0 }
+  require any row in 0..groups.size { groups[row] == group }
+  claim group_sum(tops, groups, group) > 0
+}
+
+proof fn cancelling(weights: Weights, tops: [Int], bottom: Int, common: Int) {
+  require common > 0, scaled(tops, common) == weights.tops(), bottom * common == weights.bottom()
+  claim are_chances(tops, bottom)
+  claim scaled(tops, weights.bottom()) == scaled(weights.tops(), bottom)
+
+  scaling_twice(tops, common, bottom)
+}
+
+proof fn factor_of_factor(number: Int, factor: Int, smaller: Int) {
+  require number >= 0, factor > 0, smaller > 0, number % factor == 0, factor % smaller == 0
+  claim number % smaller == 0
+
+  prove number == number / factor * (factor / smaller) * smaller
+}
+
+spec fn euclid(a: Int, b: Int) -> Int {
+  require a >= 0, b >= 0
+  decreases b
+
+  if b == 0 { a } else { euclid(b, a % b) }
+}
+
+proof fn euclid_divides(a: Int, b: Int) {
+  require a > 0, b >= 0
+  decreases b
+  claim euclid(a, b) > 0 and a % euclid(a, b) == 0 and b % euclid(a, b) == 0
+
+  if b > 0 {
+    euclid_divides(b, a % b)
+    common = euclid(a, b)
+    prove a == (a / b * (b / common) + a % b / common) * common
+  }
+}
