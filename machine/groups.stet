@@ -41,7 +41,8 @@ pub spec fn is_grouping(
 }
 
 pub fn find_groups(columns: [[u64]], count: Size) -> Groups {
-  require 0 < count <= max_rows, columns.all(column => column.size == count)
+  require 0 < count <= max_rows
+  proved require every column in columns { column.size == count }
   claim result.group_of_row.size == count and result.first_rows.size <= count
   claim is_grouping(columns, count, result.group_of_row, result.first_rows)
   claim terminates
@@ -134,7 +135,8 @@ spec fn is_found(table: [Row], row: Int, start: Int, end: Int) -> Bool {
 
 // Returns a hash of each row that's `bits` long.
 simd fn starting_places(columns: [[u64]], count: Size, bits: Int) -> List<u32> {
-  require 1 <= bits <= 32, columns.all(column => column.size == count)
+  require 1 <= bits <= 32
+  proved require every column in columns { column.size == count }
   claim result.size == count and every place in result { place < 1 << bits }
   claim every a in 0..count {
     every b in 0..count {

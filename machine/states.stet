@@ -4,15 +4,29 @@
 // need, so an allele takes one, and a loop counter that's the same in every state takes none. Bits
 // that no variable has are always zero, so two states are identical exactly when their words are.
 
-import ./groups { find_groups }
-import ./weights { Row, Weights }
+must only panic explicitly
+
+part proofs/states
+
+import ./chance { Chance }
+import ./groups { Groups, find_groups, is_grouping, max_rows }
+import ./limbs { group_sum, scaled }
+import ./weights { Row, Weights, are_rows, split }
 
 // A variable's number.
 pub type Slot = Size
 
 // Where a variable is kept. Its value is `base` plus the bits under `mask << shift` in that word.
 type Field { base: Int, mask: u64 = 0, word: Size = 0, shift: Shift = 0 }
+  claim ((@mask <<% @shift) >> @shift) == @mask
+
 type Shift = Int where 0 <= it < 64
+
+fn Field.bits(self) -> u64 { @mask <<% @shift }
+
+inline fn Field.unpack(self, word: u64) -> Int { @base +% Int.wrap((word >> @shift) & @mask) }
+
+inline fn Field.pack(self, value: Int) -> u64 { u64.wrap(value -% @base) <<% @shift }
 
 // One word of every state, and the bits of it that variables have.
 type Column { used: u64, words: List<u64> }
@@ -24,143 +38,414 @@ pub type States {
   // While this is false, the rows are known to differ, and merging has nothing to do.
   may_repeat: Bool = false,
 }
+  claim @weights.tops().size <= max_rows
+  claim is_layout(@fields, usage(@columns))
+  claim every column in @columns { column.is_tidy(@weights.tops().size) }
+  claim @may_repeat or rows_differ(@fields, @columns, @weights.tops().size)
 
-// The one state that a program starts in, which has no variables.
-pub fn States.start() -> States {
-  States { fields: Map(), columns: [], weights: Weights.certain() }
+pub spec fn States.size(self) -> Int { @weights.tops().size }
+
+pub spec fn States.has(self, slot: Int) -> Bool { @fields.has(slot) }
+
+// A variable's value in one state. It's 0 if there's no such variable.
+pub spec fn States.value(self, slot: Int, row: Int) -> Int {
+  value_in(@fields, @columns, slot, row)
 }
 
-pub fn States.count(self) -> Int { @weights.count() }
+pub spec fn States.has_variables_of(self, other: States) -> Bool {
+  every slot: Slot { @has(slot) == other.has(slot) }
+}
 
-// Fills `values` with a variable's value in each row, beginning with the row `first`.
-pub simd fn States.load(self, slot: Slot, first: Size, edit values: [Int]) {
-  field = @fields[slot]
-  if field.mask == 0 { return values.fill(field.base) }
-  words = @columns[field.word].words[first..first + values.size]
-  for at, word in words {
-    values[at] = field.base +% Int.wrap((word >> field.shift) & field.mask)
+// Whether any two states differ in some variable.
+pub spec fn States.all_differ(self) -> Bool { rows_differ(@fields, @columns, @size()) }
+
+// Whether the states are those of `other`, with the same chances, apart from this variable.
+pub spec fn States.is_same_apart_from(self, other: States, changed: Slot) -> Bool {
+  @weights == other.weights and every slot: Slot {
+    slot == changed
+      or (@has(slot) == other.has(slot)
+        and every row in 0..@size() { @value(slot, row) == other.value(slot, row) })
   }
 }
 
+// Something to ask the chance of: that each of these variables has the value beside it. With no
+// variables, it's true of every state.
+pub spec data Event { facts: List<(Slot, Int)> }
+
+pub spec fn anything() -> Event { Event { facts: [] } }
+
+pub spec fn States.is_in(self, event: Event, row: Int) -> Bool {
+  every fact in event.facts { @value(fact.0, row) == fact.1 }
+}
+
+// The sum of the chances of the states in which the event is true.
+pub spec fn States.chance_of(self, event: Event) -> Chance {
+  Chance { top: marked_sum(@weights.tops(), @marks(event)), bottom: @weights.bottom() }
+}
+
+spec fn States.marks(self, event: Event) -> [Bool] {
+  opaque
+
+  claim result.size == @size() and every row, mark in result { mark == @is_in(event, row) }
+
+  range_list(0, @size()).map(row => @is_in(event, row))
+}
+
+// The one state that a program starts in, which has no variables.
+pub fn States.start() -> States {
+  claim result.weights.tops() == [1] and result.weights.bottom() == 1
+  claim every slot: Slot { not result.has(slot) }
+
+  prove is_layout(Map<Slot, Field>(), [])
+  States { fields: Map(), columns: [], weights: Weights.certain() }
+}
+
+pub fn States.count(self) -> Size {
+  claim result == @size() and 0 < result <= max_rows
+
+  @weights.count()
+}
+
+// Fills `values` with a variable's value in each row, beginning with the row `first`.
+pub simd fn States.load(self, slot: Slot, first: Size, edit values: [Int]) {
+  proved require @has(slot), first + values.size <= @size()
+  claim every at, value in values { value == @value(slot, first + at) }
+
+  proof field_has_its_bits(@fields, usage(@columns), slot)
+  field = @fields[slot]
+  if field.mask == 0 { return values.fill(field.base) }
+  words = @columns[field.word].words[first..first + values.size]
+  for at, word in words { values[at] = field.unpack(word) }
+}
+
 pub fn States.values(self, slot: Slot) -> List<Int> {
+  proved require @has(slot)
+  claim result.size == @size() and every row, value in result { value == @value(slot, row) }
+
   var values = List.filled(@count(), 0)
   @load(slot, 0, edit values)
   values
 }
 
 // Gives a variable a value in each row.
-pub simd fn States.store(edit self, slot: Slot, values: [Int]) {
-  require values.size == @count(), values.size > 0
+pub fn States.store(edit self, slot: Slot, values: [Int]) {
+  proved require values.size == @size()
+  claim @has(slot) and every row, value in values { @value(slot, row) == value }
+  claim @is_same_apart_from(old self, slot)
 
   @clear(slot)
+  spec before = self
+  (low, high) = range_of(values)
+
+  // The distance between two Ints may not fit in an Int, but it always fits in a u64.
+  field = find_gap(@columns, low, mask_for(u64.wrap(high -% low)))
+  prove every value in values { field.can_hold(value) } by { distance_fits(field, high, value) }
+  if field.mask != 0 {
+    if field.word == @columns.size {
+      @columns.push(Column { used: 0, words: List.filled(values.size, u64(0)) })
+    }
+
+    @columns[field.word].add(field, values)
+  }
+
+  @fields[slot] = field
+  proof adding_a_field(before, slot, @fields, @columns, values)
+}
+
+simd fn range_of(values: [Int]) -> (Int, Int) {
+  proved require values.size > 0
+  claim every value in values { result.0 <= value <= result.1 }
+
   var low = values[0], high = values[0]
   for value in values {
     low = min(low, value)
     high = max(high, value)
   }
 
-  // The distance between two Ints may not fit in an Int, but it always fits in a u64.
-  field = @allocate(low, u64.wrap(high -% low).bit_width())
-  @fields[slot] = field
-  if field.mask == 0 { return }
-  edit words = @columns[field.word].words[..values.size]
-  for at, value in values { words[at] |= u64.wrap(value -% low) <<% field.shift }
+  (low, high)
 }
 
-// Forgets a variable, if the states have it.
-pub simd fn States.clear(edit self, slot: Slot) {
-  field = @fields.swap_remove(slot) else return
-  if field.mask == 0 { return }
-  edit column = @columns[field.word]
-  others = ~(field.mask << field.shift)
-  column.used &= others
-  @may_repeat = true
-  for edit word in column.words { word &= others }
-  while @columns.last()?.used == 0 { @columns.pop() }
+// Returns as few low bits as hold every number up to this one.
+fn mask_for(most: u64) -> u64 {
+  claim most <= result and (result & (result +% 1)) == 0
+
+  if most == 0 { 0 } else { u64.max_value() >> (64 - most.bit_width()) }
 }
 
-// Takes the first gap of this many bits, in a new word if there's none.
-fn States.allocate(edit self, base: Int, bits: Int) -> Field {
-  require 0 <= bits <= 64
+// Finds the first gap for the mask's bits, in a new word if there's none.
+fn find_gap(columns: [Column], base: Int, mask: u64) -> Field {
+  claim result.base == base and result.mask == mask and result.word <= columns.size
+  claim mask == 0 or result.word == columns.size or (columns[result.word].used & result.bits()) == 0
 
-  if bits == 0 { return Field { base } }
-  mask = u64.max_value() >> (64 - bits)
-  for word in 0..@columns.size {
-    for shift in 0..=64 - bits {
-      if (@columns[word].used & (mask << shift)) == 0 {
-        @columns[word].used |= mask << shift
-        return Field { base, mask, word, shift }
-      }
+  if mask == 0 { return Field { base } }
+  for word, column in columns {
+    for shift in 0..=64 - mask.bit_width() {
+      if (column.used & (mask <<% shift)) == 0 { return Field { base, mask, word, shift } }
     }
   }
 
-  @columns.push(Column { used: mask, words: List.filled(@count(), u64(0)) })
-  Field { base, mask, word: @columns.size - 1 }
+  Field { base, mask, word: columns.size }
+}
+
+simd fn Column.add(edit self, field: Field, values: [Int]) {
+  require values.size == @words.size
+  claim @is_filled_in(old self, field, values)
+
+  @used |= field.bits()
+  for row, value in values { @words[row] |= field.pack(value) }
+}
+
+// Forgets a variable, if the states have it.
+pub fn States.clear(edit self, slot: Slot) {
+  claim not @has(slot) and @is_same_apart_from(old self, slot)
+  claim every other: Slot {
+    other == slot or @fields.get(other) == (old self).fields.get(other)
+  }
+
+  field = @fields.swap_remove(slot) else return
+  if field.mask != 0 {
+    proof field_has_its_bits((old self).fields, usage(@columns), slot)
+    @columns[field.word].remove(field)
+    @may_repeat = true
+    spec cleared = @columns
+    while @columns.last()?.used == 0 {
+      invariant @columns.is_prefix_of(cleared)
+      invariant every word in @columns.size..cleared.size { cleared[word].used == 0 }
+
+      @columns.pop()
+    }
+
+    proof removing_a_field(old self, slot, @fields, cleared, @columns)
+  } else {
+    proof removing_a_constant(old self, slot, @fields)
+  }
+}
+
+simd fn Column.remove(edit self, field: Field) {
+  claim @is_emptied(old self, field)
+
+  others = ~field.bits()
+  @used &= others
+  for edit word in @words { word &= others }
 }
 
 // Splits every state in proportion to `shares`, and sets a variable in each of the new ones.
 // `values` has its value in all the rows for the first share, then in those for the second, and so
 // on.
 pub fn States.fork(edit self, shares: [u64], slot: Slot, values: [Int]) {
-  require values.size == @count() * shares.size
-
-  @clear(slot)
-  count = @count()
-  if not (values.size - count).all_below(at => values[at] < values[at + count]) {
-    @may_repeat = true
+  spec was = old self
+  proved require shares.size > 0, every share in shares { share > 0 }
+  proved require values.size == @size() * shares.size, values.size <= max_rows
+  claim @size() == values.size
+  claim @weights.has_chances(split(was.weights.tops(), shares), was.weights.bottom() * shares.sum())
+  claim @weights.mass().is_same_as(was.weights.mass())
+  claim @has(slot) and every row, value in values { @value(slot, row) == value }
+  claim every other: Slot {
+    other == slot
+      or (@has(other) == was.has(other)
+        and every row in 0..@size() { @value(other, row) == was.value(other, row % was.size()) })
   }
 
-  for edit column in @columns { column.words = column.words.repeat(shares.size) }
-  @weights.fork(shares)
+  @clear(slot)
+  spec before = self
+  count = @count()
+  will_differ =
+    not @may_repeat and (values.size - count).all_below(at => values[at] < values[at + count])
+
+  @repeat(shares)
   @store(slot, values)
+  prove if will_differ { @all_differ() } by { options_tell_apart(before, self, slot, values) }
+  @may_repeat = not will_differ
+}
+
+// Makes a copy of every state for each share.
+fn States.repeat(edit self, shares: [u64]) {
+  spec was = old self
+  proved require shares.size > 0, every share in shares { share > 0 }
+  proved require @size() * shares.size <= max_rows
+  claim @size() == was.size() * shares.size and @has_variables_of(was)
+  claim @weights.has_chances(split(was.weights.tops(), shares), was.weights.bottom() * shares.sum())
+  claim @weights.mass().is_same_as(was.weights.mass())
+  claim every slot: Slot {
+    every row in 0..@size() { @value(slot, row) == was.value(slot, row % was.size()) }
+  }
+
+  for at in 0..@columns.size {
+    invariant every word in 0..at { @columns[word].is_repeat_of(was.columns[word], shares.size) }
+    invariant every word in at..@columns.size { @columns[word] == was.columns[word] }
+
+    proof repeating(@columns[at].words, shares.size)
+    @columns[at].words = @columns[at].words.repeat(shares.size)
+  }
+
+  @weights.fork(shares)
+  @may_repeat = true
+  prove @weights.tops().size == was.size() * shares.size
+  proof repeating_columns(was, @columns, shares.size)
 }
 
 // Returns just these rows.
 pub fn States.select(self, rows: [Row]) -> States {
-  States {
-    fields: @fields,
-    columns: @columns.map(column => column.select(rows)),
-    weights: @weights.select(rows),
-    may_repeat: @may_repeat,
+  proved require rows.size > 0, are_rows(rows, @size())
+  claim result.has_variables_of(self)
+  claim result.weights.tops() == rows.map(row => @weights.tops()[row])
+  claim result.weights.bottom() == @weights.bottom()
+  claim every slot: Slot {
+    every at, row in rows { result.value(slot, at) == @value(slot, row) }
   }
+
+  columns = select_rows(@columns, rows)
+  proof {
+    selecting(self, columns, rows)
+    pigeonhole_in_range(rows, row => row, 0, @size())
+  }
+
+  States { fields: @fields, columns, weights: @weights.select(rows), may_repeat: @may_repeat }
 }
 
-fn Column.select(self, rows: [Row]) -> Column {
-  Column { used: @used, words: rows.map(row => @words[row]) }
+fn select_rows(columns: [Column], rows: [Row]) -> List<Column> {
+  proved require every column in columns {
+    every row in rows { row < column.words.size }
+  }
+
+  claim is_selection(result, columns, rows)
+
+  columns.map(column => Column { used: column.used, words: rows.map(row => column.words[row]) })
 }
 
 // Adds the rows of `other`, which has the same variables.
 pub fn States.append(edit self, take other: States) {
-  require @fields.size == other.fields.size
+  spec was = old self
+  proved require @has_variables_of(other), @size() + other.size() <= max_rows
+  proved require @weights.mass().plus(other.weights.mass()).is_at_most_one()
+  claim @has_variables_of(was) and @size() == was.size() + other.size()
+
+  // Where two branches meet, the chance of anything is the sum of its chances in each.
+  claim every event: Event {
+    @chance_of(event).is_same_as(was.chance_of(event).plus(other.chance_of(event)))
+  }
+
+  spec added = other
 
   // A variable that the two sets keep differently is taken out, and stored again at the end.
-  var moved = List<(Slot, List<Int>)>()
-  for slot, field in copy @fields {
-    if field != other.fields[slot] {
-      moved.push((slot, @values(slot) + other.values(slot)))
-      @clear(slot)
-      other.clear(slot)
+  moved = @fields.keys().filter(slot => @fields.get(slot) != other.fields.get(slot))
+  var columns = List<List<Int>>()
+  for at, slot in moved {
+    invariant columns.size == at
+    invariant every k in 0..at { are_joined_values(columns[k], was, added, moved[k]) }
+
+    columns.push(@values(slot) + other.values(slot))
+  }
+
+  @clear_all(moved)
+  other.clear_all(moved)
+  @append_packed(other)
+  for at, slot in moved {
+    invariant @weights.is_join_of(was.weights, added.weights)
+    invariant every each: Slot { @has(each) == (was.has(each) and not moved[at..].has(each)) }
+    invariant every each: Slot { not @has(each) or @joins_values(was, added, each) }
+
+    @store(slot, columns[at])
+  }
+
+  prove every event: Event {
+    @chance_of(event).is_same_as(was.chance_of(event).plus(added.chance_of(event)))
+  } by {
+    joining_adds_chances(self, was, added, event)
+  }
+}
+
+// Forgets these variables.
+pub fn States.clear_all(edit self, slots: [Slot]) {
+  spec was = old self
+  claim @weights == was.weights
+  claim every slot: Slot { @has(slot) == (was.has(slot) and not slots.has(slot)) }
+  claim every slot: Slot {
+    if @has(slot) {
+      @fields.get(slot) == was.fields.get(slot)
+        and every row in 0..@size() { @value(slot, row) == was.value(slot, row) }
     }
   }
 
-  for word, column in other.columns { @columns[word].words.extend(column.words) }
+  for at, cleared in slots {
+    invariant @weights == was.weights
+    invariant every slot: Slot { @has(slot) == (was.has(slot) and not slots[..at].has(slot)) }
+    invariant every slot: Slot {
+      if @has(slot) {
+        @fields.get(slot) == was.fields.get(slot)
+          and every row in 0..@size() { @value(slot, row) == was.value(slot, row) }
+      }
+    }
+
+    @clear(cleared)
+  }
+}
+
+// Adds the rows of `other`, which keeps every variable in the same bits.
+fn States.append_packed(edit self, other: States) {
+  spec was = old self
+  proved require every slot: Slot { @fields.get(slot) == other.fields.get(slot) }
+  proved require @size() + other.size() <= max_rows
+  proved require @weights.mass().plus(other.weights.mass()).is_at_most_one()
+  claim @has_variables_of(was) and @weights.is_join_of(was.weights, other.weights)
+  claim every slot: Slot { @joins_values(was, other, slot) }
+
+  proof layout_follows_fields(self, other)
+  for at, column in other.columns {
+    invariant every word in 0..at {
+      @columns[word].is_join_of(was.columns[word], other.columns[word])
+    }
+
+    invariant every word in at..@columns.size { @columns[word] == was.columns[word] }
+
+    @columns[at].words.extend(column.words)
+  }
+
   @weights.append(other.weights)
   @may_repeat = true
-  for (slot, values) in moved { @store(slot, values) }
+  prove @weights.tops().size == was.size() + other.size()
+  proof joining_columns(was, other, @columns)
 }
 
 // Replaces the states that are identical by one, which has the sum of their chances.
 pub fn States.merge(edit self) {
+  spec was = old self
+
+  // Merging never alters the chance of anything, and it leaves no two states the same.
+  claim every event: Event { @chance_of(event) == was.chance_of(event) }
+  claim @all_differ()
+  claim @has_variables_of(was) and @size() <= was.size()
+
   if not @may_repeat { return }
-  @may_repeat = false
-  groups = find_groups(@columns.map(column => column.words[..]), @count())
-  if groups.first_rows.size == @count() { return }
-  for edit column in @columns { column = column.select(groups.first_rows) }
-  @weights.add_up(groups.group_of_row, groups.first_rows.size)
+  words = @columns.map(column => column.words[..])
+  groups = find_groups(words, @count())
+  proof grouping(was, words, groups)
+  if groups.first_rows.size < @count() {
+    @columns = select_rows(@columns, groups.first_rows)
+    @weights.add_up(groups.group_of_row, groups.first_rows.size)
+    proof selecting(was, @columns, groups.first_rows)
+    @may_repeat = false
+    prove every event: Event { @chance_of(event) == was.chance_of(event) } by {
+      merging_keeps_chances(self, was, groups, event)
+    }
+  } else {
+    @may_repeat = false
+    prove every event: Event { @marks(event) == was.marks(event) }
+  }
 }
 
 // Makes the chances' denominator as short as it can be.
 pub fn States.reduce(edit self) {
+  spec was = old self
+  claim every event: Event { @chance_of(event).is_same_as(was.chance_of(event)) }
+  claim @has_variables_of(was) and @size() <= was.size()
+
   @merge()
+  spec merged = self
   @weights.reduce()
+  prove @weights.tops().size == merged.size()
+  prove every event: Event { @chance_of(event).is_same_as(merged.chance_of(event)) } by {
+    prove @marks(event) == merged.marks(event)
+    marked_in_proportion(@weights, merged.weights.tops(), merged.weights.bottom(), @marks(event))
+  }
 }

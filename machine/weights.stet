@@ -140,14 +140,19 @@ pub fn Weights.fork(edit self, shares: [u64]) {
   )
 }
 
+// Whether the rows' chances are those of `first`, and then those of `second`.
+pub spec fn Weights.is_join_of(self, first: Weights, second: Weights) -> Bool {
+  @has_chances(
+    scaled(first.tops(), second.bottom()) + scaled(second.tops(), first.bottom()),
+    first.bottom() * second.bottom(),
+  )
+}
+
 // Adds the rows of `other` at the end.
 pub fn Weights.append(edit self, other: Weights) {
   spec own = old self
   proved require @mass().plus(other.mass()).is_at_most_one()
-  claim @has_chances(
-    scaled(own.tops(), other.bottom()) + scaled(other.tops(), own.bottom()),
-    own.bottom() * other.bottom(),
-  )
+  claim @is_join_of(own, other)
 
   common = @denominator.gcd(other.denominator)
   own_factor = divide_exactly(other.denominator, common)
