@@ -3,9 +3,11 @@
 // Each op runs on a batch of states at once, one in each lane, so it's decoded once for the batch
 // and its loop is a tight one. Values on the stack never become part of a state.
 
+must only panic explicitly
+
 import ./failures { Reason }
-import ./formula { Formula, Op, Operator }
-import ./states { States }
+import ./formula { Formula, Op, Operator, formulas_run_cleanly, runs_cleanly, shape_at }
+import ./states { Slot, States }
 
 // This many keeps a stack of ordinary depth in the fastest cache.
 const batch_size = 256
@@ -16,19 +18,44 @@ data Side { condition_at: Int, is_taken_if: Bool }
 
 // Adds the formula's value in each state to `values`.
 pub fn evaluate(formula: Formula, states: States, edit values: List<Int>) fails Reason {
+  proved require can_evaluate(formula, states)
+  claim if succeeds { values.size == old values.size + states.size() }
+
+  // Only a fault in some state's arithmetic can stop it.
+  claim if fails reason { reason is :value_overflow | :division_by_zero }
+
+  proof formulas_run_cleanly(formula)
   count = states.count()
-  var stack = List.filled(greatest_depth(formula.code) * min(count, batch_size), 0)
+  depth = greatest_depth(formula.code)
+  var stack = List.filled(depth * min(count, batch_size), 0)
   values.reserve(count)
   for first in 0..count by batch_size {
+    invariant values.size == old values.size + min(first, count)
+
     lanes = min(count - first, batch_size)
+    prove every at in 0..=formula.code.size {
+      shape_at(formula.code, at).depth * lanes <= stack.size
+    }
+
     run_batch(formula.code, states, first, lanes, edit stack)
     values.extend(stack[..lanes])
   }
 }
 
-fn greatest_depth(code: [Op]) -> Int {
+// Whether the states have every variable that the formula reads.
+pub spec fn can_evaluate(formula: Formula, states: States) -> Bool {
+  every slot: Slot { not formula.reads(slot) or states.has(slot) }
+}
+
+fn greatest_depth(code: [Op]) -> Size {
+  proved require runs_cleanly(code)
+  claim result <= code.size and every at in 0..=code.size { shape_at(code, at).depth <= result }
+
   var depth = 0, greatest = 0
-  for op in code {
+  for at, op in code {
+    invariant depth == shape_at(code, at).depth and 0 <= depth <= greatest <= at
+    invariant every earlier in 0..=at { shape_at(code, earlier).depth <= greatest }
+
     depth += match op {
       :constant(_) | :load(_) => 1
       :when_true | :when_false => 0
@@ -43,8 +70,22 @@ fn greatest_depth(code: [Op]) -> Int {
 }
 
 simd fn run_batch(code: [Op], states: States, first: Size, lanes: Size, edit stack: [Int]) {
+  proved require runs_cleanly(code), lanes > 0, first + lanes <= states.size()
+  proved require every op in code { op is not :load(symbol) or states.has(symbol.slot) }
+  proved require every at in 0..=code.size { shape_at(code, at).depth * lanes <= stack.size }
+  claim if fails reason { reason is :value_overflow | :division_by_zero }
+
   var top = 0, sides = List<Side>()
-  for op in code {
+  for at, op in code {
+    spec shape = shape_at(code, at)
+
+    invariant shape.depth >= 0
+      and top == shape.depth * lanes
+      and sides.size == shape.conditions.size
+    invariant every k, side in sides { side.condition_at == (shape.conditions[k] - 1) * lanes }
+
+    prove shape.after(op) == shape_at(code, at + 1)
+    prove top <= stack.size and shape_at(code, at + 1).depth * lanes <= stack.size
     match op {
       :constant(value) => {
         stack[top..top + lanes].fill(value)
@@ -55,6 +96,11 @@ simd fn run_batch(code: [Op], states: States, first: Size, lanes: Size, edit sta
         top += lanes
       }
       :apply(operator) => {
+        prove top >= 2 * lanes
+        prove every k, side in sides { 0 <= side.condition_at <= top - 3 * lanes } by {
+          prove 1 <= shape.conditions[k] <= shape.depth - 2
+        }
+
         top -= lanes
         stack[..top + lanes].edit_split(top - lanes, (edit below, edit pair) => {
           apply(operator, edit pair[..lanes], pair[lanes..], lane => is_taken(sides, below, lane))
@@ -73,6 +119,8 @@ simd fn run_batch(code: [Op], states: States, first: Size, lanes: Size, edit sta
 }
 
 fn is_taken(sides: [Side], stack: [Int], lane: Int) -> Bool {
+  proved require every side in sides { 0 <= side.condition_at + lane < stack.size }
+
   sides.all(side => (stack[side.condition_at + lane] != 0) == side.is_taken_if)
 }
 

@@ -2,6 +2,10 @@
 //
 // Every value is an Int. A comparison gives 1 or 0, and a condition holds if it isn't 0.
 
+must only panic explicitly
+
+part proofs/formula
+
 import ./states { Slot }
 
 // A variable, as the code refers to it.
@@ -13,6 +17,7 @@ pub type Operator = add | subtract | multiply | divide | modulo | equal | unequa
 pub type Op = constant(Int) | load(Symbol) | apply(Operator) | when_true | when_false | select
 
 pub type Formula { internal readonly code: List<Op> }
+  claim pushes_one_value(@code)
 
 // A formula that's just one variable, so it can also be set.
 pub type Variable = Formula where it.symbol() is not none
@@ -21,24 +26,38 @@ pub type Variable = Formula where it.symbol() is not none
 pub trait Operand { formula(self) -> Formula }
 
 pub Int is Operand {
-  fn formula(self) -> Formula { Formula { code: [:constant(self)] } }
+  fn formula(self) -> Formula { Formula.of(:constant(self)) }
 }
 
 pub Formula is Operand {
   fn formula(self) -> Formula { self }
 }
 
-pub fn variable(take symbol: Symbol) -> Variable { Formula { code: [:load(symbol)] } }
+pub fn variable(take symbol: Symbol) -> Variable { Formula.of(:load(symbol)) }
+
+fn Formula.of(take op: Op) -> Formula {
+  proved require op is :constant(_) | :load(_)
+  claim result.code == [op]
+
+  proof one_op_pushes_one(op)
+  Formula { code: [op] }
+}
 
 fn Formula.symbol(self) -> read Symbol? {
   if @code is [:load(symbol)] { symbol } else { none }
 }
 
-pub fn symbol_of(variable: Variable) -> Symbol {
-  variable.symbol() else panic("a Variable is a single load")
+pub fn symbol_of(variable: Variable) -> Symbol { variable.symbol() else never }
+
+internal spec fn Formula.reads(self, slot: Slot) -> Bool {
+  any op in @code { op is :load(symbol) and symbol.slot == slot }
 }
 
 internal fn Formula.symbols(self) -> List<Symbol> {
+  claim every slot: Slot {
+    @reads(slot) == any symbol in result { symbol.slot == slot }
+  }
+
   @code.filter_map(op => if op is :load(symbol) { copy symbol } else { none })
 }
 
@@ -79,18 +98,22 @@ pub fn Formula.or_else(self, other: any Operand) -> Formula {
 // Gives `yes` where this holds, and `no` elsewhere. The side that isn't taken can't end the run by
 // overflowing or dividing by zero, and the same goes for `and_also` and `or_else`.
 pub fn Formula.then_else(self, yes: any Operand, no: any Operand) -> Formula {
+  (first, second) = (yes.formula(), no.formula())
+  proof conditional_pushes_one(@code, first.code, second.code)
   var code = copy @code
   code.push(:when_true)
-  code.append(yes.formula().code)
+  code.append(first.code)
   code.push(:when_false)
-  code.append(no.formula().code)
+  code.append(second.code)
   code.push(:select)
   Formula { code }
 }
 
 fn Formula.apply(self, operator: Operator, other: any Operand) -> Formula {
+  right = other.formula()
+  proof operator_pushes_one(@code, right.code, operator)
   var code = copy @code
-  code.append(other.formula().code)
+  code.append(right.code)
   code.push(:apply(operator))
   Formula { code }
 }
