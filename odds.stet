@@ -8,12 +8,15 @@
 
 pub module
 
-import ./machine/bytecode { Choice, Instruction, subject }
+must only panic explicitly
+
+import ./machine/bytecode { Choice, Instruction, jumps_stay_inside, subject }
 import ./machine/failures
 import ./machine/formula { Symbol, symbol_of }
 import ./machine/fraction
 import ./machine/machine
 import ./machine/report
+import ./machine/weights { factor_of_factor }
 
 pub trait Operand = formula.Operand
 pub type Formula = formula.Formula
@@ -33,6 +36,7 @@ pub fn number(value: Int) -> Formula { Operand.formula(value) }
 // Each call adds a step at the end, and nothing is worked out until `run`. A variable's name is
 // only for explanations, so several may have the same one.
 pub type Program { names: List<Text>, code: List<Instruction> }
+  claim jumps_stay_inside(@code)
 
 pub fn Program.new() -> Program { Program { names: [], code: [] } }
 
@@ -52,19 +56,45 @@ pub fn Program.set(edit self, variable: Variable, value: any Operand) {
 pub fn Program.choose(edit self, name: Str, options: [(any Operand, Int)]) -> Variable
     fails Mistake {
   if options.any(((_, weight)) => weight < 0) { fail :negative_weight(name) }
-  var values = List<Formula>(), weights = List<u64>(), common: u64 = 0
+  var values = List<Formula>(), weights = List<Int>()
   for (value, weight) in options {
+    invariant values.size == weights.size and every kept in weights { kept > 0 }
+
     if weight == 0 { continue }
     values.push(value.formula())
-    weights.push(u64(weight))
-    common = common.gcd(u64(weight))
+    weights.push(weight)
   }
 
   if values.is_empty() { fail :no_weight(name) }
   variable = @declare(name)
-  choice = Choice { options: values, shares: weights.map(weight => weight / common) }
+  choice = Choice { options: values, shares: lowest_shares(weights) }
   @code.push(:choose(symbol_of(variable), choice))
   variable
+}
+
+// Cancels the factor that all the weights have in common.
+fn lowest_shares(weights: [Int]) -> List<u64> {
+  proved require every weight in weights { weight > 0 }
+  claim result.size == weights.size and every share in result { share > 0 }
+  claim every i in 0..weights.size {
+    every j in 0..weights.size { result[i] * weights[j] == result[j] * weights[i] }
+  }
+
+  var common = 0
+  for at, weight in weights {
+    invariant common >= 0 and every k in 0..at { common > 0 and weights[k] % common == 0 }
+
+    smaller = common.gcd(weight)
+    prove every k in 0..at { weights[k] % smaller == 0 } by {
+      factor_of_factor(weights[k], common, smaller)
+    }
+
+    common = smaller
+  }
+
+  shares = weights.map(weight => u64(weight / common))
+  prove every k, weight in weights { shares[k] * common == weight }
+  shares
 }
 
 // Makes a variable that takes one of these values, each as likely as the others.
@@ -123,23 +153,28 @@ pub fn Program.repeat_while<E>(edit self, condition: any Operand, body: fn(edit 
 // can end with. The program is left as it was, so it can be extended or run again.
 pub fn Program.run(self, reported: [Variable], limits: Limits = Limits {}) -> Odds
     fails Mistake | Stopped {
-  symbols = reported.map(variable => symbol_of(variable))
-  for symbol in symbols { @check_own(symbol) }
-  for instruction in @code {
+  for variable in reported { @check_own(symbol_of(variable)) }
+  for at, instruction in @code {
+    invariant every earlier in @code[..at] { earlier.reads_below(@names.size) }
+
     for symbol in instruction.reads() { @check_own(symbol) }
     if instruction.target() is some(target) { @check_own(target) }
   }
 
-  machine.run(@code, symbols, limits)
+  machine.run(@code, reported.map(variable => symbol_of(variable).slot), @names, limits)
 }
 
 fn Program.check_own(self, symbol: Symbol) fails Mistake {
+  claim if succeeds { symbol.slot < @names.size }
+
   if @names.get(symbol.slot) != symbol.name { fail :foreign_variable(symbol.name) }
 }
 
 // Returns the code that `body` writes. That's kept apart, so that a failure can't leave half a
 // block.
 fn Program.block<E>(edit self, body: fn(edit Program) fails E) -> List<Instruction> fails E {
+  claim if succeeds { jumps_stay_inside(result) }
+
   var inner = Program { names: @names.take(), code: [] }
   body(edit inner) catch e {
     @names = inner.names
@@ -151,6 +186,8 @@ fn Program.block<E>(edit self, body: fn(edit Program) fails E) -> List<Instructi
 }
 
 fn Program.add_loop(edit self, take condition: Formula, take steps: List<Instruction>) {
+  proved require jumps_stay_inside(steps)
+
   size = steps.size
   @code.push(:jump_unless(condition, size + 2))
   @code.append(steps)

@@ -1,11 +1,11 @@
 // Runs bytecode on a whole set of weighted states at once.
 
-import ./bytecode { Address, Choice, Instruction }
+import ./bytecode { Address, Choice, Instruction, jumps_stay_inside }
 import ./evaluate { evaluate }
 import ./failures { Mistake, Reason, Stopped }
 import ./formula { Formula, Symbol }
 import ./groups { max_rows }
-import ./liveness { Deaths, find_deaths }
+import ./liveness { Deaths, find_lifetimes }
 import ./report { Odds, report }
 import ./states { Slot, States }
 import ./waiting { Waiting }
@@ -34,9 +34,12 @@ type Machine {
   passes: Size = 0,
 }
 
-pub fn run(code: [Instruction], reported: [Symbol], limits: Limits) -> Odds
+pub fn run(code: [Instruction], reported: [Slot], names: [Text], limits: Limits) -> Odds
     fails Mistake | Stopped {
-  deaths = find_deaths(code, reported)
+  proved require jumps_stay_inside(code), every slot in reported { slot < names.size }
+  proved require every instruction in code { instruction.reads_below(names.size) }
+
+  deaths = find_lifetimes(code, reported, names).deaths
   var machine = Machine { limits }
   machine.waiting.add(0, States.start())
   while machine.waiting.next_address() is some(at) and at < code.size {

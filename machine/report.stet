@@ -1,9 +1,8 @@
 // Turns the states that reach the end of a program into its odds.
 
 import big { Nat }
-import ./formula { Symbol }
 import ./fraction { Fraction, add_up_to_one, shares }
-import ./states { States }
+import ./states { Slot, States }
 
 // One value for each variable that was asked about, in the same order.
 pub data Outcome { values: List<Int>, chance: Fraction }
@@ -29,7 +28,7 @@ pub fn Odds.chance_of(self, values: [Int]) -> Fraction {
 }
 
 // The states must have no variables left but the reported ones.
-pub fn report(take states: States, reported: [Symbol], peak_states: Int) -> Odds {
+pub fn report(take states: States, reported: [Slot], peak_states: Int) -> Odds {
   var tally = count_up(states, reported)
   chances = shares(tally.weights) else panic("every state has some chance")
   spec all_chances = chances
@@ -46,9 +45,9 @@ pub fn report(take states: States, reported: [Symbol], peak_states: Int) -> Odds
 data Tally { values: List<List<Int>>, weights: List<Nat>, evidence: Fraction }
 
 // This takes the states, so that their memory is free before the fractions need it.
-fn count_up(take states: States, reported: [Symbol]) -> Tally {
+fn count_up(take states: States, reported: [Slot]) -> Tally {
   states.merge()
-  columns = reported.map(symbol => states.values(symbol.slot))
+  columns = reported.map(slot => states.values(slot))
   var rows = List.filled_by(states.count(), row => (columns.map(column => column[row]), row))
   rows.sort()
 

@@ -128,7 +128,7 @@ proof fn cancelling(weights: Weights, tops: [Int], bottom: Int, common: Int) {
   scaling_twice(tops, common, bottom)
 }
 
-proof fn factor_of_factor(number: Int, factor: Int, smaller: Int) {
+pub proof fn factor_of_factor(number: Int, factor: Int, smaller: Int) {
   require number >= 0, factor > 0, smaller > 0, number % factor == 0, factor % smaller == 0
   claim number % smaller == 0
 
