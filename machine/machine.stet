@@ -27,7 +27,7 @@ pub type StateLimit = Int where 1 <= it <= max_rows
 
 type Machine {
   limits: Limits,
-  waiting: Waiting = Waiting(),
+  waiting: Waiting,
   // This is scratch space, for a value in each state.
   values: List<Int> = [],
   peak_states: Int = 1,
@@ -39,11 +39,11 @@ pub fn run(code: [Instruction], reported: [Slot], names: [Text], limits: Limits)
   proved require jumps_stay_inside(code), every slot in reported { slot < names.size }
   proved require every instruction in code { instruction.reads_below(names.size) }
 
-  deaths = find_lifetimes(code, reported, names).deaths
-  var machine = Machine { limits }
+  lifetimes = find_lifetimes(code, reported, names)
+  var machine = Machine { limits, waiting: Waiting(lifetimes.live) }
   machine.waiting.add(0, States.start())
   while machine.waiting.next_address() is some(at) and at < code.size {
-    machine.execute(code[at], at, deaths[at]) catch reason {
+    machine.execute(code[at], at, lifetimes.deaths[at]) catch reason {
       fail Stopped { reason, activity: code[at].activity() }
     }
   }

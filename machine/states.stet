@@ -56,7 +56,11 @@ pub spec fn States.has_variables_of(self, other: States) -> Bool {
   every slot: Slot { @has(slot) == other.has(slot) }
 }
 
-// Whether any two states differ in some variable.
+pub spec fn States.has_just(self, slots: Set<Slot>) -> Bool {
+  every slot: Slot { @has(slot) == slots.has(slot) }
+}
+
+// Whether every two states differ in some variable.
 pub spec fn States.all_differ(self) -> Bool { rows_differ(@fields, @columns, @size()) }
 
 // Whether the states are those of `other`, with the same chances, apart from this variable.

@@ -4,66 +4,202 @@
 // it starts, and their states go on as one set, in which they can merge. In the same way, the
 // states that have left a loop wait for the rest.
 
+must only panic explicitly
+
+part proofs/waiting
+
 import ./bytecode { Address }
-import ./states { States }
+import ./chance { Chance, nothing }
+import ./groups { max_rows }
+import ./states { Event, Slot, States, anything }
 
 type Entry { at: Address, states: States }
 
-// The entries are in descending order of address.
-pub type Waiting { entries: List<Entry>, pub readonly state_count: Int }
+pub type Waiting {
+  entries: List<Entry>,
+  pub readonly state_count: Size,
+  // The variables that the states at each address have.
+  pub readonly live: ProofOnly<List<Set<Slot>>>,
+}
+  claim is_descending(@entries)
+  claim every entry in @entries {
+    entry.at < @live.size and entry.states.has_just(@live[entry.at])
+  }
+  claim @state_count == count_in(@entries) and @state_count <= max_rows
+  claim chance_in(@entries, everything()).is_at_most_one()
 
-pub fn Waiting.new() -> Waiting { Waiting { entries: [], state_count: 0 } }
+// Asks for the chance of an event among the states at one address, or if that's none, at all of
+// them.
+pub spec data Query { at: Address?, event: Event }
 
-pub fn Waiting.next_address(self) -> Address? { @entries.last()?.at }
+pub spec fn everything() -> Query { Query { at: none, event: anything() } }
+
+// What the states at one address add to the answer.
+pub spec fn Query.share_of(self, at: Address, states: States) -> Chance {
+  opaque
+
+  if @at is none or @at == at { states.chance_of(@event) } else { nothing() }
+}
+
+pub spec fn Waiting.chance_of(self, query: Query) -> Chance { chance_in(@entries, query) }
+
+// The chance of all the waiting states together.
+pub spec fn Waiting.mass(self) -> Chance { @chance_of(everything()) }
+
+pub spec fn Waiting.has_chances_of(self, other: Waiting) -> Bool {
+  every query: Query { @chance_of(query).is_same_as(other.chance_of(query)) }
+}
+
+// Whether the chance of everything, at every address, is what it is in `other` and `states`
+// together.
+pub spec fn Waiting.is_sum_of(self, other: Waiting, at: Address, states: States) -> Bool {
+  every query: Query {
+    @chance_of(query).is_same_as(other.chance_of(query).plus(query.share_of(at, states)))
+  }
+}
+
+pub fn Waiting.new(live: ProofOnly<List<Set<Slot>>>) -> Waiting {
+  claim result.state_count == 0 and result.mass() == nothing() and identical(result.live, live)
+
+  Waiting { entries: [], state_count: 0, live }
+}
+
+pub fn Waiting.next_address(self) -> Address? {
+  claim (result is none) == (@state_count == 0)
+  claim if result is some(at) { at < @live.size } else { @mass() == nothing() }
+
+  proof counts_are_positive(@entries)
+  @entries.last()?.at
+}
 
 pub fn Waiting.add(edit self, at: Address, take states: States) {
+  spec was = old self
+  proved require at < @live.size, states.has_just(@live[at])
+  proved require @state_count + states.size() <= max_rows
+  proved require @mass().plus(states.weights.mass()).is_at_most_one()
+  claim @is_sum_of(was, at, states)
+  claim @mass().is_same_as(was.mass().plus(states.weights.mass()))
+  claim 0 < @state_count <= was.state_count + states.size() and identical(@live, was.live)
+
   // A loop sends out a set on every pass. Those are merged as they pile up, but only with sets of a
   // like size, since joining two sets takes time for every state in both.
   var end = @entries.partition_point(entry => entry.at >= at)
   while @can_join(end) and @entries[end - 1].at == at and @are_alike(end) {
+    invariant 0 <= end <= @entries.size and @is_rearranged(was)
+    invariant end == 0 or @entries[end - 1].at >= at
+    invariant end == @entries.size or @entries[end].at < at
+    decreases end
+
+    spec apart = self
     @join(end)
     end -= 1
+    spec joined = self
     @merge(end - 1)
+    proof {
+      rearranging_chains(self, joined, apart)
+      rearranging_chains(self, apart, was)
+    }
+  }
+
+  spec (before, entry) = (self, Entry { at, states })
+  proof {
+    inserting(before, was, end, entry)
+    counts_are_positive(@entries)
   }
 
   @state_count += states.count()
   @entries.insert(end, Entry { at, states })
+  prove @entries == with_entry(before.entries, end, entry)
 }
 
 // Removes all the states at the next address.
 pub fn Waiting.take_next(edit self) -> States {
-  while @can_join(@entries.size) { @join(@entries.size) }
-  entry = @entries.pop() else panic("the machine stops when nothing is waiting")
+  spec was = old self
+  spec at = was.next_address() else 0
+  proved require @state_count > 0
+  claim was.is_sum_of(self, at, result) and result.has_just(@live[at])
+  claim was.mass().is_same_as(@mass().plus(result.weights.mass()))
+  claim @state_count + result.size() <= was.state_count and identical(@live, was.live)
+  claim @next_address() is not some(next) or next > at
+
+  while @can_join(@entries.size) {
+    invariant @is_rearranged(was) and @entries.size > 0 and @entries[@entries.size - 1].at == at
+    decreases @entries.size
+
+    spec apart = self
+    @join(@entries.size)
+    proof rearranging_chains(self, apart, was)
+  }
+
+  proof {
+    removing_the_last(self, was)
+    counts_are_positive(@entries[..@entries.size - 1])
+  }
+
+  entry = @entries.pop() else never
   @state_count -= entry.states.count()
   entry.states
 }
 
 // Merges all the identical states that are waiting at the same address.
 pub fn Waiting.merge_all(edit self) {
-  for end in reverse 2..=@entries.size {
-    if @can_join(end) { @join(end) }
+  spec was = old self
+  claim @has_chances_of(was) and @mass().is_same_as(was.mass())
+  claim @state_count <= was.state_count and identical(@live, was.live)
+
+  for at in reverse 1..@entries.size {
+    invariant @is_rearranged(was) and (at <= @entries.size or @entries.is_empty())
+
+    spec apart = self
+    if @can_join(at + 1) { @join(at + 1) }
+    proof rearranging_chains(self, apart, was)
   }
 
-  for at in 0..@entries.size { @merge(at) }
+  spec size = @entries.size
+  for at in 0..@entries.size {
+    invariant @is_rearranged(was) and @entries.size == size
+
+    spec unmerged = self
+    @merge(at)
+    proof rearranging_chains(self, unmerged, was)
+  }
 }
 
-fn Waiting.merge(edit self, position: Int) {
+fn Waiting.merge(edit self, position: Size) {
+  spec was = old self
+  proved require position < @entries.size
+  claim @is_rearranged(was) and @entries.size == was.entries.size
+  claim every k, entry in @entries { entry.at == was.entries[k].at }
+
   edit states = @entries[position].states
-  @state_count -= states.count()
+  before = states.count()
   states.merge()
-  @state_count += states.count()
+  merged_away = before - states.count()
+  proof replacing(was, @entries, position)
+  @state_count -= merged_away
 }
 
 // Whether the two entries before `end` are at the same address.
 fn Waiting.can_join(self, end: Int) -> Bool {
-  end >= 2 and @entries[end - 2].at == @entries[end - 1].at
+  2 <= end <= @entries.size and @entries[end - 2].at == @entries[end - 1].at
 }
 
 fn Waiting.are_alike(self, end: Int) -> Bool {
+  proved require @can_join(end)
+
   @entries[end - 2].states.count() <= 2 * @entries[end - 1].states.count()
 }
 
 fn Waiting.join(edit self, end: Int) {
+  spec was = old self
+  proved require @can_join(end)
+  claim @is_rearranged(was) and @entries.size == was.entries.size - 1
+  claim every k, entry in @entries {
+    entry.at == was.entries[if k < end - 1 { k } else { k + 1 }].at
+  }
+
+  proof neighbors_fit(was, end)
   later = @entries.remove(end - 1)
   @entries[end - 2].states.append(later.states)
+  proof joining(was, @entries, end)
 }
