@@ -1,15 +1,21 @@
 // Runs bytecode on a whole set of weighted states at once.
 
+must only panic explicitly
+
+part proofs/machine
+
 import ./bytecode { Address, Choice, Instruction, jumps_stay_inside }
-import ./evaluate { evaluate }
+import ./chance { Chance, certainty }
+import ./evaluate { can_evaluate, evaluate }
 import ./failures { Mistake, Reason, Stopped }
 import ./formula { Formula, Symbol }
 import ./groups { max_rows }
+import ./limbs { table_size }
 import ./liveness { Deaths, find_lifetimes }
 import ./report { Odds, report }
-import ./states { Slot, States }
+import ./states { Event, Slot, States, chance_of_anything }
 import ./waiting { Waiting }
-import ./weights { Row }
+import ./weights { Row, are_rows }
 
 // What a run may use. Each state takes a little more memory than its chance's denominator does, so
 // the defaults together allow for a gigabyte of chances.
@@ -33,23 +39,47 @@ type Machine {
   peak_states: Int = 1,
   passes: Size = 0,
 }
+  claim @waiting.state_count <= @peak_states <= @limits.max_states and @passes <= @limits.max_passes
 
 pub fn run(code: [Instruction], reported: [Slot], names: [Text], limits: Limits) -> Odds
     fails Mistake | Stopped {
+  spec observes = any instruction in code { instruction is :observe(_, _) }
   proved require jumps_stay_inside(code), every slot in reported { slot < names.size }
   proved require every instruction in code { instruction.reads_below(names.size) }
+
+  // Only an observation loses any chance. Without one, the weights at the end add up to exactly
+  // one, before they're divided by anything.
+  claim if succeeds and not observes { result.evidence.is_ratio(1, 1) }
+  claim if fails Stopped(stopped) { observes or stopped.reason is not :impossible }
+  claim if succeeds { result.peak_states <= limits.max_states }
 
   lifetimes = find_lifetimes(code, reported, names)
   var machine = Machine { limits, waiting: Waiting(lifetimes.live) }
   machine.waiting.add(0, States.start())
   while machine.waiting.next_address() is some(at) and at < code.size {
+    invariant machine.limits == limits and identical(machine.waiting.live, lifetimes.live)
+    invariant machine.waiting.state_count > 0
+    invariant observes or machine.waiting.mass().is_same_as(certainty())
+
+    spec before = machine.waiting.mass()
     machine.execute(code[at], at, lifetimes.deaths[at]) catch reason {
       fail Stopped { reason, activity: code[at].activity() }
     }
+
+    proof if not observes {
+      chance.sameness_chains(machine.waiting.mass(), before, certainty())
+    }
   }
 
+  spec at_the_end = machine.waiting.mass()
   finished = machine.take_next() catch reason {
     fail Stopped { reason, activity: "adding up the outcomes" }
+  }
+
+  prove machine.waiting.next_address() is none
+  prove finished.weights.mass().is_same_as(at_the_end)
+  proof if not observes {
+    chance.sameness_chains(finished.weights.mass(), at_the_end, certainty())
   }
 
   report(finished, reported, machine.peak_states)
@@ -57,7 +87,21 @@ pub fn run(code: [Instruction], reported: [Slot], names: [Text], limits: Limits)
 
 // Runs the instruction on all the states that are waiting at it, and sends them on.
 fn Machine.execute(edit self, instruction: Instruction, at: Address, deaths: Deaths) fails Reason {
+  spec was = old self
+  proved require @waiting.next_address() == at, deaths.suit(instruction, at, @waiting.live)
+  proved require @waiting.live.size <= Size.max_items() + 1
+  claim @continues(was) and if succeeds { @waiting.state_count > 0 }
+
+  // No chance is lost or doubled, other than by an observation.
+  claim if succeeds and instruction is not :observe(_, _) {
+    @waiting.mass().is_same_as(was.waiting.mass())
+  }
+
+  claim if fails :impossible { instruction is :observe(_, _) }
+
   var states = @take_next()
+  spec (others, taken) = (@waiting.mass(), states.weights.mass())
+  proof chance.order_chains(others.plus(taken), was.waiting.mass(), certainty())
   @values.clear()
   match instruction {
     :set(target, value) => {
@@ -67,84 +111,201 @@ fn Machine.execute(edit self, instruction: Instruction, at: Address, deaths: Dea
     }
     :choose(target, choice) => {
       @choose(edit states, target, choice)
+      proof regrouping(@waiting.mass(), states.weights.mass(), others, taken)
+      spec chosen = @waiting.mass().plus(states.weights.mass())
       @send(states, at + 1, deaths.going_on)
+      proof chance.sameness_chains(@waiting.mass(), chosen, others.plus(taken))
     }
     :observe(_, condition) => {
       evaluate(condition, states, edit @values)
-      rows = rows_where(@values, true)
-      if rows.size == states.count() {
-        @send(states, at + 1, deaths.going_on)
-      } else if not rows.is_empty() {
-        @send(states.select(rows), at + 1, deaths.going_on)
-      } else if @waiting.state_count == 0 {
-        fail :impossible
-      }
+      return @observe(states, at + 1, deaths.going_on)
     }
     :jump(distance) => @send(states, at + distance, deaths.jumping)
-    :jump_unless(condition, distance) => @branch(states, condition, at, at + distance, deaths)
+    :jump_unless(condition, distance) => {
+      evaluate(condition, states, edit @values)
+      @branch(states, at + 1, at + distance, deaths)
+    }
     :count_pass(_) => {
       if @passes == @limits.max_passes { fail :too_many_passes(@limits.max_passes) }
       @passes += 1
       @send(states, at + 1, deaths.going_on)
     }
   }
+
+  proof chance.sameness_chains(@waiting.mass(), others.plus(taken), was.waiting.mass())
 }
 
 // Only a choice adds states, so merging is put off until then, when it has the most to gain.
-fn Machine.choose(edit self, edit states: States, target: Symbol, choice: Choice) {
+fn Machine.choose(edit self, edit states: States, target: Symbol, choice: Choice) fails Reason {
+  spec was = old self
+  spec before = old states
+  proved require @values.is_empty(), every option in choice.options { can_evaluate(option, states) }
+  claim @continues(was) and not fails :impossible
+  claim if succeeds {
+    @waiting.mass().is_same_as(was.waiting.mass())
+      and states.weights.mass().is_same_as(before.weights.mass())
+      and @waiting.state_count + states.size() <= @peak_states
+      and every slot: Slot {
+        states.has(slot) == (before.has(slot) or slot == target.slot)
+      }
+  }
+
   states.merge()
-  @make_room(states.count() * choice.options.size)
-  for option in choice.options { evaluate(option, states, edit @values) }
+  proof {
+    chance_of_anything(before)
+    chance_of_anything(states)
+  }
+
+  @make_room(table_size(states.count(), choice.options.size))
+  for at, option in choice.options {
+    invariant @values.size == states.size() * at
+
+    evaluate(option, states, edit @values)
+  }
+
   states.fork(choice.shares, target.slot, @values)
 }
 
 // Checks that there's room for this many states beside the waiting ones, before they're made.
-fn Machine.make_room(edit self, count: Int) fails Reason {
+fn Machine.make_room(edit self, count: Size) fails Reason {
+  spec was = old self
+  claim @continues(was) and @values == was.values and @waiting.mass().is_same_as(was.waiting.mass())
+  claim if succeeds {
+    @waiting.state_count + count <= @peak_states
+  } else {
+    fails :too_many_states(_, _)
+  }
+
   if count + @waiting.state_count > @limits.max_states { @waiting.merge_all() }
   needed = count + @waiting.state_count
   if needed > @limits.max_states { fail :too_many_states(needed, @limits.max_states) }
   @peak_states = max(@peak_states, needed)
 }
 
-fn Machine.branch(
-  edit self,
-  take states: States,
-  condition: Formula,
-  at: Address,
-  to: Address,
-  deaths: Deaths,
-) {
-  evaluate(condition, states, edit @values)
-  holding = @values.count(value => value != 0)
-  if holding == states.count() { return @send(states, at + 1, deaths.going_on) }
-  if holding == 0 { return @send(states, to, deaths.jumping) }
-  @send(states.select(rows_where(@values, false)), to, deaths.jumping)
-  @send(states.select(rows_where(@values, true)), at + 1, deaths.going_on)
+// Sends on the states in which the condition holds. `values` has its value in each.
+fn Machine.observe(edit self, take states: States, next: Address, dead: [Slot]) fails Reason {
+  spec was = old self
+  proved require @values.size == states.size(), @has_room_for(states), @can_send(states, next, dead)
+  claim @continues(was) and if succeeds { @waiting.state_count > 0 }
+
+  // Just the chance of the states that agree is kept, and it's impossible if no state is left.
+  claim if succeeds {
+    @waiting.mass().is_same_as(was.waiting.mass().plus(chance_where(states, was.values, true)))
+  }
+
+  claim (fails :impossible)
+    == (was.waiting.state_count == 0 and every value in was.values { value == 0 })
+
+  rows = rows_where(@values, true)
+  proof splitting(@waiting.mass(), states, @values)
+  if rows.size == states.count() {
+    @send(states, next, dead)
+  } else if not rows.is_empty() {
+    @send(states.select(rows), next, dead)
+  } else if @waiting.state_count == 0 {
+    fail :impossible
+  }
 }
 
-fn Machine.send(edit self, take states: States, to: Address, dead: [Slot]) {
-  for slot in dead { states.clear(slot) }
+// Sends the states in which the condition holds to `next`, and the others `to` another address.
+// `values` has its value in each.
+fn Machine.branch(edit self, take states: States, next: Address, to: Address, deaths: Deaths)
+    fails Reason {
+  spec was = old self
+  proved require @values.size == states.size(), @has_room_for(states)
+  proved require @can_send(states, next, deaths.going_on), @can_send(states, to, deaths.jumping)
+  claim @continues(was) and not fails :impossible
+  claim if succeeds { @has_received(was, states.weights.mass()) }
+
+  holding = @values.count(value => value != 0)
+  if holding == states.count() { return @send(states, next, deaths.going_on) }
+  if holding == 0 { return @send(states, to, deaths.jumping) }
+
+  spec (yes, no) = (chance_where(states, @values, true), chance_where(states, @values, false))
+  proof splitting(@waiting.mass(), states, @values)
+  @send(states.select(rows_where(@values, false)), to, deaths.jumping)
+  proof second_part(@waiting.mass(), was.waiting.mass(), no, yes, states.weights.mass())
+  spec halfway = @waiting.mass()
+  @send(states.select(rows_where(@values, true)), next, deaths.going_on)
+  proof chance.sameness_chains(
+    @waiting.mass(),
+    halfway.plus(yes),
+    was.waiting.mass().plus(states.weights.mass()),
+  )
+}
+
+fn Machine.send(edit self, take states: States, to: Address, dead: [Slot]) fails Reason {
+  spec was = old self
+  spec sent = (old states).weights.mass()
+  proved require @has_room_for(states), @can_send(states, to, dead)
+  claim @continues(was) and @values == was.values and @peak_states == was.peak_states
+  claim if succeeds {
+    @has_received(was, sent) and @waiting.state_count <= was.waiting.state_count + states.size()
+  } else {
+    fails :chance_overflow(_)
+  }
+
+  states.clear_all(dead)
   check_length(edit states, @limits.max_bits)
+  proof regrouping(@waiting.mass(), states.weights.mass(), @waiting.mass(), sent)
+  spec added = @waiting.mass().plus(states.weights.mass())
   @waiting.add(to, states)
+  proof chance.sameness_chains(@waiting.mass(), added, was.waiting.mass().plus(sent))
 }
 
 // Sets that meet need a common denominator, which can be longer than any of their own.
 fn Machine.take_next(edit self) -> States fails Reason {
+  spec was = old self
+  spec at = was.waiting.next_address() else 0
+  proved require @waiting.state_count > 0
+  claim @continues(was)
+  claim if succeeds {
+    result.has_just(@waiting.live[at])
+      and was.waiting.mass().is_same_as(@waiting.mass().plus(result.weights.mass()))
+      and @waiting.state_count + result.size() <= @peak_states
+      and (@waiting.next_address() is not some(next) or next > at)
+  } else {
+    fails :chance_overflow(_)
+  }
+
   var states = @waiting.take_next()
+  spec taken = states.weights.mass()
   check_length(edit states, @limits.max_bits)
+  proof chance.adding_the_same(@waiting.mass(), taken, states.weights.mass())
+  proof chance.sameness_chains(
+    was.waiting.mass(),
+    @waiting.mass().plus(taken),
+    @waiting.mass().plus(states.weights.mass()),
+  )
   states
 }
 
 fn check_length(edit states: States, max_bits: Size) fails Reason {
+  spec was = old states
+  claim every event: Event { states.chance_of(event).is_same_as(was.chance_of(event)) }
+  claim states.weights.mass().is_same_as(was.weights.mass())
+  claim states.has_variables_of(was) and states.size() <= was.size()
+  claim if fails { fails :chance_overflow(_) }
+
   if states.weights.denominator.bit_length() > max_bits { states.reduce() }
+  proof {
+    chance_of_anything(was)
+    chance_of_anything(states)
+  }
+
   if states.weights.denominator.bit_length() > max_bits { fail :chance_overflow(max_bits) }
 }
 
 // Returns the rows in which a condition holds, or those in which it doesn't.
 fn rows_where(conditions: [Int], holds: Bool) -> List<Row> {
+  proved require conditions.size <= max_rows
+  claim result == matching_rows(conditions, holds)
+
   // Conditions on random choices are hard to predict, so this loop has no branch on them.
   var rows = List.filled(conditions.size, Row(0)), found = 0
   for row, condition in conditions {
+    invariant 0 <= found <= row and rows[..found] == matching_rows(conditions[..row], holds)
+
     rows[found] = Row(row)
     found += Int((condition != 0) == holds)
   }

@@ -1,8 +1,10 @@
 // Turns the states that reach the end of a program into its odds.
 
+must only panic explicitly
+
 import big { Nat }
 import ./fraction { Fraction, add_up_to_one, shares }
-import ./states { Slot, States }
+import ./states { Slot, States, chance_of_a_state, chance_of_anything, event_of, values_tell_apart }
 
 // One value for each variable that was asked about, in the same order.
 pub data Outcome { values: List<Int>, chance: Fraction }
@@ -17,6 +19,13 @@ pub type Odds {
   pub readonly peak_states: Int,
 }
   claim add_up_to_one(@outcomes.map(outcome => outcome.chance))
+  claim @outcomes.size > 0 and are_ascending(@outcomes.map(outcome => outcome.values))
+
+spec fn are_ascending(rows: [List<Int>]) -> Bool {
+  every later in 0..rows.size {
+    every earlier in 0..later { rows[earlier] < rows[later] }
+  }
+}
 
 // Returns the chance of exactly these values, which is 0 if they can't happen.
 pub fn Odds.chance_of(self, values: [Int]) -> Fraction {
@@ -27,17 +36,34 @@ pub fn Odds.chance_of(self, values: [Int]) -> Fraction {
   Fraction(Nat.zero(), Nat.from_u64(1))
 }
 
-// The states must have no variables left but the reported ones.
 pub fn report(take states: States, reported: [Slot], peak_states: Int) -> Odds {
+  spec finished = old states
+  spec whole = finished.weights.mass()
+  proved require every slot: Slot { states.has(slot) == reported.has(slot) }
+  claim result.evidence.is_ratio(whole.top, whole.bottom) and result.peak_states == peak_states
+
+  // Each outcome gets the share of the states that have its values, and that isn't zero.
+  claim every outcome in result.outcomes {
+    spec part = finished.chance_of(event_of(reported, outcome.values)).top
+    outcome.values.size == reported.size and part > 0 and outcome.chance.is_ratio(part, whole.top)
+  }
+
   var tally = count_up(states, reported)
-  chances = shares(tally.weights) else panic("every state has some chance")
-  spec all_chances = chances
+  chances = shares(tally.weights) else never
+  spec (all_values, all_chances) = (tally.values, chances)
   var outcomes = List<Outcome>()
   for at, chance in take chances {
+    invariant outcomes.size == at and tally.values.size == all_values.size
+    invariant every k in at..all_values.size { tally.values[k] == all_values[k] }
+    invariant every k, outcome in outcomes {
+      outcome.values == all_values[k] and outcome.chance == all_chances[k]
+    }
+
     outcomes.push(Outcome { values: tally.values[at].take(), chance })
   }
 
   prove outcomes.map(outcome => outcome.chance) == all_chances
+  prove outcomes.map(outcome => outcome.values) == all_values
   Odds { outcomes, evidence: tally.evidence, peak_states }
 }
 
@@ -46,16 +72,92 @@ data Tally { values: List<List<Int>>, weights: List<Nat>, evidence: Fraction }
 
 // This takes the states, so that their memory is free before the fractions need it.
 fn count_up(take states: States, reported: [Slot]) -> Tally {
-  states.merge()
-  columns = reported.map(slot => states.values(slot))
-  var rows = List.filled_by(states.count(), row => (columns.map(column => column[row]), row))
-  rows.sort()
+  spec finished = old states
+  spec whole = finished.weights.mass()
+  proved require every slot: Slot { states.has(slot) == reported.has(slot) }
+  claim result.evidence.is_ratio(whole.top, whole.bottom)
+  claim result.weights.sum(weight => weight.value()) == whole.top and whole.top > 0
+  claim result.values.size == result.weights.size and are_ascending(result.values)
+  claim every at, values in result.values {
+    values.size == reported.size
+      and 0 < result.weights[at].value() == finished.chance_of(event_of(reported, values)).top
+  }
 
+  states.merge()
+  proof {
+    chance_of_anything(finished)
+    chance_of_anything(states)
+  }
+
+  rows = sorted_rows(states, reported)
+  spec (all_rows, tops) = (rows, states.weights.tops())
   var values = List<List<Int>>(), weights = List<Nat>()
-  for (row_values, row) in take rows {
+  for at, (row_values, row) in take rows {
+    invariant values == all_rows[..at].map(each => each.0) and weights.size == at
+    invariant every k, weight in weights { weight.value() == tops[all_rows[k].1] }
+    invariant weights.sum(weight => weight.value())
+      == all_rows[..at].sum(each => tops.get(each.1) else 0)
+
     values.push(row_values)
     weights.push(states.weights.numerator(row))
   }
 
+  prove every at, row_values in values {
+    weights[at].value() == states.chance_of(event_of(reported, row_values)).top
+  } by {
+    chance_of_a_state(states, reported, all_rows[at].1)
+  }
+
   Tally { values, weights, evidence: Fraction(states.weights.total(), states.weights.denominator) }
+}
+
+// Returns each state's values, in ascending order, with its row.
+fn sorted_rows(states: States, reported: [Slot]) -> List<(List<Int>, Int)> {
+  spec tops = states.weights.tops()
+  proved require states.all_differ(), every slot: Slot { states.has(slot) == reported.has(slot) }
+  claim every each in result {
+    0 <= each.1 < states.size() and each.0 == states.values_in(reported, each.1)
+  }
+
+  claim are_ascending(result.map(each => each.0))
+  claim result.sum(each => tops.get(each.1) else 0) == tops.sum()
+
+  columns = reported.map(slot => states.values(slot))
+  prove every at, column in columns {
+    column.size == states.size()
+      and every row, value in column { value == states.value(reported[at], row) }
+  }
+
+  var rows = List<(List<Int>, Int)>()
+  rows.reserve(states.count())
+  for row in 0..states.count() {
+    invariant rows.size == row and rows.sum(each => tops.get(each.1) else 0) == tops[..row].sum()
+    invariant every k, each in rows { each.1 == k and each.0 == states.values_in(reported, k) }
+
+    values = columns.map(column => column[row])
+    prove values == states.values_in(reported, row)
+    rows.push((values, row))
+  }
+
+  prove every b in 0..rows.size {
+    every a in 0..b { rows[a].0 != rows[b].0 }
+  } by {
+    values_tell_apart(states, reported, a, b)
+  }
+
+  rows.sort()
+  prove every b in 0..rows.size {
+    every a in 0..b { rows[a].0 < rows[b].0 }
+  } by {
+    prove rows[a].0 != rows[b].0
+    prove not (rows[b] < rows[a])
+    order_of_rows(rows[a], rows[b])
+  }
+
+  rows
+}
+
+proof fn order_of_rows(a: (List<Int>, Int), b: (List<Int>, Int)) {
+  require a.0 != b.0, not (b < a)
+  claim a.0 < b.0
 }

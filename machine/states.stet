@@ -78,6 +78,20 @@ pub spec data Event { facts: List<(Slot, Int)> }
 
 pub spec fn anything() -> Event { Event { facts: [] } }
 
+// The event that these variables have these values.
+pub spec fn event_of(slots: [Slot], values: [Int]) -> Event {
+  claim result.facts.size == min(slots.size, values.size)
+  claim every at, fact in result.facts { fact.0 == slots[at] and fact.1 == values[at] }
+
+  Event { facts: range_list(0, min(slots.size, values.size)).map(at => (slots[at], values[at])) }
+}
+
+pub spec fn States.values_in(self, slots: [Slot], row: Int) -> [Int] {
+  claim result.size == slots.size and every at, slot in slots { result[at] == @value(slot, row) }
+
+  slots.map(slot => @value(slot, row))
+}
+
 pub spec fn States.is_in(self, event: Event, row: Int) -> Bool {
   every fact in event.facts { @value(fact.0, row) == fact.1 }
 }

@@ -914,3 +914,51 @@ proof fn merging_keeps_chances(merged: States, before: States, found: Groups, ev
     merged.marks(event),
   )
 }
+
+// Once states are merged, the values of all their variables pick out just one.
+pub proof fn values_tell_apart(states: States, slots: [Slot], a: Int, b: Int) {
+  require states.all_differ(), every slot: Slot { not states.has(slot) or slots.has(slot) }
+  require 0 <= a < states.size(), 0 <= b < states.size(), a != b
+  claim states.values_in(slots, a) != states.values_in(slots, b)
+
+  if states.values_in(slots, a) == states.values_in(slots, b) {
+    prove every at, slot in slots { states.value(slot, a) == states.value(slot, b) } by {
+      prove states.values_in(slots, a)[at] == states.values_in(slots, b)[at]
+    }
+
+    prove rows_agree(states.fields, states.columns, a, b)
+      and rows_agree(states.fields, states.columns, b, a)
+  }
+}
+
+pub proof fn chance_of_a_state(states: States, slots: [Slot], row: Int) {
+  spec event = event_of(slots, states.values_in(slots, row))
+
+  require states.all_differ(), every slot: Slot { not states.has(slot) or slots.has(slot) }
+  require 0 <= row < states.size()
+
+  claim states.chance_of(event).top == states.weights.tops()[row]
+
+  prove states.is_in(event, row)
+  prove every other in 0..states.size() {
+    if other != row { not states.is_in(event, other) }
+  } by {
+    values_tell_apart(states, slots, row, other)
+    prove every at, slot in slots { states.value(slot, other) == states.value(slot, row) } by {
+      prove states.value(event.facts[at].0, other) == event.facts[at].1
+    }
+  }
+
+  one_mark(states.weights.tops(), states.marks(event), row)
+}
+
+proof fn one_mark(tops: [Int], marks: [Bool], row: Int) {
+  require tops.size == marks.size, 0 <= row, every at, mark in marks { mark == (at == row) }
+  decreases tops.size
+  claim marked_sum(tops, marks) == (tops.get(row) else 0)
+
+  if tops.size > 0 {
+    marked_step(tops, marks)
+    one_mark(tops[..tops.size - 1], marks[..tops.size - 1], row)
+  }
+}
