@@ -153,6 +153,13 @@ pub fn Program.repeat_while<E>(edit self, condition: any Operand, body: fn(edit 
 // can end with. The program is left as it was, so it can be extended or run again.
 pub fn Program.run(self, reported: [Variable], limits: Limits = Limits {}) -> Odds
     fails Mistake | Stopped {
+  spec observes = any instruction in @code { instruction is :observe(_, _) }
+
+  // With no observations, the weights add up to exactly one before they're divided by anything.
+  claim if succeeds and not observes { result.evidence.is_ratio(1, 1) }
+  claim if fails Stopped(stopped) { observes or stopped.reason is not :impossible }
+  claim if succeeds { result.peak_states <= limits.max_states }
+
   for variable in reported { @check_own(symbol_of(variable)) }
   for at, instruction in @code {
     invariant every earlier in @code[..at] { earlier.reads_below(@names.size) }

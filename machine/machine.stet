@@ -5,7 +5,7 @@ must only panic explicitly
 part proofs/machine
 
 import ./bytecode { Address, Choice, Instruction, jumps_stay_inside }
-import ./chance { Chance, certainty }
+import ./chance { Chance, certainty, nothing }
 import ./evaluate { can_evaluate, evaluate }
 import ./failures { Mistake, Reason, Stopped }
 import ./formula { Formula, Symbol }
@@ -38,8 +38,13 @@ type Machine {
   values: List<Int> = [],
   peak_states: Int = 1,
   passes: Size = 0,
+  // The chance of all the states that have contradicted an observation.
+  ruled_out: ProofOnly<Chance> = proof_only(nothing()),
 }
   claim @waiting.state_count <= @peak_states <= @limits.max_states and @passes <= @limits.max_passes
+
+// The chance that's still in the machine, and all that observations have taken from it.
+spec fn Machine.accounted_for(self) -> Chance { @waiting.mass().plus(@ruled_out) }
 
 pub fn run(code: [Instruction], reported: [Slot], names: [Text], limits: Limits) -> Odds
     fails Mistake | Stopped {
@@ -59,15 +64,17 @@ pub fn run(code: [Instruction], reported: [Slot], names: [Text], limits: Limits)
   while machine.waiting.next_address() is some(at) and at < code.size {
     invariant machine.limits == limits and identical(machine.waiting.live, lifetimes.live)
     invariant machine.waiting.state_count > 0
+    invariant machine.accounted_for().is_same_as(certainty())
     invariant observes or machine.waiting.mass().is_same_as(certainty())
 
-    spec before = machine.waiting.mass()
+    spec before = machine
     machine.execute(code[at], at, lifetimes.deaths[at]) catch reason {
       fail Stopped { reason, activity: code[at].activity() }
     }
 
+    proof chance.sameness_chains(machine.accounted_for(), before.accounted_for(), certainty())
     proof if not observes {
-      chance.sameness_chains(machine.waiting.mass(), before, certainty())
+      chance.sameness_chains(machine.waiting.mass(), before.waiting.mass(), certainty())
     }
   }
 
@@ -82,7 +89,25 @@ pub fn run(code: [Instruction], reported: [Slot], names: [Text], limits: Limits)
     chance.sameness_chains(finished.weights.mass(), at_the_end, certainty())
   }
 
-  report(finished, reported, machine.peak_states)
+  proof regrouping(finished.weights.mass(), machine.ruled_out, at_the_end, machine.ruled_out)
+  proof chance.sameness_chains(
+    finished.weights.mass().plus(machine.ruled_out),
+    at_the_end.plus(machine.ruled_out),
+    certainty(),
+  )
+
+  machine.finish(finished, reported)
+}
+
+fn Machine.finish(self, take finished: States, reported: [Slot]) -> Odds {
+  spec whole = (old finished).weights.mass()
+  proved require every slot: Slot { finished.has(slot) == reported.has(slot) }
+
+  // What has reached the end, and what has been ruled out, add up to exactly one.
+  proved require finished.weights.mass().plus(@ruled_out).is_same_as(certainty())
+  claim result.evidence.is_ratio(whole.top, whole.bottom) and result.peak_states == @peak_states
+
+  report(finished, reported, @peak_states)
 }
 
 // Runs the instruction on all the states that are waiting at it, and sends them on.
@@ -90,9 +115,10 @@ fn Machine.execute(edit self, instruction: Instruction, at: Address, deaths: Dea
   spec was = old self
   proved require @waiting.next_address() == at, deaths.suit(instruction, at, @waiting.live)
   proved require @waiting.live.size <= Size.max_items() + 1
-  claim @continues(was) and if succeeds { @waiting.state_count > 0 }
+  claim @has_setup_of(was) and if succeeds { @waiting.state_count > 0 }
 
-  // No chance is lost or doubled, other than by an observation.
+  // No chance is lost or doubled, and only an observation rules any out.
+  claim if succeeds { @accounted_for().is_same_as(was.accounted_for()) }
   claim if succeeds and instruction is not :observe(_, _) {
     @waiting.mass().is_same_as(was.waiting.mass())
   }
@@ -118,7 +144,15 @@ fn Machine.execute(edit self, instruction: Instruction, at: Address, deaths: Dea
     }
     :observe(_, condition) => {
       evaluate(condition, states, edit @values)
-      return @observe(states, at + 1, deaths.going_on)
+      @observe(states, at + 1, deaths.going_on)
+      proof chance.adding_the_same(was.ruled_out, others.plus(taken), was.waiting.mass())
+      proof chance.sameness_chains(
+        @accounted_for(),
+        others.plus(taken).plus(was.ruled_out),
+        was.accounted_for(),
+      )
+
+      return
     }
     :jump(distance) => @send(states, at + distance, deaths.jumping)
     :jump_unless(condition, distance) => {
@@ -126,13 +160,14 @@ fn Machine.execute(edit self, instruction: Instruction, at: Address, deaths: Dea
       @branch(states, at + 1, at + distance, deaths)
     }
     :count_pass(_) => {
-      if @passes == @limits.max_passes { fail :too_many_passes(@limits.max_passes) }
+      if @passes >= @limits.max_passes { fail :too_many_passes(@limits.max_passes) }
       @passes += 1
       @send(states, at + 1, deaths.going_on)
     }
   }
 
   proof chance.sameness_chains(@waiting.mass(), others.plus(taken), was.waiting.mass())
+  proof chance.adding_the_same(@ruled_out, @waiting.mass(), was.waiting.mass())
 }
 
 // Only a choice adds states, so merging is put off until then, when it has the most to gain.
@@ -186,16 +221,21 @@ fn Machine.make_room(edit self, count: Size) fails Reason {
 fn Machine.observe(edit self, take states: States, next: Address, dead: [Slot]) fails Reason {
   spec was = old self
   proved require @values.size == states.size(), @has_room_for(states), @can_send(states, next, dead)
-  claim @continues(was) and if succeeds { @waiting.state_count > 0 }
+  claim @has_setup_of(was) and if succeeds { @waiting.state_count > 0 }
 
   // Just the chance of the states that agree is kept, and it's impossible if no state is left.
   claim if succeeds {
     @waiting.mass().is_same_as(was.waiting.mass().plus(chance_where(states, was.values, true)))
+      and @ruled_out == was.ruled_out.plus(chance_where(states, was.values, false))
+      and @accounted_for()
+        .is_same_as(was.waiting.mass().plus(states.weights.mass()).plus(was.ruled_out))
   }
 
   claim (fails :impossible)
     == (was.waiting.state_count == 0 and every value in was.values { value == 0 })
 
+  spec (yes, no) = (chance_where(states, @values, true), chance_where(states, @values, false))
+  spec whole = states.weights.mass()
   rows = rows_where(@values, true)
   proof splitting(@waiting.mass(), states, @values)
   if rows.size == states.count() {
@@ -205,6 +245,10 @@ fn Machine.observe(edit self, take states: States, next: Address, dead: [Slot]) 
   } else if @waiting.state_count == 0 {
     fail :impossible
   }
+
+  prove @waiting.mass().is_same_as(was.waiting.mass().plus(yes))
+  proof ruling_out(@waiting.mass(), was.waiting.mass(), yes, no, whole, @ruled_out)
+  @ruled_out = proof_only(@ruled_out.plus(no))
 }
 
 // Sends the states in which the condition holds to `next`, and the others `to` another address.

@@ -1,8 +1,12 @@
 part of machine
 
 // It's the same run as before, of the same code under the same limits.
-spec fn Machine.continues(self, before: Machine) -> Bool {
+spec fn Machine.has_setup_of(self, before: Machine) -> Bool {
   @limits == before.limits and identical(@waiting.live, before.waiting.live)
+}
+
+spec fn Machine.continues(self, before: Machine) -> Bool {
+  @has_setup_of(before) and @ruled_out == before.ruled_out
 }
 
 spec fn Machine.has_room_for(self, set: States) -> Bool {
@@ -99,6 +103,23 @@ proof fn second_part(
   chance.adding_the_same(others, first.plus(second), whole)
   chance.sameness_chains(halfway.plus(second), others.plus(first.plus(second)), others.plus(whole))
   chance.order_chains(halfway.plus(second), others.plus(whole), certainty())
+}
+
+proof fn ruling_out(
+  kept: Chance,
+  others: Chance,
+  yes: Chance,
+  no: Chance,
+  whole: Chance,
+  out: Chance,
+) {
+  require kept.is_same_as(others.plus(yes)), others.plus(whole).is_at_most_one()
+  require yes.bottom == whole.bottom, no.bottom == whole.bottom, yes.top + no.top == whole.top
+  claim kept.plus(out.plus(no)).is_same_as(others.plus(whole).plus(out))
+
+  second_part(kept, others, yes, no, whole)
+  chance.adding_in_any_order(kept, out, no)
+  chance.adding_the_same(out, kept.plus(no), others.plus(whole))
 }
 
 // Two chances that are each written another way have the same sum.
