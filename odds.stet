@@ -10,13 +10,12 @@ pub module
 
 must only panic explicitly
 
-import ./machine/bytecode { Choice, Instruction, jumps_stay_inside, subject }
+import ./machine/bytecode { Block, Choice, subject }
 import ./machine/failures
 import ./machine/formula { Symbol, symbol_of }
 import ./machine/fraction
 import ./machine/machine
 import ./machine/report
-import ./machine/weights { factor_of_factor }
 
 pub trait Operand = formula.Operand
 pub type Formula = formula.Formula
@@ -35,10 +34,9 @@ pub fn number(value: Int) -> Formula { Operand.formula(value) }
 
 // Each call adds a step at the end, and nothing is worked out until `run`. A variable's name is
 // only for explanations, so several may have the same one.
-pub type Program { names: List<Text>, code: List<Instruction> }
-  claim jumps_stay_inside(@code)
+pub type Program { names: List<Text>, code: Block }
 
-pub fn Program.new() -> Program { Program { names: [], code: [] } }
+pub fn Program.new() -> Program { Program { names: [], code: Block() } }
 
 // Makes a variable that starts with this value.
 pub fn Program.define(edit self, name: Str, value: any Operand) -> Variable {
@@ -55,46 +53,10 @@ pub fn Program.set(edit self, variable: Variable, value: any Operand) {
 // chance is that weight's share of the total.
 pub fn Program.choose(edit self, name: Str, options: [(any Operand, Int)]) -> Variable
     fails Mistake {
-  if options.any(((_, weight)) => weight < 0) { fail :negative_weight(name) }
-  var values = List<Formula>(), weights = List<Int>()
-  for (value, weight) in options {
-    invariant values.size == weights.size and every kept in weights { kept > 0 }
-
-    if weight == 0 { continue }
-    values.push(value.formula())
-    weights.push(weight)
-  }
-
-  if values.is_empty() { fail :no_weight(name) }
+  choice = Choice(name, options.map(((value, weight)) => (value.formula(), weight)))
   variable = @declare(name)
-  choice = Choice { options: values, shares: lowest_shares(weights) }
   @code.push(:choose(symbol_of(variable), choice))
   variable
-}
-
-// Cancels the factor that all the weights have in common.
-fn lowest_shares(weights: [Int]) -> List<u64> {
-  proved require every weight in weights { weight > 0 }
-  claim result.size == weights.size and every share in result { share > 0 }
-  claim every i in 0..weights.size {
-    every j in 0..weights.size { result[i] * weights[j] == result[j] * weights[i] }
-  }
-
-  var common = 0
-  for at, weight in weights {
-    invariant common >= 0 and every k in 0..at { common > 0 and weights[k] % common == 0 }
-
-    smaller = common.gcd(weight)
-    prove every k in 0..at { weights[k] % smaller == 0 } by {
-      factor_of_factor(weights[k], common, smaller)
-    }
-
-    common = smaller
-  }
-
-  shares = weights.map(weight => u64(weight / common))
-  prove every k, weight in weights { shares[k] * common == weight }
-  shares
 }
 
 // Makes a variable that takes one of these values, each as likely as the others.
@@ -113,8 +75,7 @@ pub fn Program.observe(edit self, label: Str, condition: any Operand) {
 // them to the block that it's given. A variable that it makes can only be read in that block.
 pub fn Program.when<E>(edit self, condition: any Operand, body: fn(edit Program) fails E) fails E {
   steps = @block(body)
-  @code.push(:jump_unless(condition.formula(), steps.size + 1))
-  @code.append(steps)
+  @code.push_when(condition.formula(), steps)
 }
 
 // The same as `when`, with other steps for the states in which the condition doesn't hold.
@@ -126,10 +87,7 @@ pub fn Program.when_else<E>(
 ) fails E {
   steps = @block(body)
   other_steps = @block(otherwise)
-  @code.push(:jump_unless(condition.formula(), steps.size + 2))
-  @code.append(steps)
-  @code.push(:jump(other_steps.size + 1))
-  @code.append(other_steps)
+  @code.push_when_else(condition.formula(), steps, other_steps)
 }
 
 // Adds steps that run this many times. Each pass makes its choices afresh.
@@ -137,52 +95,35 @@ pub fn Program.repeat<E>(edit self, times: Size, body: fn(edit Program) fails E)
   var steps = @block(body)
   left = @define("passes left", times)
   steps.push(:set(symbol_of(left), left.minus(1)))
-  @add_loop(left, steps)
+  @code.push_loop(left, steps)
 }
 
 // Adds steps that each state runs for as long as the condition holds in it. There are only odds if
 // every state leaves the loop in the end, so a condition on chance alone also needs a count.
 pub fn Program.repeat_while<E>(edit self, condition: any Operand, body: fn(edit Program) fails E)
     fails E {
-  var steps = @block(body)
-  steps.insert(0, :count_pass(subject(condition.formula())))
-  @add_loop(condition.formula(), steps)
+  var steps = Block()
+  steps.push(:count_pass(subject(condition.formula())))
+  steps.append(@block(body))
+  @code.push_loop(condition.formula(), steps)
 }
 
 // Follows every branch, and returns the chance of each set of values that the `reported` variables
 // can end with. The program is left as it was, so it can be extended or run again.
 pub fn Program.run(self, reported: [Variable], limits: Limits = Limits {}) -> Odds
     fails Mistake | Stopped {
-  spec observes = any instruction in @code { instruction is :observe(_, _) }
-
   // With no observations, the weights add up to exactly one before they're divided by anything.
-  claim if succeeds and not observes { result.evidence.is_ratio(1, 1) }
-  claim if fails Stopped(stopped) { observes or stopped.reason is not :impossible }
+  claim if succeeds and not @code.observes() { result.evidence.is_ratio(1, 1) }
+  claim if fails Stopped(stopped) { @code.observes() or stopped.reason is not :impossible }
   claim if succeeds { result.peak_states <= limits.max_states }
 
-  for variable in reported { @check_own(symbol_of(variable)) }
-  for at, instruction in @code {
-    invariant every earlier in @code[..at] { earlier.reads_below(@names.size) }
-
-    for symbol in instruction.reads() { @check_own(symbol) }
-    if instruction.target() is some(target) { @check_own(target) }
-  }
-
-  machine.run(@code, reported.map(variable => symbol_of(variable).slot), @names, limits)
-}
-
-fn Program.check_own(self, symbol: Symbol) fails Mistake {
-  claim if succeeds { symbol.slot < @names.size }
-
-  if @names.get(symbol.slot) != symbol.name { fail :foreign_variable(symbol.name) }
+  machine.run(@code, reported.map(variable => symbol_of(variable)), @names, limits)
 }
 
 // Returns the code that `body` writes. That's kept apart, so that a failure can't leave half a
 // block.
-fn Program.block<E>(edit self, body: fn(edit Program) fails E) -> List<Instruction> fails E {
-  claim if succeeds { jumps_stay_inside(result) }
-
-  var inner = Program { names: @names.take(), code: [] }
+fn Program.block<E>(edit self, body: fn(edit Program) fails E) -> Block fails E {
+  var inner = Program { names: @names.take(), code: Block() }
   body(edit inner) catch e {
     @names = inner.names
     fail e
@@ -190,15 +131,6 @@ fn Program.block<E>(edit self, body: fn(edit Program) fails E) -> List<Instructi
 
   @names = inner.names
   inner.code
-}
-
-fn Program.add_loop(edit self, take condition: Formula, take steps: List<Instruction>) {
-  proved require jumps_stay_inside(steps)
-
-  size = steps.size
-  @code.push(:jump_unless(condition, size + 2))
-  @code.append(steps)
-  @code.push(:jump(-size - 1))
 }
 
 fn Program.declare(edit self, name: Str) -> Variable {

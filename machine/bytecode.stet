@@ -2,12 +2,48 @@
 
 must only panic explicitly
 
+import ./failures { Mistake }
 import ./formula { Formula, Symbol }
 import ./states { Slot }
+import ./weights { factor_of_factor }
 
 // Each option is a value, and has the share at the same position.
-pub data Choice { options: List<Formula>, shares: List<u64> }
-  where options.size == shares.size and options.size > 0 and shares.all(share => share > 0)
+pub type Choice { internal readonly options: List<Formula>, internal readonly shares: List<u64> }
+  claim @options.size == @shares.size and @options.size > 0 and every share in @shares { share > 0 }
+
+// Leaves out the options that have no weight. The name is the variable's, for a mistake to give.
+pub fn Choice.new(name: Str, take weighted: List<(Formula, Int)>) -> Choice fails Mistake {
+  if weighted.any(option => option.1 < 0) { fail :negative_weight(name) }
+  weighted.retain(option => option.1 > 0)
+  if weighted.is_empty() { fail :no_weight(name) }
+  shares = lowest_shares(weighted.map(option => option.1))
+  Choice { options: weighted.map(option => option.0), shares }
+}
+
+// Cancels the factor that all the weights have in common.
+fn lowest_shares(weights: [Int]) -> List<u64> {
+  proved require every weight in weights { weight > 0 }
+  claim result.size == weights.size and every share in result { share > 0 }
+  claim every i in 0..weights.size {
+    every j in 0..weights.size { result[i] * weights[j] == result[j] * weights[i] }
+  }
+
+  var common = 0
+  for at, weight in weights {
+    invariant common >= 0 and every k in 0..at { common > 0 and weights[k] % common == 0 }
+
+    smaller = common.gcd(weight)
+    prove every k in 0..at { weights[k] % smaller == 0 } by {
+      factor_of_factor(weights[k], common, smaller)
+    }
+
+    common = smaller
+  }
+
+  shares = weights.map(weight => u64(weight / common))
+  prove every k, weight in weights { shares[k] * common == weight }
+  shares
+}
 
 // An instruction's position in the code. The code's size stands for the end of the program.
 pub type Address = Size
@@ -35,6 +71,49 @@ pub spec fn jumps_stay_inside(code: [Instruction]) -> Bool {
   every at, instruction in code {
     instruction.distance() is not some(distance) or 0 <= at + distance <= code.size
   }
+}
+
+// A whole program's code, or that of one branch or loop in it.
+pub type Block { internal readonly instructions: List<Instruction> }
+  claim jumps_stay_inside(@instructions)
+
+pub fn Block.new() -> Block { Block { instructions: [] } }
+
+pub spec fn Block.observes(self) -> Bool {
+  any instruction in @instructions { instruction is :observe(_, _) }
+}
+
+// Adds an instruction that doesn't jump.
+pub fn Block.push(edit self, take instruction: Instruction) {
+  require instruction is not :jump(_) | :jump_unless(_, _)
+
+  @instructions.push(instruction)
+}
+
+pub fn Block.append(edit self, take other: Block) { @instructions.append(take other.instructions) }
+
+pub fn Block.push_when(edit self, take condition: Formula, take body: Block) {
+  @instructions.push(:jump_unless(condition, body.instructions.size + 1))
+  @instructions.append(take body.instructions)
+}
+
+pub fn Block.push_when_else(
+  edit self,
+  take condition: Formula,
+  take body: Block,
+  take otherwise: Block,
+) {
+  @instructions.push(:jump_unless(condition, body.instructions.size + 2))
+  @instructions.append(take body.instructions)
+  @instructions.push(:jump(otherwise.instructions.size + 1))
+  @instructions.append(take otherwise.instructions)
+}
+
+pub fn Block.push_loop(edit self, take condition: Formula, take body: Block) {
+  size = body.instructions.size
+  @instructions.push(:jump_unless(condition, size + 2))
+  @instructions.append(take body.instructions)
+  @instructions.push(:jump(-size - 1))
 }
 
 // Returns the variable that the instruction sets, if it sets one.

@@ -21,25 +21,25 @@ pub spec fn Chance.plus(self, other: Chance) -> Chance {
   Chance { top: @top * other.bottom + other.top * @bottom, bottom: @bottom * other.bottom }
 }
 
-pub proof fn adding_in_any_order(a: Chance, b: Chance, c: Chance) {
+internal proof fn adding_in_any_order(a: Chance, b: Chance, c: Chance) {
   claim a.plus(b).plus(c) == a.plus(b.plus(c)) and a.plus(b).plus(c) == a.plus(c).plus(b)
 }
 
-pub proof fn adding_the_same(a: Chance, b: Chance, same_as_b: Chance) {
+internal proof fn adding_the_same(a: Chance, b: Chance, same_as_b: Chance) {
   require b.is_same_as(same_as_b)
   claim a.plus(b).is_same_as(a.plus(same_as_b)) and b.plus(a).is_same_as(same_as_b.plus(a))
 }
 
-pub proof fn parts_are_smaller(a: Chance, b: Chance) {
+internal proof fn parts_are_smaller(a: Chance, b: Chance) {
   claim a.is_at_most(a.plus(b)) and b.is_at_most(a.plus(b))
 }
 
-pub proof fn order_chains(a: Chance, b: Chance, c: Chance) {
+internal proof fn order_chains(a: Chance, b: Chance, c: Chance) {
   require a.is_at_most(b), b.is_at_most(c)
   claim a.is_at_most(c)
 }
 
-pub proof fn sameness_chains(a: Chance, b: Chance, c: Chance) {
+internal proof fn sameness_chains(a: Chance, b: Chance, c: Chance) {
   require a.is_same_as(b), b.is_same_as(c)
   claim a.is_same_as(c)
 }

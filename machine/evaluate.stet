@@ -17,7 +17,7 @@ const batch_size = 256
 data Side { condition_at: Int, is_taken_if: Bool }
 
 // Adds the formula's value in each state to `values`.
-pub fn evaluate(formula: Formula, states: States, edit values: List<Int>) fails Reason {
+internal fn evaluate(formula: Formula, states: States, edit values: List<Int>) fails Reason {
   proved require can_evaluate(formula, states)
   claim if succeeds { values.size == old values.size + states.size() }
 

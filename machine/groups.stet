@@ -40,7 +40,7 @@ pub spec fn is_grouping(
     }
 }
 
-pub fn find_groups(columns: [[u64]], count: Size) -> Groups {
+internal fn find_groups(columns: [[u64]], count: Size) -> Groups {
   require 0 < count <= max_rows
   proved require every column in columns { column.size == count }
   claim result.group_of_row.size == count and result.first_rows.size <= count

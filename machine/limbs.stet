@@ -34,7 +34,7 @@ pub spec fn is_table(limbs: [u64], width: Int) -> Bool {
 }
 
 // Returns just these rows.
-pub fn select(limbs: [u64], width: Size, rows: [u32]) -> List<u64> {
+internal fn select(limbs: [u64], width: Size, rows: [u32]) -> List<u64> {
   proved require is_table(limbs, width), every row in rows { row < limbs.size / width }
   claim is_table(result, width) and result.size / width == rows.size
   claim every at, row in rows { numbers(result, width)[at] == numbers(limbs, width)[row] }
@@ -76,7 +76,7 @@ pub spec fn group_sum(items: [Int], groups: [u32], group: Int) -> Int {
 }
 
 // Returns `count` sums, with each row added to the one that `groups` names for it.
-pub fn add_up(limbs: [u64], width: Size, groups: [u32], count: Size) -> List<u64> {
+internal fn add_up(limbs: [u64], width: Size, groups: [u32], count: Size) -> List<u64> {
   spec items = numbers(limbs, width)
   proved require is_table(limbs, width), groups.size == limbs.size / width
   proved require every group in groups { group < count }
@@ -126,7 +126,7 @@ pub fn add_up(limbs: [u64], width: Size, groups: [u32], count: Size) -> List<u64
 }
 
 // Adds a row to `limbs` for each of `source`'s, with its number multiplied by `factor`.
-pub fn push_scaled(
+internal fn push_scaled(
   edit limbs: List<u64>,
   width: Size,
   source: [u64],
@@ -225,7 +225,7 @@ pub fn table_size(rows: Size, width: Size) -> Size {
 }
 
 // Adds `number` times `factor` to `sum`.
-pub fn add_product(edit sum: [u64], number: [u64], factor: u64) {
+internal fn add_product(edit sum: [u64], number: [u64], factor: u64) {
   require number.size <= sum.size
   spec exact = limbs_value(old sum) + limbs_value(number) * factor
   proved require exact < capacity(sum.size)

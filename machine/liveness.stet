@@ -34,7 +34,7 @@ pub spec fn Deaths.suit(self, instruction: Instruction, at: Int, live: [Set<Slot
 }
 
 // It fails if a variable could be read before it's set. `names` has one for each variable.
-pub fn find_lifetimes(code: [Instruction], reported: [Slot], names: [Text]) -> Lifetimes
+internal fn find_lifetimes(code: [Instruction], reported: [Slot], names: [Text]) -> Lifetimes
     fails Mistake {
   proved require jumps_stay_inside(code), every slot in reported { slot < names.size }
   proved require every instruction in code { instruction.reads_below(names.size) }

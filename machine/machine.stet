@@ -4,7 +4,7 @@ must only panic explicitly
 
 part proofs/machine
 
-import ./bytecode { Address, Choice, Instruction, jumps_stay_inside }
+import ./bytecode { Address, Block, Choice, Instruction }
 import ./chance { Chance, certainty, nothing }
 import ./evaluate { can_evaluate, evaluate }
 import ./failures { Mistake, Reason, Stopped }
@@ -46,11 +46,13 @@ type Machine {
 // The chance that's still in the machine, and all that observations have taken from it.
 spec fn Machine.accounted_for(self) -> Chance { @waiting.mass().plus(@ruled_out) }
 
-pub fn run(code: [Instruction], reported: [Slot], names: [Text], limits: Limits) -> Odds
+// `names` has the name of each of the program's variables.
+//
+// This has no `proved require`, and the functions that have one are `internal` and not `pub`.
+// Otherwise every program that used the package would have to prove all of the machine again.
+pub fn run(program: Block, reported: [Symbol], names: [Text], limits: Limits) -> Odds
     fails Mistake | Stopped {
-  spec observes = any instruction in code { instruction is :observe(_, _) }
-  proved require jumps_stay_inside(code), every slot in reported { slot < names.size }
-  proved require every instruction in code { instruction.reads_below(names.size) }
+  spec observes = program.observes()
 
   // Only an observation loses any chance. Without one, the weights at the end add up to exactly
   // one, before they're divided by anything.
@@ -58,7 +60,10 @@ pub fn run(code: [Instruction], reported: [Slot], names: [Text], limits: Limits)
   claim if fails Stopped(stopped) { observes or stopped.reason is not :impossible }
   claim if succeeds { result.peak_states <= limits.max_states }
 
-  lifetimes = find_lifetimes(code, reported, names)
+  code = program.instructions
+  check_variables(code, reported, names)
+  slots = reported.map(symbol => symbol.slot)
+  lifetimes = find_lifetimes(code, slots, names)
   var machine = Machine { limits, waiting: Waiting(lifetimes.live) }
   machine.waiting.add(0, States.start())
   while machine.waiting.next_address() is some(at) and at < code.size {
@@ -96,7 +101,27 @@ pub fn run(code: [Instruction], reported: [Slot], names: [Text], limits: Limits)
     certainty(),
   )
 
-  machine.finish(finished, reported)
+  machine.finish(finished, slots)
+}
+
+// Fails if any of the variables is another program's.
+fn check_variables(code: [Instruction], reported: [Symbol], names: [Text]) fails Mistake {
+  claim if succeeds {
+    (every symbol in reported { symbol.slot < names.size })
+      and every instruction in code { instruction.reads_below(names.size) }
+  }
+
+  for symbol in reported { check_own(symbol, names) }
+  for at, instruction in code {
+    invariant every earlier in code[..at] { earlier.reads_below(names.size) }
+
+    for symbol in instruction.reads() { check_own(symbol, names) }
+    if instruction.target() is some(target) { check_own(target, names) }
+  }
+}
+
+fn check_own(symbol: Symbol, names: [Text]) fails Mistake {
+  if names.get(symbol.slot) != symbol.name { fail :foreign_variable(symbol.name) }
 }
 
 fn Machine.finish(self, take finished: States, reported: [Slot]) -> Odds {

@@ -36,7 +36,7 @@ pub fn Odds.chance_of(self, values: [Int]) -> Fraction {
   Fraction(Nat.zero(), Nat.from_u64(1))
 }
 
-pub fn report(take states: States, reported: [Slot], peak_states: Int) -> Odds {
+internal fn report(take states: States, reported: [Slot], peak_states: Int) -> Odds {
   spec finished = old states
   spec whole = finished.weights.mass()
   proved require every slot: Slot { states.has(slot) == reported.has(slot) }

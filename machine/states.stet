@@ -125,7 +125,7 @@ pub fn States.count(self) -> Size {
 }
 
 // Fills `values` with a variable's value in each row, beginning with the row `first`.
-pub simd fn States.load(self, slot: Slot, first: Size, edit values: [Int]) {
+internal simd fn States.load(self, slot: Slot, first: Size, edit values: [Int]) {
   proved require @has(slot), first + values.size <= @size()
   claim every at, value in values { value == @value(slot, first + at) }
 
@@ -136,7 +136,7 @@ pub simd fn States.load(self, slot: Slot, first: Size, edit values: [Int]) {
   for at, word in words { values[at] = field.unpack(word) }
 }
 
-pub fn States.values(self, slot: Slot) -> List<Int> {
+internal fn States.values(self, slot: Slot) -> List<Int> {
   proved require @has(slot)
   claim result.size == @size() and every row, value in result { value == @value(slot, row) }
 
@@ -146,7 +146,7 @@ pub fn States.values(self, slot: Slot) -> List<Int> {
 }
 
 // Gives a variable a value in each row.
-pub fn States.store(edit self, slot: Slot, values: [Int]) {
+internal fn States.store(edit self, slot: Slot, values: [Int]) {
   proved require values.size == @size()
   claim @has(slot) and every row, value in values { @value(slot, row) == value }
   claim @is_same_apart_from(old self, slot)
@@ -250,7 +250,7 @@ simd fn Column.remove(edit self, field: Field) {
 // Splits every state in proportion to `shares`, and sets a variable in each of the new ones.
 // `values` has its value in all the rows for the first share, then in those for the second, and so
 // on.
-pub fn States.fork(edit self, shares: [u64], slot: Slot, values: [Int]) {
+internal fn States.fork(edit self, shares: [u64], slot: Slot, values: [Int]) {
   spec was = old self
   proved require shares.size > 0, every share in shares { share > 0 }
   proved require values.size == @size() * shares.size, values.size <= max_rows
@@ -303,7 +303,7 @@ fn States.repeat(edit self, shares: [u64]) {
 }
 
 // Returns just these rows.
-pub fn States.select(self, rows: [Row]) -> States {
+internal fn States.select(self, rows: [Row]) -> States {
   proved require rows.size > 0, are_rows(rows, @size())
   claim result.has_variables_of(self)
   claim result.weights.tops() == rows.map(row => @weights.tops()[row])
@@ -332,7 +332,7 @@ fn select_rows(columns: [Column], rows: [Row]) -> List<Column> {
 }
 
 // Adds the rows of `other`, which has the same variables.
-pub fn States.append(edit self, take other: States) {
+internal fn States.append(edit self, take other: States) {
   spec was = old self
   proved require @has_variables_of(other), @size() + other.size() <= max_rows
   proved require @weights.mass().plus(other.weights.mass()).is_at_most_one()

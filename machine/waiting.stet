@@ -72,7 +72,7 @@ pub fn Waiting.next_address(self) -> Address? {
   @entries.last()?.at
 }
 
-pub fn Waiting.add(edit self, at: Address, take states: States) {
+internal fn Waiting.add(edit self, at: Address, take states: States) {
   spec was = old self
   proved require at < @live.size, states.has_just(@live[at])
   proved require @state_count + states.size() <= max_rows
@@ -113,7 +113,7 @@ pub fn Waiting.add(edit self, at: Address, take states: States) {
 }
 
 // Removes all the states at the next address.
-pub fn Waiting.take_next(edit self) -> States {
+internal fn Waiting.take_next(edit self) -> States {
   spec was = old self
   spec at = was.next_address() else 0
   proved require @state_count > 0

@@ -63,7 +63,7 @@ pub fn Weights.count(self) -> Size {
   @limbs.size / @width()
 }
 
-pub fn Weights.numerator(self, row: Size) -> Nat {
+internal fn Weights.numerator(self, row: Size) -> Nat {
   proved require row < @tops().size
   claim result.value() == @tops()[row]
 
@@ -101,7 +101,7 @@ pub spec fn split(tops: [Int], shares: [u64]) -> [Int] {
 }
 
 // Divides every row in proportion to `shares`. All the rows for the first share come first.
-pub fn Weights.fork(edit self, shares: [u64]) {
+internal fn Weights.fork(edit self, shares: [u64]) {
   proved require shares.size > 0, every share in shares { share > 0 }
   claim @has_chances(split((old self).tops(), shares), (old self).bottom() * shares.sum())
   claim @mass().is_same_as((old self).mass())
@@ -149,7 +149,7 @@ pub spec fn Weights.is_join_of(self, first: Weights, second: Weights) -> Bool {
 }
 
 // Adds the rows of `other` at the end.
-pub fn Weights.append(edit self, other: Weights) {
+internal fn Weights.append(edit self, other: Weights) {
   spec own = old self
   proved require @mass().plus(other.mass()).is_at_most_one()
   claim @is_join_of(own, other)
@@ -190,7 +190,7 @@ pub spec fn are_rows(rows: [Row], count: Int) -> Bool {
 }
 
 // Returns just these rows.
-pub fn Weights.select(self, rows: [Row]) -> Weights {
+internal fn Weights.select(self, rows: [Row]) -> Weights {
   proved require rows.size > 0, are_rows(rows, @tops().size)
   claim result.tops() == rows.map(row => @tops()[row]) and result.bottom() == @bottom()
 
@@ -201,7 +201,7 @@ pub fn Weights.select(self, rows: [Row]) -> Weights {
 }
 
 // Replaces the rows by `count` sums, with each row added to the one that `groups` names for it.
-pub fn Weights.add_up(edit self, groups: [Row], count: Size) {
+internal fn Weights.add_up(edit self, groups: [Row], count: Size) {
   proved require groups.size == @tops().size, every group in groups { group < count }
   proved require every group in 0..count {
     any row in 0..groups.size { groups[row] == group }

@@ -10,7 +10,7 @@ proof fn carrying(limbs: [u64], at: Int, added: Int, low: u64, carry: Int) {
   big.limb_and_carry_value(at, low, carry, limbs[at] + added)
 }
 
-pub proof fn row_is_number(limbs: [u64], width: Int, row: Int) {
+internal proof fn row_is_number(limbs: [u64], width: Int, row: Int) {
   require width > 0, 0 <= row < limbs.size / width
   claim 0 <= row * width and row * width + width <= limbs.size
   claim numbers(limbs, width)[row] == limbs_value(limbs_at(limbs, width, row))
@@ -18,7 +18,7 @@ pub proof fn row_is_number(limbs: [u64], width: Int, row: Int) {
   unfold numbers(limbs, width)
 }
 
-pub proof fn narrow_numbers(limbs: [u64]) {
+internal proof fn narrow_numbers(limbs: [u64]) {
   claim every row, limb in limbs { numbers(limbs, 1)[row] == limb } by {
     row_is_number(limbs, 1, row)
     prove limbs_at(limbs, 1, row) == [limb]
@@ -50,7 +50,7 @@ proof fn tables_join(a: [u64], b: [u64], width: Int) {
   }
 }
 
-pub proof fn one_more_row(limbs: [u64], row: [u64]) {
+internal proof fn one_more_row(limbs: [u64], row: [u64]) {
   require is_table(limbs, row.size)
   claim is_table(limbs + row, row.size)
   claim numbers(limbs + row, row.size) == numbers(limbs, row.size) + [limbs_value(row)]

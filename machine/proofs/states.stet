@@ -164,15 +164,38 @@ proof fn within_union(a: u64, a_whole: u64, b: u64, b_whole: u64) {
   claim if is_within(a, a_whole) and is_within(b, b_whole) { is_within(a | b, a_whole | b_whole) }
 }
 
+proof fn within_after_removal(part: u64, whole: u64, removed: u64) {
+  require is_within(part, whole)
+  claim is_within(part & ~removed, whole & ~removed)
+}
+
 proof fn apart_within(a: u64, a_whole: u64, b: u64, b_whole: u64) {
   require is_within(a, a_whole), is_within(b, b_whole), (a_whole & b_whole) == 0
   claim (a & b) == 0 and (b & a) == 0
 }
 
 proof fn packing_reads_back(field: Field, word: u64, value: Int) {
+  require Int.min_value() <= value <= Int.max_value()
   require field.can_hold(value), (word & field.bits()) == 0
   claim is_within(field.pack(value), field.bits())
   claim field.unpack(word | field.pack(value)) == value
+
+  offset = u64.wrap(value -% field.base)
+  shifting_back(offset, field.mask, field.shift, word)
+  adding_back(field.base, value)
+}
+
+proof fn shifting_back(offset: u64, mask: u64, shift: Shift, word: u64) {
+  require is_within(offset, mask),
+    ((mask <<% shift) >> shift) == mask,
+    (word & (mask <<% shift)) == 0
+  claim is_within(offset <<% shift, mask <<% shift) by { cases shift }
+  claim (((word | (offset <<% shift)) >> shift) & mask) == offset by { cases shift }
+}
+
+proof fn adding_back(base: Int, value: Int) {
+  require Int.min_value() <= base <= Int.max_value(), Int.min_value() <= value <= Int.max_value()
+  claim base +% Int.wrap(u64.wrap(value -% base)) == value
 }
 
 proof fn only_its_bits_matter(field: Field, a: u64, b: u64) {
@@ -510,7 +533,8 @@ proof fn removing_a_field(
   prove every row, word in cleared[field.word].words {
     is_within(word, cleared[field.word].used)
   } by {
-    prove is_within(before.columns[field.word].words[row], before.columns[field.word].used)
+    column = before.columns[field.word]
+    within_after_removal(column.words[row], column.used, field.bits())
   }
 
   prove every column in cleared { column.is_tidy(before.size()) }
@@ -741,7 +765,7 @@ proof fn marked_in_proportion(weights: Weights, tops: [Int], bottom: Int, marks:
 }
 
 // All the states together have the weights' whole chance.
-pub proof fn chance_of_anything(states: States) {
+internal proof fn chance_of_anything(states: States) {
   claim states.chance_of(anything()) == states.weights.mass()
 }
 
@@ -916,7 +940,7 @@ proof fn merging_keeps_chances(merged: States, before: States, found: Groups, ev
 }
 
 // Once states are merged, the values of all their variables pick out just one.
-pub proof fn values_tell_apart(states: States, slots: [Slot], a: Int, b: Int) {
+internal proof fn values_tell_apart(states: States, slots: [Slot], a: Int, b: Int) {
   require states.all_differ(), every slot: Slot { not states.has(slot) or slots.has(slot) }
   require 0 <= a < states.size(), 0 <= b < states.size(), a != b
   claim states.values_in(slots, a) != states.values_in(slots, b)
@@ -931,7 +955,7 @@ pub proof fn values_tell_apart(states: States, slots: [Slot], a: Int, b: Int) {
   }
 }
 
-pub proof fn chance_of_a_state(states: States, slots: [Slot], row: Int) {
+internal proof fn chance_of_a_state(states: States, slots: [Slot], row: Int) {
   spec event = event_of(slots, states.values_in(slots, row))
 
   require states.all_differ(), every slot: Slot { not states.has(slot) or slots.has(slot) }

@@ -63,6 +63,11 @@ proof fn splitting_in_proportion(a: [Int], a_bottom: Int, b: [Int], b_bottom: In
   scaling_twice(split(b, shares), a_bottom, shares.sum())
 }
 
+proof fn scaling_keeps_positive(items: [Int], factor: Int) {
+  require factor > 0, every item in items { item > 0 }
+  claim every item in scaled(items, factor) { item > 0 }
+}
+
 proof fn scaling_twice(items: [Int], first: Int, second: Int) {
   claim scaled(scaled(items, first), second) == scaled(items, first * second)
 }
@@ -98,7 +103,12 @@ proof fn joining_keeps_chances(a: Weights, b: Weights, common: Int, a_factor: In
   prove scaled(tops, common) == scaled(a.tops(), b.bottom()) + scaled(b.tops(), a.bottom())
   prove common * bottom == a.bottom() * b.bottom()
   scaling_twice(tops, common, bottom)
+  prove tops.sum() * common == a.tops().sum() * b.bottom() + b.tops().sum() * a.bottom()
   prove tops.sum() * common <= common * bottom
+  prove tops.sum() <= bottom
+  scaling_keeps_positive(a.tops(), a_factor)
+  scaling_keeps_positive(b.tops(), b_factor)
+  prove every top in tops { top > 0 }
 }
 
 proof fn some_rows_weigh_less(tops: [Int], rows: [Row]) {
@@ -128,7 +138,7 @@ proof fn cancelling(weights: Weights, tops: [Int], bottom: Int, common: Int) {
   scaling_twice(tops, common, bottom)
 }
 
-pub proof fn factor_of_factor(number: Int, factor: Int, smaller: Int) {
+internal proof fn factor_of_factor(number: Int, factor: Int, smaller: Int) {
   require number >= 0, factor > 0, smaller > 0, number % factor == 0, factor % smaller == 0
   claim number % smaller == 0
 
