@@ -217,11 +217,10 @@ inline fn multiply(edit product: [u64], number: [u64], factor: [u64]) {
   }
 }
 
-// No machine could hold a table whose size overflows.
 pub fn table_size(rows: Size, width: Size) -> Size {
   claim result == rows * width
 
-  Size.of(i128(rows) * i128(width)) else out_of_memory()
+  Size.of(i128(rows) * i128(width)) else panic("no machine has room for 2^56 items")
 }
 
 // Adds `number` times `factor` to `sum`.
