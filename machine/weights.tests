@@ -61,7 +61,13 @@ test "weights of any width agree with plain fractions" (steps: Steps) {
     expect weights.chances() == joined
 
     weights.add_up([0, 1, 2, 3, 3, 2, 1, 0], 4)
-    if step.reduces { weights.reduce() }
+    if step.reduces {
+      weights.reduce()
+      var common = weights.denominator
+      for row in 0..4 { common = common.gcd(weights.numerator(row)) }
+      expect common.to_u64() == 1
+    }
+
     model = List.filled_by(4, row => plus(joined[row], joined[7 - row]))
     expect weights.chances() == model
   }

@@ -139,10 +139,17 @@ fn expect_odds_of(trails: [Trail], asked: [Int], found: Odds) {
   expect found.outcomes.map(outcome => outcome.values) == chances.keys().sorted()
   for outcome in found.outcomes {
     expect as_ratio(outcome.chance).times(as_ratio(found.evidence)).equals(chances[outcome.values])
+    expect is_in_lowest_terms(outcome.chance) and found.chance_of(outcome.values) == outcome.chance
+    beside = outcome.values.map(value => value ^ 1)
+    expect found.chance_of(beside).numerator.is_zero() == not chances.has(beside)
     total = total.plus(as_ratio(outcome.chance))
   }
 
-  expect total.equals(ratio(1, 1))
+  expect total.equals(ratio(1, 1)) and is_in_lowest_terms(found.evidence)
+}
+
+fn is_in_lowest_terms(fraction: odds.Fraction) -> Bool {
+  fraction.numerator.gcd(fraction.denominator).to_u64() == 1
 }
 
 const questions: List<List<Int>> = [[0, 1, 2, 3], [2, 0], [1], [3]]
