@@ -1,0 +1,73 @@
+// Checks runs that are far larger than the made-up programs, against answers from a formula.
+
+import big { Nat }
+import odds { Fraction, Limits, Program, Variable }
+
+data Wrong { what: Text }
+
+fn nat(number: Int) -> Nat { Nat.from_u64(u64(number)) }
+
+// The default limit holds exactly these states. Each digit's weight is one more than the digit.
+fn a_million_outcomes() {
+  var plan = Program()
+  digits = List.filled_by(6, _ => plan.choose("digit", List.filled_by(10, n => (n, n + 1))))
+  found = plan.run(digits)
+  if found.outcomes.size != 1_000_000 { fail Wrong { what: "the number of outcomes" } }
+  for outcome in found.outcomes {
+    var weight = 1
+    for digit in outcome.values { weight *= digit + 1 }
+    if outcome.chance != Fraction(nat(weight), nat(55).pow(6)) {
+      fail Wrong { what: "the chance of {outcome.values}" }
+    }
+  }
+}
+
+// The chances are binomial, and their denominators have thousands of bits.
+fn a_large_spawn(size: Size) {
+  var plan = Program()
+  reds = plan.define("reds", 0)
+  plan.repeat(size, (edit fry) => fry.set(reds, reds.plus(fry.choose("red", [(0, 7), (1, 3)]))))
+  found = plan.run([reds])
+
+  // `ways` over `orders` is the binomial coefficient.
+  var ways = nat(1), orders = nat(1)
+  for count in 0..=size {
+    top = ways.mul(nat(3).pow(count)).mul(nat(7).pow(size - count))
+    if found.chance_of([count]) != Fraction(top, orders.mul(nat(10).pow(size))) {
+      fail Wrong { what: "the chance of {count} red fry" }
+    }
+
+    ways = ways.mul(nat(size - count))
+    orders = orders.mul(nat(count + 1))
+  }
+}
+
+// Selfing halves the chance that a gene is mixed, and the genes are independent. However many
+// generations there are, they need no more states than one does.
+fn many_generations(genes: Size, generations: Size) -> Int {
+  var plan = Program()
+  fish: List<Variable> = List.filled_by(genes, _ => plan.choose("copies", [(0, 1), (1, 2), (2, 1)]))
+  plan.repeat(generations, (edit young) => {
+    for copies in fish {
+      alleles = [copies.at_least(1), copies.equals(2)]
+      egg = young.choose_evenly("egg", alleles)
+      young.set(copies, egg.plus(young.choose_evenly("sperm", alleles)))
+    }
+  })
+
+  found = plan.run(fish)
+  all_mixed = Fraction(nat(1), nat(2).pow(genes * (generations + 1)))
+  if found.chance_of(List.filled(genes, 1)) != all_mixed {
+    fail Wrong { what: "the chance of {genes} mixed genes" }
+  }
+
+  found.peak_states
+}
+
+fn main() {
+  a_million_outcomes()
+  a_large_spawn(1000)
+  if many_generations(9, 20) != many_generations(9, 1) {
+    fail Wrong { what: "the number of states after 20 generations" }
+  }
+}
