@@ -100,14 +100,42 @@ A run at both default limits, with a million outcomes of 8,000 bits each, takes 
 and 3 GB.
 
 ## What's proved, and what's tested
-**Proved:** whenever a run returns odds, their chances add up to exactly one. The last step, which
-turns the final weights into fractions, gives each exactly its share of their total.
+**Proved,** for every program:
+- **The chances add up to exactly one.** Each is the share of the final states that have that
+  outcome's values. None is zero, and the outcomes are listed once each, in order.
+- **No chance is lost or doubled on the way.** After every instruction, the chance that's left and
+  the chance that observations have ruled out add up to exactly one. What's left at the end is the
+  `evidence`, so with no observations that's exactly 1.
+- **Merging never alters a chance.** For any variables and any values, their chance in a set of
+  states is the same after it's merged or its denominator is reduced. Where branches meet, it's the
+  sum of their chances in each. A merge leaves no two states the same.
+- **A choice divides each state's chance exactly by its shares,** however long the numbers are.
+- **Packing and clearing lose nothing that's needed.** Setting or clearing a variable leaves the
+  other variables and the chances alone, a value reads back as it was set, and no instruction finds
+  that a variable it reads has been cleared.
+- **An observation keeps just the chance of the states in which its condition isn't 0.** The run is
+  `impossible` exactly when an observation leaves no state anywhere.
+- **A run that returns odds has a `peak_states` within `max_states`.**
+- **No index, sum or conversion in the package's own code can panic.** That leaves out `big` and
+  std, running out of memory, and the checks below.
 
-**Checked on every run:** arithmetic on values doesn't overflow, the limits are kept, and putting a
-fraction in lowest terms leaves no remainder.
+**Where the proofs stop.** They cover each thing that the machine does to its states. They don't say
+that your calls become the right instructions, or that an instruction does the right one of those
+things. So these are **only tested:**
+- That each chance is the one you'd get by writing out every branch. That takes in a formula's
+  value, its overflow and division by zero, which option gets which weight, and which way a branch
+  or a loop goes. Made-up programs are compared with a plain version that merges nothing
+  (tests/model.tests), and a few large runs with a formula (test/large_runs.stet).
+- That fish which no longer matter cost nothing. Each made-up program has to run with exactly the
+  number of states that a plain count gives (tests/census.tests), and stop with one fewer.
+- That fractions are in lowest terms, that `chance_of` finds its outcome, that `max_bits` and
+  `max_passes` stop a run when they should, and that a tight limit never changes an answer.
+- That a run ends.
 
-**Only tested:** that the final weights are right, and belong to the right outcomes. That covers
-formulas, branches, loops, observations, clearing and merging. Made-up programs are compared with a
-plain version that writes out every path and merges nothing (tests/model.tests). It's also only
-tested that fractions are in lowest terms, that impossible observations are reported, and that a
-tight limit can stop a run but never change its answer.
+**Checked on every run.** `big` doesn't prove its greatest common divisor, so a division by one
+panics if the divisor is 0 or leaves a remainder. So does a table of more than 2^56 items. It's also
+a panic to give `chance_of` the wrong number of values, or `Fraction` a denominator of 0.
+
+`stet add` proves the guards again, which takes about a minute the first time. It reports those 3
+calls of `panic`, and 1 unproved guard that it doesn't name. `stet prove` here finds none.
+slow/as_a_dependency.sh tries the package as a user would, and isn't part of the gate.
