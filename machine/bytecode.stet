@@ -5,7 +5,6 @@ must only panic explicitly
 import ./failures { Mistake }
 import ./formula { Formula, Symbol }
 import ./states { Slot }
-import ./weights { factor_of_factor }
 
 // Each option is a value, and has the share at the same position.
 pub type Choice { internal readonly options: List<Formula>, internal readonly shares: List<u64> }
@@ -32,17 +31,10 @@ fn lowest_shares(weights: [Int]) -> List<u64> {
   for at, weight in weights {
     invariant common >= 0 and every k in 0..at { common > 0 and weights[k] % common == 0 }
 
-    smaller = common.gcd(weight)
-    prove every k in 0..at { weights[k] % smaller == 0 } by {
-      factor_of_factor(weights[k], common, smaller)
-    }
-
-    common = smaller
+    common = common.gcd(weight)
   }
 
-  shares = weights.map(weight => u64(weight / common))
-  prove every k, weight in weights { shares[k] * common == weight }
-  shares
+  weights.map(weight => u64(weight / common))
 }
 
 // An instruction's position in the code. The code's size stands for the end of the program.
@@ -158,14 +150,7 @@ fn Choice.symbols(self) -> List<Symbol> {
   }
 
   var symbols = List<Symbol>()
-  for at, option in @options {
-    invariant every slot: Slot {
-      (any each in @options[..at] { each.reads(slot) })
-        == any symbol in symbols { symbol.slot == slot }
-    }
-
-    symbols.append(option.symbols())
-  }
+  for option in @options { symbols.append(option.symbols()) }
 
   symbols
 }

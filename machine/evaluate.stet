@@ -33,9 +33,6 @@ internal fn evaluate(formula: Formula, states: States, edit values: List<Int>) f
     invariant values.size == old values.size + min(first, count)
 
     lanes = min(count - first, batch_size)
-    prove every at in 0..=formula.code.size {
-      shape_at(formula.code, at).depth * lanes <= stack.size
-    }
 
     run_batch(formula.code, states, first, lanes, edit stack)
     values.extend(stack[..lanes])
@@ -54,7 +51,6 @@ fn greatest_depth(code: [Op]) -> Size {
   var depth = 0, greatest = 0
   for at, op in code {
     invariant depth == shape_at(code, at).depth and 0 <= depth <= greatest <= at
-    invariant every earlier in 0..=at { shape_at(code, earlier).depth <= greatest }
 
     depth += match op {
       :constant(_) | :load(_) => 1
@@ -85,7 +81,6 @@ simd fn run_batch(code: [Op], states: States, first: Size, lanes: Size, edit sta
     invariant every k, side in sides { side.condition_at == (shape.conditions[k] - 1) * lanes }
 
     prove shape.after(op) == shape_at(code, at + 1)
-    prove top <= stack.size and shape_at(code, at + 1).depth * lanes <= stack.size
     match op {
       :constant(value) => {
         stack[top..top + lanes].fill(value)
@@ -96,7 +91,6 @@ simd fn run_batch(code: [Op], states: States, first: Size, lanes: Size, edit sta
         top += lanes
       }
       :apply(operator) => {
-        prove top >= 2 * lanes
         prove every k, side in sides { 0 <= side.condition_at <= top - 3 * lanes } by {
           prove 1 <= shape.conditions[k] <= shape.depth - 2
         }

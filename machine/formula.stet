@@ -39,7 +39,6 @@ fn Formula.of(take op: Op) -> Formula {
   proved require op is :constant(_) | :load(_)
   claim result.code == [op]
 
-  proof one_op_pushes_one(op)
   Formula { code: [op] }
 }
 

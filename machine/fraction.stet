@@ -53,7 +53,6 @@ pub fn shares(weights: [Nat]) -> List<Fraction>? {
 
   var parts = List<Fraction>()
   for at, weight in weights {
-    invariant every part in parts { part.is_ratio(part.numerator_over(whole), whole) }
     invariant parts.sum(part => part.numerator_over(whole))
       == weights[..at].sum(each => each.value())
 

@@ -69,6 +69,7 @@ internal fn find_groups(columns: [[u64]], count: Size) -> Groups {
     place = search(columns, table, row, entries[row])
     first = table[place]
     if first == empty {
+      // A row like this one has the same start, so the search would have met it first.
       prove every group, other in first_rows { not are_alike(columns, other, row) } by {
         prove is_found(table, other, starts[other], places[group])
         prove starts[other] == starts[row]
@@ -106,6 +107,8 @@ inline fn search(columns: [[u64]], table: [Row], row: Size, start: Size) -> Size
   var place = start
   loop {
     invariant 0 <= place < table.size
+
+    // Every place so far has some other row.
     invariant every passed, first in table {
       if is_on_the_way(passed, start, place) {
         first != empty and not are_alike(columns, first, row)
@@ -167,11 +170,7 @@ inline fn hash_row(columns: [[u64]], row: Size) -> u64 {
   claim result == hash_of(columns, row)
 
   var hash: u64 = 0
-  for at, column in columns {
-    invariant hash == hash_of(columns[..at], row)
-
-    hash = mix(hash ^ column[row])
-  }
+  for column in columns { hash = mix(hash ^ column[row]) }
 
   hash
 }

@@ -39,24 +39,11 @@ internal fn select(limbs: [u64], width: Size, rows: [u32]) -> List<u64> {
   claim is_table(result, width) and result.size / width == rows.size
   claim every at, row in rows { numbers(result, width)[at] == numbers(limbs, width)[row] }
 
-  if width == 1 {
-    selected = rows.map(row => limbs[row])
-    proof {
-      narrow_numbers(limbs)
-      narrow_numbers(selected)
-    }
-
-    return selected
-  }
+  if width == 1 { return rows.map(row => limbs[row]) }
 
   var selected = List<u64>()
   selected.reserve(table_size(rows.size, width))
-  for at, row in rows {
-    invariant is_table(selected, width) and selected.size / width == at
-    invariant every k in 0..at {
-      numbers(selected, width)[k] == numbers(limbs, width)[rows[k]]
-    }
-
+  for row in rows {
     proof {
       row_is_number(limbs, width, row)
       one_more_row(selected, limbs_at(limbs, width, row))
@@ -144,7 +131,6 @@ internal fn push_scaled(
   start = limbs.size
   limbs.grow_by(table_size(count, width), 0)
   fill_scaled(edit limbs[start..], width, source, source_width, factor)
-  prove limbs == old limbs + limbs[start..]
   proof tables_join(old limbs, limbs[start..], width)
 }
 
@@ -173,12 +159,7 @@ fn fill_scaled(
   proof zero_rows(products, width, items.size)
   if width == 1 {
     proof narrow_numbers(source)
-    prove limbs_value(factor) == factor[0]
-    for row, number in source {
-      invariant every k in 0..row { products[k] == items[k] * factor[0] }
-
-      products[row] = number * factor[0]
-    }
+    for row, number in source { products[row] = number * factor[0] }
 
     proof narrow_numbers(products)
     return
@@ -208,6 +189,7 @@ inline fn multiply(edit product: [u64], number: [u64], factor: [u64]) {
   claim limbs_value(product) == limbs_value(number) * limbs_value(factor)
 
   for place, limb in factor {
+    // This is long multiplication, a limb of the factor at a time.
     invariant limbs_value(product) == limbs_value(number) * limbs_value(factor[..place])
 
     spec before = product
@@ -240,7 +222,6 @@ internal fn add_product(edit sum: [u64], number: [u64], factor: u64) {
     product = u128.mul_wide(limb, factor)
     low = product.low +% carry
     total = sum[at] +% low
-    proof big.word_product_splits(limb, factor)
     carry = product.high + u64(low < carry) + u64(total < low)
     sum[at] = total
     proof carrying(before, at, limb * factor + carried, total, carry)
@@ -257,6 +238,5 @@ internal fn add_product(edit sum: [u64], number: [u64], factor: u64) {
     proof carrying(before, at, carried, sum[at], carry)
   }
 
-  prove carry == 0
   if carry != 0 { never }
 }

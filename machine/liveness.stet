@@ -65,7 +65,6 @@ internal fn find_lifetimes(code: [Instruction], reported: [Slot], names: [Text])
     proof noting(code, all, known, live_at, code.size, live)
     spec all = all.with_item_at(code.size, live)
     for at in reverse 0..code.size {
-      invariant is_partly_known(code, reported, names.size, all, live_at)
       invariant identical(live, all[at])
         and every slot: Slot { all[code.size].has(slot) == reported.has(slot) }
       invariant has_learned
@@ -87,7 +86,6 @@ internal fn find_lifetimes(code: [Instruction], reported: [Slot], names: [Text])
 
     if not live.is_empty() {
       slot = live.key_at(0)
-      prove all[0].has(slot)
       fail :unset_variable(names[slot])
     }
 
@@ -102,9 +100,6 @@ fn jump_targets(code: [Instruction]) -> Map<Address, Set<Slot>> {
 
   var targets = Map<Address, Set<Slot>>()
   for at, instruction in code {
-    invariant has_every_target(code[..at], targets)
-    invariant every to, known in targets { to <= code.size and known.is_empty() }
-
     if instruction.distance() is some(distance) { targets[at + distance] = Set() }
   }
 

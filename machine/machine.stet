@@ -112,9 +112,7 @@ fn check_variables(code: [Instruction], reported: [Symbol], names: [Text]) fails
   }
 
   for symbol in reported { check_own(symbol, names) }
-  for at, instruction in code {
-    invariant every earlier in code[..at] { earlier.reads_below(names.size) }
-
+  for instruction in code {
     for symbol in instruction.reads() { check_own(symbol, names) }
     if instruction.target() is some(target) { check_own(target, names) }
   }
@@ -211,10 +209,7 @@ fn Machine.choose(edit self, edit states: States, target: Symbol, choice: Choice
   }
 
   states.merge()
-  proof {
-    chance_of_anything(before)
-    chance_of_anything(states)
-  }
+  proof chance_of_anything(states)
 
   @make_room(table_size(states.count(), choice.options.size))
   for at, option in choice.options {
@@ -271,7 +266,6 @@ fn Machine.observe(edit self, take states: States, next: Address, dead: [Slot]) 
     fail :impossible
   }
 
-  prove @waiting.mass().is_same_as(was.waiting.mass().plus(yes))
   proof ruling_out(@waiting.mass(), was.waiting.mass(), yes, no, whole, @ruled_out)
   @ruled_out = proof_only(@ruled_out.plus(no))
 }
@@ -317,9 +311,7 @@ fn Machine.send(edit self, take states: States, to: Address, dead: [Slot]) fails
   states.clear_all(dead)
   check_length(edit states, @limits.max_bits)
   proof regrouping(@waiting.mass(), states.weights.mass(), @waiting.mass(), sent)
-  spec added = @waiting.mass().plus(states.weights.mass())
   @waiting.add(to, states)
-  proof chance.sameness_chains(@waiting.mass(), added, was.waiting.mass().plus(sent))
 }
 
 // Sets that meet need a common denominator, which can be longer than any of their own.
@@ -341,11 +333,6 @@ fn Machine.take_next(edit self) -> States fails Reason {
   spec taken = states.weights.mass()
   check_length(edit states, @limits.max_bits)
   proof chance.adding_the_same(@waiting.mass(), taken, states.weights.mass())
-  proof chance.sameness_chains(
-    was.waiting.mass(),
-    @waiting.mass().plus(taken),
-    @waiting.mass().plus(states.weights.mass()),
-  )
   states
 }
 
@@ -357,10 +344,7 @@ fn check_length(edit states: States, max_bits: Size) fails Reason {
   claim if fails { fails :chance_overflow(_) }
 
   if states.weights.denominator.bit_length() > max_bits { states.reduce() }
-  proof {
-    chance_of_anything(was)
-    chance_of_anything(states)
-  }
+  proof chance_of_anything(was)
 
   if states.weights.denominator.bit_length() > max_bits { fail :chance_overflow(max_bits) }
 }
@@ -373,6 +357,7 @@ fn rows_where(conditions: [Int], holds: Bool) -> List<Row> {
   // Conditions on random choices are hard to predict, so this loop has no branch on them.
   var rows = List.filled(conditions.size, Row(0)), found = 0
   for row, condition in conditions {
+    // What's written past `found` is overwritten or cut off.
     invariant 0 <= found <= row and rows[..found] == matching_rows(conditions[..row], holds)
 
     rows[found] = Row(row)

@@ -54,7 +54,6 @@ internal fn report(take states: States, reported: [Slot], peak_states: Int) -> O
   var outcomes = List<Outcome>()
   for at, chance in take chances {
     invariant outcomes.size == at and tally.values.size == all_values.size
-    invariant every k in at..all_values.size { tally.values[k] == all_values[k] }
     invariant every k, outcome in outcomes {
       outcome.values == all_values[k] and outcome.chance == all_chances[k]
     }
@@ -62,8 +61,6 @@ internal fn report(take states: States, reported: [Slot], peak_states: Int) -> O
     outcomes.push(Outcome { values: tally.values[at].take(), chance })
   }
 
-  prove outcomes.map(outcome => outcome.chance) == all_chances
-  prove outcomes.map(outcome => outcome.values) == all_values
   Odds { outcomes, evidence: tally.evidence, peak_states }
 }
 
@@ -84,10 +81,7 @@ fn count_up(take states: States, reported: [Slot]) -> Tally {
   }
 
   states.merge()
-  proof {
-    chance_of_anything(finished)
-    chance_of_anything(states)
-  }
+  proof chance_of_anything(states)
 
   rows = sorted_rows(states, reported)
   spec (all_rows, tops) = (rows, states.weights.tops())

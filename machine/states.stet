@@ -114,7 +114,6 @@ pub fn States.start() -> States {
   claim result.weights.tops() == [1] and result.weights.bottom() == 1
   claim every slot: Slot { not result.has(slot) }
 
-  prove is_layout(Map<Slot, Field>(), [])
   States { fields: Map(), columns: [], weights: Weights.certain() }
 }
 
@@ -129,7 +128,6 @@ internal simd fn States.load(self, slot: Slot, first: Size, edit values: [Int]) 
   proved require @has(slot), first + values.size <= @size()
   claim every at, value in values { value == @value(slot, first + at) }
 
-  proof field_has_its_bits(@fields, usage(@columns), slot)
   field = @fields[slot]
   if field.mask == 0 { return values.fill(field.base) }
   words = @columns[field.word].words[first..first + values.size]
@@ -299,6 +297,8 @@ fn States.repeat(edit self, shares: [u64]) {
   @weights.fork(shares)
   @may_repeat = true
   prove @weights.tops().size == was.size() * shares.size
+
+  // Each copy of a row has that row's values.
   proof repeating_columns(was, @columns, shares.size)
 }
 
@@ -385,18 +385,7 @@ pub fn States.clear_all(edit self, slots: [Slot]) {
     }
   }
 
-  for at, cleared in slots {
-    invariant @weights == was.weights
-    invariant every slot: Slot { @has(slot) == (was.has(slot) and not slots[..at].has(slot)) }
-    invariant every slot: Slot {
-      if @has(slot) {
-        @fields.get(slot) == was.fields.get(slot)
-          and every row in 0..@size() { @value(slot, row) == was.value(slot, row) }
-      }
-    }
-
-    @clear(cleared)
-  }
+  for cleared in slots { @clear(cleared) }
 }
 
 // Adds the rows of `other`, which keeps every variable in the same bits.
@@ -409,19 +398,10 @@ fn States.append_packed(edit self, other: States) {
   claim every slot: Slot { @joins_values(was, other, slot) }
 
   proof layout_follows_fields(self, other)
-  for at, column in other.columns {
-    invariant every word in 0..at {
-      @columns[word].is_join_of(was.columns[word], other.columns[word])
-    }
-
-    invariant every word in at..@columns.size { @columns[word] == was.columns[word] }
-
-    @columns[at].words.extend(column.words)
-  }
+  for at, column in other.columns { @columns[at].words.extend(column.words) }
 
   @weights.append(other.weights)
   @may_repeat = true
-  prove @weights.tops().size == was.size() + other.size()
   proof joining_columns(was, other, @columns)
 }
 
@@ -461,7 +441,6 @@ pub fn States.reduce(edit self) {
   @merge()
   spec merged = self
   @weights.reduce()
-  prove @weights.tops().size == merged.size()
   prove every event: Event { @chance_of(event).is_same_as(merged.chance_of(event)) } by {
     prove @marks(event) == merged.marks(event)
     marked_in_proportion(@weights, merged.weights.tops(), merged.weights.bottom(), @marks(event))

@@ -68,7 +68,6 @@ pub fn Waiting.next_address(self) -> Address? {
   claim (result is none) == (@state_count == 0)
   claim if result is some(at) { at < @live.size } else { @mass() == nothing() }
 
-  proof counts_are_positive(@entries)
   @entries.last()?.at
 }
 
@@ -131,10 +130,7 @@ internal fn Waiting.take_next(edit self) -> States {
     proof rearranging_chains(self, apart, was)
   }
 
-  proof {
-    removing_the_last(self, was)
-    counts_are_positive(@entries[..@entries.size - 1])
-  }
+  proof removing_the_last(self, was)
 
   entry = @entries.pop() else never
   @state_count -= entry.states.count()
@@ -148,17 +144,10 @@ pub fn Waiting.merge_all(edit self) {
   claim @state_count <= was.state_count and identical(@live, was.live)
 
   for at in reverse 1..@entries.size {
-    invariant @is_rearranged(was) and (at <= @entries.size or @entries.is_empty())
-
-    spec apart = self
     if @can_join(at + 1) { @join(at + 1) }
-    proof rearranging_chains(self, apart, was)
   }
 
-  spec size = @entries.size
   for at in 0..@entries.size {
-    invariant @is_rearranged(was) and @entries.size == size
-
     spec unmerged = self
     @merge(at)
     proof rearranging_chains(self, unmerged, was)

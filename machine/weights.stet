@@ -46,13 +46,7 @@ pub spec fn Weights.has_chances(self, tops: [Int], bottom: Int) -> Bool {
 pub fn Weights.certain() -> Weights {
   claim result.tops() == [1] and result.bottom() == 1
 
-  one = Nat.from_u64(1)
-  proof {
-    fits_its_limbs(one)
-    table.narrow_numbers([1])
-  }
-
-  Weights { limbs: [1], denominator: one }
+  Weights { limbs: [1], denominator: Nat.from_u64(1) }
 }
 
 fn Weights.width(self) -> Size { @denominator.limbs.size }
@@ -67,7 +61,6 @@ internal fn Weights.numerator(self, row: Size) -> Nat {
   proved require row < @tops().size
   claim result.value() == @tops()[row]
 
-  proof table.row_is_number(@limbs, @width(), row)
   Nat.from_limbs(@limbs.chunk(row, @width()))
 }
 
@@ -85,7 +78,6 @@ pub fn Weights.total(self) -> Nat {
     invariant limbs_value(sum) == @tops()[..row].sum()
 
     proof table.row_is_number(@limbs, @width(), row)
-    prove @tops()[..row + 1].sum() <= @tops().sum()
     add_product(edit sum, @limbs.chunk(row, @width()), 1)
   }
 
@@ -124,7 +116,6 @@ internal fn Weights.fork(edit self, shares: [u64]) {
   for at, share in shares {
     invariant is_table(limbs, width) and numbers(limbs, width) == split(@tops(), shares[..at])
 
-    prove limbs_value([share]) == share and share <= total.value()
     proof products_fit(@tops(), @denominator.value(), share, denominator)
     push_scaled(edit limbs, width, @limbs, @width(), [share])
   }
@@ -159,8 +150,6 @@ internal fn Weights.append(edit self, other: Weights) {
   other_factor = divide_exactly(@denominator, common)
   denominator = @denominator.mul(own_factor)
   width = denominator.limbs.size
-  prove denominator.value() == other.bottom() * other_factor.value()
-  prove own_factor.value() > 0 and other_factor.value() > 0
   proof {
     product_has_room(@denominator, own_factor, denominator)
     product_has_room(other.denominator, other_factor, denominator)
@@ -195,7 +184,6 @@ internal fn Weights.select(self, rows: [Row]) -> Weights {
   claim result.tops() == rows.map(row => @tops()[row]) and result.bottom() == @bottom()
 
   limbs = table.select(@limbs, @width(), rows)
-  prove numbers(limbs, @width()) == rows.map(row => @tops()[row])
   proof some_rows_weigh_less(@tops(), rows)
   Weights { ..self, limbs }
 }
@@ -211,9 +199,7 @@ internal fn Weights.add_up(edit self, groups: [Row], count: Size) {
   claim every group, top in @tops() { top == group_sum((old self).tops(), groups, group) }
 
   proof fits_its_limbs(@denominator)
-  prove every group in 0..count { group_sum(@tops(), groups, group) > 0 } by {
-    group_has_weight(@tops(), groups, group)
-  }
+  prove every group in 0..count { group_sum(@tops(), groups, group) > 0 }
 
   @limbs = table.add_up(@limbs, @width(), groups, count)
 }
@@ -236,10 +222,14 @@ fn Weights.reduce_narrow(edit self) {
   var common = whole
   for row, numerator in @limbs {
     invariant common > 0 and whole % common == 0
+
+    // It divides every numerator so far.
     invariant every k in 0..row { @limbs[k] % common == 0 }
 
     if numerator % common != 0 {
       smaller = common_factor(common, numerator)
+
+      // So does any factor of it.
       proof factor_of_factor(whole, common, smaller)
       prove every k in 0..row { @limbs[k] % smaller == 0 } by {
         factor_of_factor(@limbs[k], common, smaller)
@@ -270,11 +260,7 @@ fn common_factor(first: u64, second: u64) -> u64 {
   claim result > 0 and first % result == 0 and second % result == 0
 
   var a = first, b = second
-  while b != 0 {
-    invariant a > 0 and euclid(a, b) == euclid(first, second)
-
-    (a, b) = (b, a % b)
-  }
+  while b != 0 { (a, b) = (b, a % b) }
 
   proof euclid_divides(first, second)
   a
@@ -291,7 +277,6 @@ fn Weights.reduce_wide(edit self) {
 
   denominator = divide_exactly(@denominator, common)
   width = denominator.limbs.size
-  prove denominator.value() > 0
   proof fits_its_limbs(denominator)
   var limbs = List<u64>()
   for row in 0..@count() {

@@ -41,40 +41,12 @@ internal spec fn pushes_one_value(code: [Op]) -> Bool {
   }
 }
 
-proof fn pushing_one(code: [Op], start: Shape) {
-  require pushes_one_value(code), start.has_on_top(0)
-  claim start.after_all(code) == Shape { ..start, depth: start.depth + 1 }
-
-  unfold pushes_one_value(code)
-}
-
 proof fn shapes_join(start: Shape, first: [Op], middle: Shape, second: [Op]) {
   require start.after_all(first) == middle
   decreases second.size
   claim start.after_all(first + second) == middle.after_all(second)
 
-  if second.size > 0 {
-    shapes_join(start, first, middle, second[..second.size - 1])
-    prove (first + second)[..first.size + second.size - 1] == first + second[..second.size - 1]
-  }
-}
-
-proof fn one_more_op(start: Shape, code: [Op], middle: Shape, op: Op) {
-  require start.after_all(code) == middle
-  claim start.after_all(code + [op]) == middle.after(op)
-
-  prove (code + [op])[..code.size] == code
-}
-
-proof fn one_op_pushes_one(op: Op) {
-  require op is :constant(_) | :load(_)
-  claim pushes_one_value([op])
-
-  prove every start: Shape { start.after_all([op]) == start.after(op) } by {
-    one_more_op(start, [], start, op)
-  }
-
-  unfold pushes_one_value([op])
+  if second.size > 0 { shapes_join(start, first, middle, second[..second.size - 1]) }
 }
 
 proof fn operator_pushes_one(left: [Op], right: [Op], operator: Operator) {
@@ -89,13 +61,8 @@ proof fn operator_pushes_one(left: [Op], right: [Op], operator: Operator) {
     }
   } by {
     one = Shape { ..start, depth: start.depth + 1 }
-    pushing_one(left, start)
-    pushing_one(right, one)
     shapes_join(start, left, one, right)
-    one_more_op(start, left + right, Shape { ..start, depth: start.depth + 2 }, :apply(operator))
   }
-
-  unfold pushes_one_value(code)
 }
 
 proof fn conditional_pushes_one(condition: [Op], yes: [Op], no: [Op]) {
@@ -113,18 +80,9 @@ proof fn conditional_pushes_one(condition: [Op], yes: [Op], no: [Op]) {
   } by {
     one = Shape { depth: start.depth + 1, conditions: start.conditions + [start.depth + 1] }
     two = Shape { ..one, depth: start.depth + 2 }
-    pushing_one(condition, start)
-    one_more_op(start, condition, Shape { ..start, depth: start.depth + 1 }, :when_true)
-    pushing_one(yes, one)
     shapes_join(start, opening, one, yes)
-    one_more_op(start, opening + yes, two, :when_false)
-    pushing_one(no, two)
     shapes_join(start, half, two, no)
-    one_more_op(start, half + no, Shape { ..one, depth: start.depth + 3 }, :select)
-    prove one.conditions[..start.conditions.size] == start.conditions
   }
-
-  unfold pushes_one_value(code)
 }
 
 // The shape before the op at this position, from an empty stack.
@@ -145,12 +103,8 @@ internal proof fn formulas_run_cleanly(formula: Formula) {
   claim runs_cleanly(formula.code)
 
   code = formula.code
-  pushing_one(code, Shape {})
-  prove code[..code.size] == code
   prove every at, op in code { shape_at(code, at).after(op) == shape_at(code, at + 1) } by {
     starts_run(code, at + 1)
-    prove code[..at + 1][..at] == code[..at]
-    unfold Shape {}.after_all(code[..at + 1])
   }
 }
 
@@ -159,8 +113,5 @@ proof fn starts_run(code: [Op], count: Int) {
   decreases code.size
   claim Shape {}.after_all(code[..count]) is not none
 
-  if count < code.size {
-    starts_run(code[..code.size - 1], count)
-    prove code[..code.size - 1][..count] == code[..count]
-  }
+  if count < code.size { starts_run(code[..code.size - 1], count) }
 }

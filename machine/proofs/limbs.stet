@@ -5,24 +5,16 @@ proof fn carrying(limbs: [u64], at: Int, added: Int, low: u64, carry: Int) {
   require 0 <= at < limbs.size, limbs[at] + added == low + (1 << 64) * carry
   claim limbs_value(limbs.with_item_at(at, low)) + capacity(at + 1) * carry
     == limbs_value(limbs) + capacity(at) * added
-
-  big.value_after_store(limbs, at, low)
-  big.limb_and_carry_value(at, low, carry, limbs[at] + added)
 }
 
 internal proof fn row_is_number(limbs: [u64], width: Int, row: Int) {
   require width > 0, 0 <= row < limbs.size / width
   claim 0 <= row * width and row * width + width <= limbs.size
   claim numbers(limbs, width)[row] == limbs_value(limbs_at(limbs, width, row))
-
-  unfold numbers(limbs, width)
 }
 
 internal proof fn narrow_numbers(limbs: [u64]) {
-  claim every row, limb in limbs { numbers(limbs, 1)[row] == limb } by {
-    row_is_number(limbs, 1, row)
-    prove limbs_at(limbs, 1, row) == [limb]
-  }
+  claim every row, limb in limbs { numbers(limbs, 1)[row] == limb }
 
   claim capacity(1) == 1 << 64
 }
@@ -34,19 +26,11 @@ proof fn tables_join(a: [u64], b: [u64], width: Int) {
 
   count = a.size / width
   prove (a + b).size == (count + b.size / width) * width
-  prove (a + b).size / width == count + b.size / width
-  prove every row in 0..count { numbers(a + b, width)[row] == numbers(a, width)[row] } by {
-    row_is_number(a, width, row)
-    row_is_number(a + b, width, row)
-    prove limbs_at(a + b, width, row) == limbs_at(a, width, row)
-  }
 
   prove every row in count..(a + b).size / width {
     numbers(a + b, width)[row] == numbers(b, width)[row - count]
   } by {
     row_is_number(b, width, row - count)
-    row_is_number(a + b, width, row)
-    prove limbs_at(a + b, width, row) == limbs_at(b, width, row - count)
   }
 }
 
@@ -54,18 +38,12 @@ internal proof fn one_more_row(limbs: [u64], row: [u64]) {
   require is_table(limbs, row.size)
   claim is_table(limbs + row, row.size)
   claim numbers(limbs + row, row.size) == numbers(limbs, row.size) + [limbs_value(row)]
-
-  prove row.size / row.size == 1
-
-  tables_join(limbs, row, row.size)
-  row_is_number(row, row.size, 0)
 }
 
 proof fn zero_rows(limbs: [u64], width: Int, count: Int) {
   require width > 0, limbs.size == count * width, every limb in limbs { limb == 0 }
   claim is_table(limbs, width) and limbs.size / width == count
   claim every row in 0..count { numbers(limbs, width)[row] == 0 } by {
-    row_is_number(limbs, width, row)
     big.value_of_zeros(limbs_at(limbs, width, row))
   }
 }
@@ -78,18 +56,6 @@ proof fn one_row_changed(before: [u64], after: [u64], width: Int, row: Int) {
 
   claim numbers(after, width)
     == numbers(before, width).with_item_at(row, limbs_value(limbs_at(after, width, row)))
-
-  row_is_number(after, width, row)
-  prove every other in 0..before.size / width {
-    if other != row {
-      numbers(after, width)[other] == numbers(before, width)[other]
-    }
-  } by {
-    row_is_number(before, width, other)
-    row_is_number(after, width, other)
-    prove other * width + width <= row * width or row * width + width <= other * width
-    prove limbs_at(after, width, other) == limbs_at(before, width, other)
-  }
 }
 
 // `sums` has the rows that `groups` covers.
@@ -108,11 +74,6 @@ proof fn adding_a_row(sums: [Int], items: [Int], groups: [u32], row: Int, count:
   spec sum = sums[groups[row]] + items[row]
   claim sum <= items.sum()
   claim is_partly_added(sums.with_item_at(groups[row], sum), items, groups[..row + 1], count)
-
-  prove every group in 0..count {
-    group_sum(items, groups[..row + 1], group)
-      == group_sum(items, groups[..row], group) + if groups[row] == group { items[row] } else { 0 }
-  }
 }
 
 // There's room to add `number` times one more limb of `factor`, at that limb's place.
@@ -127,7 +88,6 @@ proof fn room_above(product: [u64], number: Int, factor: [u64], place: Int) {
   big.value_of_concat(factor[..place + 1], factor[place + 1..])
   big.place_value_of_sum(2 * place, 2 * (product.size - place))
   prove limbs_value(factor[..place + 1]) <= limbs_value(factor)
-  prove number * limbs_value(factor[..place + 1]) <= number * limbs_value(factor)
   prove capacity(place) * (limbs_value(product[place..]) + number * factor[place])
     < capacity(place) * capacity(product.size - place)
 }

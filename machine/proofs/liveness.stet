@@ -72,21 +72,6 @@ proof fn learning(
   require every instruction in code { instruction.reads_below(count) }
   claim every slot: Slot { not all[at].has(slot) or live.has(slot) }
   claim is_justified(code, reported, count, all.with_item_at(at, live))
-
-  more = all.with_item_at(at, live)
-  prove every other in 0..all.size {
-    every slot: Slot {
-      if more[other].has(slot) {
-        slot < count and is_wanted(code, reported, more, other, slot)
-      }
-    }
-  } by {
-    prove is_wanted(code, reported, all, other, slot)
-    prove if is_live(all, other + 1, slot) { is_live(more, other + 1, slot) }
-    if code.get(other) is some(instruction) and instruction.distance() is some(distance) {
-      prove if is_live(all, other + distance, slot) { is_live(more, other + distance, slot) }
-    }
-  }
 }
 
 proof fn noting(

@@ -98,10 +98,6 @@ proof fn second_part(
   claim halfway.plus(second).is_same_as(others.plus(whole))
     and halfway.plus(second).is_at_most_one()
 
-  chance.adding_the_same(second, halfway, others.plus(first))
-  chance.adding_in_any_order(others, first, second)
-  chance.adding_the_same(others, first.plus(second), whole)
-  chance.sameness_chains(halfway.plus(second), others.plus(first.plus(second)), others.plus(whole))
   chance.order_chains(halfway.plus(second), others.plus(whole), certainty())
 }
 
@@ -116,10 +112,6 @@ proof fn ruling_out(
   require kept.is_same_as(others.plus(yes)), others.plus(whole).is_at_most_one()
   require yes.bottom == whole.bottom, no.bottom == whole.bottom, yes.top + no.top == whole.top
   claim kept.plus(out.plus(no)).is_same_as(others.plus(whole).plus(out))
-
-  second_part(kept, others, yes, no, whole)
-  chance.adding_in_any_order(kept, out, no)
-  chance.adding_the_same(out, kept.plus(no), others.plus(whole))
 }
 
 // Two chances that are each written another way have the same sum.
@@ -128,9 +120,4 @@ proof fn regrouping(a: Chance, b: Chance, same_as_a: Chance, same_as_b: Chance) 
     b.is_same_as(same_as_b),
     same_as_a.plus(same_as_b).is_at_most_one()
   claim a.plus(b).is_same_as(same_as_a.plus(same_as_b)) and a.plus(b).is_at_most_one()
-
-  chance.adding_the_same(a, b, same_as_b)
-  chance.adding_the_same(same_as_b, a, same_as_a)
-  chance.sameness_chains(a.plus(b), a.plus(same_as_b), same_as_a.plus(same_as_b))
-  chance.order_chains(a.plus(b), same_as_a.plus(same_as_b), certainty())
 }

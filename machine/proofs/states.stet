@@ -67,8 +67,6 @@ proof fn field_has_its_bits(fields: Map<Slot, Field>, used: [u64], slot: Slot) {
   spec field = fields[slot]
   claim field.mask == 0 or (field.word < used.size and is_within(field.bits(), used[field.word]))
   claim every other_slot, other in fields { slot == other_slot or other.is_apart_from(field) }
-
-  unfold is_layout(fields, used)
 }
 
 // `fields` is `fewer` with one more variable.
@@ -94,8 +92,6 @@ spec fn is_least(used: u64, fields: Map<Slot, Field>, word: Int) -> Bool {
 proof fn least_is_within(used: u64, fields: Map<Slot, Field>, word: Int, bits: u64) {
   require is_least(used, fields, word), covers(bits, fields, word)
   claim is_within(used, bits)
-
-  unfold is_least(used, fields, word)
 }
 
 spec fn Column.is_tidy(self, count: Int) -> Bool {
@@ -182,20 +178,14 @@ proof fn packing_reads_back(field: Field, word: u64, value: Int) {
 
   offset = u64.wrap(value -% field.base)
   shifting_back(offset, field.mask, field.shift, word)
-  adding_back(field.base, value)
 }
 
 proof fn shifting_back(offset: u64, mask: u64, shift: Shift, word: u64) {
   require is_within(offset, mask),
     ((mask <<% shift) >> shift) == mask,
     (word & (mask <<% shift)) == 0
-  claim is_within(offset <<% shift, mask <<% shift) by { cases shift }
-  claim (((word | (offset <<% shift)) >> shift) & mask) == offset by { cases shift }
-}
-
-proof fn adding_back(base: Int, value: Int) {
-  require Int.min_value() <= base <= Int.max_value(), Int.min_value() <= value <= Int.max_value()
-  claim base +% Int.wrap(u64.wrap(value -% base)) == value
+  claim is_within(offset <<% shift, mask <<% shift)
+  claim (((word | (offset <<% shift)) >> shift) & mask) == offset
 }
 
 proof fn only_its_bits_matter(field: Field, a: u64, b: u64) {
@@ -215,16 +205,6 @@ proof fn distance_fits(field: Field, high: Int, value: Int) {
   require field.base <= value <= high, u64.wrap(high -% field.base) <= field.mask
   require (field.mask & (field.mask +% 1)) == 0
   claim field.can_hold(value)
-
-  prove u64.wrap(high -% field.base) == high - field.base
-  prove u64.wrap(value -% field.base) == value - field.base
-
-  low_mask_holds(u64.wrap(value -% field.base), field.mask)
-}
-
-proof fn low_mask_holds(number: u64, mask: u64) {
-  require number <= mask, (mask & (mask +% 1)) == 0
-  claim is_within(number, mask) by bits
 }
 
 // Adding and removing variables
@@ -232,9 +212,6 @@ proof fn low_mask_holds(number: u64, mask: u64) {
 proof fn layout_of_a_word(fields: Map<Slot, Field>, used: [u64], word: Int) {
   require is_layout(fields, used), word >= 0
   claim covers(bits_at(used, word), fields, word) and is_least(bits_at(used, word), fields, word)
-
-  unfold is_layout(fields, used)
-  if word >= used.size { unfold is_least(0, fields, word) }
 }
 
 proof fn word_with_more(
@@ -252,13 +229,10 @@ proof fn word_with_more(
   prove every other, field in fields {
     if field.is_in_word(word) { is_within(field.bits(), more) }
   } by {
-    prove fields.get(other) == field
     if other == slot {
       prove more == (used | field.bits())
-      within_union(0, used, field.bits(), field.bits())
     } else {
       prove fewer.get(other) == field and is_within(field.bits(), used)
-      within_union(field.bits(), used, 0, fields[slot].bits_in(word))
     }
   }
 
@@ -269,8 +243,6 @@ proof fn word_with_more(
     least_is_within(used, fewer, word, bits)
     prove is_within(fields[slot].bits_in(word), bits)
   }
-
-  unfold is_least(more, fields, word)
 }
 
 proof fn word_with_fewer(
@@ -304,17 +276,13 @@ proof fn word_with_fewer(
       prove fields.get(other) == field
       if other == slot {
         prove removed == field.bits()
-        within_union(0, bits, removed, removed)
       } else {
         prove fewer.get(other) == field and is_within(field.bits(), bits)
-        within_union(field.bits(), bits, 0, removed)
       }
     }
 
     least_is_within(used, fields, word, bits | removed)
   }
-
-  unfold is_least(used & ~removed, fewer, word)
 }
 
 proof fn layout_with_more(
@@ -345,25 +313,20 @@ proof fn layout_with_more(
     }
   }
 
-  prove are_apart(fewer) and (less.size == 0 or less[less.size - 1] != 0) by {
-    unfold is_layout(fewer, less)
-  }
+  prove are_apart(fewer) and (less.size == 0 or less[less.size - 1] != 0)
 
   prove every other, kept in fields {
     if other == slot { kept == field } else { fewer.get(other) == kept }
   }
 
-  prove are_apart(fields)
   prove every word, bits in used {
     covers(bits, fields, word) and is_least(bits, fields, word)
   } by {
-    layout_of_a_word(fewer, less, word)
     word_with_more(fields, fewer, slot, word, bits_at(less, word))
   }
 
   prove field.mask == 0 or field.bits() != 0
   prove used.size == 0 or used[used.size - 1] != 0
-  unfold is_layout(fields, used)
 }
 
 proof fn layout_with_fewer(
@@ -381,24 +344,17 @@ proof fn layout_with_fewer(
 
   claim is_layout(fewer, less)
 
-  field_has_its_bits(fields, used, slot)
   prove every other, kept in fewer { other != slot and fields.get(other) == kept }
-  prove are_apart(fields) by { unfold is_layout(fields, used) }
-  prove are_apart(fewer)
   prove every word in 0..used.size {
     covers(bits_at(less, word), fewer, word) and is_least(bits_at(less, word), fewer, word)
   } by {
-    layout_of_a_word(fields, used, word)
     word_with_fewer(fields, fewer, slot, word, used[word])
   }
 
   prove every other, kept in fewer { kept.mask == 0 or kept.word < less.size } by {
     field_has_its_bits(fields, used, other)
     prove kept.bits() != 0 and covers(bits_at(less, kept.word), fewer, kept.word)
-    prove is_within(kept.bits(), bits_at(less, kept.word))
   }
-
-  unfold is_layout(fewer, less)
 }
 
 // Every variable but this one has the values that it had.
@@ -426,9 +382,7 @@ proof fn still_differ(fields: Map<Slot, Field>, columns: [Column], before: State
       if rows_agree(fields, columns, a, b) { rows_agree(before.fields, before.columns, a, b) }
     }
   } by {
-    prove every other: Slot { before.value(other, a) == before.value(other, b) } by {
-      prove value_in(fields, columns, other, a) == value_in(fields, columns, other, b)
-    }
+    prove every other: Slot { before.value(other, a) == before.value(other, b) }
   }
 }
 
@@ -472,12 +426,9 @@ proof fn adding_a_field(
     } by {
       prove is_within(word_in(before.columns, field.word, row), bits_at(less, field.word))
       word = word_in(before.columns, field.word, row)
-      apart_within(word, bits_at(less, field.word), field.bits(), field.bits())
       packing_reads_back(field, word, value)
       within_union(word, bits_at(less, field.word), field.pack(value), field.bits())
     }
-
-    prove columns[field.word].is_tidy(values.size)
 
     prove every other, kept in before.fields {
       every row in 0..values.size {
@@ -486,7 +437,6 @@ proof fn adding_a_field(
             == kept.unpack(word_in(before.columns, kept.word, row))
       }
     } by {
-      field_has_its_bits(before.fields, less, other)
       if kept.word == field.word {
         apart_within(kept.bits(), less[kept.word], field.pack(values[row]), field.bits())
         other_bits_dont_matter(
@@ -498,7 +448,6 @@ proof fn adding_a_field(
     }
   }
 
-  prove keeps_others(fields, columns, before, slot)
   still_differ(fields, columns, before, slot)
 }
 
@@ -537,7 +486,6 @@ proof fn removing_a_field(
     within_after_removal(column.words[row], column.used, field.bits())
   }
 
-  prove every column in cleared { column.is_tidy(before.size()) }
   prove every other, kept in fields {
     every row in 0..before.size() {
       kept.mask == 0
@@ -546,8 +494,6 @@ proof fn removing_a_field(
     }
   } by {
     field_has_its_bits(fields, usage(columns), other)
-    prove before.fields.get(other) == kept
-    prove columns[kept.word] == cleared[kept.word]
     if kept.word == field.word {
       prove kept.is_apart_from(field)
       other_bits_dont_matter(kept, word_in(before.columns, kept.word, row), field.bits())
@@ -563,7 +509,6 @@ proof fn removing_a_constant(before: States, slot: Slot, fields: Map<Slot, Field
   claim is_layout(fields, used) and keeps_others(fields, before.columns, before, slot)
   claim not before.all_differ() or rows_differ(fields, before.columns, before.size())
 
-  prove used.size == 0 or used[used.size - 1] != 0 by { unfold is_layout(before.fields, used) }
   layout_with_fewer(before.fields, used, fields, used, slot)
   still_differ(fields, before.columns, before, slot)
 }
@@ -595,10 +540,6 @@ proof fn rising_options(values: [Int], count: Int, a: Int, b: Int) {
   decreases b
   claim values[a] < values[b]
 
-  prove b - a == (b / count - a / count) * count
-  prove b - a >= count
-  prove (b - count) % count == b % count
-
   if a < b - count { rising_options(values, count, a, b - count) }
 }
 
@@ -619,7 +560,6 @@ proof fn options_tell_apart(before: States, after: States, slot: Slot, values: [
   prove every b in 0..values.size {
     every a in 0..b { not rows_agree(after.fields, after.columns, a, b) }
   } by {
-    prove after.value(slot, a) == after.value(slot, b)
     prove rows_agree(before.fields, before.columns, a % count, b % count)
     prove rows_agree(before.fields, before.columns, b % count, a % count)
     rising_options(values, count, a, b)
@@ -641,11 +581,6 @@ proof fn selecting(before: States, columns: [Column], rows: [Row]) {
     or rows_differ(before.fields, columns, rows.size)
 
   prove usage(columns) == usage(before.columns)
-  prove every slot: Slot {
-    every at, row in rows {
-      value_in(before.fields, columns, slot, at) == before.value(slot, row)
-    }
-  }
 
   prove every b in 0..rows.size {
     every a in 0..b {
@@ -671,10 +606,6 @@ proof fn layout_follows_fields(a: States, b: States) {
 
   uses_no_more(a.fields, usage(a.columns), b.fields, usage(b.columns))
   uses_no_more(b.fields, usage(b.columns), a.fields, usage(a.columns))
-  prove every word, column in a.columns { column.used == b.columns[word].used } by {
-    prove is_within(column.used, b.columns[word].used)
-      and is_within(b.columns[word].used, column.used)
-  }
 }
 
 proof fn uses_no_more(a: Map<Slot, Field>, a_used: [u64], b: Map<Slot, Field>, b_used: [u64]) {
@@ -685,11 +616,8 @@ proof fn uses_no_more(a: Map<Slot, Field>, a_used: [u64], b: Map<Slot, Field>, b
 
   prove every word, bits in a_used { is_within(bits, bits_at(b_used, word)) } by {
     layout_of_a_word(a, a_used, word)
-    layout_of_a_word(b, b_used, word)
     least_is_within(bits, a, word, bits_at(b_used, word))
   }
-
-  prove a_used.size == 0 or a_used[a_used.size - 1] != 0 by { unfold is_layout(a, a_used) }
 }
 
 proof fn joining_columns(first: States, second: States, columns: [Column]) {
@@ -739,7 +667,6 @@ proof fn marked_scaled(tops: [Int], marks: [Bool], factor: Int) {
     last = tops.size - 1
     marked_scaled(tops[..last], marks[..last], factor)
     marked_step(tops, marks)
-    marked_step(scaled(tops, factor), marks)
     prove scaled(tops, factor)[..last] == scaled(tops[..last], factor)
   }
 }
@@ -752,7 +679,6 @@ proof fn marked_joined(a: [Int], a_marks: [Bool], b: [Int], b_marks: [Bool]) {
   if b.size > 0 {
     marked_joined(a, a_marks, b[..b.size - 1], b_marks[..b.size - 1])
     marked_step(a + b, a_marks + b_marks)
-    marked_step(b, b_marks)
   }
 }
 
@@ -817,15 +743,7 @@ proof fn same_words_same_values(states: States, words: [[u64]], a: Int, b: Int) 
         only_its_bits_matter(field, column.words[a], column.words[b])
       }
 
-      layout_of_a_word(states.fields, usage(states.columns), word)
       least_is_within(column.used, states.fields, word, same)
-      prove is_within(column.words[a], column.used) and is_within(column.words[b], column.used)
-    }
-  } else {
-    prove if groups.are_alike(words, a, b) {
-      every word, column in states.columns { column.words[a] == column.words[b] }
-    } by {
-      prove every word, column in states.columns { words[word].get(a) == words[word].get(b) }
     }
   }
 }
@@ -846,11 +764,6 @@ proof fn grouping(states: States, words: [[u64]], found: Groups) {
 
   rows = found.first_rows
   prove found.group_of_row[0] < rows.size
-  prove every row, group in found.group_of_row {
-    group < rows.size and rows_agree(states.fields, states.columns, rows[group], row)
-  } by {
-    same_words_same_values(states, words, rows[group], row)
-  }
 
   prove every b in 0..rows.size {
     every a in 0..b {
@@ -861,16 +774,7 @@ proof fn grouping(states: States, words: [[u64]], found: Groups) {
   }
 
   if rows.size == states.size() {
-    prove every at, row in rows { row == at } by {
-      rising_rows(rows, 0, at)
-      rising_rows(rows, at, rows.size - 1)
-    }
-
-    prove every b in 0..rows.size {
-      every a in 0..b { not rows_agree(states.fields, states.columns, a, b) }
-    } by {
-      prove rows[a] == a and rows[b] == b
-    }
+    prove every at, row in rows { row == at } by { rising_rows(rows, 0, at) }
   }
 }
 
@@ -924,12 +828,6 @@ proof fn merging_keeps_chances(merged: States, before: States, found: Groups, ev
 
   claim merged.chance_of(event) == before.chance_of(event)
 
-  prove every row, group in found.group_of_row {
-    merged.is_in(event, group) == before.is_in(event, row)
-  } by {
-    prove every slot: Slot { merged.value(slot, group) == before.value(slot, row) }
-  }
-
   marked_groups(
     before.weights.tops(),
     before.marks(event),
@@ -946,9 +844,7 @@ internal proof fn values_tell_apart(states: States, slots: [Slot], a: Int, b: In
   claim states.values_in(slots, a) != states.values_in(slots, b)
 
   if states.values_in(slots, a) == states.values_in(slots, b) {
-    prove every at, slot in slots { states.value(slot, a) == states.value(slot, b) } by {
-      prove states.values_in(slots, a)[at] == states.values_in(slots, b)[at]
-    }
+    prove every at, slot in slots { states.value(slot, a) == states.value(slot, b) }
 
     prove rows_agree(states.fields, states.columns, a, b)
       and rows_agree(states.fields, states.columns, b, a)
@@ -963,14 +859,10 @@ internal proof fn chance_of_a_state(states: States, slots: [Slot], row: Int) {
 
   claim states.chance_of(event).top == states.weights.tops()[row]
 
-  prove states.is_in(event, row)
   prove every other in 0..states.size() {
     if other != row { not states.is_in(event, other) }
   } by {
     values_tell_apart(states, slots, row, other)
-    prove every at, slot in slots { states.value(slot, other) == states.value(slot, row) } by {
-      prove states.value(event.facts[at].0, other) == event.facts[at].1
-    }
   }
 
   one_mark(states.weights.tops(), states.marks(event), row)
@@ -981,8 +873,5 @@ proof fn one_mark(tops: [Int], marks: [Bool], row: Int) {
   decreases tops.size
   claim marked_sum(tops, marks) == (tops.get(row) else 0)
 
-  if tops.size > 0 {
-    marked_step(tops, marks)
-    one_mark(tops[..tops.size - 1], marks[..tops.size - 1], row)
-  }
+  if tops.size > 0 { one_mark(tops[..tops.size - 1], marks[..tops.size - 1], row) }
 }

@@ -36,22 +36,13 @@ proof fn rearranging_chains(a: Waiting, b: Waiting, c: Waiting) {
   require a.is_rearranged(b), b.is_rearranged(c)
   claim a.is_rearranged(c)
 
-  prove every query: Query { a.chance_of(query).is_same_as(c.chance_of(query)) } by {
-    chance.sameness_chains(a.chance_of(query), b.chance_of(query), c.chance_of(query))
-  }
+  prove every query: Query { a.chance_of(query).is_same_as(c.chance_of(query)) }
 }
 
-proof fn counts_are_positive(entries: [Entry]) {
-  claim count_in(entries) >= entries.size
-
-  prove every entry in entries { entry.states.size() >= 1 }
-}
+proof fn counts_are_positive(entries: [Entry]) { claim count_in(entries) >= entries.size }
 
 proof fn share_of_everything(at: Address, set: States) {
   claim everything().share_of(at, set) == set.weights.mass()
-
-  states.chance_of_anything(set)
-  unfold everything().share_of(at, set)
 }
 
 // It doesn't matter which entry is added last.
@@ -63,19 +54,13 @@ proof fn setting_aside(entries: [Entry], at: Int, query: Query) {
   claim chance_in(entries, query) == chance_in(entries.without(at), query).plus(share)
 
   last = entries.size - 1
-  unfold chance_in(entries, query)
   if at < last {
     setting_aside(entries[..last], at, query)
-    prove entries.without(at)[..last - 1] == entries[..last].without(at)
-    prove entries.without(at)[last - 1] == entries[last]
-    unfold chance_in(entries.without(at), query)
     chance.adding_in_any_order(
       chance_in(entries[..last].without(at), query),
       share,
       query.share_of(entries[last].at, entries[last].states),
     )
-  } else {
-    prove entries.without(at) == entries[..last]
   }
 }
 
@@ -128,13 +113,10 @@ proof fn removing_the_last(before: Waiting, was: Waiting) {
 
   prove every query: Query {
     before.chance_of(query) == chance_in(rest, query).plus(query.share_of(last.at, last.states))
-  } by {
-    unfold chance_in(before.entries, query)
   }
 
   share_of_everything(last.at, last.states)
   chance.parts_are_smaller(chance_in(rest, everything()), last.states.weights.mass())
-  chance.order_chains(chance_in(rest, everything()), before.mass(), chance.certainty())
 }
 
 proof fn replacing(before: Waiting, entries: [Entry], at: Int) {
@@ -154,13 +136,10 @@ proof fn replacing(before: Waiting, entries: [Entry], at: Int) {
   prove every query: Query { chance_in(entries, query) == before.chance_of(query) } by {
     setting_aside(entries, at, query)
     setting_aside(before.entries, at, query)
-    unfold query.share_of(entries[at].at, entries[at].states)
-    unfold query.share_of(before.entries[at].at, before.entries[at].states)
   }
 
   sum_without(entries, at, entry => entry.states.size())
   sum_without(before.entries, at, entry => entry.states.size())
-  counts_are_positive(entries)
 }
 
 // The two entries before `end`, added to all the others.
@@ -175,12 +154,6 @@ proof fn setting_two_aside(entries: [Entry], end: Int, query: Query) {
 
   setting_aside(entries, end - 1, query)
   setting_aside(entries.without(end - 1), end - 2, query)
-  prove entries.without(end - 1)[end - 2] == first
-  chance.adding_in_any_order(
-    chance_in(others, query),
-    query.share_of(first.at, first.states),
-    query.share_of(second.at, second.states),
-  )
   sum_without(entries, end - 1, entry => entry.states.size())
   sum_without(entries.without(end - 1), end - 2, entry => entry.states.size())
 }
@@ -198,7 +171,6 @@ proof fn neighbors_fit(waiting: Waiting, end: Int) {
   share_of_everything(second.at, second.states)
   chance.parts_are_smaller(chance_in(others, everything()), both)
   chance.order_chains(both, waiting.mass(), chance.certainty())
-  counts_are_positive(others)
 }
 
 proof fn joining(before: Waiting, entries: [Entry], end: Int) {
@@ -223,11 +195,6 @@ proof fn joining(before: Waiting, entries: [Entry], end: Int) {
     chance_in(entries, query).is_same_as(before.chance_of(query))
   } by {
     both = query.share_of(first.at, first.states).plus(query.share_of(second.at, second.states))
-    prove query.share_of(joined.at, joined.states).is_same_as(both) by {
-      unfold query.share_of(joined.at, joined.states)
-      unfold query.share_of(first.at, first.states)
-      unfold query.share_of(second.at, second.states)
-    }
 
     setting_two_aside(before.entries, end, query)
     setting_aside(entries, end - 2, query)

@@ -9,8 +9,6 @@ proof fn fits_its_limbs(number: Nat) {
 
   big.value_upper_bound(number.limbs)
   big.prefix_value_step(number.limbs, number.limbs.size - 1)
-  prove capacity(1) == 1 << 64
-  if number.limbs.size > 1 { capacity_grows(1, number.limbs.size - 1) }
 }
 
 proof fn capacity_grows(narrow: Int, wide: Int) {
@@ -37,7 +35,6 @@ proof fn product_has_room(a: Nat, b: Nat, product: Nat) {
 proof fn products_fit(tops: [Int], bottom: Int, factor: Int, denominator: Nat) {
   require are_chances(tops, bottom), factor > 0, bottom * factor <= denominator.value()
   claim every top in tops { top * factor < capacity(denominator.limbs.size) } by {
-    prove top <= tops.sum()
     fits_its_limbs(denominator)
   }
 }
@@ -60,7 +57,6 @@ proof fn splitting_in_proportion(a: [Int], a_bottom: Int, b: [Int], b_bottom: In
   splitting_scaled(a, b_bottom, shares)
   splitting_scaled(b, a_bottom, shares)
   scaling_twice(split(a, shares), b_bottom, shares.sum())
-  scaling_twice(split(b, shares), a_bottom, shares.sum())
 }
 
 proof fn scaling_keeps_positive(items: [Int], factor: Int) {
@@ -83,7 +79,6 @@ proof fn splitting_scaled(tops: [Int], factor: Int, shares: [u64]) {
     splitting_scaled(tops, factor, shares[..shares.size - 1])
     scaling_twice(tops, factor, last)
     scaling_twice(tops, last, factor)
-    scaling_joined(split(tops, shares[..shares.size - 1]), scaled(tops, last), factor)
   }
 }
 
@@ -97,6 +92,7 @@ proof fn joining_keeps_chances(a: Weights, b: Weights, common: Int, a_factor: In
   claim scaled(tops, a.bottom() * b.bottom())
     == scaled(scaled(a.tops(), b.bottom()) + scaled(b.tops(), a.bottom()), bottom)
 
+  // Times `common`, these are the chances over the product of the two denominators.
   scaling_joined(scaled(a.tops(), a_factor), scaled(b.tops(), b_factor), common)
   scaling_twice(a.tops(), a_factor, common)
   scaling_twice(b.tops(), b_factor, common)
@@ -120,29 +116,18 @@ proof fn some_rows_weigh_less(tops: [Int], rows: [Row]) {
     earlier = rows[..rows.size - 1]
     rest = tops.with_item_at(last, 0)
     some_rows_weigh_less(rest, earlier)
-    prove rows.map(row => tops[row]) == earlier.map(row => rest[row]) + [tops[last]]
   }
-}
-
-proof fn group_has_weight(tops: [Int], groups: [Row], group: Int) {
-  require groups.size == tops.size, every top in tops { top > 0 }
-  require any row in 0..groups.size { groups[row] == group }
-  claim group_sum(tops, groups, group) > 0
 }
 
 proof fn cancelling(weights: Weights, tops: [Int], bottom: Int, common: Int) {
   require common > 0, scaled(tops, common) == weights.tops(), bottom * common == weights.bottom()
   claim are_chances(tops, bottom)
   claim scaled(tops, weights.bottom()) == scaled(weights.tops(), bottom)
-
-  scaling_twice(tops, common, bottom)
 }
 
-internal proof fn factor_of_factor(number: Int, factor: Int, smaller: Int) {
+proof fn factor_of_factor(number: Int, factor: Int, smaller: Int) {
   require number >= 0, factor > 0, smaller > 0, number % factor == 0, factor % smaller == 0
   claim number % smaller == 0
-
-  prove number == number / factor * (factor / smaller) * smaller
 }
 
 spec fn euclid(a: Int, b: Int) -> Int {
@@ -157,9 +142,5 @@ proof fn euclid_divides(a: Int, b: Int) {
   decreases b
   claim euclid(a, b) > 0 and a % euclid(a, b) == 0 and b % euclid(a, b) == 0
 
-  if b > 0 {
-    euclid_divides(b, a % b)
-    common = euclid(a, b)
-    prove a == (a / b * (b / common) + a % b / common) * common
-  }
+  if b > 0 { euclid_divides(b, a % b) }
 }
