@@ -109,7 +109,7 @@ and 3 GB.
 - **Merging never alters a chance.** For any variables and any values, their chance in a set of
   states is the same after it's merged or its denominator is reduced. Where branches meet, it's the
   sum of their chances in each. A merge leaves no two states the same.
-- **A choice divides each state's chance exactly by its shares,** however long the numbers are.
+- **A choice splits each state's chance in exact proportion,** however long the numbers are.
 - **Packing and clearing lose nothing that's needed.** Setting or clearing a variable leaves the
   other variables and the chances alone, a value reads back as it was set, and no instruction finds
   that a variable it reads has been cleared.
