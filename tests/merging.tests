@@ -50,3 +50,13 @@ test "another program's variable isn't mistaken for one of this one's" {
     "color"
   )
 }
+
+test "a fry from one copy of a plan isn't mistaken for the other copy's fry" {
+  var with_taro = Program()
+  egg = with_taro.choose_evenly("egg", [0, 1])
+  var with_jiro = copy with_taro
+  _ = with_taro.define("fry", egg.plus(0))
+  jiros_fry = with_jiro.define("fry", egg.plus(1))
+  expect shown(with_jiro.run([jiros_fry])) == "[1]=1/2 [2]=1/2"
+  expect with_taro.run([jiros_fry]) fails Mistake.foreign_variable("fry")
+}
