@@ -32,6 +32,6 @@
   observations can overflow, though the answer would be a short fraction.
 - `max_passes` is shared by all of a run's `repeat_while` loops. `repeat` doesn't count toward it.
 - A run is refused if a variable could be read outside the block that made it. So is one that uses
-  another program's variable, unless this program has one with the same name at the same position,
-  which can't be told from it.
+  another program's variable, unless both had been given the very same calls when it was made. Those
+  are compared by a 64-bit hash.
 - If the closure that builds a block fails, none of that branch or loop is added.

@@ -59,7 +59,8 @@ a formula by calling these on a variable, on another formula or on `odds.number(
 
 A list's items must have one type, so write `odds.number(0)` for a constant beside a formula. A
 program is a plain value: copy it to try several plans on the same fish. Use a variable only with
-the program that made it, or a later copy of that.
+the program that made it, or a later copy of that. Any other refuses it, unless both had been given
+the very same calls when it was made, and then it means that program's own variable.
 
 ## Running it
 `run(variables)` returns the `outcomes` that can happen, in order of their values, and

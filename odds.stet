@@ -14,6 +14,7 @@ import ./machine/bytecode { Block, Choice, subject }
 import ./machine/failures
 import ./machine/formula { Symbol, symbol_of }
 import ./machine/fraction
+import ./machine/history { Call, History }
 import ./machine/machine
 import ./machine/report
 
@@ -34,18 +35,20 @@ pub fn number(value: Int) -> Formula { Operand.formula(value) }
 
 // Each call adds a step at the end, and nothing is worked out until `run`. A variable's name is
 // only for explanations, so several may have the same one.
-pub type Program { names: List<Text>, code: Block }
+pub type Program { symbols: List<Symbol>, code: Block, history: History }
 
-pub fn Program.new() -> Program { Program { names: [], code: Block() } }
+pub fn Program.new() -> Program { Program { symbols: [], code: Block(), history: History() } }
 
 // Makes a variable that starts with this value.
 pub fn Program.define(edit self, name: Str, value: any Operand) -> Variable {
+  @history.note(:define, [value.formula()], name)
   variable = @declare(name)
   @set(variable, value)
   variable
 }
 
 pub fn Program.set(edit self, variable: Variable, value: any Operand) {
+  @history.note(:set, [variable, value.formula()])
   @code.push(:set(symbol_of(variable), value.formula()))
 }
 
@@ -54,6 +57,7 @@ pub fn Program.set(edit self, variable: Variable, value: any Operand) {
 pub fn Program.choose(edit self, name: Str, options: [(any Operand, Int)]) -> Variable
     fails Mistake {
   choice = Choice(name, options.map(((value, weight)) => (value.formula(), weight)))
+  @history.note_choice(name, choice)
   variable = @declare(name)
   @code.push(:choose(symbol_of(variable), choice))
   variable
@@ -68,13 +72,14 @@ pub fn Program.choose_evenly(edit self, name: Str, values: [any Operand]) -> Var
 // Drops the states in which the condition doesn't hold, so that the odds are those given that it
 // does. If none are left, the run's explanation has the label.
 pub fn Program.observe(edit self, label: Str, condition: any Operand) {
+  @history.note(:observe, [condition.formula()], label)
   @code.push(:observe(label, condition.formula()))
 }
 
 // Adds steps for just the states in which the condition holds. `body` is called once, now, to add
 // them to the block that it's given. A variable that it makes can only be read in that block.
 pub fn Program.when<E>(edit self, condition: any Operand, body: fn(edit Program) fails E) fails E {
-  steps = @block(body)
+  steps = @block(:when, condition.formula(), body)
   @code.push_when(condition.formula(), steps)
 }
 
@@ -85,14 +90,14 @@ pub fn Program.when_else<E>(
   body: fn(edit Program) fails E,
   otherwise: fn(edit Program) fails E,
 ) fails E {
-  steps = @block(body)
-  other_steps = @block(otherwise)
+  steps = @block(:when_else, condition.formula(), body)
+  other_steps = @block(:otherwise, condition.formula(), otherwise)
   @code.push_when_else(condition.formula(), steps, other_steps)
 }
 
 // Adds steps that run this many times. Each pass makes its choices afresh.
 pub fn Program.repeat<E>(edit self, times: Size, body: fn(edit Program) fails E) fails E {
-  var steps = @block(body)
+  var steps = @block(:repeat, number(times), body)
   left = @define("passes left", times)
   steps.push(:set(symbol_of(left), left.minus(1)))
   @code.push_loop(left, steps)
@@ -104,7 +109,7 @@ pub fn Program.repeat_while<E>(edit self, condition: any Operand, body: fn(edit 
     fails E {
   var steps = Block()
   steps.push(:count_pass(subject(condition.formula())))
-  steps.append(@block(body))
+  steps.append(@block(:repeat_while, condition.formula(), body))
   @code.push_loop(condition.formula(), steps)
 }
 
@@ -117,23 +122,32 @@ pub fn Program.run(self, reported: [Variable], limits: Limits = Limits {}) -> Od
   claim if fails Stopped(stopped) { @code.observes() or stopped.reason is not :impossible }
   claim if succeeds { result.peak_states <= limits.max_states }
 
-  machine.run(@code, reported.map(variable => symbol_of(variable)), @names, limits)
+  machine.run(@code, reported.map(variable => symbol_of(variable)), @symbols, limits)
 }
 
 // Returns the code that `body` writes. That's kept apart, so that a failure can't leave half a
 // block.
-fn Program.block<E>(edit self, body: fn(edit Program) fails E) -> Block fails E {
-  var inner = Program { names: @names.take(), code: Block() }
+fn Program.block<E>(
+  edit self,
+  call: Call,
+  argument: Formula,
+  body: fn(edit Program) fails E,
+) -> Block fails E {
+  var inner = Program { symbols: @symbols.take(), code: Block(), history: @history }
+  inner.history.note(call, [argument])
   body(edit inner) catch e {
-    @names = inner.names
+    @symbols = inner.symbols
     fail e
   }
 
-  @names = inner.names
+  @symbols = inner.symbols
+  @history = inner.history
+  @history.note(:end, [])
   inner.code
 }
 
 fn Program.declare(edit self, name: Str) -> Variable {
-  @names.push(name)
-  formula.variable(Symbol { slot: @names.size - 1, name })
+  symbol = Symbol { slot: @symbols.size, name, history: @history }
+  @symbols.push(symbol)
+  formula.variable(symbol)
 }

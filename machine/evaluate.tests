@@ -1,6 +1,7 @@
 import ./formula { Symbol, variable }
+import ./history { History }
 
-fn x() -> Formula { variable(Symbol { slot: 0, name: "x" }) }
+fn x() -> Formula { variable(Symbol { slot: 0, name: "x", history: History() }) }
 
 // Returns the formula's value for each of these values of x.
 fn over(xs: [Int], formula: Formula) -> List<Int> {

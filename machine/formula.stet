@@ -6,10 +6,11 @@ must only panic explicitly
 
 part proofs/formula
 
+import ./history { History }
 import ./states { Slot }
 
-// A variable, as the code refers to it.
-pub data Symbol { slot: Slot, name: Text }
+// A variable, as the code refers to it. `history` is its program's, when it was made.
+pub data Symbol { slot: Slot, name: Text, history: History }
 
 pub type Operator = add | subtract | multiply | divide | modulo | equal | unequal | less | at_most
 

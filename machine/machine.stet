@@ -46,11 +46,11 @@ type Machine {
 // The chance that's still in the machine, and all that observations have taken from it.
 spec fn Machine.accounted_for(self) -> Chance { @waiting.mass().plus(@ruled_out) }
 
-// `names` has the name of each of the program's variables.
+// `symbols` has each of the program's variables, in order of their slots.
 //
 // This has no `proved require`, and the functions that have one are `internal` and not `pub`.
 // Otherwise every program that used the package would have to prove all of the machine again.
-pub fn run(program: Block, reported: [Symbol], names: [Text], limits: Limits) -> Odds
+pub fn run(program: Block, reported: [Symbol], symbols: [Symbol], limits: Limits) -> Odds
     fails Mistake | Stopped {
   spec observes = program.observes()
 
@@ -61,9 +61,9 @@ pub fn run(program: Block, reported: [Symbol], names: [Text], limits: Limits) ->
   claim if succeeds { result.peak_states <= limits.max_states }
 
   code = program.instructions
-  check_variables(code, reported, names)
+  check_variables(code, reported, symbols)
   slots = reported.map(symbol => symbol.slot)
-  lifetimes = find_lifetimes(code, slots, names)
+  lifetimes = find_lifetimes(code, slots, symbols.map(symbol => symbol.name))
   var machine = Machine { limits, waiting: Waiting(lifetimes.live) }
   machine.waiting.add(0, States.start())
   while machine.waiting.next_address() is some(at) and at < code.size {
@@ -105,21 +105,21 @@ pub fn run(program: Block, reported: [Symbol], names: [Text], limits: Limits) ->
 }
 
 // Fails if any of the variables is another program's.
-fn check_variables(code: [Instruction], reported: [Symbol], names: [Text]) fails Mistake {
+fn check_variables(code: [Instruction], reported: [Symbol], symbols: [Symbol]) fails Mistake {
   claim if succeeds {
-    (every symbol in reported { symbol.slot < names.size })
-      and every instruction in code { instruction.reads_below(names.size) }
+    (every symbol in reported { symbol.slot < symbols.size })
+      and every instruction in code { instruction.reads_below(symbols.size) }
   }
 
-  for symbol in reported { check_own(symbol, names) }
+  for symbol in reported { check_own(symbol, symbols) }
   for instruction in code {
-    for symbol in instruction.reads() { check_own(symbol, names) }
-    if instruction.target() is some(target) { check_own(target, names) }
+    for symbol in instruction.reads() { check_own(symbol, symbols) }
+    if instruction.target() is some(target) { check_own(target, symbols) }
   }
 }
 
-fn check_own(symbol: Symbol, names: [Text]) fails Mistake {
-  if names.get(symbol.slot) != symbol.name { fail :foreign_variable(symbol.name) }
+fn check_own(symbol: Symbol, symbols: [Symbol]) fails Mistake {
+  if symbols.get(symbol.slot) != symbol { fail :foreign_variable(symbol.name) }
 }
 
 fn Machine.finish(self, take finished: States, reported: [Slot]) -> Odds {
