@@ -64,3 +64,13 @@ test "a block that fails adds nothing to the program" {
 
   expect shown(program.run([size])) == "[1]=1"
 }
+
+test "a block gives no odds for a plan whose observations can't be true" {
+  var plan = Program()
+  color = plan.choose_evenly("color", [0, 1])
+  plan.observe("it's black", color.equals(2))
+  plan.repeat(3, (edit fry) => {
+    is_red = fry.choose_evenly("is red", [0, 1])
+    expect fry.run([is_red]) fails _
+  })
+}
