@@ -74,3 +74,25 @@ test "a block gives no odds for a plan whose observations can't be true" {
     expect fry.run([is_red]) fails _
   })
 }
+
+fn add_block<E>(edit plan: Program, kind: Int, body: fn(edit Program) fails E) {
+  match kind {
+    0 => plan.when(1, body)
+    1 => plan.when_else(1, body, (edit _) => {})
+    2 => plan.when_else(0, (edit _) => {}, body)
+    3 => plan.repeat(1, body)
+    else => plan.repeat_while(0, body)
+  }
+}
+
+test "only a whole plan has odds, and no block or copy of one does" {
+  var plan = Program(), parts = List<Program>()
+  add_block(edit plan, each(0..5), (edit outer) => {
+    parts.push(outer)
+    add_block(edit outer, each(0..5), (edit inner) => parts.push(inner))
+    parts.push(outer)
+  })
+
+  for part in parts { expect part.run([]) fails _ }
+  expect parts.size == 3 and shown(plan.run([])) == "[]=1"
+}
