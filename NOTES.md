@@ -34,4 +34,5 @@
 - A run is refused if a variable could be read outside the block that made it. So is one that uses
   another program's variable, unless both had been given the very same calls when it was made. Those
   are compared by a 64-bit hash.
+- `run` is refused on the block that a branch or a loop gives its closure, and on a copy of that.
 - If the closure that builds a block fails, none of that branch or loop is added.

@@ -35,7 +35,13 @@ pub fn number(value: Int) -> Formula { Operand.formula(value) }
 
 // Each call adds a step at the end, and nothing is worked out until `run`. A variable's name is
 // only for explanations, so several may have the same one.
-pub type Program { symbols: List<Symbol>, code: Block, history: History }
+pub type Program {
+  symbols: List<Symbol>,
+  code: Block,
+  history: History,
+  // A branch's or a loop's body has only its own steps, so its odds would leave out all the others.
+  is_block: Bool = false,
+}
 
 pub fn Program.new() -> Program { Program { symbols: [], code: Block(), history: History() } }
 
@@ -122,6 +128,7 @@ pub fn Program.run(self, reported: [Variable], limits: Limits = Limits {}) -> Od
   claim if fails Stopped(stopped) { @code.observes() or stopped.reason is not :impossible }
   claim if succeeds { result.peak_states <= limits.max_states }
 
+  if @is_block { fail Mistake.run_inside_block }
   machine.run(@code, reported.map(variable => symbol_of(variable)), @symbols, limits)
 }
 
@@ -133,7 +140,7 @@ fn Program.block<E>(
   argument: Formula,
   body: fn(edit Program) fails E,
 ) -> Block fails E {
-  var inner = Program { symbols: @symbols.take(), code: Block(), history: @history }
+  var inner = Program { symbols: @symbols.take(), code: Block(), history: @history, is_block: true }
   inner.history.note(call, [argument])
   body(edit inner) catch e {
     @symbols = inner.symbols

@@ -1,11 +1,12 @@
 // The ways that building or running a program can fail.
 
-// Something that's wrong with the program itself. Each case has a variable's name.
+// Something that's wrong with the program itself. Each Text is a variable's name.
 pub type Mistake =
   | negative_weight(Text)
   | no_weight(Text)
   | foreign_variable(Text)
   | unset_variable(Text)
+  | run_inside_block
 
 Mistake is Shown {
   fn text(self) -> Text {
@@ -14,6 +15,7 @@ Mistake is Shown {
       :no_weight(name) => "no option for \"{name}\" has any weight"
       :foreign_variable(name) => "\"{name}\" is a variable of another program"
       :unset_variable(name) => "\"{name}\" is read outside the block that made it"
+      :run_inside_block => "only a whole program can be run, and this is a block of one"
     }
   }
 }

@@ -12,3 +12,8 @@ test "a mistake names its variable" {
   expect "{Mistake.foreign_variable("red")}" == `"red" is a variable of another program`
   expect "{Mistake.unset_variable("red")}" == `"red" is read outside the block that made it`
 }
+
+test "running a block is explained" {
+  expect "{Mistake.run_inside_block}"
+    == "only a whole program can be run, and this is a block of one"
+}

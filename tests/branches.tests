@@ -71,7 +71,7 @@ test "a block gives no odds for a plan whose observations can't be true" {
   plan.observe("it's black", color.equals(2))
   plan.repeat(3, (edit fry) => {
     is_red = fry.choose_evenly("is red", [0, 1])
-    expect fry.run([is_red]) fails _
+    expect fry.run([is_red]) fails Mistake.run_inside_block
   })
 }
 
@@ -93,6 +93,6 @@ test "only a whole plan has odds, and no block or copy of one does" {
     parts.push(outer)
   })
 
-  for part in parts { expect part.run([]) fails _ }
+  for part in parts { expect part.run([]) fails Mistake.run_inside_block }
   expect parts.size == 3 and shown(plan.run([])) == "[]=1"
 }
