@@ -60,3 +60,18 @@ test "a fry from one copy of a plan isn't mistaken for the other copy's fry" {
   expect shown(with_jiro.run([jiros_fry])) == "[1]=1/2 [2]=1/2"
   expect with_taro.run([jiros_fry]) fails Mistake.foreign_variable("fry")
 }
+
+test "states that have become identical go through a loop with no choice as one" {
+  var pond = Program()
+  var total = odds.number(0)
+  for _ in 0..10 {
+    total = total.plus(pond.choose("gene", [(0, 1), (1, 2), (2, 1)]))
+  }
+
+  growth = pond.define("growth", total)
+  size = pond.define("size", 0)
+
+  // 59,049 states have become 21. Apart, they'd take far longer than a test may.
+  pond.repeat(50_000, (edit hour) => hour.set(size, size.plus(growth)))
+  expect "{pond.run([size]).chance_of([1_000_000])}" == "1/1048576"
+}
