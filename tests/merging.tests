@@ -1,5 +1,5 @@
 import big { Nat }
-import odds { Fraction, Mistake, Program }
+import odds { Fraction, Mistake, Program, Variable }
 import ./helpers { shown }
 
 test "selfing halves the mixed fish in each of 500 generations, with no growth in states" {
@@ -74,4 +74,60 @@ test "states that have become identical go through a loop with no choice as one"
   // 59,049 states have become 21. Apart, they'd take far longer than a test may.
   pond.repeat(50_000, (edit hour) => hour.set(size, size.plus(growth)))
   expect "{pond.run([size]).chance_of([1_000_000])}" == "1/1048576"
+}
+
+type Collapse = last_read | overwritten | both_branches
+type Chore = set | observe | branch
+type Layout = written_out | repeat | repeat_while | inside_branch
+
+// Makes 100,000 states, and leaves just a variable that's 0 or 1 to tell them apart.
+fn collapse(edit plan: Program, how: Collapse) -> Variable {
+  tens = plan.choose_evenly("tens", List.filled_by(100, n => n))
+  fish = plan.define(
+    "fish",
+    tens.times(1000).plus(plan.choose_evenly("units", List.filled_by(1000, n => n))),
+  )
+  match how {
+    :last_read => return plan.define("kind", fish.modulo(2))
+    :overwritten => plan.set(fish, fish.modulo(2))
+    :both_branches => plan.when_else(
+      fish.modulo(2),
+      (edit odd) => odd.set(fish, 1),
+      (edit even) => even.set(fish, 0),
+    )
+  }
+
+  fish
+}
+
+fn add_chore(edit plan: Program, chore: Chore, kind: Variable) {
+  match chore {
+    :set => plan.set(kind, kind.times(kind))
+    :observe => plan.observe("it's 0 or 1", kind.less_than(2))
+    :branch => plan.when(kind, (edit then) => then.set(kind, 1))
+  }
+}
+
+// Carrying all 100,000 states through the chores would take more steps than stet allows a test.
+test "however states become identical, a long stretch with no choice doesn't pay for each" {
+  (chore, chores) = (each(Chore.all), 60_000)
+  var plan = Program()
+  kind = collapse(edit plan, each(Collapse.all))
+  match each(Layout.all) {
+    :written_out => for _ in 0..chores { add_chore(edit plan, chore, kind) }
+    :repeat => plan.repeat(chores, (edit pass) => add_chore(edit pass, chore, kind))
+    :repeat_while => {
+      left = plan.define("left", chores)
+      plan.repeat_while(left, (edit pass) => {
+        add_chore(edit pass, chore, kind)
+        pass.set(left, left.minus(1))
+      })
+    }
+    :inside_branch => plan.when(
+      kind,
+      (edit then) => then.repeat(chores, (edit pass) => add_chore(edit pass, chore, kind)),
+    )
+  }
+
+  expect shown(plan.run([kind])) == "[0]=1/2 [1]=1/2"
 }
