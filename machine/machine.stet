@@ -31,6 +31,10 @@ pub data Limits {
 
 pub type StateLimit = Int where 1 <= it <= max_rows
 
+// A merge takes as long as several instructions. With this many between them, those that find
+// nothing to do add little to a run.
+const instructions_per_merge = 64
+
 type Machine {
   limits: Limits,
   waiting: Waiting,
@@ -38,6 +42,8 @@ type Machine {
   values: List<Int> = [],
   peak_states: Int = 1,
   passes: Size = 0,
+  // Since the waiting states were last merged, how many times a state has run an instruction.
+  unmerged_work: Size = 0,
   // The chance of all the states that have contradicted an observation.
   ruled_out: ProofOnly<Chance> = proof_only(nothing()),
 }
@@ -73,13 +79,23 @@ pub fn run(program: Block, reported: [Symbol], symbols: [Symbol], limits: Limits
     invariant observes or machine.waiting.mass().is_same_as(certainty())
 
     spec before = machine
-    machine.execute(code[at], at, lifetimes.deaths[at]) catch reason {
+    work = machine.execute(code[at], at, lifetimes.deaths[at]) catch reason {
       fail Stopped { reason, activity: code[at].activity() }
     }
 
     proof chance.sameness_chains(machine.accounted_for(), before.accounted_for(), certainty())
     proof if not observes {
       chance.sameness_chains(machine.waiting.mass(), before.waiting.mass(), certainty())
+    }
+
+    spec unmerged = machine
+    machine.merge_if_due(work)
+    proof {
+      chance.adding_the_same(machine.ruled_out, machine.waiting.mass(), unmerged.waiting.mass())
+      chance.sameness_chains(machine.accounted_for(), unmerged.accounted_for(), certainty())
+      if not observes {
+        chance.sameness_chains(machine.waiting.mass(), unmerged.waiting.mass(), certainty())
+      }
     }
   }
 
@@ -133,8 +149,10 @@ fn Machine.finish(self, take finished: States, reported: [Slot]) -> Odds {
   report(finished, reported, @peak_states)
 }
 
-// Runs the instruction on all the states that are waiting at it, and sends them on.
-fn Machine.execute(edit self, instruction: Instruction, at: Address, deaths: Deaths) fails Reason {
+// Runs the instruction on all the states that are waiting at it, and sends them on. Returns how
+// many there were.
+fn Machine.execute(edit self, instruction: Instruction, at: Address, deaths: Deaths) -> Size
+    fails Reason {
   spec was = old self
   proved require @waiting.next_address() == at, deaths.suit(instruction, at, @waiting.live)
   proved require @waiting.live.size <= Size.max_items() + 1
@@ -149,6 +167,7 @@ fn Machine.execute(edit self, instruction: Instruction, at: Address, deaths: Dea
   claim if fails :impossible { instruction is :observe(_, _) }
 
   var states = @take_next()
+  count = states.count()
   spec (others, taken) = (@waiting.mass(), states.weights.mass())
   proof chance.order_chains(others.plus(taken), was.waiting.mass(), certainty())
   @values.clear()
@@ -175,7 +194,7 @@ fn Machine.execute(edit self, instruction: Instruction, at: Address, deaths: Dea
         was.accounted_for(),
       )
 
-      return
+      return count
     }
     :jump(distance) => @send(states, at + distance, deaths.jumping)
     :jump_unless(condition, distance) => {
@@ -191,9 +210,26 @@ fn Machine.execute(edit self, instruction: Instruction, at: Address, deaths: Dea
 
   proof chance.sameness_chains(@waiting.mass(), others.plus(taken), was.waiting.mass())
   proof chance.adding_the_same(@ruled_out, @waiting.mass(), was.waiting.mass())
+  count
 }
 
-// Only a choice adds states, so merging is put off until then, when it has the most to gain.
+// A choice merges its states, but there may be no choice for a long time after they become
+// identical. `work` is how many states have just run an instruction.
+fn Machine.merge_if_due(edit self, work: Size) {
+  spec was = old self
+  claim @continues(was) and @waiting.mass().is_same_as(was.waiting.mass())
+  claim (@waiting.state_count > 0) == (was.waiting.state_count > 0)
+
+  total = @unmerged_work + work
+  if total < instructions_per_merge * @waiting.state_count {
+    @unmerged_work = total
+  } else {
+    @waiting.merge_all()
+    @unmerged_work = 0
+  }
+}
+
+// Only a choice adds states, so this is when merging has the most to gain.
 fn Machine.choose(edit self, edit states: States, target: Symbol, choice: Choice) fails Reason {
   spec was = old self
   spec before = old states

@@ -142,6 +142,7 @@ pub fn Waiting.merge_all(edit self) {
   spec was = old self
   claim @has_chances_of(was) and @mass().is_same_as(was.mass())
   claim @state_count <= was.state_count and identical(@live, was.live)
+  claim (@state_count > 0) == (was.state_count > 0)
 
   for at in reverse 1..@entries.size {
     if @can_join(at + 1) { @join(at + 1) }
