@@ -106,8 +106,6 @@ inline fn search(columns: [[u64]], table: [Row], row: Size, start: Size) -> Size
   spec gap = table.find(empty) else 0
   var place = start
   loop {
-    invariant 0 <= place < table.size
-
     // Every place so far has some other row.
     invariant every passed, first in table {
       if is_on_the_way(passed, start, place) {

@@ -56,6 +56,7 @@ internal fn find_lifetimes(code: [Instruction], reported: [Slot], names: [Text])
   // code until a sweep learns nothing. The sets only grow, so it ends.
   var deaths = List.filled(code.size, Deaths {})
   loop {
+    // What has been found so far is right, though it may not be complete.
     invariant is_partly_known(code, reported, names.size, all, live_at)
 
     var live = Set.of(reported)

@@ -287,6 +287,7 @@ fn States.repeat(edit self, shares: [u64]) {
   }
 
   for at in 0..@columns.size {
+    // The columns so far have been repeated, and the rest are as they were.
     invariant every word in 0..at { @columns[word].is_repeat_of(was.columns[word], shares.size) }
     invariant every word in at..@columns.size { @columns[word] == was.columns[word] }
 
@@ -296,7 +297,6 @@ fn States.repeat(edit self, shares: [u64]) {
 
   @weights.fork(shares)
   @may_repeat = true
-  prove @weights.tops().size == was.size() * shares.size
 
   // Each copy of a row has that row's values.
   proof repeating_columns(was, @columns, shares.size)

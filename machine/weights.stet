@@ -218,12 +218,10 @@ fn Weights.reduce_narrow(edit self) {
 
   proof table.narrow_numbers(@limbs)
   whole = @denominator.limbs[0]
-  prove whole == @bottom()
   var common = whole
   for row, numerator in @limbs {
+    // It divides the denominator, and every numerator so far.
     invariant common > 0 and whole % common == 0
-
-    // It divides every numerator so far.
     invariant every k in 0..row { @limbs[k] % common == 0 }
 
     if numerator % common != 0 {
@@ -231,9 +229,7 @@ fn Weights.reduce_narrow(edit self) {
 
       // So does any factor of it.
       proof factor_of_factor(whole, common, smaller)
-      prove every k in 0..row { @limbs[k] % smaller == 0 } by {
-        factor_of_factor(@limbs[k], common, smaller)
-      }
+      prove every k in 0..row { @limbs[k] % smaller == 0 }
 
       common = smaller
     }
@@ -248,8 +244,6 @@ fn Weights.reduce_narrow(edit self) {
     table.narrow_numbers(@limbs)
   }
 
-  prove denominator.limbs.size == 1
-  prove scaled(numbers(@limbs, 1), common) == (old self).tops()
   proof cancelling(old self, numbers(@limbs, 1), denominator.value(), common)
   @denominator = denominator
 }

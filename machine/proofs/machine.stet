@@ -97,8 +97,6 @@ proof fn second_part(
     first.top + second.top == whole.top
   claim halfway.plus(second).is_same_as(others.plus(whole))
     and halfway.plus(second).is_at_most_one()
-
-  chance.order_chains(halfway.plus(second), others.plus(whole), certainty())
 }
 
 proof fn ruling_out(

@@ -667,7 +667,6 @@ proof fn marked_scaled(tops: [Int], marks: [Bool], factor: Int) {
     last = tops.size - 1
     marked_scaled(tops[..last], marks[..last], factor)
     marked_step(tops, marks)
-    prove scaled(tops, factor)[..last] == scaled(tops[..last], factor)
   }
 }
 

@@ -116,7 +116,6 @@ proof fn removing_the_last(before: Waiting, was: Waiting) {
   }
 
   share_of_everything(last.at, last.states)
-  chance.parts_are_smaller(chance_in(rest, everything()), last.states.weights.mass())
 }
 
 proof fn replacing(before: Waiting, entries: [Entry], at: Int) {
@@ -154,8 +153,6 @@ proof fn setting_two_aside(entries: [Entry], end: Int, query: Query) {
 
   setting_aside(entries, end - 1, query)
   setting_aside(entries.without(end - 1), end - 2, query)
-  sum_without(entries, end - 1, entry => entry.states.size())
-  sum_without(entries.without(end - 1), end - 2, entry => entry.states.size())
 }
 
 proof fn neighbors_fit(waiting: Waiting, end: Int) {
@@ -167,7 +164,6 @@ proof fn neighbors_fit(waiting: Waiting, end: Int) {
 
   others = waiting.entries.without(end - 1).without(end - 2)
   setting_two_aside(waiting.entries, end, everything())
-  share_of_everything(first.at, first.states)
   share_of_everything(second.at, second.states)
   chance.parts_are_smaller(chance_in(others, everything()), both)
   chance.order_chains(both, waiting.mass(), chance.certainty())
@@ -205,7 +201,6 @@ proof fn joining(before: Waiting, entries: [Entry], end: Int) {
     )
   }
 
-  chance.order_chains(chance_in(entries, everything()), before.mass(), chance.certainty())
   setting_two_aside(before.entries, end, everything())
   sum_without(entries, end - 2, entry => entry.states.size())
 }

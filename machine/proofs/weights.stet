@@ -103,8 +103,6 @@ proof fn joining_keeps_chances(a: Weights, b: Weights, common: Int, a_factor: In
   prove tops.sum() * common <= common * bottom
   prove tops.sum() <= bottom
   scaling_keeps_positive(a.tops(), a_factor)
-  scaling_keeps_positive(b.tops(), b_factor)
-  prove every top in tops { top > 0 }
 }
 
 proof fn some_rows_weigh_less(tops: [Int], rows: [Row]) {
