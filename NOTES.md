@@ -7,6 +7,18 @@
 - **Should a loop that may go on forever have an answer?** "Cross again until a white one hatches"
   has exact odds, but carrying states forward never reaches them. Such a run ends with an
   explanation, and the README shows how to ask the question another way.
+- **When does a fish no longer matter (rule 6)?** Here that's only once no later step reads it. So
+  breeding six genes in a loop and asking about one needs over a million states, where 30 would do.
+  Skipping the other five would also skip an overflow in them, which now ends the run.
+- **Should two programs that had the very same calls share their variables?** They do, since they
+  can't be told from copies. If one helper starts two ponds, crossing a fish from each crosses one
+  fish with itself, with no warning. Refusing that would take random ids, which every user would
+  have to grant, or programs that can't be copied.
+- **Should running out of memory get an explanation too?** The limits count states and bits, and not
+  a state's variables or a formula's length. A formula that uses itself three times in each of 14
+  steps takes 2.7 GB. The alternatives are a limit in bytes, and formulas that share their parts.
+- **Should fractions have an order?** They have only `==` and `to_float`, which gives 0 for very
+  small evidence. The README shows how to compare two exactly.
 
 ## Rules that must always hold
 1. The chances that I'm given add up to exactly one.

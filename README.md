@@ -67,6 +67,10 @@ the very same calls when it was made, and then it means that program's own varia
 `chance_of(values)` looks one up. `evidence` is the chance that your guesses gave to your
 observations, so you can compare two guesses, and `peak_states` is the most states held at once.
 
+A chance is a `Fraction`. Its `to_float()` is for display, and gives 0 for anything below about
+10^-324, as the evidence of a thousand or two observations can be. To compare two exactly, use
+`a.numerator.mul(b.denominator).compare(b.numerator.mul(a.denominator))`.
+
 A faulty program fails with `Mistake`. Otherwise a run that has no odds fails with `Stopped`, which
 prints as in `the run stopped while observing "Hana is red": the observations can't all be true`.
 
@@ -87,8 +91,14 @@ parents who give white fry more likely.
 
 ## Speed
 Each generation adds to the work, but each variable that's alive multiplies it. So finish with one
-gene or one fish before you start on the next, where you can. These times are from
-[bench/main.stet](bench/main.stet), on one core:
+gene or one fish before you start on the next, where you can. A variable is alive while any later
+step reads it, even a step that has no bearing on what you ask for, so leave those steps out.
+
+A formula holds a copy of each formula that it's made from. One that's built from itself over and
+over, as in `size = size.plus(size.divided_by(10))`, soon fills the memory. Use `define` or `set` for
+each step instead.
+
+These times are from [bench/main.stet](bench/main.stet), on one core:
 
 | Load | Most states | Time |
 |-|-:|-:|
@@ -98,7 +108,8 @@ gene or one fish before you start on the next, where you can. These times are fr
 | A million outcomes | 1,000,000 | 0.6 s |
 
 A run at both default limits, with a million outcomes of 8,000 bits each, takes about two minutes
-and 3 GB.
+and 3 GB. No limit counts the variables, which take memory too: a million outcomes with 100 large
+values each take 2.4 GB.
 
 ## What's proved, and what's tested
 **Proved,** for every program:
@@ -127,16 +138,21 @@ things. So these are **only tested:**
   value, its overflow and division by zero, which option gets which weight, and which way a branch
   or a loop goes. Made-up programs are compared with a plain version that merges nothing
   (tests/model.tests), and a few large runs with a formula (test/large_runs.stet).
-- That fish which no longer matter cost nothing. Each made-up program has to run with exactly the
+- That variables which nothing will read again cost nothing. Each made-up program has to run with exactly the
   number of states that a plain count gives (tests/census.tests), and stop with one fewer.
 - That fractions are in lowest terms, that `chance_of` finds its outcome, that `max_bits` and
   `max_passes` stop a run when they should, and that a tight limit never changes an answer.
+- That a faulty program is refused, and a sound one isn't. A run that always failed would meet every
+  claim.
 - That a run ends.
 
 **Checked on every run.** `big` doesn't prove its greatest common divisor, so a division by one
 panics if the divisor is 0 or leaves a remainder. So does a table of more than 2^56 items. It's also
-a panic to give `chance_of` the wrong number of values, or `Fraction` a denominator of 0.
+a panic to give `run` or `set` a formula in place of a variable (`define` it first), `repeat` a
+negative count, `Limits` a number out of range, `chance_of` the wrong number of values, or
+`Fraction` a denominator of 0.
 
 `stet add` proves the guards again, which takes about a minute the first time. It reports those 3
-calls of `panic`, and 1 unproved guard that it doesn't name. `stet prove` here finds none.
+calls of `panic`, and 1 unproved guard. That's std's check on the size of a repeated list, which
+can't fail here, since the list is proved to have at most 2^31 items.
 slow/as_a_dependency.sh tries the package as a user would, and isn't part of the gate.

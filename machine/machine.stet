@@ -17,8 +17,8 @@ import ./states { Event, Slot, States, chance_of_anything }
 import ./waiting { Waiting }
 import ./weights { Row, are_rows }
 
-// What a run may use. Each state takes a little more memory than its chance's denominator does, so
-// the defaults together allow for a gigabyte of chances.
+// What a run may use. Each state's chance takes as much memory as the denominator does, so the
+// defaults together allow for a gigabyte of chances. The states' variables are extra.
 pub data Limits {
   // The most states to hold at once.
   max_states: StateLimit = 1_000_000,
