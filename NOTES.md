@@ -1,24 +1,9 @@
 # Notes
 
 ## Open questions about the spec
-- **What can overflow?** The spec gives no sizes. A fixed 64 or 128 bits wouldn't hold the chance of
-  one spawn of 200 fry, so chances grow as needed, up to a limit that the caller can change. That
-  limit and a value that leaves the range of an Int are both reported as overflow.
-- **Should a loop that may go on forever have an answer?** "Cross again until a white one hatches"
-  has exact odds, but carrying states forward never reaches them. Such a run ends with an
-  explanation, and the README shows how to ask the question another way.
 - **When does a fish no longer matter (rule 6)?** Here that's only once no later step reads it. So
   breeding six genes in a loop and asking about one needs over a million states, where 30 would do.
   Skipping the other five would also skip an overflow in them, which now ends the run.
-- **Should two programs that had the very same calls share their variables?** They do, since they
-  can't be told from copies. If one helper starts two ponds, crossing a fish from each crosses one
-  fish with itself, with no warning. Refusing that would take random ids, which every user would
-  have to grant, or programs that can't be copied.
-- **Should running out of memory get an explanation too?** The limits count states and bits, and not
-  a state's variables or a formula's length. A formula that uses itself three times in each of 14
-  steps takes 2.7 GB. The alternatives are a limit in bytes, and formulas that share their parts.
-- **Should fractions have an order?** They have only `==` and `to_float`, which gives 0 for very
-  small evidence. The README shows how to compare two exactly.
 
 ## Rules that must always hold
 1. The chances that I'm given add up to exactly one.
@@ -28,6 +13,7 @@
 4. If my observations can't all be true, I'm told so, and I get no odds.
 5. I never get an estimate. Overflow or too many states ends the run with an explanation.
 6. Fish that no longer matter cost nothing, so more generations don't multiply the states.
+7. Two fractions compare as their exact values do, however small or close they are.
 
 ## Other rules
 - Overflow or division by zero in any state ends the run, even if the value is never read or a later
