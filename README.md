@@ -68,8 +68,13 @@ the very same calls when it was made, and then it means that program's own varia
 observations, so you can compare two guesses, and `peak_states` is the most states held at once.
 
 A chance is a `Fraction`. Its `to_float()` is for display, and gives 0 for anything below about
-10^-324, as the evidence of a thousand or two observations can be. To compare two exactly, use
-`a.numerator.mul(b.denominator).compare(b.numerator.mul(a.denominator))`.
+10^-324, as the evidence of a thousand or two observations can be. `a.compare(b)` is exact, and
+gives -1, 0 or 1 if `a` is less than, equal to or greater than `b`:
+
+```stet
+if one_guess.evidence.compare(another.evidence) > 0 { Console.print("The first guess fits better") }
+chances.sort_with((a, b) => a.compare(b) < 0)  // The smallest comes first.
+```
 
 A faulty program fails with `Mistake`. Otherwise a run that has no odds fails with `Stopped`, which
 prints as in `the run stopped while observing "Hana is red": the observations can't all be true`.
@@ -127,6 +132,7 @@ values each take 2.4 GB.
   that a variable it reads has been cleared.
 - **An observation keeps just the chance of the states in which its condition isn't 0.** The run is
   `impossible` exactly when an observation leaves no state anywhere.
+- **Two fractions compare as their exact values do.**
 - **A run that returns odds has a `peak_states` within `max_states`.**
 - **No index, sum or conversion in the package's own code can panic.** That leaves out `big` and
   std, running out of memory, and the checks below.

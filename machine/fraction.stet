@@ -25,6 +25,21 @@ pub fn Fraction.new(numerator: Nat, denominator: Nat) -> Fraction {
   }
 }
 
+// Returns -1, 0 or 1 if this is less than, equal to or greater than `other`, respectively.
+pub fn Fraction.compare(self, other: Fraction) -> Int {
+  // Written over any common denominator, the greater fraction has the greater numerator.
+  claim every common: Denominator {
+    spec (own, others) = (@numerator_over(common.value), other.numerator_over(common.value))
+    if common.value > 0 and @is_ratio(own, common.value) and other.is_ratio(others, common.value) {
+      result == if own < others { -1 } else if own == others { 0 } else { 1 }
+    }
+  } by {
+    same_order(self, other, common.value)
+  }
+
+  @numerator.mul(other.denominator).compare(other.numerator.mul(@denominator))
+}
+
 // Returns the nearest float, for display, or none if the fraction is too large for one.
 pub fn Fraction.to_float(self) -> F64? {
   @numerator.to_integer().divide_to_float(@denominator.to_integer())
@@ -101,4 +116,24 @@ spec fn Fraction.numerator_over(self, common: Int) -> Int {
 proof fn numerator_is_unique(part: Fraction, top: Int, bottom: Int) {
   require part.is_ratio(top, bottom)
   claim part.numerator_over(bottom) == top
+}
+
+proof fn same_order(a: Fraction, b: Fraction, common: Int) {
+  spec (a_top, b_top) = (a.numerator_over(common), b.numerator_over(common))
+  spec (a_bottom, b_bottom) = (a.denominator.value(), b.denominator.value())
+  spec gap = a.numerator.value() * b_bottom - b.numerator.value() * a_bottom
+  claim if common > 0 and a.is_ratio(a_top, common) and b.is_ratio(b_top, common) {
+    (gap < 0) == (a_top < b_top) and (gap > 0) == (a_top > b_top)
+  }
+
+  if common > 0 and a.is_ratio(a_top, common) and b.is_ratio(b_top, common) {
+    prove gap * common == (a_top - b_top) * (a_bottom * b_bottom)
+    prove a_bottom * b_bottom > 0
+    same_sign(gap, common, a_top - b_top, a_bottom * b_bottom)
+  }
+}
+
+proof fn same_sign(a: Int, a_scale: Int, b: Int, b_scale: Int) {
+  require a_scale > 0, b_scale > 0, a * a_scale == b * b_scale
+  claim (a < 0) == (b < 0) and (a > 0) == (b > 0)
 }
