@@ -7,7 +7,7 @@ import ./model { Fault, Step, Term, value }
 type Crowd = Set<List<Int>>
 
 // The variables that may be read before they're set again.
-type Wanted = Set<Int>
+pub type Wanted = Set<Int>
 
 type Census { most: Int = 1 }
 
@@ -124,7 +124,7 @@ fn wanted_by(steps: [Step], after: Wanted) -> Wanted {
   }
 }
 
-fn reads(term: Term) -> Wanted {
+pub fn reads(term: Term) -> Wanted {
   match term {
     :number(_) => Set()
     :variable(index) => Set.of([Int(index)])

@@ -3,7 +3,9 @@
 import odds { Formula, Limits, Odds, Program, Stopped, Variable }
 import random
 import ./census { states_needed }
+import ./helpers { shown }
 import ./model { Ratio, Sign, Step, Term, Trail, all_trails, ratio, variable_count }
+import ./pruning { pruned }
 
 // `trails` is how many times more the paths may multiply, which keeps the plain version quick.
 type Maker { rng: random.Rng, trails: Int }
@@ -56,6 +58,40 @@ fn made_up(seed: u64) -> List<Step> {
   })
 
   openings + maker.block(5, 2, 1)
+}
+
+// A program has this many more variables, which only `padded` uses.
+const spare_count = 2
+
+// Adds steps that set only the spare variables, at any place in any block.
+fn Maker.padded(edit self, steps: [Step]) -> List<Step> {
+  var all = @padding(2)
+  for step in steps {
+    all.push(match step {
+      :set(_, _) | :choose(_, _) | :observe(_) => step
+      :when_else(term, yes, no) => :when_else(term, @padded(yes), @padded(no))
+      :repeat(passes, body) => :repeat(passes, @padded(body))
+      :repeat_while(term, passes, body) => :repeat_while(term, passes, @padded(body))
+    })
+
+    all.append(@padding(2))
+  }
+
+  all
+}
+
+fn Maker.padding(edit self, depth: Int) -> List<Step> {
+  List.filled_by(@rng.below(3), _ => {
+    spare = variable_count + @rng.below(spare_count)
+    read = Term.variable(variable_count + @rng.below(spare_count))
+    term = Term.pair(Sign.all[@rng.below(Sign.all.size)], read, @term(1))
+    match @rng.below(if depth == 0 { 2 } else { 4 }) {
+      0 => Step.set(spare, term)
+      1 => Step.choose(spare, [(term, 1), (@term(0), 96)])
+      2 => Step.when_else(term, @padding(depth - 1), @padding(depth - 1))
+      else => Step.repeat(@rng.below(4), @padding(depth - 1))
+    }
+  })
 }
 
 fn add_steps(edit program: Program, steps: [Step], variables: [Variable]) fails odds.Mistake {
@@ -120,7 +156,7 @@ fn combined(sign: Sign, a: Formula, b: Formula) -> Formula {
 
 fn run(steps: [Step], asked: [Int], limits: Limits = Limits {}) -> Odds {
   var program = Program()
-  variables = List.filled_by(variable_count, index => program.define("v{index}", 0))
+  variables = List.filled_by(variable_count + spare_count, index => program.define("v{index}", 0))
   add_steps(edit program, steps, variables)
   program.run(asked.map(index => variables[index]), limits)
 }
@@ -159,7 +195,9 @@ type Ending = odds | impossible | fault
 fn compare(seed: u64) -> Ending {
   steps = made_up(seed)
   asked = questions[seed % 4]
-  trails = all_trails(steps) catch _ {
+
+  // Pruning only comes into the answer if some path has a fault, since that may have no bearing.
+  trails = (all_trails(steps) catch _ { all_trails(pruned(steps, asked)) }) catch _ {
     // If several paths go wrong, the two versions may meet different ones first.
     expect run(steps, asked) fails Stopped { reason: :value_overflow | :division_by_zero, .. }
     return :fault
@@ -196,11 +234,31 @@ test "tight limits can stop a run, but never change its answer" (seed: u64, stat
   expect tight.peak_states <= limits.max_states
 }
 
+// All that a run tells its caller.
+fn told(steps: [Step], asked: [Int], limits: Limits) -> Text {
+  found = run(steps, asked, limits) catch Stopped(stopped) { return "{stopped}" }
+  "{shown(found)}, with evidence {found.evidence} and {found.peak_states} states"
+}
+
+test "steps that have no bearing change nothing that a run gives" (
+  seed: u64,
+  states: u8,
+  bits: u8,
+) {
+  steps = made_up(seed)
+  asked = questions[seed % 4]
+  var maker = Maker { rng: random.new(~seed), trails: 0 }
+  padded = maker.padded(steps)
+  for limits in [Limits {}, Limits { max_states: 1 + Int(states), max_bits: bits }] {
+    expect told(padded, asked, limits) == told(steps, asked, limits)
+  }
+}
+
 // Returns how many states the program needs, or none if it has no odds.
 fn compare_states(seed: u64) -> Int? {
   steps = made_up(seed)
   asked = questions[seed % 4]
-  needed = states_needed(steps, asked) catch _ { return none }
+  needed = states_needed(pruned(steps, asked), asked) catch _ { return none }
   found = run(steps, asked, Limits { max_states: needed }) catch Stopped(stopped) {
     expect stopped.reason == :impossible
     return none
