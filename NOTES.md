@@ -1,9 +1,7 @@
 # Notes
 
 ## Open questions about the spec
-- **When does a fish no longer matter (rule 6)?** Here that's only once no later step reads it. So
-  breeding six genes in a loop and asking about one needs over a million states, where 30 would do.
-  Skipping the other five would also skip an overflow in them, which now ends the run.
+None.
 
 ## Rules that must always hold
 1. The chances that I'm given add up to exactly one.
@@ -12,13 +10,16 @@
 3. Nothing that contradicts what I've observed is counted, and nothing else is dropped.
 4. If my observations can't all be true, I'm told so, and I get no odds.
 5. I never get an estimate. Overflow or too many states ends the run with an explanation.
-6. Fish that no longer matter cost nothing, so more generations don't multiply the states.
+6. Fish that no longer matter cost nothing, so more generations don't multiply the states. A fish
+   matters only while it has a bearing on what I report or observe, as README.md defines that. Adding
+   sound steps that have none changes nothing that a run gives me: not the outcomes, the chances, the
+   evidence or the most states held.
 7. Two fractions compare as their exact values do, however small or close they are.
 
 ## Other rules
-- Overflow or division by zero in any state ends the run, even if the value is never read or a later
-  observation would drop that state. The side of `then_else`, `and_also` or `or_else` that isn't
-  taken doesn't count, and nor does an option whose weight is 0.
+- In a step that has a bearing, overflow or division by zero in any state ends the run, even if a
+  later observation would drop that state. The side of `then_else`, `and_also` or `or_else` that
+  isn't taken doesn't count, and nor does an option whose weight is 0.
 - Division rounds down, and `modulo` has the divisor's sign.
 - Weights are whole numbers that are fixed when the program is built. `choose` refuses a negative
   one, or a list with no weight at all. For odds that depend on a variable, choose inside a branch.

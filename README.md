@@ -2,8 +2,9 @@
 
 A Stet package that gives the exact chance of every outcome of a program with random choices. You
 build the program by calls, from weighted choices, loops and observations. A bytecode machine then
-follows every branch, clears the variables that nothing will read again, and merges the states that
-have become identical. You get fractions or an explanation, and never an estimate.
+runs the steps that bear on your question. It follows every branch, clears the variables that nothing
+will read again, and merges the states that have become identical. You get fractions or an
+explanation, and never an estimate.
 
 It was made for planning crosses of koi, but it knows no genetics: the guesses are all yours.
 
@@ -94,10 +95,25 @@ explanation. Count the tries, loop while `is_white.is_false().and_also(tries.les
 report `is_white`. To observe that one fry is white is a different question, since that also makes
 parents who give white fry more likely.
 
+## One plan, many questions
+Keep all of your genes in one plan. Each run takes only the steps that have a *bearing* on it:
+- Every `observe`, wherever it is.
+- Every `repeat_while` and its condition. The steps inside it are judged like any others.
+- A `define`, `set` or choice whose value could be reported, or read by a step that has a bearing,
+  before it's replaced.
+- A branch, with its condition, or a `repeat`, if it holds a step that has a bearing.
+
+That's judged from the variables that each step reads and sets, whatever their values, as if any
+branch could go either way, and any loop could run any number of times, or none. An option whose
+weight is 0 reads nothing.
+
+The other steps aren't run. They add nothing to `peak_states`, count toward no limit, and can't
+overflow or divide by zero. A `Mistake` in one of them is still refused.
+
 ## Speed
 Each generation adds to the work, but each variable that's alive multiplies it. So finish with one
-gene or one fish before you start on the next, where you can. A variable is alive while any later
-step reads it, even a step that has no bearing on what you ask for, so leave those steps out.
+gene or one fish before you start on the next, where you can. A variable is alive while its value
+could still be reported, or read by a step that has a bearing.
 
 A formula holds a copy of each formula that it's made from. One that's built from itself over and
 over, as in `size = size.plus(size.divided_by(10))`, soon fills the memory. Use `define` or `set` for
@@ -153,12 +169,13 @@ things. So these are **only tested:**
 - That a run ends.
 
 **Checked on every run.** `big` doesn't prove its greatest common divisor, so a division by one
-panics if the divisor is 0 or leaves a remainder. So does a table of more than 2^56 items. It's also
+panics if the divisor is 0 or leaves a remainder. So does a table of more than 2^56 items, or
+code that jumps out of a branch that it isn't in. It's also
 a panic to give `run` or `set` a formula in place of a variable (`define` it first), `repeat` a
 negative count, `Limits` a number out of range, `chance_of` the wrong number of values, or
 `Fraction` a denominator of 0.
 
-`stet add` proves the guards again, which takes about a minute the first time. It reports those 3
+`stet add` proves the guards again, which takes about a minute the first time. It reports those 4
 calls of `panic`, and 1 unproved guard. That's std's check on the size of a repeated list, which
 can't fail here, since the list is proved to have at most 2^31 items.
 slow/as_a_dependency.sh tries the package as a user would, and isn't part of the gate.

@@ -12,7 +12,7 @@ test "the demo prints the odds for each plan, and explains the one that's imposs
       white mirror  14.8%  71/480
       red scaled    30.6%  49/160
       red mirror    10.2%  49/480
-    The same, given that last year's five were all scaled (at most 132 states)
+    The same, given that last year's five were all scaled (at most 48 states)
       white scaled  58.3%  923/1584
       white mirror   0.9%  71/7920
       red scaled    40.2%  637/1584

@@ -108,6 +108,27 @@ pub fn Block.push_loop(edit self, take condition: Formula, take body: Block) {
   @instructions.push(:jump(-size - 1))
 }
 
+// Returns just the instructions that are kept. A jump to one that isn't goes to the next that is.
+pub fn Block.only(self, is_kept: [Bool]) -> Block {
+  require is_kept.size == @instructions.size
+
+  var addresses: List<Address> = [0]
+  for at, kept in is_kept { addresses.push(addresses[at] + Int(kept)) }
+
+  var instructions = List<Instruction>()
+  for at, instruction in @instructions {
+    if not is_kept[at] { continue }
+    instructions.push(match instruction {
+      :jump(distance) => :jump(addresses[at + distance] - addresses[at])
+      :jump_unless(condition, distance) =>
+        :jump_unless(condition, addresses[at + distance] - addresses[at])
+      :set(_, _) | :choose(_, _) | :observe(_, _) | :count_pass(_) => instruction
+    })
+  }
+
+  Block { instructions }
+}
+
 // Returns the variable that the instruction sets, if it sets one.
 pub fn Instruction.target(self) -> read Symbol? {
   match self {

@@ -4,6 +4,7 @@ must only panic explicitly
 
 part proofs/machine
 
+import ./bearing { trim }
 import ./bytecode { Address, Block, Choice, Instruction }
 import ./chance { Chance, certainty, nothing }
 import ./evaluate { can_evaluate, evaluate }
@@ -66,9 +67,9 @@ pub fn run(program: Block, reported: [Symbol], symbols: [Symbol], limits: Limits
   claim if fails Stopped(stopped) { observes or stopped.reason is not :impossible }
   claim if succeeds { result.peak_states <= limits.max_states }
 
-  code = program.instructions
-  check_variables(code, reported, symbols)
+  check_variables(program.instructions, reported, symbols)
   slots = reported.map(symbol => symbol.slot)
+  code = trim(program, slots).instructions
   lifetimes = find_lifetimes(code, slots, symbols.map(symbol => symbol.name))
   var machine = Machine { limits, waiting: Waiting(lifetimes.live) }
   machine.waiting.add(0, States.start())

@@ -96,3 +96,18 @@ test "only a whole plan has odds, and no block or copy of one does" {
   for part in parts { expect part.run([]) fails Mistake.run_inside_block }
   expect parts.size == 3 and shown(plan.run([])) == "[]=1"
 }
+
+test "no step may read a variable outside its block, though nothing needs that step" {
+  var plan = Program(), escaped = List<Variable>()
+  is_read_in_outer = each(true, false)
+  add_block(edit plan, each(0..5), (edit outer) => {
+    add_block(edit outer, each(0..5), (edit inner) => escaped.push(inner.define("inner", 5)))
+    if is_read_in_outer { _ = outer.choose_evenly("unread", escaped) }
+  })
+
+  if not is_read_in_outer {
+    plan.when(escaped[0], (edit _) => {})
+  }
+
+  expect plan.run([]) fails Mistake.unset_variable("inner")
+}

@@ -55,9 +55,11 @@ test "a choice needs some weight, and none may be negative" {
   expect shown(program.run([])) == "[]=1"
 }
 
-test "overflow in one branch ends the run, even if the value isn't reported" {
+test "overflow in one branch ends the run, even if an observation would drop that state" {
   var program = Program()
   size = program.choose("size", [(1, 1_000_000), (Int.max_value(), 1)])
-  _ = program.define("grown", size.plus(1))
-  expect program.run([size]) fails Stopped { reason: :value_overflow, activity: `setting "grown"` }
+  grown = program.define("grown", size.plus(1))
+  program.observe("it's small", size.equals(1))
+  expect program.run([grown]) fails Stopped { reason: :value_overflow, activity: `setting "grown"` }
+  expect shown(program.run([size])) == "[1]=1"
 }

@@ -64,7 +64,10 @@ test "a denominator may be exactly as long as its limit, and no longer" {
 
 test "factors that cancel don't count toward overflow" {
   var program = Program()
-  for _ in 0..50 { _ = program.choose("unread", [(0, 1), (1, 1000)]) }
+  for _ in 0..50 {
+    program.observe("either", program.choose("seen", [(1, 1), (1, 1000)]))
+  }
+
   expect shown(program.run([], Limits { max_bits: 1 })) == "[]=1"
 }
 

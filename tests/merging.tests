@@ -18,10 +18,13 @@ test "selfing halves the mixed fish in each of 500 generations, with no growth i
   expect found.peak_states == 12
 }
 
-test "a choice that nothing reads is merged away" {
+test "a choice is merged away after its last read" {
   var program = Program()
   kept = program.choose("kept", [(0, 1), (1, 2)])
-  for _ in 0..100 { _ = program.choose_evenly("unread", [0, 1, 2]) }
+  for _ in 0..100 {
+    program.observe("any", program.choose_evenly("seen", [1, 2, 3]))
+  }
+
   found = program.run([kept])
   expect shown(found) == "[0]=1/3 [1]=2/3" and found.peak_states == 6
 }
@@ -31,7 +34,7 @@ test "a variable is dead from its last read until it's set again" {
   reused = program.define("reused", 0)
   for _ in 0..10 {
     program.set(reused, program.choose_evenly("die", [1, 2, 3, 4, 5, 6]))
-    _ = program.define("copy", reused)
+    program.observe("it isn't 0", reused)
   }
 
   found = program.run([reused])
