@@ -137,3 +137,15 @@ test "a value can be handed through many variables, one in each pass" {
 
   expect shown(plan.run([line[0]])) == "[2]=1"
 }
+
+test "states that wait on a branch count once, without a choice before it to merge them" {
+  var plan = Program()
+  tank = plan.choose_evenly("tank", List.filled_by(10, n => n))
+  kind = plan.define("kind", tank.modulo(2))
+  _ = plan.choose_evenly("unread", [0, 1])
+  plan.when(
+    kind,
+    (edit then) => then.set(kind, then.choose_evenly("size", List.filled_by(20, n => n))),
+  )
+  expect plan.run([kind]).peak_states == 21
+}
