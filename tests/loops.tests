@@ -70,3 +70,30 @@ test "a variable from one pass can't be read after the loop" {
   program.repeat(2, (edit pass) => escaped.push(pass.define("inner", 5)))
   expect program.run(escaped) fails Mistake.unset_variable("inner")
 }
+
+// In each pass, the states of one tank leave, with sizes that overlap those of the tank before.
+// `spread` is how many sizes there are in each, and `shift` is how many of them are new.
+fn drain_tanks(tanks: Size, spread: Size, shift: Int) -> (Program, Variable) {
+  var plan = Program()
+  left = plan.choose_evenly("left", List.filled_by(tanks, n => n + 1))
+  (size, passes) = (plan.define("size", 0), plan.define("passes", 0))
+  plan.repeat_while(left, (edit pass) => {
+    pass.set(left, left.minus(1))
+    pass.set(passes, passes.plus(1))
+    pass.when(left.is_false(), (edit last) => {
+      extra = last.choose_evenly("extra", List.filled_by(spread, n => n))
+      last.set(size, passes.times(shift).plus(extra))
+    })
+  })
+
+  (plan, size)
+}
+
+test "identical states that have left a loop in different passes count once" {
+  (tanks, spread, shift) = (each(2..20), each(3, 40), each(0..4))
+  (plan, size) = drain_tanks(tanks, spread, shift)
+
+  // The most are in the second pass or the last: a choice's, the tanks to come and those that left.
+  needed = 2 * spread + (tanks - 2) * max(shift, 1)
+  expect plan.run([size]).peak_states == needed
+}

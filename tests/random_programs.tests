@@ -264,7 +264,7 @@ fn compare_states(seed: u64) -> Int? {
     return none
   }
 
-  expect found.peak_states == needed
+  expect found.peak_states == needed and run(steps, asked).peak_states == needed
   if needed == 1 { return needed }  // No limit is lower.
   expect run(steps, asked, Limits { max_states: needed - 1 }) fails Stopped {
     reason: :too_many_states(needed, needed - 1),
