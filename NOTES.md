@@ -25,8 +25,9 @@ None.
   one, or a list with no weight at all. For odds that depend on a variable, choose inside a branch.
 - Impossible observations are reported by the one that dropped the last state. An earlier one may be
   the one that's wrong.
-- `max_states` counts a choice's states before they merge, together with those that are waiting on
-  another branch or after a loop.
+- `max_states` and `peak_states` count a choice's states before they merge, together with those that
+  are waiting on another branch or after a loop. Identical states that wait at the same place count
+  once. For `peak_states` they may be compared by a 64-bit hash, which never affects the odds.
 - `max_bits` applies to chances before they're scaled up for the observations. So very unlikely
   observations can overflow, though the answer would be a short fraction.
 - `max_passes` is shared by all of a run's `repeat_while` loops. `repeat` doesn't count toward it.

@@ -66,7 +66,8 @@ the very same calls when it was made, and then it means that program's own varia
 ## Running it
 `run(variables)` returns the `outcomes` that can happen, in order of their values, and
 `chance_of(values)` looks one up. `evidence` is the chance that your guesses gave to your
-observations, so you can compare two guesses, and `peak_states` is the most states held at once.
+observations, so you can compare two guesses, and `peak_states` is the most states held at once,
+which is the lowest `max_states` that would do.
 
 A chance is a `Fraction`. Its `to_float()` is for display, and gives 0 for anything below about
 10^-324, as the evidence of a thousand or two observations can be. `a.compare(b)` is exact, and
@@ -149,7 +150,7 @@ values each take 2.4 GB.
 - **An observation keeps just the chance of the states in which its condition isn't 0.** The run is
   `impossible` exactly when an observation leaves no state anywhere.
 - **Two fractions compare as their exact values do.**
-- **A run that returns odds has a `peak_states` within `max_states`.**
+- **No more than `max_states` states are ever held,** and a run's `peak_states` is within that too.
 - **No index, sum or conversion in the package's own code can panic.** That leaves out `big` and
   std, running out of memory, and the checks below.
 
@@ -169,13 +170,13 @@ things. So these are **only tested:**
 - That a run ends.
 
 **Checked on every run.** `big` doesn't prove its greatest common divisor, so a division by one
-panics if the divisor is 0 or leaves a remainder. So does a table of more than 2^56 items, or
-code that jumps out of a branch that it isn't in. It's also
+panics if the divisor is 0 or leaves a remainder. So does a table of more than 2^56 items, code
+that jumps out of a branch that it isn't in, or a count of more different states than are waiting. It's also
 a panic to give `run` or `set` a formula in place of a variable (`define` it first), `repeat` a
 negative count, `Limits` a number out of range, `chance_of` the wrong number of values, or
 `Fraction` a denominator of 0.
 
-`stet add` proves the guards again, which takes about a minute the first time. It reports those 4
+`stet add` proves the guards again, which takes about a minute the first time. It reports those 5
 calls of `panic`, and 1 unproved guard. That's std's check on the size of a repeated list, which
 can't fail here, since the list is proved to have at most 2^31 items.
 slow/as_a_dependency.sh tries the package as a user would, and isn't part of the gate.

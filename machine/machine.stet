@@ -48,7 +48,8 @@ type Machine {
   // The chance of all the states that have contradicted an observation.
   ruled_out: ProofOnly<Chance> = proof_only(nothing()),
 }
-  claim @waiting.state_count <= @peak_states <= @limits.max_states and @passes <= @limits.max_passes
+  claim @waiting.state_count <= @limits.max_states and @peak_states <= @limits.max_states
+  claim @passes <= @limits.max_passes
 
 // The chance that's still in the machine, and all that observations have taken from it.
 spec fn Machine.accounted_for(self) -> Chance { @waiting.mass().plus(@ruled_out) }
@@ -239,7 +240,7 @@ fn Machine.choose(edit self, edit states: States, target: Symbol, choice: Choice
   claim if succeeds {
     @waiting.mass().is_same_as(was.waiting.mass())
       and states.weights.mass().is_same_as(before.weights.mass())
-      and @waiting.state_count + states.size() <= @peak_states
+      and @waiting.state_count + states.size() <= @limits.max_states
       and every slot: Slot {
         states.has(slot) == (before.has(slot) or slot == target.slot)
       }
@@ -263,7 +264,7 @@ fn Machine.make_room(edit self, count: Size) fails Reason {
   spec was = old self
   claim @continues(was) and @values == was.values and @waiting.mass().is_same_as(was.waiting.mass())
   claim if succeeds {
-    @waiting.state_count + count <= @peak_states
+    @waiting.state_count + count <= @limits.max_states and count <= @peak_states
   } else {
     fails :too_many_states(_, _)
   }
@@ -271,7 +272,13 @@ fn Machine.make_room(edit self, count: Size) fails Reason {
   if count + @waiting.state_count > @limits.max_states { @waiting.merge_all() }
   needed = count + @waiting.state_count
   if needed > @limits.max_states { fail :too_many_states(needed, @limits.max_states) }
-  @peak_states = max(@peak_states, needed)
+
+  // Identical waiting states count once, so the peak doesn't depend on when they're merged. Merging
+  // them is the faster way to count, unless they far outnumber the choice's.
+  if needed > @peak_states {
+    if @waiting.state_count <= 4 * count { @waiting.merge_all() }
+    @peak_states = max(@peak_states, count + @waiting.count_different())
+  }
 }
 
 // Sends on the states in which the condition holds. `values` has its value in each.
@@ -360,7 +367,7 @@ fn Machine.take_next(edit self) -> States fails Reason {
   claim if succeeds {
     result.has_just(@waiting.live[at])
       and was.waiting.mass().is_same_as(@waiting.mass().plus(result.weights.mass()))
-      and @waiting.state_count + result.size() <= @peak_states
+      and @waiting.state_count + result.size() <= @limits.max_states
       and (@waiting.next_address() is not some(next) or next > at)
   } else {
     fails :chance_overflow(_)

@@ -15,7 +15,8 @@ pub type Odds {
   // The chance that the program gave to the observations, all together. Of two guesses about the
   // same fish, the one with more evidence explains them better.
   pub readonly evidence: Fraction,
-  // The most states that the machine held at once.
+  // The most states that the machine held at once, counting identical ones that were waiting at the
+  // same place as one. It's the lowest `max_states` that would do.
   pub readonly peak_states: Int,
 }
   claim add_up_to_one(@outcomes.map(outcome => outcome.chance))

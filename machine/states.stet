@@ -8,6 +8,7 @@ must only panic explicitly
 
 part proofs/states
 
+import splitmix
 import ./chance { Chance }
 import ./groups { Groups, find_groups, is_grouping, max_rows }
 import ./limbs { group_sum, scaled }
@@ -141,6 +142,18 @@ internal fn States.values(self, slot: Slot) -> List<Int> {
   var values = List.filled(@count(), 0)
   @load(slot, 0, edit values)
   values
+}
+
+// Returns a hash of each state's values, which doesn't depend on how they're packed.
+internal fn States.fingerprints(self) -> List<u64> {
+  var hashes = List.filled(@count(), u64(0))
+  for slot in @fields.keys().sorted() {
+    for row, value in @values(slot) {
+      hashes[row] = splitmix.mix((hashes[row] +% splitmix.increment) ^ u64.wrap(value))
+    }
+  }
+
+  hashes
 }
 
 // Gives a variable a value in each row.

@@ -13,11 +13,13 @@ import ./chance { Chance, nothing }
 import ./groups { max_rows }
 import ./states { Event, Slot, States, anything }
 
-type Entry { at: Address, states: States }
+type Entry { at: Address, states: States, is_fingerprinted: Bool = false }
 
 pub type Waiting {
   entries: List<Entry>,
   pub readonly state_count: Size,
+  // For each address, those of the states in its entries that have been fingerprinted.
+  fingerprints: Map<Address, Set<u64>> = Map(),
   // The variables that the states at each address have.
   pub readonly live: ProofOnly<List<Set<Slot>>>,
 }
@@ -134,6 +136,7 @@ internal fn Waiting.take_next(edit self) -> States {
 
   entry = @entries.pop() else never
   @state_count -= entry.states.count()
+  @fingerprints.swap_remove(entry.at)
   entry.states
 }
 
@@ -153,6 +156,44 @@ pub fn Waiting.merge_all(edit self) {
     @merge(at)
     proof rearranging_chains(self, unmerged, was)
   }
+}
+
+// Returns how many states `merge_all` would leave. It doesn't join any entries, since doing that on
+// each pass of a loop would take time for all the states that had left on earlier ones.
+pub fn Waiting.count_different(edit self) -> Size {
+  spec was = old self
+  claim @has_chances_of(was) and @mass().is_same_as(was.mass())
+  claim result <= @state_count <= was.state_count and identical(@live, was.live)
+
+  var total = 0
+  for position in 0..@entries.size {
+    (is_first, is_last) = (not @can_join(position + 1), not @can_join(position + 2))
+    if is_first and is_last {
+      @merge(position)
+      total += @entries[position].states.count()
+    } else {
+      so_far = @fingerprint(position)
+      if is_last { total += so_far }
+    }
+
+    if total > @state_count { panic("each fingerprint is that of a waiting state") }
+  }
+
+  total
+}
+
+// Adds an entry's fingerprints to those for its address, and returns how many those now are.
+fn Waiting.fingerprint(edit self, position: Size) -> Size {
+  spec was = old self
+  proved require position < @entries.size
+  claim @is_rearranged(was) and @entries.size == was.entries.size
+
+  edit entry = @entries[position]
+  edit known = @fingerprints.get_or_insert(entry.at, Set())
+  if not entry.is_fingerprinted { known.extend(entry.states.fingerprints()) }
+  entry.is_fingerprinted = true
+  proof replacing(was, @entries, position)
+  known.size
 }
 
 fn Waiting.merge(edit self, position: Size) {
@@ -190,6 +231,7 @@ fn Waiting.join(edit self, end: Int) {
 
   proof neighbors_fit(was, end)
   later = @entries.remove(end - 1)
+  if not later.is_fingerprinted { @entries[end - 2].is_fingerprinted = false }
   @entries[end - 2].states.append(later.states)
   proof joining(was, @entries, end)
 }

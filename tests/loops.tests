@@ -97,3 +97,17 @@ test "identical states that have left a loop in different passes count once" {
   needed = 2 * spread + (tanks - 2) * max(shift, 1)
   expect plan.run([size]).peak_states == needed
 }
+
+// Merging all that have left, on every pass, would take more steps than stet allows a test.
+test "a few states that stay in a loop don't pay for all that have left" {
+  var plan = Program()
+  fish = plan.choose_evenly("fish", List.filled_by(100_000, n => n))
+  (is_white, tries) = (plan.define("is white", fish), plan.define("tries", 0))
+  plan.repeat_while(is_white.is_false().and_also(tries.less_than(8000)), (edit pass) => {
+    pass.set(is_white, pass.choose_evenly("is white", [0, 1]))
+    pass.set(tries, tries.plus(1))
+  })
+
+  found = plan.run([plan.define("is odd", fish.modulo(2))])
+  expect shown(found) == "[0]=1/2 [1]=1/2" and found.peak_states == 100_002
+}

@@ -10,7 +10,7 @@ spec fn Machine.continues(self, before: Machine) -> Bool {
 }
 
 spec fn Machine.has_room_for(self, set: States) -> Bool {
-  @waiting.state_count + set.size() <= @peak_states
+  @waiting.state_count + set.size() <= @limits.max_states
     and @waiting.mass().plus(set.weights.mass()).is_at_most_one()
 }
 
