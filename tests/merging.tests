@@ -134,3 +134,15 @@ test "however states become identical, a long stretch with no choice doesn't pay
 
   expect shown(plan.run([kind])) == "[0]=1/2 [1]=1/2"
 }
+
+// Running the long formula on all 100,000 states until the next merge that's due anyway would take
+// more steps than stet allows a test.
+test "a choice that isn't run isn't missed as a place to merge" {
+  var plan = Program()
+  kind = collapse(edit plan, each(Collapse.all))
+  _ = plan.choose_evenly("unread", [0, 1])
+  var product = kind.times(kind)
+  for _ in 0..13 { product = product.times(product) }
+  plan.repeat(100, (edit pass) => pass.set(kind, product))
+  expect shown(plan.run([kind])) == "[0]=1/2 [1]=1/2"
+}
