@@ -182,6 +182,14 @@ pub fn Instruction.slots_read(self) -> Set<Slot> {
   Set.of(@reads().map(symbol => symbol.slot))
 }
 
+// Returns the number of ops in the formula that it works out, or 0 if it hasn't just one.
+pub fn Instruction.formula_size(self) -> Size {
+  match self {
+    :set(_, value) | :observe(_, value) | :jump_unless(value, _) => value.code.size
+    :choose(_, _) | :jump(_) | :count_pass(_) => 0
+  }
+}
+
 // Says what the instruction does, to complete "The run stopped while…".
 pub fn Instruction.activity(self) -> Text {
   match self {

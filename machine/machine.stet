@@ -36,6 +36,9 @@ pub type StateLimit = Int where 1 <= it <= max_rows
 // nothing to do add little to a run.
 const instructions_per_merge = 64
 
+// Sampling the states for copies takes about as long as one or two of a formula's ops.
+const ops_per_sample = 32
+
 type Machine {
   limits: Limits,
   waiting: Waiting,
@@ -45,6 +48,8 @@ type Machine {
   passes: Size = 0,
   // Since the waiting states were last merged, how many times a state has run an instruction.
   unmerged_work: Size = 0,
+  // How many ops of formulas have run since the states were last sampled.
+  unsampled_ops: Size = 0,
   // The chance of all the states that have contradicted an observation.
   ruled_out: ProofOnly<Chance> = proof_only(nothing()),
 }
@@ -169,6 +174,7 @@ fn Machine.execute(edit self, instruction: Instruction, at: Address, deaths: Dea
   claim if fails :impossible { instruction is :observe(_, _) }
 
   var states = @take_next()
+  @merge_if_worthwhile(edit states, instruction.formula_size())
   count = states.count()
   spec (others, taken) = (@waiting.mass(), states.weights.mass())
   proof chance.order_chains(others.plus(taken), was.waiting.mass(), certainty())
@@ -229,6 +235,25 @@ fn Machine.merge_if_due(edit self, work: Size) {
     @waiting.merge_all()
     @unmerged_work = 0
   }
+}
+
+// Saves running long formulas on each copy of a state until the next merge is due. `ops` is how
+// many are about to run.
+fn Machine.merge_if_worthwhile(edit self, edit states: States, ops: Size) {
+  spec before = old states
+  claim identical(self, Machine { ..old self, unsampled_ops: @unsampled_ops })
+  claim states.weights.mass() == before.weights.mass()
+  claim states.has_variables_of(before) and states.size() <= before.size()
+
+  total = @unsampled_ops + ops
+  if total < ops_per_sample {
+    @unsampled_ops = total
+  } else {
+    if states.seem_to_repeat() { states.merge() }
+    @unsampled_ops = 0
+  }
+
+  proof chance_of_anything(states)
 }
 
 // Only a choice adds states, so this is when merging has the most to gain.

@@ -418,6 +418,29 @@ fn States.append_packed(edit self, other: States) {
   proof joining_columns(was, other, @columns)
 }
 
+// Guesses whether a merge would leave under half of the states, by whether a few of them each have
+// several copies. That takes far less time than a merge that finds nothing.
+pub fn States.seem_to_repeat(self) -> Bool {
+  @may_repeat
+    and 6.all_below(sample => @has_copies(Size(splitmix.mix(u64(sample + 1)) % u64(@count()))))
+}
+
+fn States.has_copies(self, row: Size) -> Bool {
+  proved require row < @size()
+
+  first = @columns.first() else return true
+  var found = 0
+  for other, word in first.words {
+    if word == first.words[row]
+        and @columns.all(column => column.words[other] == column.words[row]) {
+      found += 1
+      if found == 3 { return true }
+    }
+  }
+
+  false
+}
+
 // Replaces the states that are identical by one, which has the sum of their chances.
 pub fn States.merge(edit self) {
   spec was = old self
