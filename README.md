@@ -149,6 +149,8 @@ values each take 2.4 GB.
   that a variable it reads has been cleared.
 - **An observation keeps just the chance of the states in which its condition isn't 0.** The run is
   `impossible` exactly when an observation leaves no state anywhere.
+- **No observation is left out of a run,** and nor is the count of any `repeat_while`'s passes,
+  whatever you report.
 - **Two fractions compare as their exact values do.**
 - **No more than `max_states` states are ever held,** and a run's `peak_states` is within that too.
 - **No index, sum or conversion in the package's own code can panic.** That leaves out `big` and
@@ -161,8 +163,12 @@ things. So these are **only tested:**
   value, its overflow and division by zero, which option gets which weight, and which way a branch
   or a loop goes. Made-up programs are compared with a plain version that merges nothing
   (tests/model.tests), and a few large runs with a formula (test/large_runs.stet).
-- That variables which nothing will read again cost nothing. Each made-up program has to run with exactly the
-  number of states that a plain count gives (tests/census.tests), and stop with one fewer.
+- That the steps which are run are just those with a bearing, which takes in what an observation
+  reads and the branches that it's in. Made-up programs are compared with a plain reading of that
+  rule (tests/pruning.tests), and have to give the very same answer with more steps that have none.
+- That variables which no longer matter cost nothing, and that `peak_states` is right. Each made-up
+  program has to run with exactly the number of states that a plain count gives
+  (tests/census.tests), and stop with one fewer.
 - That fractions are in lowest terms, that `chance_of` finds its outcome, that `max_bits` and
   `max_passes` stop a run when they should, and that a tight limit never changes an answer.
 - That a faulty program is refused, and a sound one isn't. A run that always failed would meet every

@@ -7,7 +7,7 @@
 
 must only panic explicitly
 
-import ./bytecode { Address, Block, Instruction }
+import ./bytecode { Address, Block, Instruction, checks_in, jumps_stay_inside }
 import ./states { Slot }
 
 type Node =
@@ -32,11 +32,21 @@ type Graph {
 // If a variable could be read before it's set, the program is left whole, for `find_lifetimes` to
 // refuse.
 pub fn trim(program: Block, reported: [Slot]) -> Block {
+  // No observation is left out, added or changed, and nor is what stops a loop with no end.
+  claim checks_in(result.instructions) == checks_in(program.instructions)
+  claim every instruction in result.instructions {
+    every slot: Slot { not instruction.reads_slot(slot) or program.reads_slot(slot) }
+  }
+
   code = program.instructions
   graph = trace(code) else return program
   var wanted = Set<Node>()
   for slot in reported { wanted.add(graph.sources.get(slot) else return program) }
   for at, instruction in code {
+    invariant every k in 0..at {
+      code[k] is not :observe(_, _) | :count_pass(_) or wanted.has(:instruction(k))
+    }
+
     if instruction is :observe(_, _) | :count_pass(_) { wanted.add(:instruction(at)) }
   }
 
@@ -46,6 +56,8 @@ pub fn trim(program: Block, reported: [Slot]) -> Block {
 
 // Returns none if a variable could be read before it's set.
 fn trace(code: [Instruction]) -> Graph? {
+  proved require jumps_stay_inside(code)
+
   var graph = Graph {}
   for at, instruction in code {
     node = Node.instruction(at)
@@ -72,8 +84,10 @@ fn Graph.set_source(edit self, slot: Slot, source: Node) {
 }
 
 fn Graph.open_scope(edit self, code: [Instruction], at: Address, end: Address) {
+  proved require end <= code.size
+
   // A loop needs its jump back, and each pass may read what the last one set.
-  if end > at and code[end - 1] is :jump(distance) and end - 1 + distance == at {
+  if end > at and code[end - 1] is :jump(distance) and distance == at - (end - 1) {
     @add_need(:instruction(at), :instruction(end - 1))
     for instruction in code[at..end] {
       slot = instruction.target()?.slot else continue
@@ -119,6 +133,8 @@ fn restore(edit sources: Map<Slot, Node>, slot: Slot, source: Node?) -> Node? {
 
 // Adds all that the nodes need, however indirectly.
 fn Graph.follow_needs(self, edit nodes: Set<Node>) {
+  claim every node in old nodes { nodes.has(node) }
+
   var followed = 0
   while followed < nodes.size {
     if @needs.get(nodes.key_at(followed)) is some(needed) { nodes.extend(needed) }

@@ -75,6 +75,15 @@ pub spec fn Block.observes(self) -> Bool {
   any instruction in @instructions { instruction is :observe(_, _) }
 }
 
+pub spec fn Block.reads_slot(self, slot: Slot) -> Bool {
+  any instruction in @instructions { instruction.reads_slot(slot) }
+}
+
+// The observations, and the counts of passes that stop a loop with no end.
+pub spec fn checks_in(code: [Instruction]) -> [Instruction] {
+  code.filter(instruction => instruction is :observe(_, _) | :count_pass(_))
+}
+
 // Adds an instruction that doesn't jump.
 pub fn Block.push(edit self, take instruction: Instruction) {
   require instruction is not :jump(_) | :jump_unless(_, _)
@@ -111,12 +120,42 @@ pub fn Block.push_loop(edit self, take condition: Formula, take body: Block) {
 // Returns just the instructions that are kept. A jump to one that isn't goes to the next that is.
 pub fn Block.only(self, is_kept: [Bool]) -> Block {
   require is_kept.size == @instructions.size
+  claim every instruction in result.instructions {
+    every slot: Slot { not instruction.reads_slot(slot) or @reads_slot(slot) }
+  }
+
+  claim if every at, instruction in @instructions {
+    is_kept[at] or instruction is not :observe(_, _) | :count_pass(_)
+  } {
+    checks_in(result.instructions) == checks_in(@instructions)
+  }
 
   var addresses: List<Address> = [0]
-  for at, kept in is_kept { addresses.push(addresses[at] + Int(kept)) }
+  for at, kept in is_kept {
+    invariant addresses.size == at + 1 and addresses[0] == 0 and addresses[at] <= at
+    invariant every k in 0..at { addresses[k + 1] == addresses[k] + Int(is_kept[k]) }
+    invariant every address in addresses { address <= addresses[at] }
+
+    addresses.push(addresses[at] + Int(kept))
+  }
 
   var instructions = List<Instruction>()
   for at, instruction in @instructions {
+    invariant instructions.size == addresses[at]
+    invariant every k, kept in instructions {
+      kept.distance() is not some(distance) or 0 <= k + distance <= addresses[is_kept.size]
+    }
+
+    invariant every kept in instructions {
+      every slot: Slot { not kept.reads_slot(slot) or @reads_slot(slot) }
+    }
+
+    invariant if every k in 0..at {
+      is_kept[k] or @instructions[k] is not :observe(_, _) | :count_pass(_)
+    } {
+      checks_in(instructions) == checks_in(@instructions[..at])
+    }
+
     if not is_kept[at] { continue }
     instructions.push(match instruction {
       :jump(distance) => :jump(addresses[at + distance] - addresses[at])

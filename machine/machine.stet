@@ -301,8 +301,14 @@ fn Machine.make_room(edit self, count: Size) fails Reason {
   // Identical waiting states count once, so the peak doesn't depend on when they're merged. Merging
   // them is the faster way to count, unless they far outnumber the choice's.
   if needed > @peak_states {
+    spec unmerged = @waiting.mass()
     if @waiting.state_count <= 4 * count { @waiting.merge_all() }
+    spec merged = @waiting.mass()
     @peak_states = max(@peak_states, count + @waiting.count_different())
+    proof {
+      chance.sameness_chains(@waiting.mass(), merged, unmerged)
+      chance.sameness_chains(@waiting.mass(), unmerged, was.waiting.mass())
+    }
   }
 }
 
