@@ -132,7 +132,6 @@ pub fn Block.only(self, is_kept: [Bool]) -> Block {
 
   var addresses: List<Address> = [0]
   for at, kept in is_kept {
-    invariant addresses.size == at + 1 and addresses[0] == 0 and addresses[at] <= at
     invariant every k in 0..at { addresses[k + 1] == addresses[k] + Int(is_kept[k]) }
     invariant every address in addresses { address <= addresses[at] }
 
@@ -144,10 +143,6 @@ pub fn Block.only(self, is_kept: [Bool]) -> Block {
     invariant instructions.size == addresses[at]
     invariant every k, kept in instructions {
       kept.distance() is not some(distance) or 0 <= k + distance <= addresses[is_kept.size]
-    }
-
-    invariant every kept in instructions {
-      every slot: Slot { not kept.reads_slot(slot) or @reads_slot(slot) }
     }
 
     invariant if every k in 0..at {

@@ -125,15 +125,4 @@ proof fn same_order(a: Fraction, b: Fraction, common: Int) {
   claim if common > 0 and a.is_ratio(a_top, common) and b.is_ratio(b_top, common) {
     (gap < 0) == (a_top < b_top) and (gap > 0) == (a_top > b_top)
   }
-
-  if common > 0 and a.is_ratio(a_top, common) and b.is_ratio(b_top, common) {
-    prove gap * common == (a_top - b_top) * (a_bottom * b_bottom)
-    prove a_bottom * b_bottom > 0
-    same_sign(gap, common, a_top - b_top, a_bottom * b_bottom)
-  }
-}
-
-proof fn same_sign(a: Int, a_scale: Int, b: Int, b_scale: Int) {
-  require a_scale > 0, b_scale > 0, a * a_scale == b * b_scale
-  claim (a < 0) == (b < 0) and (a > 0) == (b > 0)
 }

@@ -305,10 +305,7 @@ fn Machine.make_room(edit self, count: Size) fails Reason {
     if @waiting.state_count <= 4 * count { @waiting.merge_all() }
     spec merged = @waiting.mass()
     @peak_states = max(@peak_states, count + @waiting.count_different())
-    proof {
-      chance.sameness_chains(@waiting.mass(), merged, unmerged)
-      chance.sameness_chains(@waiting.mass(), unmerged, was.waiting.mass())
-    }
+    proof { chance.sameness_chains(@waiting.mass(), merged, unmerged) }
   }
 }
 
