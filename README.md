@@ -149,10 +149,10 @@ values each take 2.4 GB.
   that a variable it reads has been cleared.
 - **An observation keeps just the chance of the states in which its condition isn't 0.** The run is
   `impossible` exactly when an observation leaves no state anywhere.
-- **No observation is left out of a run,** and nor is the count of any `repeat_while`'s passes,
-  whatever you report.
+- **Every observation stays in the code that's run,** whatever you report, and so does the count of
+  each `repeat_while`'s passes.
 - **Two fractions compare as their exact values do.**
-- **No more than `max_states` states are ever held,** and a run's `peak_states` is within that too.
+- **No instruction leaves more than `max_states` states,** and `peak_states` is within that too.
 - **No index, sum or conversion in the package's own code can panic.** That leaves out `big` and
   std, running out of memory, and the checks below.
 
@@ -177,10 +177,10 @@ things. So these are **only tested:**
 
 **Checked on every run.** `big` doesn't prove its greatest common divisor, so a division by one
 panics if the divisor is 0 or leaves a remainder. So does a table of more than 2^56 items, code
-that jumps out of a branch that it isn't in, or a count of more different states than are waiting. It's also
-a panic to give `run` or `set` a formula in place of a variable (`define` it first), `repeat` a
-negative count, `Limits` a number out of range, `chance_of` the wrong number of values, or
-`Fraction` a denominator of 0.
+that jumps out of a branch that it isn't in, or a count of more different states than are waiting.
+It's also a panic to give `run` or `set` a formula in place of a variable (`define` it first),
+`repeat` a negative count, `Limits` a number out of range, `chance_of` the wrong number of values,
+or `Fraction` a denominator of 0.
 
 `stet add` proves the guards again, which takes about a minute the first time. It reports those 5
 calls of `panic`, and 1 unproved guard. That's std's check on the size of a repeated list, which
