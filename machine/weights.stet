@@ -10,7 +10,7 @@ part proofs/weights
 
 import big { Nat, limbs_value }
 import ./chance { Chance }
-import ./fraction { divide_exactly }
+import ./fraction { Fraction, divide_exactly }
 import ./limbs as table { add_product, capacity, group_sum, is_table, numbers, push_scaled, scaled }
 
 pub type Row = u32
@@ -202,6 +202,37 @@ internal fn Weights.add_up(edit self, groups: [Row], count: Size) {
   prove every group in 0..count { group_sum(@tops(), groups, group) > 0 }
 
   @limbs = table.add_up(@limbs, @width(), groups, count)
+}
+
+// Returns the rows scaled so that those in each group add up to that group's row of `totals`. It's
+// none if that would take a denominator of more than `max_bits`, even in lowest terms.
+internal fn Weights.scaled_to(self, totals: Weights, groups: [Row], max_bits: Size) -> Weights? {
+  var sums = copy self
+  sums.add_up(groups, totals.count())
+  gains = List.filled_by(totals.count(), at => Fraction(totals.numerator(at), sums.numerator(at)))
+  scale = try @scale_for(gains, groups, max_bits)
+  denominator = @denominator.mul(scale)
+  var limbs = List<u64>()
+  for row, group in groups {
+    gain = gains[group]
+    numerator = divide_exactly(@numerator(row).mul(gain.numerator).mul(scale), gain.denominator)
+    limbs.extend(numerator.low_limbs(denominator.limbs.size))
+  }
+
+  Weights { limbs, denominator, reduce_past: @reduce_past }
+}
+
+// Returns the least number that makes each numerator times its group's gain a whole number. Every
+// group can add a factor, so this gives up as soon as it's too long.
+fn Weights.scale_for(self, gains: [Fraction], groups: [Row], max_bits: Size) -> Nat? {
+  var scale = Nat.from_u64(1)
+  for row, group in groups {
+    divisor = gains[group].denominator
+    scale = scale.mul(divide_exactly(divisor, divisor.gcd(@numerator(row).mul(scale))))
+    if scale.bit_length() > max_bits { return none }
+  }
+
+  scale
 }
 
 // Cancels every factor that the denominator shares with all the numerators.

@@ -72,3 +72,30 @@ test "weights of any width agree with plain fractions" (steps: Steps) {
     expect weights.chances() == model
   }
 }
+
+// Returns some rows of a choice, scaled so that each group has the chance that all of its rows had.
+fn share_out(shares: [u64], groups: [Row], rows: [Row], max_bits: Size) -> Weights? {
+  var totals = Weights.certain()
+  totals.fork(shares)
+  kept = totals.select(rows)
+  totals.add_up(groups, Set.of(groups).size)
+  kept.scaled_to(totals, rows.map(row => groups[row]), max_bits)
+}
+
+test "scaled rows keep their proportions, and make up their group's chance" (shares: [Share; 6]) {
+  var whole = Weights.certain()
+  whole.fork(shares)
+  before = whole.chances()
+  after = (share_out(shares, [0, 1, 0, 1, 0, 1], [0, 1, 2, 3], 8192) else panic("short")).chances()
+  for row in [0, 1] {
+    expect plus(after[row], after[row + 2])
+      == plus(plus(before[row], before[row + 2]), before[row + 4])
+    expect times(after[row], before[row + 2]) == times(after[row + 2], before[row])
+  }
+}
+
+test "scaling gives up only for factors that can't cancel" {
+  expect share_out([101, 1, 103, 1], [0, 0, 1, 1], [0, 2], 1)?.shown() == "51/103 52/103"
+  expect share_out([1, 6, 1], [0, 0, 0], [0, 1], 3)?.shown() == "1/7 6/7"
+  expect share_out([1, 6, 1], [0, 0, 0], [0, 1], 2) is none
+}
