@@ -39,7 +39,8 @@ pub type Program {
   symbols: List<Symbol>,
   code: Block,
   history: History,
-  // A branch's or a loop's body has only its own steps, so its odds would leave out all the others.
+  // A branch, a loop's body or a try has only its own steps, so its odds would leave out the
+  // others.
   is_block: Bool = false,
 }
 
@@ -117,6 +118,42 @@ pub fn Program.repeat_while<E>(edit self, condition: any Operand, body: fn(edit 
   steps.push(:count_pass(subject(condition.formula())))
   steps.append(@block(:repeat_while, condition.formula(), body))
   @code.push_loop(condition.formula(), steps)
+}
+
+// Adds a try that each state makes afresh until it's kept, and returns a variable that's then 1. If
+// no try could be kept in a state, that's 0, and nothing else changes. `body` adds the steps of one
+// try, which can't include an observation, and returns the condition for keeping it.
+pub fn Program.cull<Condition: Operand, E>(
+  edit self,
+  name: Str,
+  body: fn(edit Program) -> Condition fails E,
+) -> Variable fails E {
+  earlier_count = @symbols.size
+  var condition = number(0)
+  steps = @block(:cull, number(0), (edit inner) => { condition = body(edit inner).formula() })
+  @history.note(:cull, [condition])
+  is_kept = @define(name, 0)
+  origin = symbol_of(@declare(name))
+
+  // The try runs just once, and a rejected one puts back the values that it started from.
+  var code = Block(), keep = Block(), reject = Block()
+  code.push(:start_try(origin))
+  for target in steps.targets() {
+    if target.slot >= earlier_count { continue }
+    saved = @declare(target.name)
+    code.push(:set(symbol_of(saved), formula.variable(target)))
+    reject.push(:set(target, saved))
+  }
+
+  keep.push(:set(symbol_of(is_kept), number(1)))
+  code.append(steps)
+  code.push_when_else(condition, keep, reject)
+  code.push(:try_again(origin, symbol_of(is_kept)))
+
+  // Every state takes this branch. It's there so that the try's variables, and what has a bearing,
+  // are judged as if a try could be kept or none could.
+  @code.push_when(number(1), code)
+  is_kept
 }
 
 // Follows every branch, and returns the chance of each set of values that the `reported` variables

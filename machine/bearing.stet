@@ -1,9 +1,9 @@
 // Leaves out the instructions that have no bearing on what a run reports or observes.
 //
 // One pass through the code notes what each instruction needs: those that may have set the values
-// that it reads, and the branch or loop that it's in. Those needs are then followed back. Going
-// round each loop until nothing changed would be simpler, but would take a sweep for each variable
-// that a value is handed through.
+// that it reads, and the branch, loop or cull that it's in. Those needs are then followed back.
+// Going round each loop until nothing changed would be simpler, but would take a sweep for each
+// variable that a value is handed through.
 
 must only panic explicitly
 
@@ -15,7 +15,7 @@ type Node =
   // A variable's value where two ways meet, by the `control` of the block that may have set it.
   | meeting(Address, Slot)
 
-// A side of a branch, or the body of a loop. `control` is the jump that comes just before it.
+// A side of a branch, a loop's body or a cull. `control` is the jump that comes just before it.
 type Scope { control: Address, end: Address, changes: Map<Slot, Change> = Map() }
 
 // The sources of a variable that a block sets: before the block, and by the other way to its end.
@@ -61,7 +61,14 @@ fn trace(code: [Instruction]) -> Graph? {
   var graph = Graph {}
   for at, instruction in code {
     node = Node.instruction(at)
-    if graph.scopes.last() is some(scope) { graph.add_need(node, :instruction(scope.control)) }
+    if graph.scopes.last() is some(scope) {
+      control = Node.instruction(scope.control)
+      graph.add_need(node, control)
+
+      // If anything in a cull has a bearing, then so has which tries it keeps.
+      if instruction is :try_again(_, _) { graph.add_need(control, node) }
+    }
+
     if instruction is :jump_unless(_, distance) { graph.open_scope(code, at, at + distance) }
     if instruction is :jump(distance) and distance > 0 { graph.change_sides(at, at + distance) }
     for symbol in instruction.reads() { graph.add_need(node, try graph.sources.get(symbol.slot)) }

@@ -49,12 +49,18 @@ pub type Instruction =
   | jump_unless(Formula, Int)
   // Counts a pass of a loop that might never end. It has the `subject` of the loop's condition.
   | count_pass(Text)
+  // Gives each different state its own number, as the origin of the tries that it's about to make.
+  | start_try(Symbol)
+  // This has the origin and the cull's result. Where an origin has tries with a result of 1, they
+  // share the chance of those with 0, which is what trying again and again would come to.
+  | try_again(Symbol, Symbol)
 
 // Returns how far the instruction jumps, if it can jump.
 pub fn Instruction.distance(self) -> Int? {
   match self {
     :jump(distance) | :jump_unless(_, distance) => distance
     :set(_, _) | :choose(_, _) | :observe(_, _) | :count_pass(_) => none
+    :start_try(_) | :try_again(_, _) => none
   }
 }
 
@@ -82,6 +88,11 @@ pub spec fn Block.reads_slot(self, slot: Slot) -> Bool {
 // The observations, and the counts of passes that stop a loop with no end.
 pub spec fn checks_in(code: [Instruction]) -> [Instruction] {
   code.filter(instruction => instruction is :observe(_, _) | :count_pass(_))
+}
+
+// Returns the variables that the code sets, once each.
+pub fn Block.targets(self) -> Set<Symbol> {
+  Set.of(@instructions.filter_map(instruction => copy instruction.target()))
 }
 
 // Adds an instruction that doesn't jump.
@@ -157,6 +168,7 @@ pub fn Block.only(self, is_kept: [Bool]) -> Block {
       :jump_unless(condition, distance) =>
         :jump_unless(condition, addresses[at + distance] - addresses[at])
       :set(_, _) | :choose(_, _) | :observe(_, _) | :count_pass(_) => instruction
+      :start_try(_) | :try_again(_, _) => instruction
     })
   }
 
@@ -166,8 +178,8 @@ pub fn Block.only(self, is_kept: [Bool]) -> Block {
 // Returns the variable that the instruction sets, if it sets one.
 pub fn Instruction.target(self) -> read Symbol? {
   match self {
-    :set(target, _) | :choose(target, _) => target
-    :observe(_, _) | :jump(_) | :jump_unless(_, _) | :count_pass(_) => none
+    :set(target, _) | :choose(target, _) | :start_try(target) => target
+    :observe(_, _) | :jump(_) | :jump_unless(_, _) | :count_pass(_) | :try_again(_, _) => none
   }
 }
 
@@ -179,7 +191,8 @@ pub spec fn Instruction.reads_slot(self, slot: Slot) -> Bool {
   match self {
     :set(_, value) | :observe(_, value) | :jump_unless(value, _) => value.reads(slot)
     :choose(_, choice) => any option in choice.options { option.reads(slot) }
-    :jump(_) | :count_pass(_) => false
+    :try_again(origin, outcome) => origin.slot == slot or outcome.slot == slot
+    :jump(_) | :count_pass(_) | :start_try(_) => false
   }
 }
 
@@ -195,7 +208,8 @@ pub fn Instruction.reads(self) -> List<Symbol> {
   match self {
     :set(_, value) | :observe(_, value) | :jump_unless(value, _) => value.symbols()
     :choose(_, choice) => choice.symbols()
-    :jump(_) | :count_pass(_) => []
+    :try_again(origin, outcome) => [origin, outcome]
+    :jump(_) | :count_pass(_) | :start_try(_) => []
   }
 }
 
@@ -220,7 +234,7 @@ pub fn Instruction.slots_read(self) -> Set<Slot> {
 pub fn Instruction.formula_size(self) -> Size {
   match self {
     :set(_, value) | :observe(_, value) | :jump_unless(value, _) => value.code.size
-    :choose(_, _) | :jump(_) | :count_pass(_) => 0
+    :choose(_, _) | :jump(_) | :count_pass(_) | :start_try(_) | :try_again(_, _) => 0
   }
 }
 
@@ -233,6 +247,7 @@ pub fn Instruction.activity(self) -> Text {
     :jump(_) => "leaving a block"
     :jump_unless(condition, _) => "testing {subject(condition)}"
     :count_pass(tested) => "repeating the loop that tests {tested}"
+    :start_try(origin) | :try_again(origin, _) => "culling for \"{origin.name}\""
   }
 }
 

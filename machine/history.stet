@@ -25,6 +25,7 @@ pub type Call =
   | otherwise
   | repeat
   | repeat_while
+  | cull
   | end
 
 // Each list's size goes before its items, so that one call can't look like part of another.

@@ -151,13 +151,13 @@ fn step_back(
 
   reads = instruction.slots_read()
   match instruction {
-    :set(target, _) | :choose(target, _) => {
+    :set(target, _) | :choose(target, _) | :start_try(target) => {
       going_on = slots_outside(Set.of([target.slot]).union(reads), live)
       live.swap_remove(target.slot)
       live.add_all(reads)
       Deaths { going_on }
     }
-    :observe(_, _) | :count_pass(_) => {
+    :observe(_, _) | :count_pass(_) | :try_again(_, _) => {
       going_on = slots_outside(reads, live)
       live.add_all(reads)
       Deaths { going_on }

@@ -214,6 +214,15 @@ fn Machine.execute(edit self, instruction: Instruction, at: Address, deaths: Dea
       @passes += 1
       @send(states, at + 1, deaths.going_on)
     }
+    :start_try(origin) => {
+      states.merge()
+      states.store(origin.slot, List.filled_by(states.count(), row => row))
+      @send(states, at + 1, deaths.going_on)
+    }
+    :try_again(origin, outcome) => {
+      try_again(edit states, origin.slot, outcome.slot, @limits.max_bits)
+      @send(states, at + 1, deaths.going_on)
+    }
   }
 
   proof chance.sameness_chains(@waiting.mass(), others.plus(taken), was.waiting.mass())
@@ -406,6 +415,13 @@ fn Machine.take_next(edit self) -> States fails Reason {
   check_length(edit states, @limits.max_bits)
   proof chance.adding_the_same(@waiting.mass(), taken, states.weights.mass())
   states
+}
+
+// All of a cull's tries are here by now, since the earliest instruction always runs next.
+fn try_again(edit states: States, origin: Slot, is_kept: Slot, max_bits: Size) fails Reason {
+  // Tries that differed only in what's now dead may need a far shorter denominator together.
+  states.merge()
+  states = states.culled(origin, is_kept, max_bits) else fail :chance_overflow(max_bits)
 }
 
 fn check_length(edit states: States, max_bits: Size) fails Reason {

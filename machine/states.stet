@@ -344,6 +344,37 @@ fn select_rows(columns: [Column], rows: [Row]) -> List<Column> {
   columns.map(column => Column { used: column.used, words: rows.map(row => column.words[row]) })
 }
 
+// Leaves out the states in which `is_kept` is 0, and shares their chance among the others that have
+// the same `origin`. If there are no such others, they stay. It's none if the chances would be
+// longer than `max_bits`.
+internal fn States.culled(self, origin: Slot, is_kept: Slot, max_bits: Size) -> States? {
+  origins = @values(origin).map(value => u64.wrap(value))
+  groups = find_groups([origins[..]], @count())
+  rows = survivors(groups, @values(is_kept))
+  if rows.size == @count() { return self }
+
+  var totals = copy @weights
+  totals.add_up(groups.group_of_row, groups.first_rows.size)
+  left = @select(rows)
+  weights = try left.weights.scaled_to(totals, rows.map(row => groups.group_of_row[row]), max_bits)
+  States { ..left, weights }
+}
+
+// Returns the rows that are kept, and those whose group has none that is.
+fn survivors(groups: Groups, is_kept: [Int]) -> List<Row> {
+  var has_kept = List.filled(groups.first_rows.size, false)
+  for row, group in groups.group_of_row {
+    if is_kept[row] != 0 { has_kept[group] = true }
+  }
+
+  var rows = List<Row>()
+  for row, group in groups.group_of_row {
+    if is_kept[row] != 0 or not has_kept[group] { rows.push(Row(row)) }
+  }
+
+  rows
+}
+
 // Adds the rows of `other`, which has the same variables.
 internal fn States.append(edit self, take other: States) {
   spec was = old self
