@@ -1,12 +1,14 @@
 // The ways that building or running a program can fail.
 
-// Something that's wrong with the program itself. Each Text is a variable's name.
+// Something that's wrong with the program itself. Each Text is a variable's name, or an
+// observation's label.
 pub type Mistake =
   | negative_weight(Text)
   | no_weight(Text)
   | foreign_variable(Text)
   | unset_variable(Text)
   | run_inside_block
+  | observation_in_try(Text)
 
 Mistake is Shown {
   fn text(self) -> Text {
@@ -16,6 +18,8 @@ Mistake is Shown {
       :foreign_variable(name) => "\"{name}\" is a variable of another program"
       :unset_variable(name) => "\"{name}\" is read outside the block that made it"
       :run_inside_block => "only a whole program can be run, and this is a block of one"
+      :observation_in_try(label) =>
+        "\"{label}\" is observed in a cull's try, but a rejected try is no evidence"
     }
   }
 }

@@ -17,3 +17,8 @@ test "running a block is explained" {
   expect "{Mistake.run_inside_block}"
     == "only a whole program can be run, and this is a block of one"
 }
+
+test "an observation in a try is explained by its label" {
+  expect "{Mistake.observation_in_try("it swims")}"
+    == `"it swims" is observed in a cull's try, but a rejected try is no evidence`
+}

@@ -74,6 +74,7 @@ pub fn run(program: Block, reported: [Symbol], symbols: [Symbol], limits: Limits
   claim if succeeds { result.peak_states <= limits.max_states }
 
   check_variables(program.instructions, reported, symbols)
+  check_tries(program.instructions)
   slots = reported.map(symbol => symbol.slot)
   code = trim(program, slots).instructions
   lifetimes = find_lifetimes(code, slots, symbols.map(symbol => symbol.name))
@@ -143,6 +144,16 @@ fn check_variables(code: [Instruction], reported: [Symbol], symbols: [Symbol]) f
 
 fn check_own(symbol: Symbol, symbols: [Symbol]) fails Mistake {
   if symbols.get(symbol.slot) != symbol { fail :foreign_variable(symbol.name) }
+}
+
+// Fails if there's an observation in a cull's try, at any depth.
+fn check_tries(code: [Instruction]) fails Mistake {
+  var depth = 0
+  for instruction in code {
+    if instruction is :start_try(_) { depth += 1 }
+    if instruction is :try_again(_, _) { depth -= 1 }
+    if instruction is :observe(label, _) and depth > 0 { fail :observation_in_try(label) }
+  }
 }
 
 fn Machine.finish(self, take finished: States, reported: [Slot]) -> Odds {

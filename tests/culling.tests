@@ -173,3 +173,29 @@ test "a try's own variable can't be read after the cull" {
   _ = sums.plan.define("later", sums.a)
   expect sums.plan.run([sums.x]) fails Mistake.unset_variable("a")
 }
+
+type Place = in_the_try | in_a_branch | in_a_loop | in_a_cull | after_a_cull
+
+fn observe_swimming(edit block: Program) { block.observe("it swims", 1) }
+
+test "an observation at any depth in a try is refused, whether or not the cull has a bearing" {
+  sums = cull_sums((edit spawn) => match each(Place.all) {
+    :in_the_try => observe_swimming(edit spawn)
+    :in_a_branch => spawn.when(each(0, 1), observe_swimming)
+    :in_a_loop => spawn.repeat(each(0, 2), (edit pass) => pass.when(1, observe_swimming))
+    :in_a_cull => {
+      _ = spawn.cull("inner", (edit inner) => {
+        observe_swimming(edit inner)
+        1
+      })
+    }
+    :after_a_cull => {
+      _ = spawn.cull("inner", (edit _) => 1)
+      observe_swimming(edit spawn)
+    }
+  })
+
+  for reported in [sums.x, sums.y] {
+    expect sums.plan.run([reported]) fails Mistake.observation_in_try("it swims")
+  }
+}
