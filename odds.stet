@@ -141,7 +141,7 @@ pub fn Program.cull<Condition: Operand, E>(
   for target in steps.targets() {
     if target.slot >= earlier_count { continue }
     saved = @declare(target.name)
-    code.push(:set(symbol_of(saved), formula.variable(target)))
+    code.push(:save(symbol_of(saved), formula.variable(target)))
     reject.push(:set(target, saved))
   }
 

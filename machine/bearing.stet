@@ -71,7 +71,13 @@ fn trace(code: [Instruction]) -> Graph? {
 
     if instruction is :jump_unless(_, distance) { graph.open_scope(code, at, at + distance) }
     if instruction is :jump(distance) and distance > 0 { graph.change_sides(at, at + distance) }
-    for symbol in instruction.reads() { graph.add_need(node, try graph.sources.get(symbol.slot)) }
+    for symbol in instruction.reads() {
+      // A variable that may be unset before a cull can't be read after it, so its copy isn't
+      // needed.
+      if instruction is :save(_, _) and not graph.sources.has(symbol.slot) { continue }
+      graph.add_need(node, try graph.sources.get(symbol.slot))
+    }
+
     if instruction.target() is some(target) { graph.set_source(target.slot, node) }
     while graph.scopes.last()?.end == at + 1 { graph.close_scope() }
   }

@@ -51,6 +51,8 @@ pub type Instruction =
   | count_pass(Text)
   // Gives each different state its own number, as the origin of the tries that it's about to make.
   | start_try(Symbol)
+  // Sets a copy of a variable that a try will change, for a rejected try to put back.
+  | save(Symbol, Formula)
   // This has the origin and the cull's result. Where an origin has tries with a result of 1, they
   // share the chance of those with 0, which is what trying again and again would come to.
   | try_again(Symbol, Symbol)
@@ -60,7 +62,7 @@ pub fn Instruction.distance(self) -> Int? {
   match self {
     :jump(distance) | :jump_unless(_, distance) => distance
     :set(_, _) | :choose(_, _) | :observe(_, _) | :count_pass(_) => none
-    :start_try(_) | :try_again(_, _) => none
+    :start_try(_) | :save(_, _) | :try_again(_, _) => none
   }
 }
 
@@ -168,7 +170,7 @@ pub fn Block.only(self, is_kept: [Bool]) -> Block {
       :jump_unless(condition, distance) =>
         :jump_unless(condition, addresses[at + distance] - addresses[at])
       :set(_, _) | :choose(_, _) | :observe(_, _) | :count_pass(_) => instruction
-      :start_try(_) | :try_again(_, _) => instruction
+      :start_try(_) | :save(_, _) | :try_again(_, _) => instruction
     })
   }
 
@@ -178,7 +180,7 @@ pub fn Block.only(self, is_kept: [Bool]) -> Block {
 // Returns the variable that the instruction sets, if it sets one.
 pub fn Instruction.target(self) -> read Symbol? {
   match self {
-    :set(target, _) | :choose(target, _) | :start_try(target) => target
+    :set(target, _) | :choose(target, _) | :start_try(target) | :save(target, _) => target
     :observe(_, _) | :jump(_) | :jump_unless(_, _) | :count_pass(_) | :try_again(_, _) => none
   }
 }
@@ -189,7 +191,8 @@ pub spec fn Instruction.sets_slot(self, slot: Slot) -> Bool {
 
 pub spec fn Instruction.reads_slot(self, slot: Slot) -> Bool {
   match self {
-    :set(_, value) | :observe(_, value) | :jump_unless(value, _) => value.reads(slot)
+    :set(_, value) | :save(_, value) | :observe(_, value) | :jump_unless(value, _) =>
+      value.reads(slot)
     :choose(_, choice) => any option in choice.options { option.reads(slot) }
     :try_again(origin, outcome) => origin.slot == slot or outcome.slot == slot
     :jump(_) | :count_pass(_) | :start_try(_) => false
@@ -206,7 +209,8 @@ pub fn Instruction.reads(self) -> List<Symbol> {
   }
 
   match self {
-    :set(_, value) | :observe(_, value) | :jump_unless(value, _) => value.symbols()
+    :set(_, value) | :save(_, value) | :observe(_, value) | :jump_unless(value, _) =>
+      value.symbols()
     :choose(_, choice) => choice.symbols()
     :try_again(origin, outcome) => [origin, outcome]
     :jump(_) | :count_pass(_) | :start_try(_) => []
@@ -233,7 +237,8 @@ pub fn Instruction.slots_read(self) -> Set<Slot> {
 // Returns the number of ops in the formula that it works out, or 0 if it hasn't just one.
 pub fn Instruction.formula_size(self) -> Size {
   match self {
-    :set(_, value) | :observe(_, value) | :jump_unless(value, _) => value.code.size
+    :set(_, value) | :save(_, value) | :observe(_, value) | :jump_unless(value, _) =>
+      value.code.size
     :choose(_, _) | :jump(_) | :count_pass(_) | :start_try(_) | :try_again(_, _) => 0
   }
 }
@@ -241,7 +246,7 @@ pub fn Instruction.formula_size(self) -> Size {
 // Says what the instruction does, to complete "The run stopped while…".
 pub fn Instruction.activity(self) -> Text {
   match self {
-    :set(target, _) => "setting \"{target.name}\""
+    :set(target, _) | :save(target, _) => "setting \"{target.name}\""
     :choose(target, _) => "choosing \"{target.name}\""
     :observe(label, _) => "observing \"{label}\""
     :jump(_) => "leaving a block"

@@ -151,7 +151,7 @@ fn step_back(
 
   reads = instruction.slots_read()
   match instruction {
-    :set(target, _) | :choose(target, _) | :start_try(target) => {
+    :set(target, _) | :choose(target, _) | :start_try(target) | :save(target, _) => {
       going_on = slots_outside(Set.of([target.slot]).union(reads), live)
       live.swap_remove(target.slot)
       live.add_all(reads)

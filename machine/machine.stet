@@ -191,7 +191,7 @@ fn Machine.execute(edit self, instruction: Instruction, at: Address, deaths: Dea
   proof chance.order_chains(others.plus(taken), was.waiting.mass(), certainty())
   @values.clear()
   match instruction {
-    :set(target, value) => {
+    :set(target, value) | :save(target, value) => {
       evaluate(value, states, edit @values)
       states.store(target.slot, @values)
       @send(states, at + 1, deaths.going_on)

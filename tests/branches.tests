@@ -81,15 +81,21 @@ fn add_block<E>(edit plan: Program, kind: Int, body: fn(edit Program) fails E) {
     1 => plan.when_else(1, body, (edit _) => {})
     2 => plan.when_else(0, (edit _) => {}, body)
     3 => plan.repeat(1, body)
-    else => plan.repeat_while(0, body)
+    4 => plan.repeat_while(0, body)
+    else => {
+      _ = plan.cull("found", (edit spawn) => {
+        body(edit spawn)
+        1
+      })
+    }
   }
 }
 
 test "only a whole plan has odds, and no block or copy of one does" {
   var plan = Program(), parts = List<Program>()
-  add_block(edit plan, each(0..5), (edit outer) => {
+  add_block(edit plan, each(0..6), (edit outer) => {
     parts.push(outer)
-    add_block(edit outer, each(0..5), (edit inner) => parts.push(inner))
+    add_block(edit outer, each(0..6), (edit inner) => parts.push(inner))
     parts.push(outer)
   })
 
@@ -100,8 +106,8 @@ test "only a whole plan has odds, and no block or copy of one does" {
 test "no step may read a variable outside its block, though nothing needs that step" {
   var plan = Program(), escaped = List<Variable>()
   is_read_in_outer = each(true, false)
-  add_block(edit plan, each(0..5), (edit outer) => {
-    add_block(edit outer, each(0..5), (edit inner) => escaped.push(inner.define("inner", 5)))
+  add_block(edit plan, each(0..6), (edit outer) => {
+    add_block(edit outer, each(0..6), (edit inner) => escaped.push(inner.define("inner", 5)))
     if is_read_in_outer { _ = outer.choose_evenly("unread", escaped) }
   })
 
@@ -110,4 +116,50 @@ test "no step may read a variable outside its block, though nothing needs that s
   }
 
   expect plan.run([]) fails Mistake.unset_variable("inner")
+}
+
+test "a try that fails adds none of its cull" {
+  var plan = Program()
+  size = plan.define("size", 1)
+  expect plan.cull("found", (edit spawn) => {
+    spawn.set(size, 2)
+    spawn.observe("it swims", 1)
+    spawn.choose("bad", [(0, 0)])
+  }) fails Mistake.no_weight("bad")
+
+  expect shown(plan.run([size])) == "[1]=1"
+}
+
+test "a cull's condition can't read a variable of a block in its try, or of another plan" {
+  var plan = Program(), other = Program(), escaped = List<Variable>()
+  var mixed = copy plan
+  _ = plan.cull("found", (edit spawn) => {
+    spawn.when(1, (edit then) => escaped.push(then.define("inner", 5)))
+    escaped[0]
+  })
+
+  expect plan.run([]) fails Mistake.unset_variable("inner")
+  theirs = other.define("theirs", 1)
+  _ = mixed.cull("found", (edit _) => theirs)
+  expect mixed.run([]) fails Mistake.foreign_variable("theirs")
+}
+
+test "the results of two culls that differ only in their conditions aren't mistaken" {
+  var easy = Program(), hard = Program()
+  _ = easy.cull("found", (edit _) => 1)
+  expect easy.run([hard.cull("found", (edit _) => 0)]) fails Mistake.foreign_variable("found")
+}
+
+test "a block can set a variable that an earlier one made, and that has no value until then" {
+  var plan = Program(), escaped = List<Variable>()
+  size = plan.define("size", 1)
+  add_block(edit plan, each(0..6), (edit first) => escaped.push(first.define("inner", 5)))
+  kind = each(0, 1, 2, 3, 5)  // The other one's loop makes no pass.
+  add_block(edit plan, kind, (edit second) => {
+    second.set(escaped[0], 7)
+    second.set(size, escaped[0])
+  })
+
+  expect shown(plan.run([size])) == "[7]=1"
+  expect plan.run(escaped) fails Mistake.unset_variable("inner")
 }
