@@ -1,9 +1,10 @@
 // Counts the states that a tree of steps needs, if those that differ only in variables that no
 // longer matter are one state. It has no bytecode, packing or chances.
 
-import ./model { Fault, Step, Term, value }
+import ./model { Fault, Step, Term, value, variable_count }
 
-// A variable that no longer matters is 0 in every state.
+// A variable that no longer matters is 0 in every state. In a try, a state's values are followed by
+// the whole state that it began as.
 type Crowd = Set<List<Int>>
 
 // The variables that may be read before they're set again.
@@ -13,7 +14,7 @@ type Census { most: Int = 1 }
 
 pub fn states_needed(steps: [Step], asked: [Int]) -> Int fails Fault {
   var census = Census {}, finished = Crowd()
-  start = Crowd.of([List.filled(model.variable_count, 0)])
+  start = Crowd.of([List.filled(variable_count, 0)])
   census.block(steps, start, Set.of(asked), 0, edit finished)
   census.most
 }
@@ -82,6 +83,19 @@ fn Census.step(
 
       finished.add_all(forget(crowd, after))
     }
+    :cull(target, body, term) => {
+      var tries = Crowd(), kept = Crowd(), unlucky = copy crowd
+      starts = Crowd.of(crowd.map(values => values + values))
+      at_the_end = without(after, target).union(reads(term))
+      @block(body, starts, at_the_end, elsewhere + finished.size, edit tries)
+      for values in those_where(tries, term, true) {
+        kept.add(values[..values.size / 2])
+        unlucky.swap_remove(values[values.size / 2..])
+      }
+
+      finished.add_all(forget(assign(kept, target, :number(1)), after))
+      finished.add_all(forget(assign(unlucky, target, :number(0)), after))
+    }
   }
 }
 
@@ -97,7 +111,11 @@ fn those_where(crowd: Crowd, term: Term, holds: Bool) -> Crowd fails Fault {
 
 fn forget(crowd: Crowd, wanted: Wanted) -> Crowd {
   Crowd.of(crowd.map(values => {
-    List.filled_by(values.size, at => if wanted.has(at) { values[at] } else { 0 })
+    List.filled_by(values.size, at => if at >= variable_count or wanted.has(at) {
+      values[at]
+    } else {
+      0
+    })
   }))
 }
 
@@ -107,7 +125,7 @@ fn wanted_by(steps: [Step], after: Wanted) -> Wanted {
   [first, ..] = steps else return after
   var wanted = wanted_by(steps[1..], after)
   match first {
-    :set(target, term) => wanted.difference(Set.of([Int(target)])).union(reads(term))
+    :set(target, term) => without(wanted, target).union(reads(term))
     :choose(target, options) => {
       wanted.swap_remove(target)
       for (term, weight) in options {
@@ -121,8 +139,14 @@ fn wanted_by(steps: [Step], after: Wanted) -> Wanted {
       reads(term).union(wanted_by(yes, wanted)).union(wanted_by(no, wanted))
     :repeat(_, body) => wanted.union(wanted_by(body, wanted))
     :repeat_while(term, _, body) => reads(term).union(wanted).union(wanted_by(body, wanted))
+    :cull(target, body, term) => {
+      others = without(wanted, target)
+      others.union(wanted_by(body, others.union(reads(term))))
+    }
   }
 }
+
+fn without(wanted: Wanted, target: Int) -> Wanted { wanted.difference(Set.of([target])) }
 
 pub fn reads(term: Term) -> Wanted {
   match term {

@@ -22,7 +22,8 @@ pub type Sign =
 
 pub type Term = number(Int) | variable(Size) | pair(Sign, Term, Term) | then_else(Term, Term, Term)
 
-// Every variable starts as 0. A `repeat_while` also ends after its number of passes.
+// Every variable starts as 0. A `repeat_while` also ends after its number of passes. A `cull` has
+// the variable that's set to its result, its try and its condition.
 pub type Step =
   | set(Size, Term)
   | choose(Size, List<(Term, Int)>)
@@ -30,6 +31,7 @@ pub type Step =
   | when_else(Term, List<Step>, List<Step>)
   | repeat(Size, List<Step>)
   | repeat_while(Term, Size, List<Step>)
+  | cull(Size, List<Step>, Term)
 
 pub data Ratio { top: Nat, bottom: Nat }
 pub data Trail { values: List<Int>, chance: Ratio }
@@ -80,6 +82,15 @@ fn follow(step: Step, trail: Trail) -> List<Trail> fails Fault {
     :repeat_while(term, passes, body) => {
       if passes == 0 or value(term, trail.values) == 0 { return [trail] }
       follow_all(body + [Step.repeat_while(term, passes - 1, body)], trail)
+    }
+    :cull(target, body, term) => {
+      tries = follow_all(body, Trail { values: trail.values, chance: ratio(1, 1) })
+      kept = tries.filter(each => value(term, each.values) != 0)
+      if kept.is_empty() { return [changed(trail, target, :number(0), ratio(1, 1))] }
+      var total = ratio(0, 1)
+      for each in kept { total = total.plus(each.chance) }
+      gain = trail.chance.times(Ratio { top: total.bottom, bottom: total.top })
+      kept.map(each => changed(each, target, :number(1), gain))
     }
   }
 }

@@ -48,6 +48,14 @@ fn prune_step(step: Step, edit wanted: Wanted) -> Step? {
       wanted.add_all(reads(term))
       Step.repeat_while(term, passes, prune_loop(body, edit wanted))
     }
+    :cull(target, body, term) => {
+      is_result_wanted = wanted.swap_remove(target)
+      if not is_result_wanted and pruned(body, wanted.keys()).is_empty() { return none }
+      var by_try = wanted.union(reads(term))
+      kept = prune(body, edit by_try)
+      wanted.add_all(by_try)
+      Step.cull(target, kept, term)
+    }
   }
 }
 

@@ -8,7 +8,7 @@ import ./model { Ratio, Sign, Step, Term, Trail, all_trails, ratio, variable_cou
 import ./pruning { pruned }
 
 // `trails` is how many times more the paths may multiply, which keeps the plain version quick.
-type Maker { rng: random.Rng, trails: Int }
+type Maker { rng: random.Rng, trails: Int, is_in_try: Bool = false }
 
 fn Maker.pick(edit self, numbers: [Int]) -> Int { numbers[@rng.below(numbers.size)] }
 
@@ -30,14 +30,26 @@ fn Maker.block(edit self, size: Int, depth: Int, runs: Int) -> List<Step> {
 fn Maker.step(edit self, depth: Int, runs: Int) -> Step {
   target = @rng.below(variable_count)
   passes = @rng.below(4)
-  match @rng.below(if depth == 0 { 8 } else { 12 }) {
+  match @rng.below(if depth == 0 { 8 } else { 14 }) {
     0..=1 => :set(target, @term(2))
     2..=6 => @choice(target, runs)
+    7 if @is_in_try => @choice(target, runs)
     7 => :observe(:pair(:or_else, @term(1), @term(0)))
     8..=9 => :when_else(@term(1), @block(2, depth - 1, runs), @block(passes, depth - 1, runs))
     10 => :repeat(passes, @block(2, depth - 1, runs * passes))
-    else => :repeat_while(@term(1), passes, @block(3, depth - 1, runs * passes))
+    11 => :repeat_while(@term(1), passes, @block(3, depth - 1, runs * passes))
+    else => @cull(target, depth, runs)
   }
+}
+
+// Half of the conditions read the try's last choice, so that they often go both ways in one state.
+fn Maker.cull(edit self, target: Size, depth: Int, runs: Int) -> Step {
+  was_in_try = replace(edit @is_in_try, true)
+  chosen = @rng.below(variable_count)
+  body = @block(@rng.below(3), depth - 1, runs) + [@choice(chosen, runs)]
+  @is_in_try = was_in_try
+  if @rng.below(2) == 0 { return :cull(target, body.reversed(), @term(1)) }
+  :cull(target, body, :pair(:differs_from, :variable(chosen), @term(0)))
 }
 
 fn Maker.choice(edit self, target: Size, runs: Int) -> Step {
@@ -72,6 +84,7 @@ fn Maker.padded(edit self, steps: [Step]) -> List<Step> {
       :when_else(term, yes, no) => :when_else(term, @padded(yes), @padded(no))
       :repeat(passes, body) => :repeat(passes, @padded(body))
       :repeat_while(term, passes, body) => :repeat_while(term, passes, @padded(body))
+      :cull(target, body, term) => :cull(target, @padded(body), term)
     })
 
     all.append(@padding(2))
@@ -85,11 +98,12 @@ fn Maker.padding(edit self, depth: Int) -> List<Step> {
     spare = variable_count + @rng.below(spare_count)
     read = Term.variable(variable_count + @rng.below(spare_count))
     term = Term.pair(Sign.all[@rng.below(Sign.all.size)], read, @term(1))
-    match @rng.below(if depth == 0 { 2 } else { 4 }) {
+    match @rng.below(if depth == 0 { 2 } else { 5 }) {
       0 => Step.set(spare, term)
       1 => Step.choose(spare, [(term, 1), (@term(0), 96)])
       2 => Step.when_else(term, @padding(depth - 1), @padding(depth - 1))
-      else => Step.repeat(@rng.below(4), @padding(depth - 1))
+      3 => Step.repeat(@rng.below(4), @padding(depth - 1))
+      else => Step.cull(spare, @padding(depth - 1), term)
     }
   })
 }
@@ -121,6 +135,14 @@ fn add_steps(edit program: Program, steps: [Step], variables: [Variable]) fails 
           add_steps(edit block, body, variables)
           block.set(done, done.plus(1))
         })
+      }
+      :cull(target, body, term) => {
+        is_found = program.cull("found", (edit block) => {
+          add_steps(edit block, body, variables)
+          formula(term, variables)
+        })
+
+        program.set(variables[target], is_found)
       }
     }
   }
@@ -282,4 +304,32 @@ test "the made-up programs need many different numbers of states" {
   set_time_limit(120s)
   counts = List.filled_by(200, seed => compare_states(u64(seed))).filter_map(count => count)
   expect counts.size > 100 and Set.of(counts).size > 15
+}
+
+fn sets(steps: [Step], index: Int) -> Bool {
+  steps.any(step => match step {
+    :set(target, _) | :choose(target, _) => target == index
+    :observe(_) => false
+    :when_else(_, yes, no) => sets(yes, index) or sets(no, index)
+    :repeat(_, body) | :repeat_while(_, _, body) => sets(body, index)
+    :cull(target, body, _) => target == index or sets(body, index)
+  })
+}
+
+// This asks the machine alone, so it doesn't share the plain version's idea of a cull.
+test "a cull changes neither the evidence nor the odds of what it doesn't set" (seed: u64) {
+  steps = made_up(seed)
+  var maker = Maker { rng: random.new(~seed), trails: 100 }
+  cull = maker.cull(variable_count, 2, 1)
+  others = List.filled_by(variable_count, index => index).filter(index => not sets([cull], index))
+  before = run(steps, others) catch Stopped(_) { return }
+
+  // Observing that the result is 0 or 1 gives the cull a bearing.
+  is_either = Step.observe(:pair(:at_most, :variable(variable_count), :number(1)))
+  after = run(steps + [cull, is_either], others) catch Stopped(stopped) {
+    expect stopped.reason is :value_overflow | :division_by_zero
+    return
+  }
+
+  expect after.outcomes == before.outcomes and after.evidence == before.evidence
 }
