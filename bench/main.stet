@@ -8,13 +8,29 @@ fn inherit(edit plan: Program, mother: Variable, father: Variable) -> Variable {
   plan.define("copies", egg.plus(sperm))
 }
 
+// Two copies of the gene are lethal.
+fn survivor(edit plan: Program, mother: Variable, father: Variable) -> Variable {
+  fry = plan.define("fry", -1)
+  _ = plan.cull("it lives", (edit spawn) => {
+    spawn.set(fry, inherit(edit spawn, mother, father))
+    fry.less_than(2)
+  })
+
+  fry
+}
+
 // Crosses siblings for several generations, and asks how many genes the last mother has fixed.
-fn line_breeding(edit plan: Program, genes: Size, generations: Size) -> List<Variable> {
+fn line_breeding(
+  edit plan: Program,
+  genes: Size,
+  generations: Size,
+  breed: fn(edit Program, Variable, Variable) -> Variable fails odds.Mistake,
+) -> List<Variable> {
   pairs = List.filled_by(genes, _ => (plan.define("mother", 1), plan.define("father", 1)))
   plan.repeat(generations, (edit generation) => {
     for (mother, father) in pairs {
-      sister = inherit(edit generation, mother, father)
-      generation.set(father, inherit(edit generation, mother, father))
+      sister = breed(edit generation, mother, father)
+      generation.set(father, breed(edit generation, mother, father))
       generation.set(mother, sister)
     }
   })
@@ -62,8 +78,9 @@ fn time<E>(title: Str, build: fn(edit Program) -> List<Variable> fails E) {
 }
 
 fn main() {
-  time("3 genes, 10 generations", (edit plan) => line_breeding(edit plan, 3, 10))
-  time("5 genes, 10 generations", (edit plan) => line_breeding(edit plan, 5, 10))
+  time("3 genes, 10 generations", (edit plan) => line_breeding(edit plan, 3, 10, inherit))
+  time("5 genes, 10 generations", (edit plan) => line_breeding(edit plan, 5, 10, inherit))
+  time("7 lethal genes, 10 generations", (edit plan) => line_breeding(edit plan, 7, 10, survivor))
   time("a spawn of 2,000", (edit plan) => large_spawn(edit plan, 2000))
   time("a million outcomes", (edit plan) => many_outcomes(edit plan, 6))
   time("an uneven loop", (edit plan) => uneven_loop(edit plan, 1_000_000))

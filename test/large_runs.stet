@@ -64,8 +64,40 @@ fn many_generations(genes: Size, generations: Size) -> Int {
   found.peak_states
 }
 
+// The tries fill the default limit. A tank keeps fry up to a size of its own, or none at all, and
+// its chance is shared evenly among those sizes.
+fn a_million_tries() {
+  var plan = Program()
+  pond = plan.choose_evenly("pond", List.filled_by(500, n => n))
+  tank = plan.choose_evenly("tank", List.filled_by(500, n => n))
+  size = plan.define("size", -1)
+  is_found = plan.cull("found", (edit spawn) => {
+    spawn.set(size, spawn.choose_evenly("size", [0, 1, 2, 3]))
+    size.less_than(tank.modulo(5))
+  })
+
+  found = plan.run([pond, tank, size, is_found])
+  if found.peak_states != 1_000_000 or found.outcomes.size != 50_000 * (1 + 1 + 2 + 3 + 4) {
+    fail Wrong { what: "the number of tries" }
+  }
+
+  for outcome in found.outcomes {
+    sizes = outcome.values[1] % 5
+    is_possible = if sizes == 0 {
+      outcome.values[2..] == [-1, 0]
+    } else {
+      0 <= outcome.values[2] < sizes and outcome.values[3] == 1
+    }
+
+    if not is_possible or outcome.chance != Fraction(nat(1), nat(250_000 * max(sizes, 1))) {
+      fail Wrong { what: "the chance of {outcome.values} after a cull" }
+    }
+  }
+}
+
 fn main() {
   a_million_outcomes()
+  a_million_tries()
   a_large_spawn(1000)
   if many_generations(9, 20) != many_generations(9, 1) {
     fail Wrong { what: "the number of states after 20 generations" }

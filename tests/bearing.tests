@@ -149,3 +149,31 @@ test "states that wait on a branch count once, without a choice before it to mer
   )
   expect plan.run([kind]).peak_states == 21
 }
+
+test "a cull's condition has a bearing just when the cull does" {
+  var plan = Program()
+  x = plan.choose_evenly("x", [0, 1])
+  faulty = odds.number(1).divided_by(x)
+  var looping = copy plan
+  is_found = plan.cull("found", (edit _) => faulty)
+  expect shown(plan.run([x])) == "[0]=1/2 [1]=1/2"
+  expect plan.run([is_found]) fails Stopped { reason: :division_by_zero, activity: `testing "x"` }
+
+  _ = looping.cull("found", (edit spawn) => {
+    spawn.repeat_while(0, (edit _) => {})
+    faulty
+  })
+
+  expect looping.run([x]) fails Stopped { reason: :division_by_zero, .. }
+}
+
+test "a value that a try replaces has a bearing, as if no try could be kept" {
+  var plan = Program()
+  y = plan.define("y", odds.number(1).divided_by(0))
+  _ = plan.cull("found", (edit spawn) => {
+    spawn.set(y, 5)
+    1
+  })
+
+  expect plan.run([y]) fails Stopped { reason: :division_by_zero, activity: `setting "y"` }
+}

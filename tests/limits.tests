@@ -93,3 +93,56 @@ test "an explanation names the limit to raise" {
   expect "{Stopped { reason: :chance_overflow(64), activity: "choosing" }}"
     == "the run stopped while choosing: the chances' denominator overflowed max_bits, which is 64"
 }
+
+test "the states in a try count, with those that wait outside it" {
+  var program = Program()
+  die = program.choose_evenly("die", [1, 2, 3, 4, 5, 6])
+  program.when(die.at_least(5), (edit then) => {
+    _ = then.cull("found", (edit spawn) => {
+      spawn.set(die, spawn.choose_evenly("again", List.filled_by(10, n => n)))
+      die.equals(0)
+    })
+  })
+
+  expect program.run([die]).peak_states == 24
+  expect shown(program.run([die], Limits { max_states: 24 }))
+    == "[0]=1/3 [1]=1/6 [2]=1/6 [3]=1/6 [4]=1/6"
+  expect program.run([die], Limits { max_states: 23 }) fails Stopped {
+    reason: :too_many_states(24, 23),
+    activity: `choosing "again"`,
+  }
+}
+
+test "a loop in a try counts its passes once, for all the states and all their tries" {
+  var program = Program()
+  die = program.choose_evenly("die", [1, 2, 3, 4, 5, 6])
+  is_found = program.cull("found", (edit spawn) => {
+    left = spawn.define("left", 3)
+    spawn.repeat_while(left, (edit pass) => pass.set(left, left.minus(1)))
+    spawn.choose("is rare", [(1, 1), (0, 999_999_999_999)]).and_also(die.equals(6))
+  })
+
+  expect shown(program.run([is_found], Limits { max_passes: 3 })) == "[0]=5/6 [1]=1/6"
+  expect program.run([is_found], Limits { max_passes: 2 }) fails Stopped {
+    reason: :too_many_passes(2),
+    ..,
+  }
+}
+
+// Each tank keeps a different number of fry, so their shares have all those denominators.
+test "chances that fit in a try can overflow when they're shared out, but only if they differ" {
+  var program = Program()
+  tank = program.choose_evenly("tank", List.filled_by(64, n => n))
+  size = program.define("size", 0)
+  is_found = program.cull("found", (edit spawn) => {
+    spawn.set(size, spawn.choose_evenly("size", List.filled_by(64, n => n)))
+    size.at_most(tank)
+  })
+
+  limits = Limits { max_bits: 16 }
+  expect shown(program.run([is_found], limits)) == "[1]=1"
+  expect program.run([size], limits) fails Stopped {
+    reason: :chance_overflow(16),
+    activity: `culling for "found"`,
+  }
+}
