@@ -39,6 +39,17 @@ fn Fish.become(self, edit plan: Program, other: Fish) {
   plan.set(@red, other.red)
 }
 
+// Looks through a spawn until there's a red fry. Hana is red, so she can always give one.
+fn red_breeder(edit plan: Program, hana: Fish, father: Fish) -> Fish {
+  breeder = Fish { mirror: plan.define("mirror", 0), red: plan.define("red", 0) }
+  _ = plan.cull("a red breeder", (edit spawn) => {
+    breeder.become(edit spawn, cross(edit spawn, hana, father))
+    shows_red(edit spawn, breeder)
+  })
+
+  breeder
+}
+
 // Prints the odds for one fry. It adds to a copy of the plan, so the caller's is unchanged.
 fn print_fry(title: Str, take plan: Program, mother: Fish, father: Fish) {
   fry = cross(edit plan, mother, father)
@@ -73,6 +84,9 @@ fn main() {
 
   plan.observe("none of last year's five had mirror scales", mirrors.equals(0))
   print_fry("The same, given that last year's five were all scaled", plan, hana, taro)
+
+  daughter = red_breeder(edit plan, hana, taro)
+  print_fry("A fry of Taro and a daughter, culling until she's red", plan, daughter, taro)
 
   mother = cross(edit plan, hana, taro)
   father = cross(edit plan, hana, taro)

@@ -1,7 +1,8 @@
 import system { FakeLog, FakeStdout }
 
 // The first two tables were checked by hand. Taro carries mirror with a chance of 1/2, and of 1/33
-// after five scaled fry, so a fry has mirror scales with a chance of 1/4, and then of 1/66.
+// after five scaled fry, so a fry has mirror scales with a chance of 1/4, and then of 1/66. The
+// third was checked by a separate sum over the parents' and the daughter's genes.
 test "the demo prints the odds for each plan, and explains the one that's impossible" {
   var stdout = FakeStdout.new()
   code = with Console = edit stdout, Log = FakeLog.new() { main() }
@@ -17,6 +18,11 @@ test "the demo prints the odds for each plan, and explains the one that's imposs
       white mirror   0.9%  71/7920
       red scaled    40.2%  637/1584
       red mirror     0.6%  49/7920
+    A fry of Taro and a daughter, culling until she's red (at most 48 states)
+      white scaled  60.5%  10643/17600
+      white mirror   0.7%  367/52800
+      red scaled    38.4%  6757/17600
+      red mirror     0.4%  233/52800
     A fry of the sixth generation, crossing siblings each time (at most 450 states)
       white scaled  29.7%  214099/720896
       white mirror  18.5%  666977/3604480
