@@ -231,7 +231,11 @@ fn Machine.execute(edit self, instruction: Instruction, at: Address, deaths: Dea
       @send(states, at + 1, deaths.going_on)
     }
     :try_again(origin, outcome) => {
-      try_again(edit states, origin.slot, outcome.slot, @limits.max_bits)
+      // All of the tries are here by now, since the earliest instruction always runs next. Those
+      // that differed only in what's now dead may need a far shorter denominator once they're
+      // merged.
+      states.merge()
+      states.cull(origin.slot, outcome.slot, @limits.max_bits)
       @send(states, at + 1, deaths.going_on)
     }
   }
@@ -426,13 +430,6 @@ fn Machine.take_next(edit self) -> States fails Reason {
   check_length(edit states, @limits.max_bits)
   proof chance.adding_the_same(@waiting.mass(), taken, states.weights.mass())
   states
-}
-
-// All of a cull's tries are here by now, since the earliest instruction always runs next.
-fn try_again(edit states: States, origin: Slot, is_kept: Slot, max_bits: Size) fails Reason {
-  // Tries that differed only in what's now dead may need a far shorter denominator together.
-  states.merge()
-  states = states.culled(origin, is_kept, max_bits) else fail :chance_overflow(max_bits)
 }
 
 fn check_length(edit states: States, max_bits: Size) fails Reason {

@@ -10,6 +10,7 @@ part proofs/states
 
 import splitmix
 import ./chance { Chance }
+import ./failures { Reason }
 import ./groups { Groups, find_groups, is_grouping, max_rows }
 import ./limbs { group_sum, scaled }
 import ./weights { Row, Weights, are_rows, split }
@@ -344,20 +345,21 @@ fn select_rows(columns: [Column], rows: [Row]) -> List<Column> {
   columns.map(column => Column { used: column.used, words: rows.map(row => column.words[row]) })
 }
 
-// Leaves out the states in which `is_kept` is 0, and shares their chance among the others that have
-// the same `origin`. If there are no such others, they stay. It's none if the chances would be
-// longer than `max_bits`.
-internal fn States.culled(self, origin: Slot, is_kept: Slot, max_bits: Size) -> States? {
+// Drops the states in which `is_kept` is 0, and shares their chance among the others that have the
+// same `origin`. If there are no such others, they stay.
+internal fn States.cull(edit self, origin: Slot, is_kept: Slot, max_bits: Size) fails Reason {
   origins = @values(origin).map(value => u64.wrap(value))
   groups = find_groups([origins[..]], @count())
   rows = survivors(groups, @values(is_kept))
-  if rows.size == @count() { return self }
+  if rows.size == @count() { return }
 
   var totals = copy @weights
   totals.add_up(groups.group_of_row, groups.first_rows.size)
-  left = @select(rows)
-  weights = try left.weights.scaled_to(totals, rows.map(row => groups.group_of_row[row]), max_bits)
-  States { ..left, weights }
+  their_groups = rows.map(row => groups.group_of_row[row])
+  weights = @weights.select(rows).scaled_to(totals, their_groups, max_bits)
+    else fail :chance_overflow(max_bits)
+  @columns = select_rows(@columns, rows)
+  @weights = weights
 }
 
 // Returns the rows that are kept, and those whose group has none that is.
