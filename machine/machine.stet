@@ -14,7 +14,7 @@ import ./groups { max_rows }
 import ./limbs { table_size }
 import ./liveness { Deaths, find_lifetimes }
 import ./report { Odds, report }
-import ./states { Event, Slot, States, chance_of_anything }
+import ./states { Event, Slot, States, anything, chance_of_anything }
 import ./waiting { Waiting }
 import ./weights { Row, are_rows }
 
@@ -226,17 +226,15 @@ fn Machine.execute(edit self, instruction: Instruction, at: Address, deaths: Dea
       @send(states, at + 1, deaths.going_on)
     }
     :start_try(origin) => {
-      states.merge()
-      states.store(origin.slot, List.filled_by(states.count(), row => row))
+      start_try(edit states, origin.slot)
       @send(states, at + 1, deaths.going_on)
     }
     :try_again(origin, outcome) => {
-      // All of the tries are here by now, since the earliest instruction always runs next. Those
-      // that differed only in what's now dead may need a far shorter denominator once they're
-      // merged.
-      states.merge()
-      states.cull(origin.slot, outcome.slot, @limits.max_bits)
+      try_again(edit states, origin.slot, outcome.slot, @limits.max_bits)
+      proof regrouping(@waiting.mass(), states.weights.mass(), others, taken)
+      spec culled = @waiting.mass().plus(states.weights.mass())
       @send(states, at + 1, deaths.going_on)
+      proof chance.sameness_chains(@waiting.mass(), culled, others.plus(taken))
     }
   }
 
@@ -430,6 +428,37 @@ fn Machine.take_next(edit self) -> States fails Reason {
   check_length(edit states, @limits.max_bits)
   proof chance.adding_the_same(@waiting.mass(), taken, states.weights.mass())
   states
+}
+
+// Identical states are merged first, since their tries can't merge once they have different
+// origins.
+fn start_try(edit states: States, origin: Slot) {
+  spec was = old states
+  claim states.weights.mass() == was.weights.mass() and states.size() <= was.size()
+  claim every slot: Slot { states.has(slot) == (was.has(slot) or slot == origin) }
+  claim every row in 0..states.size() { states.value(origin, row) == row }
+
+  states.merge()
+  proof chance_of_anything(states)
+  proof chance_of_anything(was)
+  states.store(origin, List.filled_by(states.count(), row => row))
+}
+
+// All of a cull's tries are here by now, since the earliest instruction always runs next.
+fn try_again(edit states: States, origin: Slot, is_kept: Slot, max_bits: Size) fails Reason {
+  spec was = old states
+  proved require states.has(origin), states.has(is_kept)
+  claim if succeeds { states.weights.mass().is_same_as(was.weights.mass()) }
+  claim states.has_variables_of(was) and states.size() <= was.size()
+  claim if fails { fails :chance_overflow(_) }
+
+  // Tries that differed only in what's now dead may need a far shorter denominator together.
+  states.merge()
+  proof chance_of_anything(states)
+  proof chance_of_anything(was)
+  prove states.is_settled_by(origin, anything())
+  states.cull(origin, is_kept, max_bits)
+  proof chance_of_anything(states)
 }
 
 fn check_length(edit states: States, max_bits: Size) fails Reason {

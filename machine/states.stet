@@ -13,7 +13,7 @@ import ./chance { Chance }
 import ./failures { Reason }
 import ./groups { Groups, find_groups, is_grouping, max_rows }
 import ./limbs { group_sum, scaled }
-import ./weights { Row, Weights, are_rows, split }
+import ./weights { Row, Weights, are_rows, fills_groups, split }
 
 // A variable's number.
 pub type Slot = Size
@@ -345,9 +345,28 @@ fn select_rows(columns: [Column], rows: [Row]) -> List<Column> {
   columns.map(column => Column { used: column.used, words: rows.map(row => column.words[row]) })
 }
 
+// Whether the event is true in all the states that have the same value of a variable, or in none.
+pub spec fn States.is_settled_by(self, slot: Slot, event: Event) -> Bool {
+  every a in 0..@size() {
+    every b in 0..@size() {
+      @value(slot, a) != @value(slot, b) or @is_in(event, a) == @is_in(event, b)
+    }
+  }
+}
+
 // Drops the states in which `is_kept` is 0, and shares their chance among the others that have the
 // same `origin`. If there are no such others, they stay.
 internal fn States.cull(edit self, origin: Slot, is_kept: Slot, max_bits: Size) fails Reason {
+  spec was = old self
+  proved require @has(origin), @has(is_kept)
+  claim @has_variables_of(was) and @size() <= was.size()
+  claim if fails { fails :chance_overflow(_) }
+
+  // Culling never alters the chance of anything that was settled before the try began.
+  claim every event: Event {
+    if was.is_settled_by(origin, event) { @chance_of(event).is_same_as(was.chance_of(event)) }
+  }
+
   origins = @values(origin).map(value => u64.wrap(value))
   groups = find_groups([origins[..]], @count())
   rows = survivors(groups, @values(is_kept))
@@ -356,21 +375,57 @@ internal fn States.cull(edit self, origin: Slot, is_kept: Slot, max_bits: Size) 
   var totals = copy @weights
   totals.add_up(groups.group_of_row, groups.first_rows.size)
   their_groups = rows.map(row => groups.group_of_row[row])
-  weights = @weights.select(rows).scaled_to(totals, their_groups, max_bits)
-    else fail :chance_overflow(max_bits)
+  prove fills_groups(their_groups, groups.first_rows.size)
+  left = @weights.select(rows)
+  weights = left.scaled_to(totals, their_groups, max_bits) else fail :chance_overflow(max_bits)
   @columns = select_rows(@columns, rows)
   @weights = weights
+  proof selecting(was, @columns, rows)
+  prove every row, group in groups.group_of_row {
+    was.value(origin, groups.first_rows[group]) == was.value(origin, row)
+  } by {
+    prove origins[groups.first_rows[group]] == origins[row]
+  }
+
+  prove every event: Event {
+    if was.is_settled_by(origin, event) { @chance_of(event).is_same_as(was.chance_of(event)) }
+  } by {
+    culling_keeps_chances(self, was, origin, groups, rows, totals, event)
+  }
 }
 
 // Returns the rows that are kept, and those whose group has none that is.
 fn survivors(groups: Groups, is_kept: [Int]) -> List<Row> {
+  spec group_of = groups.group_of_row
+  spec count = groups.first_rows.size
+  proved require is_kept.size == group_of.size,
+    group_of.size <= max_rows,
+    fills_groups(group_of, count)
+  claim are_rows(result, is_kept.size) and result.size <= is_kept.size
+  claim every row in 0..is_kept.size {
+    result.has(Row(row)) == (is_kept[row] != 0 or not keeps_any(group_of, is_kept, group_of[row]))
+  }
+
+  claim every group in 0..count {
+    any row in result { group_of[row] == group }
+  }
+
   var has_kept = List.filled(groups.first_rows.size, false)
   for row, group in groups.group_of_row {
+    invariant has_kept.size == count and every each in 0..count {
+      has_kept[each] == any k in 0..row { group_of[k] == each and is_kept[k] != 0 }
+    }
+
     if is_kept[row] != 0 { has_kept[group] = true }
   }
 
   var rows = List<Row>()
   for row, group in groups.group_of_row {
+    invariant are_rows(rows, row) and rows.size <= row
+    invariant every k in 0..row {
+      rows.has(Row(k)) == (is_kept[k] != 0 or not has_kept[group_of[k]])
+    }
+
     if is_kept[row] != 0 or not has_kept[group] { rows.push(Row(row)) }
   }
 

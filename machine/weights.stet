@@ -190,11 +190,7 @@ internal fn Weights.select(self, rows: [Row]) -> Weights {
 
 // Replaces the rows by `count` sums, with each row added to the one that `groups` names for it.
 internal fn Weights.add_up(edit self, groups: [Row], count: Size) {
-  proved require groups.size == @tops().size, every group in groups { group < count }
-  proved require every group in 0..count {
-    any row in 0..groups.size { groups[row] == group }
-  }
-
+  proved require groups.size == @tops().size, fills_groups(groups, count)
   claim @bottom() == (old self).bottom() and @tops().size == count
   claim every group, top in @tops() { top == group_sum((old self).tops(), groups, group) }
 
@@ -204,29 +200,86 @@ internal fn Weights.add_up(edit self, groups: [Row], count: Size) {
   @limbs = table.add_up(@limbs, @width(), groups, count)
 }
 
+// Whether each group of rows has the chance of its row in `totals`, shared in proportion to those
+// that the rows have in `before`.
+pub spec fn Weights.is_scaling_of(self, before: Weights, totals: Weights, groups: [Row]) -> Bool {
+  @tops().size == groups.size
+    and before.tops().size == groups.size
+    and (every group, total in totals.tops() {
+      group_sum(@tops(), groups, group) * totals.bottom() == total * @bottom()
+    })
+    and every row, group in groups {
+      @tops()[row] * group_sum(before.tops(), groups, group)
+        == before.tops()[row] * group_sum(@tops(), groups, group)
+    }
+}
+
+// Whether each row is in one of `count` groups, and each of those has a row.
+pub spec fn fills_groups(groups: [Row], count: Int) -> Bool {
+  (every group in groups { group < count }) and every group in 0..count {
+    any row in 0..groups.size { groups[row] == group }
+  }
+}
+
 // Returns the rows scaled so that those in each group add up to that group's row of `totals`. It's
 // none if that would take a denominator of more than `max_bits`, even in lowest terms.
 internal fn Weights.scaled_to(self, totals: Weights, groups: [Row], max_bits: Size) -> Weights? {
+  proved require groups.size == @tops().size, fills_groups(groups, totals.tops().size)
+  claim if result is some(weights) { weights.is_scaling_of(self, totals, groups) }
+
   var sums = copy self
   sums.add_up(groups, totals.count())
   gains = List.filled_by(totals.count(), at => Fraction(totals.numerator(at), sums.numerator(at)))
+  prove every at, gain in gains { gain.is_ratio(totals.tops()[at], sums.tops()[at]) }
   scale = try @scale_for(gains, groups, max_bits)
-  denominator = @denominator.mul(scale)
+  denominator = totals.denominator.mul(scale)
+  width = denominator.limbs.size
+  proof fits_its_limbs(denominator)
   var limbs = List<u64>()
   for row, group in groups {
+    invariant is_table(limbs, width) and numbers(limbs, width).size == row
+    invariant every k in 0..row {
+      numbers(limbs, width)[k] * sums.tops()[groups[k]]
+        == @tops()[k] * (totals.tops()[groups[k]] * scale.value())
+    }
+
     gain = gains[group]
     numerator = divide_exactly(@numerator(row).mul(gain.numerator).mul(scale), gain.denominator)
-    limbs.extend(numerator.low_limbs(denominator.limbs.size))
+    proof {
+      row_is_in_its_group(@tops(), groups, row)
+      prove totals.tops()[group] <= totals.bottom()
+      gaining(
+        numerator.value(),
+        @tops()[row],
+        gain,
+        totals.tops()[group],
+        sums.tops()[group],
+        scale.value(),
+      )
+    }
+
+    prove numerator.value() <= denominator.value()
+    padded = numerator.low_limbs(width)
+    proof big.limb_place_value(width)
+    prove limbs_value(padded) == numerator.value()
+    proof table.one_more_row(limbs, padded)
+    limbs.extend(padded)
   }
 
+  proof scaling_groups(numbers(limbs, width), @tops(), groups, sums.tops(), totals, scale.value())
   Weights { limbs, denominator, reduce_past: @reduce_past }
 }
 
 // Returns the least number that makes each numerator times its group's gain a whole number. Every
 // group can add a factor, so this gives up as soon as it's too long.
 fn Weights.scale_for(self, gains: [Fraction], groups: [Row], max_bits: Size) -> Nat? {
+  proved require groups.size == @tops().size, every group in groups { group < gains.size }
+  claim if result is some(scale) { scale.value() > 0 }
+
   var scale = Nat.from_u64(1)
   for row, group in groups {
+    invariant scale.value() > 0
+
     divisor = gains[group].denominator
     scale = scale.mul(divide_exactly(divisor, divisor.gcd(@numerator(row).mul(scale))))
     if scale.bit_length() > max_bits { return none }

@@ -874,3 +874,61 @@ proof fn one_mark(tops: [Int], marks: [Bool], row: Int) {
 
   if tops.size > 0 { one_mark(tops[..tops.size - 1], marks[..tops.size - 1], row) }
 }
+
+// Culling
+
+spec fn keeps_any(group_of: [Row], is_kept: [Int], group: Int) -> Bool {
+  require is_kept.size == group_of.size
+
+  any row in 0..group_of.size { group_of[row] == group and is_kept[row] != 0 }
+}
+
+proof fn culling_keeps_chances(
+  culled: States,
+  before: States,
+  origin: Slot,
+  found: Groups,
+  rows: [Row],
+  totals: Weights,
+  event: Event,
+) {
+  require before.is_settled_by(origin, event), found.group_of_row.size == before.size()
+  require every first in found.first_rows { first < before.size() }
+  require every row, group in found.group_of_row {
+    group < found.first_rows.size
+      and before.value(origin, found.first_rows[group]) == before.value(origin, row)
+  }
+
+  require culled.size() == rows.size, every row in rows { row < before.size() }
+  require every slot: Slot {
+    every at, row in rows { culled.value(slot, at) == before.value(slot, row) }
+  }
+
+  spec their_groups = rows.map(row => found.group_of_row[row])
+
+  require totals.tops().size == found.first_rows.size, totals.bottom() == before.weights.bottom()
+  require every group, total in totals.tops() {
+    total == group_sum(before.weights.tops(), found.group_of_row, group)
+      and group_sum(culled.weights.tops(), their_groups, group) * totals.bottom()
+        == total * culled.weights.bottom()
+  }
+
+  claim culled.chance_of(event).is_same_as(before.chance_of(event))
+
+  marks = found.first_rows.map(first => before.is_in(event, first))
+  sums =
+    range_list(0, marks.size).map(group => group_sum(culled.weights.tops(), their_groups, group))
+  prove every row, group in found.group_of_row { marks[group] == before.marks(event)[row] }
+  prove every at, row in rows { culled.is_in(event, at) == before.is_in(event, row) }
+  marked_groups(
+    before.weights.tops(),
+    before.marks(event),
+    found.group_of_row,
+    totals.tops(),
+    marks,
+  )
+  marked_groups(culled.weights.tops(), culled.marks(event), their_groups, sums, marks)
+  prove scaled(sums, totals.bottom()) == scaled(totals.tops(), culled.weights.bottom())
+  marked_scaled(sums, marks, totals.bottom())
+  marked_scaled(totals.tops(), marks, culled.weights.bottom())
+}

@@ -142,3 +142,84 @@ proof fn euclid_divides(a: Int, b: Int) {
 
   if b > 0 { euclid_divides(b, a % b) }
 }
+
+proof fn row_is_in_its_group(tops: [Int], groups: [Row], row: Int) {
+  require groups.size == tops.size, 0 <= row < tops.size, every top in tops { top > 0 }
+  claim tops[row] <= group_sum(tops, groups, groups[row])
+}
+
+proof fn gaining(gained: Int, top: Int, gain: Fraction, total: Int, sum: Int, scale: Int) {
+  require gain.is_ratio(total, sum), 0 < top <= sum, total > 0, scale > 0
+  require gained * gain.denominator.value() == top * gain.numerator.value() * scale
+  claim gained * sum == top * (total * scale) and gained <= total * scale
+
+  prove gained * sum * gain.denominator.value() == top * (total * scale) * gain.denominator.value()
+}
+
+proof fn scaling_a_group(
+  after: [Int],
+  before: [Int],
+  groups: [Row],
+  group: Int,
+  sum: Int,
+  total: Int,
+) {
+  require after.size == groups.size, before.size == groups.size
+  require every row in 0..groups.size {
+    groups[row] != group or after[row] * sum == before[row] * total
+  }
+
+  decreases groups.size
+  claim group_sum(after, groups, group) * sum == group_sum(before, groups, group) * total
+
+  if groups.size > 0 {
+    last = groups.size - 1
+    scaling_a_group(after[..last], before[..last], groups[..last], group, sum, total)
+  }
+}
+
+proof fn groups_have_every_row(tops: [Int], groups: [Row], sums: [Int]) {
+  require groups.size == tops.size, every group in groups { group < sums.size }
+  require every group, sum in sums { sum == group_sum(tops, groups, group) }
+  decreases tops.size
+  claim sums.sum() == tops.sum()
+
+  if tops.size > 0 {
+    last = tops.size - 1
+    fewer = sums.with_item_at(groups[last], sums[groups[last]] - tops[last])
+    prove every other, sum in fewer { sum == group_sum(tops[..last], groups[..last], other) }
+    groups_have_every_row(tops[..last], groups[..last], fewer)
+  }
+}
+
+proof fn scaling_groups(
+  after: [Int],
+  before: [Int],
+  groups: [Row],
+  sums: [Int],
+  totals: Weights,
+  scale: Int,
+) {
+  spec wanted = scaled(totals.tops(), scale)
+
+  require after.size == groups.size, before.size == groups.size, groups.size > 0, scale > 0
+  require sums.size == wanted.size, every group in groups { group < sums.size }
+  require every top in before { top > 0 }
+  require every group, sum in sums { 0 < sum == group_sum(before, groups, group) }
+  require every row, group in groups {
+    after[row] * sums[group] == before[row] * (totals.tops()[group] * scale)
+  }
+
+  claim every group, total in totals.tops() { group_sum(after, groups, group) == total * scale }
+  claim are_chances(after, totals.bottom() * scale)
+
+  prove every group, total in wanted { group_sum(after, groups, group) == total } by {
+    scaling_a_group(after, before, groups, group, sums[group], total)
+  }
+
+  prove every row, top in after { top > 0 } by {
+    prove sums[groups[row]] > 0 and before[row] > 0 and wanted[groups[row]] > 0
+  }
+
+  groups_have_every_row(after, groups, wanted)
+}
