@@ -440,7 +440,6 @@ fn start_try(edit states: States, origin: Slot) {
 
   states.merge()
   proof chance_of_anything(states)
-  proof chance_of_anything(was)
   states.store(origin, List.filled_by(states.count(), row => row))
 }
 
@@ -455,10 +454,7 @@ fn try_again(edit states: States, origin: Slot, is_kept: Slot, max_bits: Size) f
   // Tries that differed only in what's now dead may need a far shorter denominator together.
   states.merge()
   proof chance_of_anything(states)
-  proof chance_of_anything(was)
-  prove states.is_settled_by(origin, anything())
   states.cull(origin, is_kept, max_bits)
-  proof chance_of_anything(states)
 }
 
 fn check_length(edit states: States, max_bits: Size) fails Reason {

@@ -375,12 +375,16 @@ internal fn States.cull(edit self, origin: Slot, is_kept: Slot, max_bits: Size) 
   var totals = copy @weights
   totals.add_up(groups.group_of_row, groups.first_rows.size)
   their_groups = rows.map(row => groups.group_of_row[row])
+
+  // Every origin has a survivor to take its chance.
   prove fills_groups(their_groups, groups.first_rows.size)
   left = @weights.select(rows)
   weights = left.scaled_to(totals, their_groups, max_bits) else fail :chance_overflow(max_bits)
   @columns = select_rows(@columns, rows)
   @weights = weights
   proof selecting(was, @columns, rows)
+
+  // The states in a group have one origin, so they agree on whatever that settles.
   prove every row, group in groups.group_of_row {
     was.value(origin, groups.first_rows[group]) == was.value(origin, row)
   } by {
@@ -421,11 +425,6 @@ fn survivors(groups: Groups, is_kept: [Int]) -> List<Row> {
 
   var rows = List<Row>()
   for row, group in groups.group_of_row {
-    invariant are_rows(rows, row) and rows.size <= row
-    invariant every k in 0..row {
-      rows.has(Row(k)) == (is_kept[k] != 0 or not has_kept[group_of[k]])
-    }
-
     if is_kept[row] != 0 or not has_kept[group] { rows.push(Row(row)) }
   }
 

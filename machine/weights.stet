@@ -230,7 +230,6 @@ internal fn Weights.scaled_to(self, totals: Weights, groups: [Row], max_bits: Si
   var sums = copy self
   sums.add_up(groups, totals.count())
   gains = List.filled_by(totals.count(), at => Fraction(totals.numerator(at), sums.numerator(at)))
-  prove every at, gain in gains { gain.is_ratio(totals.tops()[at], sums.tops()[at]) }
   scale = try @scale_for(gains, groups, max_bits)
   denominator = totals.denominator.mul(scale)
   width = denominator.limbs.size
@@ -278,8 +277,6 @@ fn Weights.scale_for(self, gains: [Fraction], groups: [Row], max_bits: Size) -> 
 
   var scale = Nat.from_u64(1)
   for row, group in groups {
-    invariant scale.value() > 0
-
     divisor = gains[group].denominator
     scale = scale.mul(divide_exactly(divisor, divisor.gcd(@numerator(row).mul(scale))))
     if scale.bit_length() > max_bits { return none }

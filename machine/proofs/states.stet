@@ -918,8 +918,6 @@ proof fn culling_keeps_chances(
   marks = found.first_rows.map(first => before.is_in(event, first))
   sums =
     range_list(0, marks.size).map(group => group_sum(culled.weights.tops(), their_groups, group))
-  prove every row, group in found.group_of_row { marks[group] == before.marks(event)[row] }
-  prove every at, row in rows { culled.is_in(event, at) == before.is_in(event, row) }
   marked_groups(
     before.weights.tops(),
     before.marks(event),

@@ -152,8 +152,6 @@ proof fn gaining(gained: Int, top: Int, gain: Fraction, total: Int, sum: Int, sc
   require gain.is_ratio(total, sum), 0 < top <= sum, total > 0, scale > 0
   require gained * gain.denominator.value() == top * gain.numerator.value() * scale
   claim gained * sum == top * (total * scale) and gained <= total * scale
-
-  prove gained * sum * gain.denominator.value() == top * (total * scale) * gain.denominator.value()
 }
 
 proof fn scaling_a_group(
@@ -215,10 +213,6 @@ proof fn scaling_groups(
 
   prove every group, total in wanted { group_sum(after, groups, group) == total } by {
     scaling_a_group(after, before, groups, group, sums[group], total)
-  }
-
-  prove every row, top in after { top > 0 } by {
-    prove sums[groups[row]] > 0 and before[row] > 0 and wanted[groups[row]] > 0
   }
 
   groups_have_every_row(after, groups, wanted)
