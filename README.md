@@ -1,9 +1,9 @@
 # odds
 
 A Stet package that gives the exact chance of every outcome of a program with random choices. You
-build the program by calls, from weighted choices, loops and observations. A bytecode machine then
-runs the steps that bear on your question. It follows every branch, clears the variables that nothing
-will read again, and merges the states that have become identical. You get fractions or an
+build the program by calls, from weighted choices, loops, culls and observations. A bytecode machine
+then runs the steps that bear on your question. It follows every branch, clears the variables that
+nothing will read again, and merges the states that have become identical. You get fractions or an
 explanation, and never an estimate.
 
 It was made for planning crosses of koi, but it knows no genetics: the guesses are all yours.
@@ -38,8 +38,8 @@ fn main() {
 2 of 3 fry are mirrors: 1/4
 3 of 3 fry are mirrors: 1/12
 ```
-[demo/main.stet](demo/main.stet) follows two genes through six generations. Build it with
-`stet build demo/main.stet -o tmp/demo`.
+[demo/main.stet](demo/main.stet) follows two genes through six generations, and culls a breeder.
+Build it with `stet build demo/main.stet -o tmp/demo`.
 
 ## Building a program
 | Call | What it adds |
@@ -51,6 +51,7 @@ fn main() {
 | `observe(label, condition)` | A fact. The states that contradict it are dropped |
 | `when(condition, body)`, `when_else(condition, body, otherwise)` | Steps for some of the states |
 | `repeat(times, body)`, `repeat_while(condition, body)` | A loop |
+| `cull(name, body)` | A try that's made until it's kept. It returns the result, a new variable |
 
 A value or a condition is an Int, a variable or a formula, and a condition holds if it isn't 0. Make
 a formula by calling these on a variable, on another formula or on `odds.number(n)`:
@@ -91,10 +92,43 @@ prints as in `the run stopped while observing "Hana is red": the observations ca
 
 To change a limit, write `plan.run([mirrors], odds.Limits { max_states: 5_000_000 })`.
 
-**Give every loop an end.** "Look at fry until one is white" may go on forever, so it gets an
-explanation. Count the tries, loop while `is_white.is_false().and_also(tries.less_than(20))`, and
-report `is_white`. To observe that one fry is white is a different question, since that also makes
-parents who give white fry more likely.
+**Give every loop an end.** One that could go on forever gets an explanation. To look at fry until
+one is white, cull.
+
+## Culling
+A cull makes a try afresh until one is kept. Its closure adds the steps of one try, and returns the
+condition for keeping it, which can read the try's own variables. Say that a fish with two copies of
+an allele is white, the father has one, and the mother has one or two:
+
+```stet
+var plan = odds.Program()
+mother = plan.choose("mother", [(1, 2), (2, 1)])  // She's just a carrier with chance 2/3.
+fry = plan.define("fry", -1)
+is_found = plan.cull("a white fry", (edit spawn) => {
+  egg = spawn.choose_evenly("egg", [odds.number(1), mother.equals(2)])
+  sperm = spawn.choose_evenly("sperm", [0, 1])
+  spawn.set(fry, egg.plus(sperm))
+  fry.equals(2)
+})
+
+found = plan.run([mother, is_found, fry])  // [1, 1, 2] has 2/3, and [2, 1, 2] has 1/3.
+```
+
+- Each state keeps its whole chance. That's shared among the tries that could be kept, in proportion
+  to their chances. Later steps see what the kept try set, and the result is 1.
+- Where no try could ever be kept, the result is 0, and every variable stays as it was.
+- Each try starts from the values before the cull, and a rejected one leaves no trace.
+- There's no cap on the tries, and a fry that's one in a trillion takes no longer than a common one.
+  Trying again counts as no pass, but `max_states` and `max_bits` hold in a try. Overflow or division
+  by zero ends the run, even in a try that would be rejected.
+- A try is a block like a branch's, and can hold any step but an observation. `run` refuses one at
+  any depth, with its label.
+
+**Cull when you pick the fish, and observe when it's dealt to you.** If you look until you find a
+white fry, or only some fry live, then cull. That says nothing about the parents, so the mother above
+is still a carrier with chance 2/3. If you net one fry and it happens to be white, then observe. That
+favors parents who give more white fry, and her chance falls to 1/2. To say that you looked and did
+find one, cull and then observe the result, which rules out only the parents who could never give one.
 
 ## One plan, many questions
 Keep all of your genes in one plan. Each run takes only the steps that have a *bearing* on it:
@@ -103,10 +137,12 @@ Keep all of your genes in one plan. Each run takes only the steps that have a *b
 - A `define`, `set` or choice whose value could be reported, or read by a step that has a bearing,
   before it's replaced.
 - A branch, with its condition, or a `repeat`, if it holds a step that has a bearing.
+- A cull, with its condition, if its result could be reported or read by a step that has a bearing,
+  or if it holds such a step. The steps inside it are judged like any others.
 
 That's judged from the variables that each step reads and sets, whatever their values, as if any
-branch could go either way, and any loop could run any number of times, or none. An option whose
-weight is 0 reads nothing.
+branch could go either way, any loop could run any number of times, or none, and any cull could keep
+a try, or none. An option whose weight is 0 reads nothing.
 
 The other steps aren't run. They add nothing to `peak_states`, count toward no limit, and can't
 overflow or divide by zero. A `Mistake` in one of them is still refused.
@@ -114,7 +150,8 @@ overflow or divide by zero. A `Mistake` in one of them is still refused.
 ## Speed
 Each generation adds to the work, but each variable that's alive multiplies it. So finish with one
 gene or one fish before you start on the next, where you can. A variable is alive while its value
-could still be reported, or read by a step that has a bearing.
+could still be reported, or read by a step that has a bearing. In a try, the states that it started
+from stay apart until the cull ends, so they multiply the try's own.
 
 A formula holds a copy of each formula that it's made from. One that's built from itself over and
 over, as in `size = size.plus(size.divided_by(10))`, soon fills the memory. Use `define` or `set` for
@@ -126,6 +163,7 @@ These times are from [bench/main.stet](bench/main.stet), on one core:
 |-|-:|-:|
 | Crossing siblings for 10 generations, with 3 genes | 2,430 | 4 ms |
 | The same with 5 genes | 196,830 | 0.7 s |
+| The same with 7 lethal genes, culling each fry | 90,112 | 1.6 s |
 | The number of red fry in a spawn of 2,000 | 4,000 | 1.2 s |
 | A million outcomes | 1,000,000 | 0.6 s |
 
@@ -144,6 +182,9 @@ values each take 2.4 GB.
   states is the same after it's merged or its denominator is reduced. Where branches meet, it's the
   sum of their chances in each. A merge leaves no two states the same.
 - **A choice splits each state's chance in exact proportion,** however long the numbers are.
+- **A cull moves chance only among the tries of one state.** When it drops some, anything that's
+  true in all of a state's tries or in none keeps its chance. Those that are left are scaled up in
+  exact proportion.
 - **Packing and clearing lose nothing that's needed.** Setting or clearing a variable leaves the
   other variables and the chances alone, a value reads back as it was set, and no instruction finds
   that a variable it reads has been cleared.
@@ -163,6 +204,9 @@ things. So these are **only tested:**
   value, its overflow and division by zero, which option gets which weight, and which way a branch
   or a loop goes. Made-up programs are compared with a plain version that merges nothing
   (tests/model.tests), and a few large runs with a formula (test/large_runs.stet).
+- That a cull keeps the right tries, that a rejected one leaves no trace, and that a try changes only
+  what it sets. The made-up programs have culls, and adding one has to leave the evidence and the
+  other variables' odds alone.
 - That the steps which are run are just those with a bearing, which takes in what an observation
   reads and the branches that it's in. Made-up programs are compared with a plain reading of that
   rule (tests/pruning.tests), and have to give the very same answer with more steps that have none.
@@ -171,8 +215,8 @@ things. So these are **only tested:**
   (tests/census.tests), and stop with one fewer.
 - That fractions are in lowest terms, that `chance_of` finds its outcome, that `max_bits` and
   `max_passes` stop a run when they should, and that a tight limit never changes an answer.
-- That a faulty program is refused, and a sound one isn't. A run that always failed would meet every
-  claim.
+- That a faulty program is refused, such as one with an observation in a try, and a sound one isn't.
+  A run that always failed would meet every claim.
 - That a run ends.
 
 **Checked on every run.** `big` doesn't prove its greatest common divisor, so a division by one

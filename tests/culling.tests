@@ -199,3 +199,18 @@ test "an observation at any depth in a try is refused, whether or not the cull h
     expect sums.plan.run([reported]) fails Mistake.observation_in_try("it swims")
   }
 }
+
+fn is_white(edit spawn: Program, mother: Variable, fry: Variable) -> Formula {
+  spawn.set(fry, fry_of(edit spawn, mother, odds.number(1)))
+  fry.equals(2)
+}
+
+test "as the README says, observing a white fry changes the mother's odds, and culling doesn't" {
+  var culled = Program()
+  (mother, fry) = (culled.choose("mother", [(1, 2), (2, 1)]), culled.define("fry", -1))
+  var observed = copy culled
+  is_found = culled.cull("a white fry", (edit spawn) => is_white(edit spawn, mother, fry))
+  expect told(culled, [mother, is_found, fry]) == "[1, 1, 2]=2/3 [2, 1, 2]=1/3"
+  observed.observe("it's white", is_white(edit observed, mother, fry))
+  expect told(observed, [mother]) == "[1]=1/2 [2]=1/2 given 1/3"
+}
