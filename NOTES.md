@@ -1,10 +1,12 @@
 # Notes
 
 ## Open questions about the spec
-None.
+1. Is it all right for equally likely outcomes to show percentages that are one unit apart? Rule 1 was
+   taken to cover percentages, and that outranks the preference for the nearer figure. So three even
+   chances show as 34%, 33% and 33%, since 33% for each would add up to 99%.
 
 ## Rules that must always hold
-1. The chances that I'm given add up to exactly one.
+1. The chances that I'm given add up to exactly one. As percentages, they add up to exactly 100%.
 2. Each chance is the one that I'd get by writing out every branch by hand, and in a cull by trying
    for as long as it takes. Clearing variables and merging states never alter it.
 3. Nothing that contradicts what I've observed is counted, and nothing else is dropped. A state in
@@ -18,6 +20,10 @@ None.
 7. Two fractions compare as their exact values do, however small or close they are.
 8. A cull never changes the evidence, or the odds of earlier variables that its try doesn't set, alone
    or together. A rejected try leaves no trace, and a program with an observation in a try is refused.
+9. Each percentage is less than one unit of its last place from the exact chance, however long the
+   fraction is. A likelier outcome never shows a smaller one, and the same odds give the same ones.
+10. Asking for percentages changes nothing else: not the fractions, the evidence or the most states
+    held.
 
 ## Other rules
 - In a step that has a bearing, overflow or division by zero in any state ends the run, even if a
@@ -45,3 +51,5 @@ None.
   are compared by a 64-bit hash.
 - `run` is refused on the block that a branch, a loop or a cull gives its closure, and on a copy of that.
 - If the closure that builds a block fails, none of that branch, loop or cull is added.
+- Where rounding down would cut the very same amount from several chances, and only some can go up,
+  those of the earlier outcomes do.
