@@ -16,6 +16,7 @@ import ./machine/formula { Symbol, symbol_of }
 import ./machine/fraction
 import ./machine/history { Call, History }
 import ./machine/machine
+import ./machine/percentage
 import ./machine/report
 
 pub trait Operand = formula.Operand
@@ -26,6 +27,9 @@ pub type StateLimit = machine.StateLimit
 pub type Odds = report.Odds
 pub type Outcome = report.Outcome
 pub type Fraction = fraction.Fraction
+pub type RoundedOutcome = report.RoundedOutcome
+pub type Percentage = percentage.Percentage
+pub type Places = percentage.Places
 pub type Mistake = failures.Mistake
 pub type Stopped = failures.Stopped
 pub type Reason = failures.Reason

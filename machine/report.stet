@@ -3,11 +3,15 @@
 must only panic explicitly
 
 import big { Nat }
-import ./fraction { Fraction, add_up_to_one, shares }
+import ./fraction { Fraction, add_up_to_one, divide_exactly, shares }
+import ./percentage { Percentage, Places }
+import ./rounding { apportion }
 import ./states { Slot, States, chance_of_a_state, chance_of_anything, event_of, values_tell_apart }
 
 // One value for each variable that was asked about, in the same order.
 pub data Outcome { values: List<Int>, chance: Fraction }
+
+pub data RoundedOutcome { values: List<Int>, percentage: Percentage }
 
 pub type Odds {
   // Every outcome that can happen, once each, in ascending order of their values.
@@ -35,6 +39,29 @@ pub fn Odds.chance_of(self, values: [Int]) -> Fraction {
   at = @outcomes.partition_point(outcome => outcome.values[..] < values)
   if @outcomes.get(at) is some(found) and found.values == values { return found.chance }
   Fraction(Nat.zero(), Nat.from_u64(1))
+}
+
+// Returns every outcome in order, with its chance rounded up or down so that they add up to exactly
+// 100%. So a chance may go to the farther figure, and equal ones may show one unit apart.
+pub fn Odds.percentages(self, places: Places) -> List<RoundedOutcome> {
+  units = apportion(@weights(), 100 * 10.pow(places))
+  List.filled_by(@outcomes.size, at => RoundedOutcome {
+    values: @outcomes[at].values,
+    percentage: Percentage { units: units[at], places },
+  })
+}
+
+// Returns the chances' numerators over their lowest common denominator.
+fn Odds.weights(self) -> List<Nat> {
+  var common = Nat.from_u64(1)
+  for outcome in @outcomes {
+    // What doesn't cancel is the factor that `common` lacks.
+    common = common.mul(Fraction(common, outcome.chance.denominator).denominator)
+  }
+
+  @outcomes.map(outcome => {
+    outcome.chance.numerator.mul(divide_exactly(common, outcome.chance.denominator))
+  })
 }
 
 internal fn report(take states: States, reported: [Slot], peak_states: Int) -> Odds {

@@ -1,7 +1,7 @@
 // A cull makes its try until one is kept, which says nothing about the fish that it started from.
 
 import odds { Formula, Limits, Mistake, Program, Stopped, Variable }
-import ./helpers { shown }
+import ./helpers { shown, shown_rounded }
 
 fn bought(edit plan: Program) -> Variable { plan.choose("bought", [(0, 1), (1, 2), (2, 1)]) }
 
@@ -85,6 +85,11 @@ test "culling in each generation doesn't make the states grow" {
   hundredth = lethal_line(100, is_looped)
   expect hundredth.peak_states == lethal_line(10, is_looped).peak_states
   expect hundredth.outcomes.size == 2 and "{hundredth.evidence}" == "1"
+}
+
+test "the odds after many generations of culling can be read as percentages" {
+  expect shown_rounded(lethal_line(3, true), 1) == "[0]=58.4% [1]=41.6%"
+  expect shown_rounded(lethal_line(100, true), 12) == "[0]=99.999999962865% [1]=0.000000037135%"
 }
 
 fn replace_the_mother(wanted: fn(Variable) -> Formula) -> Text {
