@@ -77,6 +77,15 @@ fn time<E>(title: Str, build: fn(edit Program) -> List<Variable> fails E) {
   Console.print("{title}: {took} ms, {found.peak_states} states, {found.outcomes.size} outcomes")
 }
 
+fn time_percentages() {
+  var plan = Program()
+  reported = many_outcomes(edit plan, 6)
+  found = plan.run(reported)
+  start = Clock.monotonic()
+  rounded = found.percentages(12)
+  Console.print("{rounded.size} percentages: {(Clock.monotonic() - start).ms()} ms")
+}
+
 fn main() {
   time("3 genes, 10 generations", (edit plan) => line_breeding(edit plan, 3, 10, inherit))
   time("5 genes, 10 generations", (edit plan) => line_breeding(edit plan, 5, 10, inherit))
@@ -84,4 +93,5 @@ fn main() {
   time("a spawn of 2,000", (edit plan) => large_spawn(edit plan, 2000))
   time("a million outcomes", (edit plan) => many_outcomes(edit plan, 6))
   time("an uneven loop", (edit plan) => uneven_loop(edit plan, 1_000_000))
+  time_percentages()
 }

@@ -1,7 +1,7 @@
 // Checks runs that are far larger than the made-up programs, against answers from a formula.
 
 import big { Nat }
-import odds { Fraction, Limits, Program, Variable }
+import odds { Fraction, Limits, Odds, Places, Program, Variable }
 
 data Wrong { what: Text }
 
@@ -19,6 +19,60 @@ fn a_million_outcomes() {
     if outcome.chance != Fraction(nat(weight), nat(55).pow(6)) {
       fail Wrong { what: "the chance of {outcome.values}" }
     }
+  }
+
+  for places in [0, 4, 12] { check_percentages(found, places, 55.pow(6)) }
+}
+
+// Each outcome's chance is the product of one more than each of its digits, out of `total`.
+fn check_percentages(found: Odds, places: Places, total: Int) {
+  whole = 10.pow(places + 2)
+  var rows = List<(Int, Int)>()
+  for outcome in found.percentages(places) {
+    var weight = 1
+    for digit in outcome.values { weight *= digit + 1 }
+    units = outcome.percentage.units
+    if (i128(units) * total - i128(weight) * whole).abs() >= total {
+      fail Wrong { what: "the percentage of {outcome.values}" }
+    }
+
+    rows.push((weight, units))
+  }
+
+  rows.sort()
+  units = rows.map(row => row.1)
+  if units.size != found.outcomes.size or units.sum() != whole or not units.is_sorted() {
+    fail Wrong { what: "the percentages with {places} places" }
+  }
+}
+
+// With no places, they all tie for the hundred units that there are.
+fn a_million_even_percentages() {
+  var plan = Program()
+  digits = List.filled_by(6, _ => plan.choose_evenly("digit", List.filled_by(10, n => n)))
+  found = plan.run(digits)
+  for places in [0, 4] {
+    rounded = found.percentages(places)
+    if rounded.size != 1_000_000 { fail Wrong { what: "the number of percentages" } }
+    for at, outcome in rounded {
+      expected = if places == 4 { "0.0001%" } else if at < 100 { "1%" } else { "0%" }
+      if outcome.values != found.outcomes[at].values or "{outcome.percentage}" != expected {
+        fail Wrong { what: "the even percentage of {outcome.values}" }
+      }
+    }
+  }
+}
+
+// The two chances have over 6,000 bits above the line.
+fn percentages_of_long_fractions() {
+  var plan = Program()
+  reds = plan.define("reds", 0)
+  plan.repeat(2000, (edit fry) => fry.set(reds, reds.plus(fry.choose("red", [(0, 7), (1, 3)]))))
+  found = plan.run([plan.define("enough", reds.at_least(600))])
+  rounded = found.percentages(4) + found.percentages(12)
+  shown = rounded.map(outcome => "{outcome.values}={outcome.percentage}").join(" ")
+  if shown != "[0]=49.1565% [1]=50.8435% [0]=49.156527964851% [1]=50.843472035149%" {
+    fail Wrong { what: "the percentages {shown}" }
   }
 }
 
@@ -97,6 +151,8 @@ fn a_million_tries() {
 
 fn main() {
   a_million_outcomes()
+  a_million_even_percentages()
+  percentages_of_long_fractions()
   a_million_tries()
   a_large_spawn(1000)
   if many_generations(9, 20) != many_generations(9, 1) {

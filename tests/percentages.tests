@@ -1,6 +1,7 @@
 // Percentages are rounded from the exact chances, and still add up to 100%.
 
-import odds { Odds, Percentage, Places, Program }
+import big { Nat }
+import odds { Fraction, Odds, Percentage, Places, Program }
 import sim
 import tasks
 import ./helpers { shown, shown_rounded }
@@ -87,5 +88,40 @@ test "-1 places or 13 are refused" {
   expect tasks.isolated(() => found.percentages(places)) fails tasks.StopReport {
     reason: :panic,
     ..,
+  }
+}
+
+fn is_within_a_unit(chance: Fraction, units: Int, whole: Int) -> Bool {
+  bottom = Nat.from_u64(u64(whole))
+  (units == 0 or chance.compare(Fraction(Nat.from_u64(u64(units - 1)), bottom)) > 0)
+    and chance.compare(Fraction(Nat.from_u64(u64(units + 1)), bottom)) < 0
+}
+
+type Rolls = Int where 1 <= it <= 10
+
+// The total of several rolls of a loaded die. Its chances have many different denominators.
+fn rolled(weights: [Int], rolls: Size) -> Odds {
+  var plan = Program()
+  total = plan.define("total", 0)
+  faces = List.filled_by(weights.size, at => (at, weights[at]))
+  plan.repeat(rolls, (edit roll) => roll.set(total, total.plus(roll.choose("face", faces))))
+  plan.run([total])
+}
+
+test "percentages are close, in the chances' order, and add up to 100%" (
+  others: [u8; 3],
+  rolls: Rolls,
+  places: Places,
+) {
+  found = rolled([1] + others.map(weight => Int(weight)), rolls)
+  (rounded, whole) = (found.percentages(places), 10.pow(places + 2))
+  units = rounded.map(outcome => outcome.percentage.units)
+  expect rounded.map(outcome => outcome.values) == found.outcomes.map(outcome => outcome.values)
+  expect units.sum() == whole and found.percentages(places) == rounded
+  for at, outcome in found.outcomes {
+    expect is_within_a_unit(outcome.chance, units[at], whole)
+    for other_at, other in found.outcomes {
+      expect outcome.chance.compare(other.chance) <= 0 or units[at] >= units[other_at]
+    }
   }
 }
