@@ -1,6 +1,6 @@
 // A koi keeper's plan for Hana and Taro, under her own guesses about two genes.
 
-import odds { Formula, Fraction, Program, Variable }
+import odds { Formula, Program, Variable }
 
 // How many copies a fish has of each allele, from 0 to 2.
 data Fish { mirror: Variable, red: Variable }
@@ -55,16 +55,13 @@ fn print_fry(title: Str, take plan: Program, mother: Fish, father: Fish) {
   fry = cross(edit plan, mother, father)
   found = plan.run([shows_red(edit plan, fry), plan.define("is mirror", has_mirror_scales(fry))])
   Console.print("{title} (at most {found.peak_states} states)")
-  for outcome in found.outcomes {
+  for outcome in found.percentages(1) {
     color = ["white", "red"][outcome.values[0]]
     scales = ["scaled", "mirror"][outcome.values[1]]
-    Console.print("  {"{color} {scales}".pad_end(12)} {percent(outcome.chance)}  {outcome.chance}")
+    percent = "{outcome.percentage}".pad_start(6)
+    chance = found.chance_of(outcome.values)
+    Console.print("  {"{color} {scales}".pad_end(12)} {percent}  {chance}")
   }
-}
-
-fn percent(chance: Fraction) -> Text {
-  share = chance.to_float() else panic("a chance is at most one")
-  "{(100.0 * share).to_fixed(1)}%".pad_start(6)
 }
 
 fn main() {
