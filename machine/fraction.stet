@@ -93,6 +93,15 @@ pub spec fn Fraction.is_ratio(self, top: Int, bottom: Int) -> Bool {
   @numerator.value() * bottom == top * @denominator.value()
 }
 
+pub spec fn Fraction.exceeds(self, other: Fraction) -> Bool {
+  @numerator.value() * other.denominator.value() > other.numerator.value() * @denominator.value()
+}
+
+// Whether this is less than 1/bottom from top/bottom.
+pub spec fn Fraction.is_within_one_of(self, top: Int, bottom: Int) -> Bool {
+  (top - 1) * @denominator.value() < @numerator.value() * bottom < (top + 1) * @denominator.value()
+}
+
 pub spec fn add_up_to_one(parts: [Fraction]) -> Bool {
   any common: Denominator { make_a_whole(parts, common) }
 }
@@ -124,5 +133,43 @@ proof fn same_order(a: Fraction, b: Fraction, common: Int) {
   spec gap = a.numerator.value() * b_bottom - b.numerator.value() * a_bottom
   claim if common > 0 and a.is_ratio(a_top, common) and b.is_ratio(b_top, common) {
     (gap < 0) == (a_top < b_top) and (gap > 0) == (a_top > b_top)
+  }
+}
+
+internal proof fn order_of_numerators(
+  a: Fraction,
+  a_top: Int,
+  b: Fraction,
+  b_top: Int,
+  common: Int,
+) {
+  require common > 0, a.is_ratio(a_top, common), b.is_ratio(b_top, common)
+  claim a.exceeds(b) == (a_top > b_top)
+}
+
+// Parts that make a whole over one common denominator do so over any other.
+internal proof fn numerators_add_up(parts: [Fraction], tops: [Nat], common: Int) {
+  require add_up_to_one(parts), tops.size == parts.size
+  require every at, top in tops { parts[at].is_ratio(top.value(), common) }
+  claim tops.sum(top => top.value()) == common
+
+  prove every other: Denominator {
+    if make_a_whole(parts, other) { tops.sum(top => top.value()) == common }
+  } by {
+    sums_in_proportion(parts, tops, common, other.value)
+  }
+}
+
+proof fn sums_in_proportion(parts: [Fraction], tops: [Nat], common: Int, other: Int) {
+  require tops.size == parts.size
+  require every at, top in tops { parts[at].is_ratio(top.value(), common) }
+  require every part in parts { part.is_ratio(part.numerator_over(other), other) }
+  claim tops.sum(top => top.value()) * other
+    == parts.sum(part => part.numerator_over(other)) * common
+
+  if parts.size > 0 {
+    last = parts.size - 1
+    sums_in_proportion(parts[..last], tops[..last], common, other)
+    prove tops[last].value() * other == parts[last].numerator_over(other) * common
   }
 }

@@ -3,7 +3,9 @@
 must only panic explicitly
 
 import big { Nat }
-import ./fraction { Fraction, add_up_to_one, divide_exactly, shares }
+import ./fraction {
+  Fraction, add_up_to_one, divide_exactly, numerators_add_up, order_of_numerators, shares,
+}
 import ./percentage { Percentage, Places }
 import ./rounding { apportion }
 import ./states { Slot, States, chance_of_a_state, chance_of_anything, event_of, values_tell_apart }
@@ -44,7 +46,39 @@ pub fn Odds.chance_of(self, values: [Int]) -> Fraction {
 // Returns every outcome in order, with its chance rounded up or down so that they add up to exactly
 // 100%. So a chance may go to the farther figure, and equal ones may show one unit apart.
 pub fn Odds.percentages(self, places: Places) -> List<RoundedOutcome> {
-  units = apportion(@weights(), 100 * 10.pow(places))
+  spec whole = 100 * pow10(places)
+  claim result.size == @outcomes.size and result.sum(each => each.percentage.units) == whole
+  claim every at, each in result {
+    each.values == @outcomes[at].values
+      and each.percentage.places == places
+      and @outcomes[at].chance.is_within_one_of(each.percentage.units, whole)
+  }
+
+  claim every a in 0..result.size {
+    every b in 0..result.size {
+      if @outcomes[a].chance.exceeds(@outcomes[b].chance) {
+        result[a].percentage.units >= result[b].percentage.units
+      }
+    }
+  }
+
+  weights = @weights()
+  spec (tops, total) = (weights, weights.sum(weight => weight.value()))
+  units = apportion(weights, 100 * 10.pow(places))
+  prove every a in 0..units.size {
+    every b in 0..units.size {
+      if @outcomes[a].chance.exceeds(@outcomes[b].chance) { units[a] >= units[b] }
+    }
+  } by {
+    order_of_numerators(
+      @outcomes[a].chance,
+      tops[a].value(),
+      @outcomes[b].chance,
+      tops[b].value(),
+      total,
+    )
+  }
+
   List.filled_by(@outcomes.size, at => RoundedOutcome {
     values: @outcomes[at].values,
     percentage: Percentage { units: units[at], places },
@@ -53,15 +87,24 @@ pub fn Odds.percentages(self, places: Places) -> List<RoundedOutcome> {
 
 // Returns the chances' numerators over their lowest common denominator.
 fn Odds.weights(self) -> List<Nat> {
+  spec total = result.sum(weight => weight.value())
+  claim result.size == @outcomes.size and total > 0
+  claim every at, weight in result { @outcomes[at].chance.is_ratio(weight.value(), total) }
+
   var common = Nat.from_u64(1)
   for outcome in @outcomes {
+    invariant common.value() > 0
+
     // What doesn't cancel is the factor that `common` lacks.
     common = common.mul(Fraction(common, outcome.chance.denominator).denominator)
   }
 
-  @outcomes.map(outcome => {
+  weights = @outcomes.map(outcome => {
     outcome.chance.numerator.mul(divide_exactly(common, outcome.chance.denominator))
   })
+
+  proof numerators_add_up(@outcomes.map(outcome => outcome.chance), weights, common.value())
+  weights
 }
 
 internal fn report(take states: States, reported: [Slot], peak_states: Int) -> Odds {
