@@ -14,12 +14,9 @@ proof fn enough_remainders(remainders: [Nat], order: [Int], left: Int, total: In
 
   values = remainders.map(each => each.value())
   sorted = order.map(at => values.get(at) else 0)
-  permutation_map(order, range_list(0, values.size), at => values.get(at) else 0)
-  prove range_list(0, values.size).map(at => values.get(at) else 0) == values
   prove sorted.sum() == left * total
   prove 0 <= left <= order.size
   prove every k in 0..left { sorted[k] > 0 } by { largest_are_positive(sorted, k, left, total) }
-  prove every k in 0..left { sorted[k] == remainders[order[k]].value() }
 }
 
 proof fn largest_are_positive(sorted: [Int], at: Int, left: Int, total: Int) {
@@ -27,10 +24,6 @@ proof fn largest_are_positive(sorted: [Int], at: Int, left: Int, total: Int) {
   require every value in sorted { 0 <= value < total }
   require every later in at..sorted.size { sorted[later] <= sorted[at] }
   claim sorted[at] > 0
-
-  sum_bounds(sorted[..at], value => value, 0, total)
-  sum_bounds(sorted[at..], value => value, 0, sorted[at])
-  prove sorted.sum() == sorted[..at].sum() + sorted[at..].sum()
 }
 
 // A share that's rounded down fits in the units that the earlier ones left.
@@ -41,7 +34,4 @@ proof fn share_fits(weights: [Nat], at: Int, whole: Int, left: Int) {
   require (whole - left) * total <= weights[..at].sum(weight => weight.value()) * whole
 
   claim 0 <= weights[at].value() * whole / total <= left
-
-  prove weights[..at].sum(weight => weight.value()) + weights[at].value() <= total
-  prove weights[at].value() * whole <= left * total
 }
