@@ -95,6 +95,31 @@ To change a limit, write `plan.run([mirrors], odds.Limits { max_states: 5_000_00
 **Give every loop an end.** One that could go on forever gets an explanation. To look at fry until
 one is white, cull.
 
+## Percentages
+`percentages(places)` gives every outcome in the usual order, with its `values` and its `percentage`,
+to any number of decimal places from 0 to 12. For Hana's fry above:
+
+```stet
+for outcome in plan.run([mirrors]).percentages(1) {
+  Console.print("{outcome.values[0]} of 3 fry are mirrors: {outcome.percentage}")
+}
+```
+```text
+0 of 3 fry are mirrors: 41.7%
+1 of 3 fry are mirrors: 25.0%
+2 of 3 fry are mirrors: 25.0%
+3 of 3 fry are mirrors: 8.3%
+```
+
+A percentage's `units` is a whole number of its last place, so `8.3%` has 83. A chance that fits in
+the places is given just as it is, and any other goes to one of the two figures beside it. An outcome
+that shows as 0% is still listed.
+
+**They add up to exactly 100%.** Each chance goes to the nearer figure if those add up. If they don't,
+the fewest that will do go to the farther one, starting with those closest to halfway. So equal chances
+can show one unit apart, as three thirds do in `34%`, `33%` and `33%`, but a likelier outcome never
+shows less. To tell whether two chances are the same, compare their fractions.
+
 ## Culling
 A cull makes a try afresh until one is kept. Its closure adds the steps of one try, and returns the
 condition for keeping it, which can read the try's own variables. Say that a fish with two copies of
@@ -166,10 +191,11 @@ These times are from [bench/main.stet](bench/main.stet), on one core:
 | The same with 7 lethal genes, culling each fry | 90,112 | 1.6 s |
 | The number of red fry in a spawn of 2,000 | 4,000 | 1.2 s |
 | A million outcomes | 1,000,000 | 0.6 s |
+| Their percentages, to 12 places | | 0.3 s |
 
 A run at both default limits, with a million outcomes of 8,000 bits each, takes about two minutes
-and 3 GB. No limit counts the variables, which take memory too: a million outcomes with 100 large
-values each take 2.4 GB.
+and 3 GB, and its percentages take about 3 s more. No limit counts the variables, which take memory
+too: a million outcomes with 100 large values each take 2.4 GB.
 
 ## What's proved, and what's tested
 **Proved,** for every program:
@@ -193,6 +219,8 @@ values each take 2.4 GB.
 - **Every observation stays in the code that's run,** whatever you report, and so does the count of
   each `repeat_while`'s passes.
 - **Two fractions compare as their exact values do.**
+- **The percentages add up to exactly 100%,** and each is less than one unit of its last place from
+  its outcome's chance. Every outcome is listed in order, and a likelier one never has fewer units.
 - **No instruction leaves more than `max_states` states,** and `peak_states` is within that too.
 - **No index, sum or conversion in the package's own code can panic.** That leaves out `big` and
   std, running out of memory, and the checks below.
@@ -215,6 +243,8 @@ things. So these are **only tested:**
   (tests/census.tests), and stop with one fewer.
 - That fractions are in lowest terms, that `chance_of` finds its outcome, that `max_bits` and
   `max_passes` stop a run when they should, and that a tight limit never changes an answer.
+- That a percentage prints as it should, and which chances go to the farther figure. The rounding is
+  compared with handing out one unit at a time (machine/rounding.tests).
 - That a faulty program is refused, such as one with an observation in a try, and a sound one isn't.
   A run that always failed would meet every claim.
 - That a run ends.
@@ -224,7 +254,7 @@ panics if the divisor is 0 or leaves a remainder. So does a table of more than 2
 that jumps out of a branch that it isn't in, or a count of more different states than are waiting.
 It's also a panic to give `run` or `set` a formula in place of a variable (`define` it first),
 `repeat` a negative count, `Limits` a number out of range, `chance_of` the wrong number of values,
-or `Fraction` a denominator of 0.
+`percentages` fewer than 0 places or more than 12, or `Fraction` a denominator of 0.
 
 `stet add` proves the guards again, which takes about a minute the first time. It reports those 5
 calls of `panic`, and 1 unproved guard. That's std's check on the size of a repeated list, which
