@@ -36,13 +36,12 @@ internal fn apportion(take weights: List<Nat>, whole: Size) -> List<Int> {
   var order = List.filled_by(units.size, at => at)
   order.sort_with((a, b) => remainders[a].compare(remainders[b]) > 0)
   proof enough_remainders(remainders, order, left, total)
-  spec floors = units
   var shares = units
   for done, at in order[..left] {
-    invariant shares.size == floors.size and shares.sum() == floors.sum() + done
-    invariant every k, place in order { shares[place] == floors[place] + Int(k < done) }
+    invariant shares.size == units.size and shares.sum() == units.sum() + done
+    invariant every k, place in order { shares[place] == units[place] + Int(k < done) }
 
-    shares[at] += 1
+    shares[at] = units[at] + 1
   }
 
   shares
