@@ -221,6 +221,7 @@ too: a million outcomes with 100 large values each take 2.4 GB.
 - **Two fractions compare as their exact values do.**
 - **The percentages add up to exactly 100%,** and each is less than one unit of its last place from
   its outcome's chance. Every outcome is listed in order, and a likelier one never has fewer units.
+  That takes std's word that its sort compares only the items that it's given.
 - **No instruction leaves more than `max_states` states,** and `peak_states` is within that too.
 - **No index, sum or conversion in the package's own code can panic.** That leaves out `big` and
   std, running out of memory, and the checks below.
@@ -249,12 +250,12 @@ things. So these are **only tested:**
   A run that always failed would meet every claim.
 - That a run ends.
 
-**Checked on every run.** `big` doesn't prove its greatest common divisor, so a division by one
-panics if the divisor is 0 or leaves a remainder. So does a table of more than 2^56 items, code
-that jumps out of a branch that it isn't in, or a count of more different states than are waiting.
-It's also a panic to give `run` or `set` a formula in place of a variable (`define` it first),
-`repeat` a negative count, `Limits` a number out of range, `chance_of` the wrong number of values,
-`percentages` fewer than 0 places or more than 12, or `Fraction` a denominator of 0.
+**Checked on every run.** `big` doesn't prove its greatest common divisor, so a division by one, or
+of a common denominator that's made from one, panics if the divisor is 0 or leaves a remainder. So
+does a table of more than 2^56 items, code that jumps out of a branch that it isn't in, or a count of
+more different states than are waiting. It's also a panic to give `run` or `set` a formula in place
+of a variable (`define` it first), `repeat` a negative count, `Limits` or `percentages` a number out
+of range, `chance_of` the wrong number of values, or `Fraction` a denominator of 0.
 
 `stet add` proves the guards again, which takes about a minute the first time. It reports those 5
 calls of `panic`, and 1 unproved guard. That's std's check on the size of a repeated list, which
