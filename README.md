@@ -209,33 +209,35 @@ too: a million outcomes with 100 large values each take 2.4 GB.
   sum of their chances in each. A merge leaves no two states the same.
 - **A choice splits each state's chance in exact proportion,** however long the numbers are.
 - **A cull moves chance only among the tries of one state.** When it drops some, anything that's
-  true in all of a state's tries or in none keeps its chance. Those that are left are scaled up in
-  exact proportion.
+  true in all of a state's tries or in none keeps its chance. The arithmetic that scales up the
+  tries that are left keeps them in exact proportion.
 - **Packing and clearing lose nothing that's needed.** Setting or clearing a variable leaves the
   other variables and the chances alone, a value reads back as it was set, and no instruction finds
   that a variable it reads has been cleared.
-- **An observation keeps just the chance of the states in which its condition isn't 0.** The run is
-  `impossible` exactly when an observation leaves no state anywhere.
-- **Every observation stays in the code that's run,** whatever you report, and so does the count of
-  each `repeat_while`'s passes.
+- **An observation leaves the right total chance,** which is that of the states in which its
+  condition isn't 0. The run is `impossible` exactly when an observation leaves no state anywhere.
+- **No observation is left out of a run,** whatever you report, and nor is a `repeat_while`'s check
+  against `max_passes`.
 - **Two fractions compare as their exact values do.**
 - **The percentages add up to exactly 100%,** and each is less than one unit of its last place from
-  its outcome's chance. Every outcome is listed in order, and a likelier one never has fewer units.
-  That takes std's word that its sort compares only the items that it's given.
+  its outcome's chance. Every outcome is listed in order, and a likelier one never has less.
 - **No instruction leaves more than `max_states` states,** and `peak_states` is within that too.
 - **No index, sum or conversion in the package's own code can panic.** That leaves out `big` and
   std, running out of memory, and the checks below.
 
-**Where the proofs stop.** They cover each thing that the machine does to its states. They don't say
-that your calls become the right instructions, or that an instruction does the right one of those
-things. So these are **only tested:**
+**Where the proofs stop.** They all rely on Stet's own libraries, std and `big`, and take a few facts
+about those on trust, such as that a sort compares only the items that it's given. They cover the
+machine's operations on its states, such as splitting and merging. They don't say that your calls
+become the right instructions, or that each instruction uses the right operations. So these are
+**only tested:**
 - That each chance is the one you'd get by writing out every branch. That takes in a formula's
-  value, its overflow and division by zero, which option gets which weight, and which way a branch
-  or a loop goes. Made-up programs are compared with a plain version that merges nothing
-  (tests/model.tests), and a few large runs with a formula (test/large_runs.stet).
-- That a cull keeps the right tries, that a rejected one leaves no trace, and that a try changes only
-  what it sets. The made-up programs have culls, and adding one has to leave the evidence and the
-  other variables' odds alone.
+  value, its overflow and division by zero, which option gets which weight, which states go on after
+  an observation, and which way a branch or a loop goes. Made-up programs are compared with a plain
+  version that merges nothing (tests/model.tests), and a few large runs with a formula
+  (test/large_runs.stet).
+- That a cull keeps just the right tries and gives each its own share, that a rejected one leaves no
+  trace, and that a try changes only what it sets. The made-up programs have culls, and adding one
+  has to leave the evidence and the other variables' odds alone.
 - That the steps which are run are just those with a bearing, which takes in what an observation
   reads and the branches that it's in. Made-up programs are compared with a plain reading of that
   rule (tests/pruning.tests), and have to give the very same answer with more steps that have none.
@@ -250,12 +252,15 @@ things. So these are **only tested:**
   A run that always failed would meet every claim.
 - That a run ends.
 
-**Checked on every run.** `big` doesn't prove its greatest common divisor, so a division by one, or
-of a common denominator that's made from one, panics if the divisor is 0 or leaves a remainder. So
-does a table of more than 2^56 items, code that jumps out of a branch that it isn't in, or a count of
-more different states than are waiting. It's also a panic to give `run` or `set` a formula in place
-of a variable (`define` it first), `repeat` a negative count, `Limits` or `percentages` a number out
-of range, `chance_of` the wrong number of values, or `Fraction` a denominator of 0.
+**Checked on every run.** Fractions are reduced by `big`'s greatest common divisor, which isn't
+proved. So each division that relies on it is checked, and panics if the divisor is 0 or leaves a
+remainder. The machine also panics on a table of more than 2^56 items, or if it finds a slip in its
+own record of branches or of waiting states.
+
+**These mistakes of yours panic too:**
+- A formula in place of a variable, for `run` or as what `set` sets. `define` it first.
+- A negative count for `repeat`, or a number out of range for `Limits` or `percentages`.
+- The wrong number of values for `chance_of`, or a denominator of 0 for `Fraction`.
 
 `stet add` proves the guards again, which takes about a minute the first time. It reports those 5
 calls of `panic`, and 1 unproved guard. That's std's check on the size of a repeated list, which
