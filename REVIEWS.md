@@ -57,3 +57,56 @@ again first, as a test intends. The answer is right, so only that line is off.
 - A cull for each of 2,000 fry (5 s), 2,000 fry in one try, 20,000 culls in a row, 1,000 generations
   of a lethal gene, and 50 of culling on three genes at once.
 - The demo, the benchmark and slow/as_a_dependency.sh.
+
+## 2027-01-07, of d6fcea3
+I looked where the review above didn't. I found no wrong answer, and one more slow run. The code
+hasn't changed, so the bug above is still open too.
+
+### Bug: a spawn takes 40 times as long when each fry has a `when` for each kind of parent
+A keeper doesn't know how many copies of a red allele the parents have, and counts the red fry in a
+spawn of 2,000. She chooses inside a branch, as NOTES.md says to, and keeps the default limits.
+
+```stet
+var plan = odds.Program()
+copies = plan.choose("parents' copies", [(0, 1), (1, 4), (2, 6), (3, 4), (4, 1)])
+reds = plan.define("reds", 0)
+guesses = [(0, 3, 1), (1, 2, 1), (2, 1, 1), (3, 1, 2), (4, 1, 3)]
+plan.repeat(2000, (edit fry) => {
+  for (count, white, red) in guesses {
+    fry.when(copies.equals(count), (edit theirs) => {
+      theirs.set(reds, reds.plus(theirs.choose("red", [(0, white), (1, red)])))
+    })
+  }
+})
+
+found = plan.run([reds])
+```
+
+- **The right answer** is its odds in a few seconds. With a `repeat` inside each `when`, the same
+  choices give the same fractions in 2.3 s, and hold 10,004 states to this plan's 12,004. README.md
+  gives 1.2 s for a spawn of 2,000 from known parents, and doesn't warn about branches in a loop.
+- **What it did:** it gave the right odds after 91 s. With 1,000 fry, it takes 6.4 s against 0.3 s.
+- **Other guesses do it too.** Two kinds of mother, whose fry are red with chance 3/4 or 2/3, take
+  31 s with two `when`s in the loop, and 2.7 s with one `when_else`. Mendel's 0, 1/4 and 1/2 take 83 s
+  for 4,000 fry, against 7 s with the loops inside.
+
+### For the owner to decide
+These gave their odds, at a cost that README.md doesn't lead a user to expect.
+1. **Earlier observations slow the crosses that follow, even of unrelated fish.** The benchmark's five
+   genes take 0.4 s. After observing 3,000 other fry, each with chance 3/4, they take 11 s.
+2. **Raising `max_bits` to observe a whole spawn is slow, even with four states.** Weighing two
+   guesses, 3/4 and 7/10, takes 8 s for 10,000 red fry, and 64 s for 20,000.
+3. **Many known fish with a branch for each take much memory, and no limit stops that.** Defining
+   10,000 constants, and then testing each in a `when`, took 2.3 GB for four states. 2,000 took 87 MB.
+
+### What I tried
+- Three linked genes with crossovers, selfed for 1, 3 and 8 generations with a cull and an observation
+  in each, up to 992 states and values near the ends of 64 bits. The outcomes and the evidence agreed
+  with Python, and `chance_of` found each outcome. Each `max_bits` from 0 to 399 stopped the run or
+  gave the same answer, and raising it never stopped a run that had worked.
+- Spawns of 2,000 and 4,000 from unknown parents, against the binomial formula.
+- 20,000 pairs of fractions of up to 25,000 bits against Python, for lowest terms, printing, `==`,
+  `compare` and `to_float()`. They had Fibonacci neighbors, edges of limbs, and ties between floats.
+- A `when_else` whose second closure fails, a block that's put back to an earlier copy of itself,
+  `repeat` 0 times and (with no bearing) 2^56 times, and a label with quotes, braces and Japanese.
+- For time alone: `when_else` 2,000 deep, culls 300 deep, and a sum of 20,000 variables.
