@@ -46,9 +46,12 @@
 - `max_passes` is shared by all of a run's `repeat_while` loops, including those in a try. `repeat`
   doesn't count toward it, and nor does trying again.
 - An observation in a try is refused by `run`, with the first such label, and not by `cull`.
-- A run is refused if a variable could be read outside the block that made it. So is one that uses
-  another program's variable, unless both had been given the very same calls when it was made. Those
-  are compared by a 64-bit hash.
+- A variable may be read outside the block that made it once it has been set again. Setting it in a
+  loop, in a try or on just one side of a branch doesn't count after that block. Any other such read
+  is refused, with the first variable that one of my steps or conditions reads, or that I report,
+  where it may have no value.
+- A run that uses another program's variable is refused, unless both had been given the very same
+  calls when it was made. Those are compared by a 64-bit hash.
 - `run` is refused on the block that a branch, a loop or a cull gives its closure, and on a copy of that.
 - If the closure that builds a block fails, none of that branch, loop or cull is added.
 - Where rounding down would cut the very same amount from several chances, and only some can go up,

@@ -255,14 +255,14 @@ become the right instructions, or that each instruction uses the right operation
 **Checked on every run.** Fractions are reduced by `big`'s greatest common divisor, which isn't
 proved. So each division that relies on it is checked, and panics if the divisor is 0 or leaves a
 remainder. The machine also panics on a table of more than 2^56 items, or if it finds a slip in its
-own record of branches or of waiting states.
+own record of branches, variables or waiting states.
 
 **These mistakes of yours panic too:**
 - A formula in place of a variable, for `run` or as what `set` sets. `define` it first.
 - A negative count for `repeat`, or a number out of range for `Limits` or `percentages`.
 - The wrong number of values for `chance_of`, or a denominator of 0 for `Fraction`.
 
-`stet add` proves the guards again, which takes about a minute the first time. It reports those 5
+`stet add` proves the guards again, which takes about a minute the first time. It reports those 6
 calls of `panic`, and 1 unproved guard. That's std's check on the size of a repeated list, which
 can't fail here, since the list is proved to have at most 2^31 items.
 slow/as_a_dependency.sh tries the package as a user would, and isn't part of the gate.

@@ -88,7 +88,8 @@ pub fn Program.observe(edit self, label: Str, condition: any Operand) {
 }
 
 // Adds steps for just the states in which the condition holds. `body` is called once, now, to add
-// them to the block that it's given. A variable that it makes can only be read in that block.
+// them to the block that it's given. A variable that it makes can only be read in that block, until
+// it's set again.
 pub fn Program.when<E>(edit self, condition: any Operand, body: fn(edit Program) fails E) fails E {
   steps = @block(:when, condition.formula(), body)
   @code.push_when(condition.formula(), steps)

@@ -8,6 +8,8 @@
 must only panic explicitly
 
 import ./bytecode { Address, Block, Instruction, checks_in, jumps_stay_inside }
+import ./failures { Mistake }
+import ./formula { Symbol }
 import ./states { Slot }
 
 type Node =
@@ -29,19 +31,24 @@ type Graph {
   scopes: List<Scope> = [],
 }
 
-// If a variable could be read before it's set, the program is left whole, for `find_lifetimes` to
-// refuse.
-pub fn trim(program: Block, reported: [Slot]) -> Block {
+// It fails if a variable could be read or reported before it's set, even by a step that has no
+// bearing.
+pub fn trim(program: Block, reported: [Symbol]) -> Block fails Mistake {
   // No observation is left out, added or changed, and nor is what stops a loop with no end.
-  claim checks_in(result.instructions) == checks_in(program.instructions)
-  claim every instruction in result.instructions {
-    every slot: Slot { not instruction.reads_slot(slot) or program.reads_slot(slot) }
+  claim if succeeds {
+    checks_in(result.instructions) == checks_in(program.instructions)
+  }
+
+  claim if succeeds {
+    every instruction in result.instructions {
+      every slot: Slot { not instruction.reads_slot(slot) or program.reads_slot(slot) }
+    }
   }
 
   code = program.instructions
-  graph = trace(code) else return program
+  graph = trace(code)
   var wanted = Set<Node>()
-  for slot in reported { wanted.add(graph.sources.get(slot) else return program) }
+  for symbol in reported { wanted.add(graph.source_of(symbol)) }
   for at, instruction in code {
     invariant every k in 0..at {
       code[k] is not :observe(_, _) | :count_pass(_) or wanted.has(:instruction(k))
@@ -54,8 +61,7 @@ pub fn trim(program: Block, reported: [Slot]) -> Block {
   program.only(List.filled_by(code.size, at => wanted.has(:instruction(at))))
 }
 
-// Returns none if a variable could be read before it's set.
-fn trace(code: [Instruction]) -> Graph? {
+fn trace(code: [Instruction]) -> Graph fails Mistake {
   proved require jumps_stay_inside(code)
 
   var graph = Graph {}
@@ -75,7 +81,7 @@ fn trace(code: [Instruction]) -> Graph? {
       // A variable that may be unset before a cull can't be read after it, so its copy isn't
       // needed.
       if instruction is :save(_, _) and not graph.sources.has(symbol.slot) { continue }
-      graph.add_need(node, try graph.sources.get(symbol.slot))
+      graph.add_need(node, graph.source_of(symbol))
     }
 
     if instruction.target() is some(target) { graph.set_source(target.slot, node) }
@@ -83,6 +89,10 @@ fn trace(code: [Instruction]) -> Graph? {
   }
 
   graph
+}
+
+fn Graph.source_of(self, symbol: Symbol) -> Node fails Mistake {
+  @sources.get(symbol.slot) else fail :unset_variable(symbol.name)
 }
 
 fn Graph.add_need(edit self, node: Node, needed: Node) {

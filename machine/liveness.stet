@@ -5,7 +5,6 @@ must only panic explicitly
 part proofs/liveness
 
 import ./bytecode { Address, Instruction, jumps_stay_inside }
-import ./failures { Mistake }
 import ./states { Slot }
 
 // The variables to clear in the states that go on from an instruction, and in those that jump.
@@ -33,18 +32,13 @@ pub spec fn Deaths.suit(self, instruction: Instruction, at: Int, live: [Set<Slot
     }
 }
 
-// It fails if a variable could be read before it's set. `names` has one for each variable.
-internal fn find_lifetimes(code: [Instruction], reported: [Slot], names: [Text]) -> Lifetimes
-    fails Mistake {
-  proved require jumps_stay_inside(code), every slot in reported { slot < names.size }
-  proved require every instruction in code { instruction.reads_below(names.size) }
-  claim if succeeds {
-    result.deaths.size == code.size
-      and result.live.size == code.size + 1
-      and (every at, instruction in code { result.deaths[at].suit(instruction, at, result.live) })
-      and every slot: Slot {
-        not result.live[0].has(slot) and result.live[code.size].has(slot) == reported.has(slot)
-      }
+// The code has to be trimmed, which makes sure that no variable is read before it's set.
+internal fn find_lifetimes(code: [Instruction], reported: [Slot]) -> Lifetimes {
+  proved require jumps_stay_inside(code)
+  claim result.deaths.size == code.size and result.live.size == code.size + 1
+  claim every at, instruction in code { result.deaths[at].suit(instruction, at, result.live) }
+  claim every slot: Slot {
+    not result.live[0].has(slot) and result.live[code.size].has(slot) == reported.has(slot)
   }
 
   // The live variables are only kept for the addresses that are jumped to.
@@ -57,10 +51,10 @@ internal fn find_lifetimes(code: [Instruction], reported: [Slot], names: [Text])
   var deaths = List.filled(code.size, Deaths {})
   loop {
     // What has been found so far is right, though it may not be complete.
-    invariant is_partly_known(code, reported, names.size, all, live_at)
+    invariant is_partly_known(code, reported, all, live_at)
 
     var live = Set.of(reported)
-    proof learning(code, reported, names.size, all, code.size, live)
+    proof learning(code, reported, all, code.size, live)
     spec known = live_at
     var has_learned = learn(edit live_at, code.size, live)
     proof noting(code, all, known, live_at, code.size, live)
@@ -73,7 +67,7 @@ internal fn find_lifetimes(code: [Instruction], reported: [Slot], names: [Text])
 
       spec (before, noted) = (all, live_at)
       deaths[at] = step_back(code[at], at, live_at, edit live, proof_only(all))
-      proof learning(code, reported, names.size, all, at, live)
+      proof learning(code, reported, all, at, live)
       if learn(edit live_at, at, live) { has_learned = true }
       proof noting(code, all, noted, live_at, at, live)
       spec all = all.with_item_at(at, live)
@@ -85,11 +79,7 @@ internal fn find_lifetimes(code: [Instruction], reported: [Slot], names: [Text])
       }
     }
 
-    if not live.is_empty() {
-      slot = live.key_at(0)
-      fail :unset_variable(names[slot])
-    }
-
+    if not live.is_empty() { panic("trimmed code sets each variable before it's read") }
     if not has_learned { return Lifetimes { deaths, live: proof_only(all) } }
   }
 }

@@ -76,8 +76,8 @@ pub fn run(program: Block, reported: [Symbol], symbols: [Symbol], limits: Limits
   check_variables(program.instructions, reported, symbols)
   check_tries(program.instructions)
   slots = reported.map(symbol => symbol.slot)
-  code = trim(program, slots).instructions
-  lifetimes = find_lifetimes(code, slots, symbols.map(symbol => symbol.name))
+  code = trim(program, reported).instructions
+  lifetimes = find_lifetimes(code, slots)
   var machine = Machine { limits, waiting: Waiting(lifetimes.live) }
   machine.waiting.add(0, States.start())
   while machine.waiting.next_address() is some(at) and at < code.size {

@@ -37,10 +37,10 @@ spec fn is_wanted(
 }
 
 // Nothing has been taken for live without a reason.
-spec fn is_justified(code: [Instruction], reported: [Slot], count: Int, all: [Set<Slot>]) -> Bool {
+spec fn is_justified(code: [Instruction], reported: [Slot], all: [Set<Slot>]) -> Bool {
   all.size == code.size + 1 and every at in 0..all.size {
     every slot: Slot {
-      not all[at].has(slot) or (slot < count and is_wanted(code, reported, all, at, slot))
+      not all[at].has(slot) or is_wanted(code, reported, all, at, slot)
     }
   }
 }
@@ -48,11 +48,10 @@ spec fn is_justified(code: [Instruction], reported: [Slot], count: Int, all: [Se
 spec fn is_partly_known(
   code: [Instruction],
   reported: [Slot],
-  count: Int,
   all: [Set<Slot>],
   live_at: Map<Address, Set<Slot>>,
 ) -> Bool {
-  is_justified(code, reported, count, all)
+  is_justified(code, reported, all)
     and has_every_target(code, live_at)
     and agrees_with(live_at, all)
 }
@@ -61,17 +60,14 @@ spec fn is_partly_known(
 proof fn learning(
   code: [Instruction],
   reported: [Slot],
-  count: Int,
   all: [Set<Slot>],
   at: Int,
   live: Set<Slot>,
 ) {
-  require is_justified(code, reported, count, all), 0 <= at <= code.size
+  require is_justified(code, reported, all), 0 <= at <= code.size
   require every slot: Slot { live.has(slot) == is_wanted(code, reported, all, at, slot) }
-  require every slot in reported { slot < count }
-  require every instruction in code { instruction.reads_below(count) }
   claim every slot: Slot { not all[at].has(slot) or live.has(slot) }
-  claim is_justified(code, reported, count, all.with_item_at(at, live))
+  claim is_justified(code, reported, all.with_item_at(at, live))
 }
 
 proof fn noting(
