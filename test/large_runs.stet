@@ -1,7 +1,7 @@
 // Checks runs that are far larger than the made-up programs, against answers from a formula.
 
 import big { Nat }
-import odds { Fraction, Limits, Odds, Places, Program, Variable }
+import odds { Fraction, Limits, Odds, Places, Program, Stopped, Variable }
 
 data Wrong { what: Text }
 
@@ -149,12 +149,32 @@ fn a_million_tries() {
   }
 }
 
+// The loop on a condition has ended by the time that the spawn's chances overflow.
+fn an_overflow_after_a_loop() {
+  var plan = Program()
+  (white, seen) = (plan.define("white", 0), plan.define("seen", 0))
+  plan.repeat_while(white.equals(0).and_also(seen.less_than(3)), (edit fry) => {
+    fry.set(white, fry.choose("white", [(0, 3), (1, 1)]))
+    fry.set(seen, seen.plus(1))
+  })
+
+  reds = plan.define("reds", 0)
+  plan.repeat(4200, (edit fry) => fry.set(reds, reds.plus(fry.choose("red", [(0, 1), (1, 3)]))))
+  _ = plan.run([reds]) catch Stopped(stopped) {
+    if stopped.reason == :chance_overflow(8192) and stopped.activity == `choosing "red"` { return }
+    fail Wrong { what: "the explanation that {stopped}" }
+  }
+
+  fail Wrong { what: "the odds of a spawn that should overflow" }
+}
+
 fn main() {
   a_million_outcomes()
   a_million_even_percentages()
   percentages_of_long_fractions()
   a_million_tries()
   a_large_spawn(1000)
+  an_overflow_after_a_loop()
   if many_generations(9, 20) != many_generations(9, 1) {
     fail Wrong { what: "the number of states after 20 generations" }
   }
