@@ -24,6 +24,7 @@
    fraction is. A likelier outcome never shows a smaller one, and the same odds give the same ones.
 10. Asking for percentages changes nothing else: not the fractions, the evidence or the most states
     held.
+11. An explanation never blames a variable that I didn't misuse, or a loop that wasn't under way.
 
 ## Other rules
 - In a step that has a bearing, overflow or division by zero in any state ends the run, even if a
@@ -45,6 +46,10 @@
   tries' shares, before those of different states merge. So a cull can overflow in the same way.
 - `max_passes` is shared by all of a run's `repeat_while` loops, including those in a try. `repeat`
   doesn't count toward it, and nor does trying again.
+- An overflow of `max_bits` says that a `repeat_while` may never end even if its condition has a
+  count. That's part of the `activity`. A loop isn't under way until its first pass has begun, or
+  once its last state has left, so an overflow where states meet just before or after it doesn't
+  name it.
 - An observation in a try is refused by `run`, with the first such label, and not by `cull`.
 - A variable may be read outside the block that made it once it has been set again. Setting it in a
   loop, in a try or on just one side of a branch doesn't count after that block. Any other such read

@@ -92,8 +92,10 @@ prints as in `the run stopped while observing "Hana is red": the observations ca
 
 To change a limit, write `plan.run([mirrors], odds.Limits { max_states: 5_000_000 })`.
 
-**Give every loop an end.** One that could go on forever gets an explanation. To look at fry until
-one is white, cull.
+**Give every loop an end.** One that could go on forever runs until it reaches a limit, so with many
+states its explanation can take minutes. If the chances overflow while a `repeat_while` is under way,
+the explanation names the variables that the innermost one tests, and says that it may never end.
+Give that loop a count before you raise `max_bits`. To look at fry until one is white, cull.
 
 ## Percentages
 `percentages(places)` gives every outcome in the usual order, with its `values` and its `percentage`,

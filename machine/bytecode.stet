@@ -256,6 +256,22 @@ pub fn Instruction.activity(self) -> Text {
   }
 }
 
+// Returns what's tested by the innermost loop that might never end, if the address is in the body
+// of one. A loop's own test doesn't count, since states can stop there only before their first
+// pass.
+pub fn loop_around(code: [Instruction], at: Address) -> read Text? {
+  require at < code.size
+
+  for start in reverse 0..at {
+    if code[start..] is [:jump_unless(_, distance), :count_pass(tested), ..]
+        and at - start < distance {
+      return tested
+    }
+  }
+
+  none
+}
+
 // A condition has no name, so it's known by the variables in it.
 pub fn subject(condition: Formula) -> Text {
   names = Set.of(condition.symbols()).map(symbol => "\"{symbol.name}\"")

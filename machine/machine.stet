@@ -5,7 +5,7 @@ must only panic explicitly
 part proofs/machine
 
 import ./bearing { trim }
-import ./bytecode { Address, Block, Choice, Instruction }
+import ./bytecode { Address, Block, Choice, Instruction, loop_around }
 import ./chance { Chance, certainty, nothing }
 import ./evaluate { can_evaluate, evaluate }
 import ./failures { Mistake, Reason, Stopped }
@@ -88,7 +88,7 @@ pub fn run(program: Block, reported: [Symbol], symbols: [Symbol], limits: Limits
 
     spec before = machine
     work = machine.execute(code[at], at, lifetimes.deaths[at]) catch reason {
-      fail Stopped { reason, activity: code[at].activity() }
+      fail Stopped { reason, activity: activity(code, at, reason) }
     }
 
     proof chance.sameness_chains(machine.accounted_for(), before.accounted_for(), certainty())
@@ -126,6 +126,19 @@ pub fn run(program: Block, reported: [Symbol], symbols: [Symbol], limits: Limits
   )
 
   machine.finish(finished, slots)
+}
+
+// Says what the run was doing when it stopped. A loop with no end lengthens its chances on each
+// pass, so it usually overflows long before it reaches `max_passes`.
+fn activity(code: [Instruction], at: Address, reason: Reason) -> Text {
+  proved require at < code.size
+
+  doing = code[at].activity()
+  if reason is :chance_overflow(_) and loop_around(code, at) is some(tested) {
+    "{doing} (the loop that tests {tested} may never end, so give it a count or use a cull)"
+  } else {
+    doing
+  }
 }
 
 // Fails if any of the variables is another program's.
