@@ -1,0 +1,71 @@
+// Times runs against others that do the same work, so that the machine's speed doesn't matter.
+
+import big { Nat }
+import odds { Fraction, Limits, Odds, Program, Stopped, Variable }
+
+data Wrong { what: Text }
+data Question { plan: Program, reported: List<Variable>, limits: Limits = Limits {} }
+
+fn nat(number: Int) -> Nat { Nat.from_u64(u64(number)) }
+
+fn Question.timed(self) -> (Odds, Duration) {
+  start = Clock.monotonic()
+  found = @plan.run(@reported, @limits)
+  (found, Clock.monotonic() - start)
+}
+
+// Returns the odds of `question`, if they're those of `yardstick` and took at most three times as
+// long. A busy machine can slow any one run, so there are three tries.
+fn about_as_fast(title: Str, question: Question, yardstick: Question) -> Odds {
+  var times = List<Text>()
+  for _ in 0..3 {
+    (expected, usual) = yardstick.timed()
+    (found, took) = question.timed()
+    if found.outcomes != expected.outcomes or found.evidence != expected.evidence {
+      fail Wrong { what: "the odds of {title}" }
+    }
+
+    if took <= usual * 3 + 50ms { return found }
+    times.push("{took.ms()} ms against {usual.ms()} ms")
+  }
+
+  fail Wrong { what: "the time of {title}: {times.join(", ")}" }
+}
+
+// Returns the odds with a limit of `needed` states, which has to be the lowest that will do.
+fn at_its_limit(title: Str, roomy: Question, needed: odds.StateLimit) -> Odds {
+  found = about_as_fast(title, Question { ..roomy, limits: Limits { max_states: needed } }, roomy)
+  _ = roomy.plan.run(roomy.reported, Limits { max_states: needed - 1 }) catch Stopped(stopped) {
+    if stopped.reason == :too_many_states(needed, needed - 1) and found.peak_states == needed {
+      return found
+    }
+
+    fail Wrong { what: "the {found.peak_states} states of {title}, when {stopped}" }
+  }
+
+  fail Wrong { what: "the odds of {title}, with too few states" }
+}
+
+fn the_fry_of_a_pure_fish() {
+  var plan = Program()
+  genes: List<Variable> = List.filled_by(13, _ => plan.choose("gene", [(0, 1), (1, 2), (2, 1)]))
+  is_pure = plan.define("is pure", 1)
+  for gene in genes { plan.set(is_pure, is_pure.and_also(gene.equals(2))) }
+  (white, seen) = (plan.define("white", 0), plan.define("seen", 0))
+  plan.repeat_while(
+    is_pure.and_also(white.is_false()).and_also(seen.less_than(1000)),
+    (edit fry) => {
+      fry.set(white, fry.choose("white", [(0, 3), (1, 1)]))
+      fry.set(seen, seen.plus(1))
+    },
+  )
+
+  roomy = Question { plan, reported: genes + [white], limits: Limits { max_states: 2_000_000 } }
+  found = at_its_limit("a pure fish's fry", roomy, 1_594_325)
+  if found.outcomes.size != 1_594_324
+      or found.chance_of(List.filled(14, 0)) != Fraction(nat(1), nat(67_108_864)) {
+    fail Wrong { what: "the chances of a pure fish's fry" }
+  }
+}
+
+fn main() { the_fry_of_a_pure_fish() }
