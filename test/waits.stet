@@ -68,4 +68,63 @@ fn the_fry_of_a_pure_fish() {
   }
 }
 
-fn main() { the_fry_of_a_pure_fish() }
+// What the states that leave a loop are identical to, among those that left it earlier.
+type Likeness = each_other | the_same_few | others_each_time
+
+type Place = in_the_plan | in_a_branch | in_a_cull
+
+fn add_at(edit plan: Program, place: Place, body: fn(edit Program) fails odds.Mistake) {
+  match place {
+    :in_the_plan => body(edit plan)
+    :in_a_branch => plan.when(plan.choose_evenly("coin", [0, 1]), (edit then) => body(edit then))
+    :in_a_cull => {
+      _ = plan.cull("kept", (edit spawn) => {
+        body(edit spawn)
+        1
+      })
+    }
+  }
+}
+
+// Of 200,000 states, all but a few skip a loop, and wait while those leave it over 400 passes.
+fn stragglers(count: Size, likeness: Likeness, place: Place) -> Question {
+  var plan = Program()
+  total = plan.define("total", 0)
+  add_at(edit plan, place, (edit block) => {
+    pond = block.choose_evenly("pond", List.filled_by(500, n => n))
+    tank = block.choose_evenly("tank", List.filled_by(400, n => n))
+    seen = block.define("seen", 0)
+    is_late = pond.equals(0).and_also(tank.less_than(count)).and_also(seen.less_than(400))
+    block.repeat_while(is_late, (edit pass) => {
+      pass.set(seen, seen.plus(1))
+      home = match likeness {
+        :each_other => odds.number(500)
+        :the_same_few => odds.number(1)
+        :others_each_time => seen
+      }
+
+      pass.set(pond, pass.choose_evenly("move", [pond, home]))
+    })
+
+    block.set(total, pond.plus(tank))
+  })
+
+  Question { plan, reported: [total] }
+}
+
+fn any_loop_at_its_limit() {
+  for count in [1, 300] {
+    for likeness in Likeness.all {
+      for place in Place.all {
+        roomy = stragglers(count, likeness, place)
+        needed = roomy.plan.run(roomy.reported).peak_states
+        _ = at_its_limit("{count} stragglers like {likeness}, {place}", roomy, needed)
+      }
+    }
+  }
+}
+
+fn main() {
+  any_loop_at_its_limit()
+  the_fry_of_a_pure_fish()
+}
