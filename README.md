@@ -68,7 +68,7 @@ the very same calls when it was made, and then it means that program's own varia
 `run(variables)` returns the `outcomes` that can happen, in order of their values, and
 `chance_of(values)` looks one up. `evidence` is the chance that your guesses gave to your
 observations, so you can compare two guesses, and `peak_states` is the most states held at once,
-which is the lowest `max_states` that would do.
+which is the lowest `max_states` that would do. Any limit that's enough takes about as long.
 
 A chance is a `Fraction`. Its `to_float()` is for display, and gives 0 for anything below about
 10^-324, as the evidence of a thousand or two observations can be. `a.compare(b)` is exact, and
@@ -264,7 +264,7 @@ own record of branches, variables or waiting states.
 - A negative count for `repeat`, or a number out of range for `Limits` or `percentages`.
 - The wrong number of values for `chance_of`, or a denominator of 0 for `Fraction`.
 
-`stet add` proves the guards again, which takes about a minute the first time. It reports those 6
+`stet add` proves the guards again, which takes about a minute the first time. It reports those 7
 calls of `panic`, and 1 unproved guard. That's std's check on the size of a repeated list, which
 can't fail here, since the list is proved to have at most 2^31 items.
 slow/as_a_dependency.sh tries the package as a user would, and isn't part of the gate.

@@ -55,6 +55,17 @@ internal fn select(limbs: [u64], width: Size, rows: [u32]) -> List<u64> {
   selected
 }
 
+// Removes a row, and moves the last one into its place.
+internal fn swap_remove(edit limbs: List<u64>, width: Size, row: Size) {
+  proved require is_table(limbs, width), row < limbs.size / width
+  claim is_table(limbs, width)
+  claim numbers(limbs, width) == numbers(old limbs, width).swap_removed(row)
+
+  last = limbs.size - width
+  limbs.copy_items(last, row * width, width)
+  limbs.truncate(last)
+}
+
 // The sum of the items that `groups` puts in this group.
 pub spec fn group_sum(items: [Int], groups: [u32], group: Int) -> Int {
   require groups.size <= items.size

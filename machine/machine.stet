@@ -329,7 +329,9 @@ fn Machine.make_room(edit self, count: Size) fails Reason {
     fails :too_many_states(_, _)
   }
 
-  if count + @waiting.state_count > @limits.max_states { @waiting.merge_all() }
+  // Merging all the waiting states takes too long if they far outnumber the choice's.
+  if @is_too_many(count) and @waiting.state_count > 4 * count { @waiting.merge_newcomers() }
+  if @is_too_many(count) { @waiting.merge_all() }
   needed = count + @waiting.state_count
   if needed > @limits.max_states { fail :too_many_states(needed, @limits.max_states) }
 
@@ -342,6 +344,10 @@ fn Machine.make_room(edit self, count: Size) fails Reason {
     @peak_states = max(@peak_states, count + @waiting.count_different())
     proof { chance.sameness_chains(@waiting.mass(), merged, unmerged) }
   }
+}
+
+fn Machine.is_too_many(self, count: Size) -> Bool {
+  count + @waiting.state_count > @limits.max_states
 }
 
 // Sends on the states in which the condition holds. `values` has its value in each.

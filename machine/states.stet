@@ -335,6 +335,30 @@ internal fn States.select(self, rows: [Row]) -> States {
   States { fields: @fields, columns, weights: @weights.select(rows), may_repeat: @may_repeat }
 }
 
+// Removes these rows and returns them, in no time for the others. From the highest down, each is
+// replaced by the last.
+internal fn States.take_rows(edit self, rows: [Row]) -> States {
+  spec was = old self
+  proved require 0 < rows.size < @size(), are_rows(rows, @size()), rows.is_sorted()
+  claim @has_variables_of(was) and result.has_variables_of(was)
+  claim @size() + result.size() == was.size()
+  claim every event: Event {
+    was.chance_of(event).is_same_as(@chance_of(event).plus(result.chance_of(event)))
+  }
+
+  taken = @select(rows)
+  for row in reverse rows { @swap_remove(row) }
+
+  taken
+}
+
+fn States.swap_remove(edit self, row: Size) {
+  proved require row < @size(), @size() > 1
+
+  for edit column in @columns { column.words.swap_remove(row) }
+  @weights.swap_remove(row)
+}
+
 fn select_rows(columns: [Column], rows: [Row]) -> List<Column> {
   proved require every column in columns {
     every row in rows { row < column.words.size }

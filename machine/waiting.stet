@@ -12,8 +12,15 @@ import ./bytecode { Address }
 import ./chance { Chance, nothing }
 import ./groups { max_rows }
 import ./states { Event, Slot, States, anything }
+import ./weights { Row }
 
-type Entry { at: Address, states: States, is_fingerprinted: Bool = false }
+type Entry {
+  at: Address,
+  states: States,
+  is_fingerprinted: Bool = false,
+  // The rows' fingerprints, in order. It's empty until `merge_newcomers` has seen these rows.
+  index: Set<u64> = Set(),
+}
 
 pub type Waiting {
   entries: List<Entry>,
@@ -158,6 +165,65 @@ pub fn Waiting.merge_all(edit self) {
   }
 }
 
+// Merges the same states as `merge_all`, unless fingerprints collide. But it takes no time for a
+// large entry that it has seen before, so it suits each pass of a loop.
+pub fn Waiting.merge_newcomers(edit self) {
+  spec was = old self
+  claim @has_chances_of(was) and @mass().is_same_as(was.mass())
+  claim @state_count <= was.state_count and identical(@live, was.live)
+
+  // This leaves each entry larger than all the later ones at its address together.
+  for position in reverse 0..@entries.size {
+    @merge(position)
+    if @can_join(position + 2) and @are_alike(position + 2) {
+      @join(position + 2)
+      @merge(position)
+    }
+  }
+
+  for position in 0..@entries.size {
+    if @entries[position].index.is_empty() { @collect_copies(position) }
+  }
+}
+
+// Merges into an entry the copies of its states that earlier ones have. The other way round, a
+// larger entry would have to change its denominator.
+fn Waiting.collect_copies(edit self, position: Size) {
+  spec was = old self
+  proved require position < @entries.size
+  claim @is_rearranged(was) and @entries.size == was.entries.size
+
+  index = Set.of(@entries[position].states.fingerprints())
+  for earlier in reverse 0..position {
+    if @entries[earlier].at != @entries[position].at { break }
+    @move(index, earlier, position)
+  }
+
+  @merge(position)
+  @entries[position].index = index
+}
+
+// Moves the states that have these fingerprints from one entry to another.
+fn Waiting.move(edit self, fingerprints: Set<u64>, from: Size, to: Size) {
+  spec was = old self
+  proved require from < to < @entries.size, @entries[from].at == @entries[to].at
+  claim @is_rearranged(was) and @entries.size == was.entries.size
+
+  copies = @entries[from].take_states(fingerprints) else return
+  @entries[to].states.append(copies)
+}
+
+// Removes the states that have these fingerprints, and returns them if there are any.
+fn Entry.take_states(edit self, fingerprints: Set<u64>) -> States? {
+  found = Set.of(fingerprints.filter_map(fingerprint => @index.position(fingerprint)))
+  if found.is_empty() { return none }
+  if found.size >= @states.count() { panic("an entry is larger than those that take from it") }
+
+  rows = found.map(row => Row(row)).sorted()
+  for row in reverse rows { @index.swap_remove(@index.key_at(row)) }
+  @states.take_rows(rows)
+}
+
 // Returns how many states `merge_all` would leave. It doesn't join any entries, since doing that on
 // each pass of a loop would take time for all the states that had left on earlier ones.
 pub fn Waiting.count_different(edit self) -> Size {
@@ -232,6 +298,7 @@ fn Waiting.join(edit self, end: Int) {
   proof neighbors_fit(was, end)
   later = @entries.remove(end - 1)
   if not later.is_fingerprinted { @entries[end - 2].is_fingerprinted = false }
+  @entries[end - 2].index = Set()
   @entries[end - 2].states.append(later.states)
   proof joining(was, @entries, end)
 }

@@ -188,6 +188,14 @@ internal fn Weights.select(self, rows: [Row]) -> Weights {
   Weights { ..self, limbs }
 }
 
+// Removes a row, and moves the last one into its place.
+internal fn Weights.swap_remove(edit self, row: Size) {
+  proved require row < @tops().size, @tops().size > 1
+  claim @tops() == (old self).tops().swap_removed(row) and @bottom() == (old self).bottom()
+
+  table.swap_remove(edit @limbs, @denominator.limbs.size, row)
+}
+
 // Replaces the rows by `count` sums, with each row added to the one that `groups` names for it.
 internal fn Weights.add_up(edit self, groups: [Row], count: Size) {
   proved require groups.size == @tops().size, fills_groups(groups, count)

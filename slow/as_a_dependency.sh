@@ -24,7 +24,7 @@ rm -f src/*.tests
 block stet >src/main.stet
 
 stet add "$package" pond/odds >log 2>&1 || fail "The package couldn't be added."
-grep -q 'has 6 calls of `panic`, 1 unproved guard ' log || fail "The README's counts have changed."
+grep -q 'has 7 calls of `panic`, 1 unproved guard ' log || fail "The README's counts have changed."
 
 # A `proved require` on a `pub` function would have every user prove the machine again.
 stet prove --thorough >log 2>&1 || fail "The example couldn't be proved."
