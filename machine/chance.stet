@@ -43,3 +43,24 @@ internal proof fn sameness_chains(a: Chance, b: Chance, c: Chance) {
   require a.is_same_as(b), b.is_same_as(c)
   claim a.is_same_as(c)
 }
+
+// What one chance loses, another gains.
+internal proof fn handing_over(a: Chance, b: Chance, less: Chance, more: Chance, moved: Chance) {
+  require a.is_same_as(less.plus(moved)), more.is_same_as(b.plus(moved))
+  claim less.plus(more).is_same_as(a.plus(b))
+
+  adding_the_same(less, more, b.plus(moved))
+  adding_in_any_order(less, b, moved)
+  adding_the_same(b, a, less.plus(moved))
+  sameness_chains(less.plus(more), less.plus(moved).plus(b), a.plus(b))
+}
+
+internal proof fn part_fits(whole: Chance, rest: Chance, piece: Chance, other: Chance) {
+  require whole.is_same_as(rest.plus(piece)), whole.plus(other).is_at_most_one()
+  claim other.plus(piece).is_at_most_one()
+
+  handing_over(whole, other, rest, other.plus(piece), piece)
+  parts_are_smaller(rest, other.plus(piece))
+  order_chains(other.plus(piece), rest.plus(other.plus(piece)), whole.plus(other))
+  order_chains(other.plus(piece), whole.plus(other), certainty())
+}

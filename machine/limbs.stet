@@ -61,9 +61,11 @@ internal fn swap_remove(edit limbs: List<u64>, width: Size, row: Size) {
   claim is_table(limbs, width)
   claim numbers(limbs, width) == numbers(old limbs, width).swap_removed(row)
 
+  proof row_is_number(limbs, width, row)
   last = limbs.size - width
   limbs.copy_items(last, row * width, width)
   limbs.truncate(last)
+  proof last_row_moved(old limbs, limbs, width, row)
 }
 
 // The sum of the items that `groups` puts in this group.

@@ -329,9 +329,7 @@ fn Machine.make_room(edit self, count: Size) fails Reason {
     fails :too_many_states(_, _)
   }
 
-  // Merging all the waiting states takes too long if they far outnumber the choice's.
-  if @is_too_many(count) and @waiting.state_count > 4 * count { @waiting.merge_newcomers() }
-  if @is_too_many(count) { @waiting.merge_all() }
+  if count + @waiting.state_count > @limits.max_states { @merge_for_room(count) }
   needed = count + @waiting.state_count
   if needed > @limits.max_states { fail :too_many_states(needed, @limits.max_states) }
 
@@ -346,8 +344,16 @@ fn Machine.make_room(edit self, count: Size) fails Reason {
   }
 }
 
-fn Machine.is_too_many(self, count: Size) -> Bool {
-  count + @waiting.state_count > @limits.max_states
+// Merges waiting states until there's room for this many more, or no two are identical.
+fn Machine.merge_for_room(edit self, count: Size) {
+  spec was = old self
+  claim @continues(was) and @values == was.values and @waiting.mass().is_same_as(was.waiting.mass())
+
+  // A loop can need room on every pass, so a crowd that far outnumbers its states is left alone.
+  if @waiting.state_count > 4 * count { @waiting.merge_newcomers() }
+  spec halfway = @waiting.mass()
+  if count + @waiting.state_count > @limits.max_states { @waiting.merge_all() }
+  proof chance.sameness_chains(@waiting.mass(), halfway, was.waiting.mass())
 }
 
 // Sends on the states in which the condition holds. `values` has its value in each.

@@ -347,16 +347,32 @@ internal fn States.take_rows(edit self, rows: [Row]) -> States {
   }
 
   taken = @select(rows)
-  for row in reverse rows { @swap_remove(row) }
+  for at, row in reverse rows {
+    invariant @is_rest_of(was, rows[at..]) and every k in 0..at { rows[k] < @size() }
+    invariant every k in 0..at { @has_row_of(was, rows[k], rows[k]) }
+
+    spec before = self
+    @swap_remove(row)
+    proof one_more_taken(self, before, was, rows[at..])
+  }
+
+  prove every event: Event {
+    was.chance_of(event).is_same_as(@chance_of(event).plus(taken.chance_of(event)))
+  } by {
+    chance_of_a_selection(taken, was, rows, event)
+  }
 
   taken
 }
 
 fn States.swap_remove(edit self, row: Size) {
+  spec was = old self
   proved require row < @size(), @size() > 1
+  claim @is_without_row(was, row)
 
   for edit column in @columns { column.words.swap_remove(row) }
   @weights.swap_remove(row)
+  proof removing_a_row(was, @columns, row)
 }
 
 fn select_rows(columns: [Column], rows: [Row]) -> List<Column> {

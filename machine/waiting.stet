@@ -11,8 +11,8 @@ part proofs/waiting
 import ./bytecode { Address }
 import ./chance { Chance, nothing }
 import ./groups { max_rows }
-import ./states { Event, Slot, States, anything }
-import ./weights { Row }
+import ./states { Event, Slot, States, anything, chance_of_anything }
+import ./weights { Row, are_rows }
 
 type Entry {
   at: Address,
@@ -174,15 +174,35 @@ pub fn Waiting.merge_newcomers(edit self) {
 
   // This leaves each entry larger than all the later ones at its address together.
   for position in reverse 0..@entries.size {
-    @merge(position)
-    if @can_join(position + 2) and @are_alike(position + 2) {
-      @join(position + 2)
-      @merge(position)
-    }
+    invariant @is_rearranged(was) and position <= @entries.size
+
+    spec before = self
+    @merge_with_next_if_alike(position)
+    proof rearranging_chains(self, before, was)
   }
 
   for position in 0..@entries.size {
+    spec before = self
     if @entries[position].index.is_empty() { @collect_copies(position) }
+    proof rearranging_chains(self, before, was)
+  }
+}
+
+fn Waiting.merge_with_next_if_alike(edit self, position: Size) {
+  spec was = old self
+  proved require position < @entries.size
+  claim @is_rearranged(was) and position < @entries.size
+
+  @merge(position)
+  if not @can_join(position + 2) or not @are_alike(position + 2) { return }
+
+  spec apart = self
+  @join(position + 2)
+  spec joined = self
+  @merge(position)
+  proof {
+    rearranging_chains(self, joined, apart)
+    rearranging_chains(self, apart, was)
   }
 }
 
@@ -195,12 +215,23 @@ fn Waiting.collect_copies(edit self, position: Size) {
 
   index = Set.of(@entries[position].states.fingerprints())
   for earlier in reverse 0..position {
+    invariant @is_rearranged(was) and @entries.size == was.entries.size
+
     if @entries[earlier].at != @entries[position].at { break }
+    spec before = self
     @move(index, earlier, position)
+    proof rearranging_chains(self, before, was)
   }
 
+  spec unmerged = self
   @merge(position)
+  spec merged = self
   @entries[position].index = index
+  proof {
+    replacing(merged, @entries, position)
+    rearranging_chains(merged, unmerged, was)
+    rearranging_chains(self, merged, was)
+  }
 }
 
 // Moves the states that have these fingerprints from one entry to another.
@@ -209,19 +240,29 @@ fn Waiting.move(edit self, fingerprints: Set<u64>, from: Size, to: Size) {
   proved require from < to < @entries.size, @entries[from].at == @entries[to].at
   claim @is_rearranged(was) and @entries.size == was.entries.size
 
-  copies = @entries[from].take_states(fingerprints) else return
+  rows = @entries[from].rows_with(fingerprints)
+  if rows.is_empty() { return }
+
+  edit source = @entries[from]
+  for row in reverse rows { source.index.swap_remove(source.index.key_at(row)) }
+  copies = source.states.take_rows(rows)
+  proof moved_states_fit(was, from, to, @entries[from].states, copies)
+  spec moved = copies
   @entries[to].states.append(copies)
+  proof moving(was, @entries, from, to, moved)
 }
 
-// Removes the states that have these fingerprints, and returns them if there are any.
-fn Entry.take_states(edit self, fingerprints: Set<u64>) -> States? {
-  found = Set.of(fingerprints.filter_map(fingerprint => @index.position(fingerprint)))
-  if found.is_empty() { return none }
-  if found.size >= @states.count() { panic("an entry is larger than those that take from it") }
+// Returns the rows that have these fingerprints, in order.
+fn Entry.rows_with(self, fingerprints: Set<u64>) -> List<Row> {
+  claim result.size < @states.size() and result.is_sorted()
+  claim are_rows(result, min(@states.size(), @index.size))
 
-  rows = found.map(row => Row(row)).sorted()
-  for row in reverse rows { @index.swap_remove(@index.key_at(row)) }
-  @states.take_rows(rows)
+  found = Set.of(fingerprints.filter_map(fingerprint => @index.position(fingerprint)))
+  if found.size >= @states.count() or @index.size > @states.count() {
+    panic("an entry has the rows in its index, and is larger than those that take from it")
+  }
+
+  found.keys().sorted().map(row => Row(row))
 }
 
 // Returns how many states `merge_all` would leave. It doesn't join any entries, since doing that on
@@ -295,7 +336,7 @@ fn Waiting.join(edit self, end: Int) {
     entry.at == was.entries[if k < end - 1 { k } else { k + 1 }].at
   }
 
-  proof neighbors_fit(was, end)
+  proof entries_fit(was, end - 2, end - 1)
   later = @entries.remove(end - 1)
   if not later.is_fingerprinted { @entries[end - 2].is_fingerprinted = false }
   @entries[end - 2].index = Set()

@@ -723,6 +723,103 @@ proof fn joining_adds_chances(joined: States, first: States, second: States, eve
   marked_scaled(second.weights.tops(), second.marks(event), first.weights.bottom())
 }
 
+// Taking rows
+
+spec fn States.has_row_of(self, other: States, row: Int, source: Int) -> Bool {
+  0 <= row < @size()
+    and 0 <= source < other.size()
+    and @weights.tops()[row] == other.weights.tops()[source]
+    and every slot: Slot { @value(slot, row) == other.value(slot, source) }
+}
+
+// These are the states of `before`, with the last in place of this row.
+spec fn States.is_without_row(self, before: States, row: Int) -> Bool {
+  @has_variables_of(before)
+    and @weights.bottom() == before.weights.bottom()
+    and @size() == before.size() - 1
+    and every k in 0..@size() {
+      @has_row_of(before, k, if k == row { @size() } else { k })
+    }
+}
+
+// What one row adds to the numerator of an event's chance.
+spec fn States.share_of(self, event: Event, row: Int) -> Int {
+  if @is_in(event, row) { @weights.tops().get(row) else 0 } else { 0 }
+}
+
+spec fn States.is_rest_of(self, whole: States, taken: [Row]) -> Bool {
+  @has_variables_of(whole)
+    and @weights.bottom() == whole.weights.bottom()
+    and @size() + taken.size == whole.size()
+    and every event: Event {
+      @chance_of(event).top + taken.sum(row => whole.share_of(event, row))
+        == whole.chance_of(event).top
+    }
+}
+
+proof fn removing_a_row(before: States, columns: [Column], row: Int) {
+  require 0 <= row < before.size(), columns.size == before.columns.size
+  require every word, column in columns {
+    column.used == before.columns[word].used
+      and column.words == before.columns[word].words.swap_removed(row)
+  }
+
+  spec last = before.size() - 1
+  claim is_packing(before.fields, columns, last)
+  claim not before.all_differ() or rows_differ(before.fields, columns, last)
+  claim every slot: Slot {
+    every k in 0..last {
+      value_in(before.fields, columns, slot, k)
+        == before.value(slot, if k == row { last } else { k })
+    }
+  }
+
+  selecting(before, columns, range_list(0, last).map(k => Row(if k == row { last } else { k })))
+}
+
+proof fn chance_by_rows(states: States, event: Event) {
+  claim states.chance_of(event).top
+    == range_list(0, states.size()).sum(row => states.share_of(event, row))
+}
+
+proof fn chance_without_row(after: States, before: States, row: Int, event: Event) {
+  require after.is_without_row(before, row), 0 <= row < before.size()
+  claim after.chance_of(event).top + before.share_of(event, row) == before.chance_of(event).top
+
+  chance_by_rows(after, event)
+  chance_by_rows(before, event)
+  shares = range_list(0, before.size()).map(k => before.share_of(event, k))
+  prove every k in 0..after.size() {
+    after.share_of(event, k) == before.share_of(event, if k == row { after.size() } else { k })
+  }
+
+  prove range_list(0, after.size()).map(k => after.share_of(event, k)) == shares.swap_removed(row)
+}
+
+proof fn one_more_taken(after: States, before: States, whole: States, taken: [Row]) {
+  require taken.size > 0, before.is_rest_of(whole, taken[1..])
+  require before.has_row_of(whole, taken[0], taken[0]), after.is_without_row(before, taken[0])
+  claim after.is_rest_of(whole, taken)
+
+  prove every event: Event {
+    after.chance_of(event).top + taken.sum(row => whole.share_of(event, row))
+      == whole.chance_of(event).top
+  } by {
+    chance_without_row(after, before, taken[0], event)
+    prove before.share_of(event, taken[0]) == whole.share_of(event, taken[0])
+  }
+}
+
+proof fn chance_of_a_selection(selected: States, whole: States, rows: [Row], event: Event) {
+  require selected.size() == rows.size,
+    every at, row in rows { selected.has_row_of(whole, at, row) }
+  claim selected.chance_of(event).top == rows.sum(row => whole.share_of(event, row))
+
+  chance_by_rows(selected, event)
+  prove range_list(0, rows.size).map(at => selected.share_of(event, at))
+    == rows.map(row => whole.share_of(event, row))
+}
+
 // Merging
 
 // Two states have the same words exactly when they have the same values.

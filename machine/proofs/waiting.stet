@@ -141,29 +141,31 @@ proof fn replacing(before: Waiting, entries: [Entry], at: Int) {
   sum_without(before.entries, at, entry => entry.states.size())
 }
 
-// The two entries before `end`, added to all the others.
-proof fn setting_two_aside(entries: [Entry], end: Int, query: Query) {
-  require 2 <= end <= entries.size
+// Any two entries, added to all the others.
+proof fn setting_two_aside(entries: [Entry], a: Int, b: Int, query: Query) {
+  require 0 <= a < b < entries.size
 
-  spec (first, second) = (entries[end - 2], entries[end - 1])
-  spec others = entries.without(end - 1).without(end - 2)
+  spec (first, second) = (entries[a], entries[b])
+  spec others = entries.without(b).without(a)
   spec both = query.share_of(first.at, first.states).plus(query.share_of(second.at, second.states))
   claim chance_in(entries, query) == chance_in(others, query).plus(both)
   claim count_in(entries) == count_in(others) + first.states.size() + second.states.size()
 
-  setting_aside(entries, end - 1, query)
-  setting_aside(entries.without(end - 1), end - 2, query)
+  setting_aside(entries, b, query)
+  setting_aside(entries.without(b), a, query)
+  sum_without(entries, b, entry => entry.states.size())
+  sum_without(entries.without(b), a, entry => entry.states.size())
 }
 
-proof fn neighbors_fit(waiting: Waiting, end: Int) {
-  require 2 <= end <= waiting.entries.size
+proof fn entries_fit(waiting: Waiting, a: Int, b: Int) {
+  require 0 <= a < b < waiting.entries.size
 
-  spec (first, second) = (waiting.entries[end - 2], waiting.entries[end - 1])
+  spec (first, second) = (waiting.entries[a], waiting.entries[b])
   spec both = first.states.weights.mass().plus(second.states.weights.mass())
   claim both.is_at_most_one() and first.states.size() + second.states.size() <= max_rows
 
-  others = waiting.entries.without(end - 1).without(end - 2)
-  setting_two_aside(waiting.entries, end, everything())
+  others = waiting.entries.without(b).without(a)
+  setting_two_aside(waiting.entries, a, b, everything())
   share_of_everything(second.at, second.states)
   chance.parts_are_smaller(chance_in(others, everything()), both)
   chance.order_chains(both, waiting.mass(), chance.certainty())
@@ -192,7 +194,7 @@ proof fn joining(before: Waiting, entries: [Entry], end: Int) {
   } by {
     both = query.share_of(first.at, first.states).plus(query.share_of(second.at, second.states))
 
-    setting_two_aside(before.entries, end, query)
+    setting_two_aside(before.entries, end - 2, end - 1, query)
     setting_aside(entries, end - 2, query)
     chance.adding_the_same(
       chance_in(entries.without(end - 2), query),
@@ -201,6 +203,69 @@ proof fn joining(before: Waiting, entries: [Entry], end: Int) {
     )
   }
 
-  setting_two_aside(before.entries, end, everything())
+  setting_two_aside(before.entries, end - 2, end - 1, everything())
   sum_without(entries, end - 2, entry => entry.states.size())
+}
+
+spec fn is_made_of(whole: States, a: States, b: States) -> Bool {
+  whole.size() == a.size() + b.size() and every event: Event {
+    whole.chance_of(event).is_same_as(a.chance_of(event).plus(b.chance_of(event)))
+  }
+}
+
+proof fn moved_states_fit(waiting: Waiting, from: Int, to: Int, rest: States, moved: States) {
+  require 0 <= from < to < waiting.entries.size
+
+  spec (source, target) = (waiting.entries[from].states, waiting.entries[to].states)
+
+  require is_made_of(source, rest, moved)
+
+  claim target.weights.mass().plus(moved.weights.mass()).is_at_most_one()
+  claim target.size() + moved.size() <= max_rows
+
+  entries_fit(waiting, from, to)
+  chance_of_anything(source)
+  chance_of_anything(moved)
+  chance.part_fits(
+    source.weights.mass(),
+    rest.chance_of(anything()),
+    moved.weights.mass(),
+    target.weights.mass(),
+  )
+}
+
+proof fn moving(before: Waiting, entries: [Entry], from: Int, to: Int, moved: States) {
+  require 0 <= from < to < entries.size, entries.size == before.entries.size
+
+  spec (source, target) = (before.entries[from], before.entries[to])
+  spec (rest, joined) = (entries[from], entries[to])
+
+  require identical(entries.without(to).without(from), before.entries.without(to).without(from))
+  require target.at == source.at, rest.at == source.at, joined.at == source.at
+  require is_made_of(source.states, rest.states, moved),
+    is_made_of(joined.states, target.states, moved)
+
+  claim have_same_chances(entries, before.entries)
+    and chance_in(entries, everything()).is_at_most_one()
+  claim count_in(entries) == before.state_count
+
+  prove every query: Query {
+    chance_in(entries, query).is_same_as(before.chance_of(query))
+  } by {
+    (a, b) = (query.share_of(source.at, source.states), query.share_of(source.at, target.states))
+    (less, more) =
+      (query.share_of(source.at, rest.states), query.share_of(source.at, joined.states))
+    setting_two_aside(before.entries, from, to, query)
+    setting_two_aside(entries, from, to, query)
+    chance.handing_over(a, b, less, more, query.share_of(source.at, moved))
+    chance.adding_the_same(
+      chance_in(entries.without(to).without(from), query),
+      less.plus(more),
+      a.plus(b),
+    )
+  }
+
+  setting_two_aside(before.entries, from, to, everything())
+  setting_two_aside(entries, from, to, everything())
+  chance.order_chains(chance_in(entries, everything()), before.mass(), chance.certainty())
 }
