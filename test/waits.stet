@@ -124,7 +124,63 @@ fn any_loop_at_its_limit() {
   }
 }
 
+fn inherit(edit plan: Program, mother: Variable, father: Variable) -> Variable {
+  egg = plan.choose_evenly("egg", [mother.at_least(1), mother.equals(2)])
+  sperm = plan.choose_evenly("sperm", [father.at_least(1), father.equals(2)])
+  plan.define("copies", egg.plus(sperm))
+}
+
+// Crosses siblings for ten generations, and sets `fixed` to how many genes the last mother has
+// fixed. Each pair has the mother's and the father's copies of one gene.
+fn cross_siblings(
+  edit plan: Program,
+  pairs: [(Variable, Variable)],
+  fixed: Variable,
+  breed: fn(edit Program, Variable, Variable) -> Variable fails odds.Mistake,
+) {
+  plan.repeat(10, (edit generation) => {
+    for (mother, father) in pairs {
+      sister = breed(edit generation, mother, father)
+      generation.set(father, breed(edit generation, mother, father))
+      generation.set(mother, sister)
+    }
+  })
+
+  for (mother, _) in pairs { plan.set(fixed, fixed.plus(mother.differs_from(1))) }
+}
+
+fn carriers(edit plan: Program, genes: Size) -> List<(Variable, Variable)> {
+  List.filled_by(genes, _ => (plan.define("mother", 1), plan.define("father", 1)))
+}
+
+fn observe_red(edit plan: Program, white: Int, red: Int) {
+  plan.observe("it's red", plan.choose("red", [(0, white), (1, red)]))
+}
+
+type Order = observed_first | observed_last
+
+fn a_spawn_and_five_genes(order: Order) -> Question {
+  var plan = Program()
+  if order == :observed_first { plan.repeat(3000, (edit fry) => observe_red(edit fry, 1, 3)) }
+  (pairs, fixed) = (carriers(edit plan, 5), plan.define("fixed genes", 0))
+  cross_siblings(edit plan, pairs, fixed, inherit)
+  if order == :observed_last { plan.repeat(3000, (edit fry) => observe_red(edit fry, 1, 3)) }
+  Question { plan, reported: [fixed] }
+}
+
+fn crosses_after_a_spawn() {
+  (first, last) = (a_spawn_and_five_genes(:observed_first), a_spawn_and_five_genes(:observed_last))
+  found = about_as_fast("crosses after a spawn", first, last)
+  if "{found.chance_of([5])}" != "714591842834375/1125899906842624"
+      or "{found.chance_of([0])}" != "5584059449/1125899906842624"
+      or found.evidence != Fraction(nat(3).pow(3000), nat(4).pow(3000))
+      or found.peak_states != 196_830 {
+    fail Wrong { what: "the chances of crosses after a spawn" }
+  }
+}
+
 fn main() {
+  crosses_after_a_spawn()
   any_loop_at_its_limit()
   the_fry_of_a_pure_fish()
 }
