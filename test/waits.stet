@@ -179,7 +179,77 @@ fn crosses_after_a_spawn() {
   }
 }
 
+// Where the mother isn't known, the fry tell about her, but she matters no more after them.
+type Spawn = known_mother | branch_for_each_fry | loop_for_each_mother
+
+fn observe_spawn(edit plan: Program, spawn: Spawn) {
+  mother = plan.choose_evenly("their mother", [0, 1])
+  match spawn {
+    :known_mother => plan.repeat(150, (edit fry) => observe_red(edit fry, 1, 1_000_000_006))
+    :branch_for_each_fry => plan.repeat(
+      1200,
+      (edit fry) => fry.when_else(
+        mother,
+        (edit hers) => observe_red(edit hers, 1, 7),
+        (edit hers) => observe_red(edit hers, 3, 5),
+      ),
+    )
+    :loop_for_each_mother => plan.when_else(
+      mother,
+      (edit hers) => hers.repeat(1200, (edit fry) => observe_red(edit fry, 1, 7)),
+      (edit hers) => hers.repeat(1200, (edit fry) => observe_red(edit fry, 3, 5)),
+    )
+  }
+}
+
+// Two copies of the gene are lethal.
+fn survivor(edit plan: Program, mother: Variable, father: Variable) -> Variable {
+  fry = plan.define("fry", -1)
+  _ = plan.cull("it lives", (edit spawn) => {
+    spawn.set(fry, inherit(edit spawn, mother, father))
+    fry.less_than(2)
+  })
+
+  fry
+}
+
+type Work = crosses | crosses_in_a_branch | culled_crosses
+
+// `bought` is how many of the first mother's genes are chosen before any observation.
+fn a_spawn_and_work(spawn: Spawn, bought: Size, work: Work, order: Order) -> Question {
+  var plan = Program()
+  (pairs, fixed) = (carriers(edit plan, 5), plan.define("fixed genes", 0))
+  for (mother, _) in pairs[..bought] { plan.set(mother, plan.choose("gene", [(0, 1), (1, 2)])) }
+  if order == :observed_first { observe_spawn(edit plan, spawn) }
+
+  match work {
+    :crosses => cross_siblings(edit plan, pairs[..4], fixed, inherit)
+    :crosses_in_a_branch => add_at(
+      edit plan,
+      :in_a_branch,
+      (edit then) => cross_siblings(edit then, pairs[..4], fixed, inherit),
+    )
+    :culled_crosses => cross_siblings(edit plan, pairs, fixed, survivor)
+  }
+
+  if order == :observed_last { observe_spawn(edit plan, spawn) }
+  Question { plan, reported: [fixed] }
+}
+
+fn any_work_after_a_spawn() {
+  for spawn in Spawn.all {
+    for bought in [0, 3] {
+      for work in Work.all {
+        first = a_spawn_and_work(spawn, bought, work, :observed_first)
+        last = a_spawn_and_work(spawn, bought, work, :observed_last)
+        _ = about_as_fast("{work} after {bought} genes and a spawn with a {spawn}", first, last)
+      }
+    }
+  }
+}
+
 fn main() {
+  any_work_after_a_spawn()
   crosses_after_a_spawn()
   any_loop_at_its_limit()
   the_fry_of_a_pure_fish()
