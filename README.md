@@ -180,6 +180,9 @@ gene or one fish before you start on the next, where you can. A variable is aliv
 could still be reported, or read by a step that has a bearing. In a try, the states that it started
 from stay apart until the cull ends, so they multiply the try's own.
 
+Write your steps in the order that things happened. Observations that tell nothing about the
+variables that are still alive don't slow the steps after them.
+
 A formula holds a copy of each formula that it's made from. One that's built from itself over and
 over, as in `size = size.plus(size.divided_by(10))`, soon fills the memory. Use `define` or `set` for
 each step instead.

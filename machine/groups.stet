@@ -2,7 +2,7 @@
 
 must only panic explicitly
 
-import ./weights { Row }
+import ./batch { Row }
 
 // With no more than this, a row's number and its place in the hash table both fit in 32 bits.
 pub const max_rows = 1 << 31

@@ -68,6 +68,42 @@ internal fn swap_remove(edit limbs: List<u64>, width: Size, row: Size) {
   proof last_row_moved(old limbs, limbs, width, row)
 }
 
+// Drops the highest limbs of each row, which are zero.
+internal fn narrow(edit limbs: List<u64>, width: Size, new_width: Size) {
+  spec items = numbers(old limbs, width)
+  proved require is_table(limbs, width), 0 < new_width <= width
+  proved require every item in numbers(limbs, width) { item < capacity(new_width) }
+  claim is_table(limbs, new_width) and numbers(limbs, new_width) == items
+
+  if new_width == width { return }
+  wide = limbs.take()
+  for row in 0..wide.size / width {
+    invariant is_table(limbs, new_width) and numbers(limbs, new_width) == items[..row]
+
+    limbs.extend(wide.chunk(row, width)[..new_width])
+  }
+}
+
+// Returns the sum of all the rows.
+internal fn sum(limbs: [u64], width: Size) -> List<u64> {
+  spec items = numbers(limbs, width)
+  proved require is_table(limbs, width), items.sum() < capacity(width)
+  claim limbs_value(result) == items.sum()
+
+  if width == 1 { return [limbs.sum()] }
+
+  var total = List.filled(width, u64(0))
+  proof big.value_of_zeros(total)
+  for row in 0..limbs.size / width {
+    invariant total.size == width and limbs_value(total) == items[..row].sum()
+
+    proof row_is_number(limbs, width, row)
+    add_product(edit total, limbs.chunk(row, width), 1)
+  }
+
+  total
+}
+
 // The sum of the items that `groups` puts in this group.
 pub spec fn group_sum(items: [Int], groups: [u32], group: Int) -> Int {
   require groups.size <= items.size
@@ -219,7 +255,7 @@ pub fn table_size(rows: Size, width: Size) -> Size {
 }
 
 // Adds `number` times `factor` to `sum`.
-internal fn add_product(edit sum: [u64], number: [u64], factor: u64) {
+fn add_product(edit sum: [u64], number: [u64], factor: u64) {
   require number.size <= sum.size
   spec exact = limbs_value(old sum) + limbs_value(number) * factor
   proved require exact < capacity(sum.size)

@@ -4,6 +4,7 @@ must only panic explicitly
 
 part proofs/machine
 
+import ./batch { Row, are_rows }
 import ./bearing { trim }
 import ./bytecode { Address, Block, Choice, Instruction, loop_around }
 import ./chance { Chance, certainty, nothing }
@@ -16,7 +17,6 @@ import ./liveness { Deaths, find_lifetimes }
 import ./report { Odds, report }
 import ./states { Event, Slot, States, anything, chance_of_anything }
 import ./waiting { Waiting }
-import ./weights { Row, are_rows }
 
 // What a run may use. Each state's chance takes as much memory as the denominator does, so the
 // defaults together allow for a gigabyte of chances. The states' variables are extra.

@@ -154,6 +154,7 @@ fn count_up(take states: States, reported: [Slot]) -> Tally {
   states.merge()
   proof chance_of_anything(states)
 
+  numerators = states.weights.numerators
   rows = sorted_rows(states, reported)
   spec (all_rows, tops) = (rows, states.weights.tops())
   var values = List<List<Int>>(), weights = List<Nat>()
@@ -164,7 +165,7 @@ fn count_up(take states: States, reported: [Slot]) -> Tally {
       == all_rows[..at].sum(each => tops.get(each.1) else 0)
 
     values.push(row_values)
-    weights.push(states.weights.numerator(row))
+    weights.push(numerators.ratio(row))
   }
 
   prove every at, row_values in values {
@@ -173,7 +174,8 @@ fn count_up(take states: States, reported: [Slot]) -> Tally {
     chance_of_a_state(states, reported, all_rows[at].1)
   }
 
-  Tally { values, weights, evidence: Fraction(states.weights.total(), states.weights.denominator) }
+  evidence = Fraction(numerators.total.mul(numerators.factor), states.weights.denominator)
+  Tally { values, weights, evidence }
 }
 
 // Returns each state's values, in ascending order, with its row.

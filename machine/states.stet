@@ -9,11 +9,12 @@ must only panic explicitly
 part proofs/states
 
 import splitmix
+import ./batch { Row, are_rows, fills_groups, split }
 import ./chance { Chance }
 import ./failures { Reason }
 import ./groups { Groups, find_groups, is_grouping, max_rows }
 import ./limbs { group_sum, scaled }
-import ./weights { Row, Weights, are_rows, fills_groups, split }
+import ./weights { Weights }
 
 // A variable's number.
 pub type Slot = Size

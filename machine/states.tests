@@ -2,8 +2,9 @@ import ./fraction { Fraction }
 
 // Lists each state's values for these variables, with its chance.
 fn States.shown(self, slots: [Slot]) -> Text {
+  numerators = @weights.numerators
   rows = List.filled_by(@count(), row => {
-    chance = Fraction(@weights.numerator(row), @weights.denominator)
+    chance = Fraction(numerators.ratio(row).mul(numerators.factor), @weights.denominator)
     "{slots.map(slot => @values(slot)[row])}={chance}"
   })
 

@@ -8,11 +8,11 @@ must only panic explicitly
 
 part proofs/waiting
 
+import ./batch { Row, are_rows }
 import ./bytecode { Address }
 import ./chance { Chance, nothing }
 import ./groups { max_rows }
 import ./states { Event, Slot, States, anything, chance_of_anything }
-import ./weights { Row, are_rows }
 
 type Entry {
   at: Address,

@@ -1,5 +1,7 @@
 import ./fraction { Fraction }
 
+fn Weights.numerator(self, row: Size) -> Nat { @numerators.ratio(row).mul(@numerators.factor) }
+
 fn Weights.chances(self) -> List<Fraction> {
   List.filled_by(@count(), row => Fraction(@numerator(row), @denominator))
 }
@@ -30,7 +32,7 @@ test "choices that have been merged away don't lengthen the denominator" {
   for _ in 0..1000 {
     weights.fork([1, 6])
     weights.add_up([0, 0], 1)
-    expect weights.width() == 1
+    expect weights.denominator.limbs.size == 1
   }
 
   expect weights.shown() == "1"
@@ -98,4 +100,15 @@ test "scaling gives up only for factors that can't cancel" {
   expect share_out([101, 1, 103, 1], [0, 0, 1, 1], [0, 2], 1)?.shown() == "51/103 52/103"
   expect share_out([1, 6, 1], [0, 0, 0], [0, 1], 3)?.shown() == "1/7 6/7"
   expect share_out([1, 6, 1], [0, 0, 0], [0, 1], 2) is none
+}
+
+test "a factor that every row has can cancel too" {
+  var totals = Weights.certain()
+  totals.fork([7, 1])
+  totals = totals.select([0])
+  totals.reduce()
+  totals.fork([1, 6, 1])
+  kept = totals.select([0, 1])
+  totals.add_up([0, 0, 0], 1)
+  expect kept.scaled_to(totals, [0, 0], 1)?.shown() == "1/8 3/4"
 }

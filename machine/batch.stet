@@ -1,0 +1,406 @@
+// The numerators of some rows' chances, as a factor that they share and a ratio for each row.
+//
+// Only the ratios cost anything for each row, so what's the same in all the rows, such as the
+// chance of an observation that tells nothing about them, is moved to the factor. Every ratio, and
+// every sum of them, fits in as many 64-bit limbs as their total has. That lets them lie side by
+// side in one list, with the lowest limb of each first.
+
+must only panic explicitly
+
+part proofs/batch
+
+import big { Nat, limbs_value }
+import ./fraction { Fraction, divide_exactly }
+import ./limbs as table { capacity, group_sum, is_table, numbers, push_scaled, scaled }
+
+pub type Row = u32
+
+pub type Batch {
+  pub readonly factor: Nat,
+  // The sum of the ratios.
+  pub readonly total: Nat,
+  limbs: List<u64>,
+  search: Search = Search {},
+}
+  claim is_table(@limbs, @total.limbs.size) and @factor.value() > 0
+  claim are_parts(numbers(@limbs, @total.limbs.size), @total.value())
+
+// When to look for a factor of the ratios again.
+type Search {
+  // The length in bits that their total may reach first.
+  past_bits: Int = 64,
+  // How many rows may be worked on first.
+  after_rows: Size = 0,
+  // Whether one has been found since the rows were last joined with others.
+  has_found: Bool = false,
+}
+
+// There's a row, every row has something, and together they have the whole.
+pub spec fn are_parts(parts: [Int], whole: Int) -> Bool {
+  parts.size > 0 and (every each in parts { each > 0 }) and 0 < parts.sum() == whole
+}
+
+pub spec fn Batch.ratios(self) -> [Int] { numbers(@limbs, @total.limbs.size) }
+
+// Each row's numerator.
+pub spec fn Batch.tops(self) -> [Int] {
+  claim are_parts(result, @total.value() * @factor.value())
+
+  scaled(@ratios(), @factor.value())
+}
+
+// One row, whose numerator is one.
+pub fn Batch.one() -> Batch {
+  claim result.tops() == [1]
+
+  Batch { factor: Nat.from_u64(1), total: Nat.from_u64(1), limbs: [1] }
+}
+
+fn Batch.width(self) -> Size { @total.limbs.size }
+
+pub fn Batch.count(self) -> Size {
+  claim result == @tops().size and result == @ratios().size
+
+  @limbs.size / @width()
+}
+
+internal fn Batch.ratio(self, row: Size) -> Nat {
+  proved require row < @ratios().size
+  claim result.value() == @ratios()[row]
+
+  Nat.from_limbs(@limbs.chunk(row, @width()))
+}
+
+// Multiplies every numerator.
+internal fn Batch.scale(edit self, multiplier: Nat) {
+  proved require multiplier.value() > 0
+  claim @tops() == scaled((old self).tops(), multiplier.value())
+
+  proof scaling_twice(@ratios(), @factor.value(), multiplier.value())
+  @factor = @factor.mul(multiplier)
+}
+
+// Divides every numerator by a divisor of the factor.
+pub fn Batch.cancel(edit self, divisor: Nat) {
+  claim scaled(@tops(), divisor.value()) == (old self).tops()
+
+  @factor = divide_exactly(@factor, divisor)
+  proof scaling_twice(@ratios(), @factor.value(), divisor.value())
+}
+
+// Each numerator times the first share, then each times the second, and so on.
+pub spec fn split(tops: [Int], shares: [u64]) -> [Int] {
+  claim result.size == tops.size * shares.size and result.sum() == tops.sum() * shares.sum()
+
+  last = shares.last() else return []
+  split(tops, shares[..shares.size - 1]) + scaled(tops, last)
+}
+
+// Makes a copy of every row for each share, multiplied by that share.
+internal fn Batch.fork(edit self, shares: [u64], sum: Nat) {
+  proved require shares.size > 0, sum.value() == shares.sum(), every share in shares { share > 0 }
+  claim @tops() == split((old self).tops(), shares)
+
+  @factor_if_due(@total.mul(sum).bit_length())
+  total = @total.mul(sum)
+  width = total.limbs.size
+  proof product_has_room(@total, sum, total)
+  var limbs = List<u64>()
+  limbs.reserve(table.table_size(table.table_size(@count(), shares.size), width))
+  for at, share in shares {
+    invariant is_table(limbs, width) and numbers(limbs, width) == split(@ratios(), shares[..at])
+
+    proof products_fit(@ratios(), @total.value(), share, total)
+    push_scaled(edit limbs, width, @limbs, @width(), [share])
+  }
+
+  proof {
+    splitting_keeps_parts(@ratios(), @total.value(), shares)
+    splitting_scaled(@ratios(), @factor.value(), shares)
+  }
+
+  self = Batch { ..self, total, limbs }
+}
+
+// The numerators of the first batch, then those of the second, and so on.
+pub spec fn tops_of(batches: [Batch]) -> [Int] {
+  claim result.size >= batches.size and every top in result { top > 0 }
+
+  last = batches.last() else return []
+  tops_of(batches[..batches.size - 1]) + last.tops()
+}
+
+// Returns one batch with the rows of them all.
+internal fn join(batches: [Batch]) -> Batch {
+  proved require batches.size > 0
+  claim result.tops() == tops_of(batches)
+
+  factor = shared_factor(batches)
+  multipliers = batches.map(batch => divide_exactly(batch.factor, factor))
+  var total = Nat.zero()
+  for at, batch in batches { total = total.add(batch.total.mul(multipliers[at])) }
+
+  width = total.limbs.size
+  var limbs = List<u64>(), search = batches[0].search
+  for at, batch in batches {
+    push_scaled(edit limbs, width, batch.limbs, batch.width(), multipliers[at].limbs)
+    search = search.joined_with(batch.search)
+  }
+
+  var joined = Batch { factor, total, limbs, search }
+  joined.factor_if_due(total.bit_length())
+  joined
+}
+
+// Joining puts back the factors that only some rows have. So if any were found, all the rows are
+// searched at once, which puts off the next search. Otherwise a branch in a loop would take out the
+// same factor on every pass.
+fn Search.joined_with(self, other: Search) -> Search {
+  Search {
+    past_bits: if @has_found or other.has_found { 64 } else { min(@past_bits, other.past_bits) },
+    after_rows: max(@after_rows, other.after_rows),
+  }
+}
+
+// Whether these are some of `count` rows, with none twice.
+pub spec fn are_rows(rows: [Row], count: Int) -> Bool {
+  (every row in rows { row < count }) and every j in 0..rows.size {
+    every i in 0..j { rows[i] != rows[j] }
+  }
+}
+
+// Returns just these rows.
+internal fn Batch.select(self, rows: [Row]) -> Batch {
+  proved require rows.size > 0, are_rows(rows, @tops().size)
+  claim result.tops() == rows.map(row => @tops()[row])
+
+  var limbs = table.select(@limbs, @width(), rows)
+  proof some_rows_weigh_less(@ratios(), rows)
+  total = Nat.from_limbs(table.sum(limbs, @width()))
+  table.narrow(edit limbs, @width(), total.limbs.size)
+  Batch { ..self, total, limbs }
+}
+
+// Removes a row, and moves the last one into its place.
+internal fn Batch.swap_remove(edit self, row: Size) {
+  proved require row < @tops().size, @tops().size > 1
+  claim @tops() == (old self).tops().swap_removed(row)
+
+  width = @width()
+  total = @total.checked_sub(@ratio(row)) else never
+  table.swap_remove(edit @limbs, width, row)
+  table.narrow(edit @limbs, width, total.limbs.size)
+  @total = total
+}
+
+// Whether each row is in one of `count` groups, and each of those has a row.
+pub spec fn fills_groups(groups: [Row], count: Int) -> Bool {
+  (every group in groups { group < count }) and every group in 0..count {
+    any row in 0..groups.size { groups[row] == group }
+  }
+}
+
+// Replaces the rows by `count` sums, with each row added to the one that `groups` names for it.
+internal fn Batch.add_up(edit self, groups: [Row], count: Size) {
+  proved require groups.size == @tops().size, fills_groups(groups, count)
+  claim @tops().size == count and @tops().sum() == (old self).tops().sum()
+  claim every group, top in @tops() { top == group_sum((old self).tops(), groups, group) }
+
+  proof fits_its_limbs(@total)
+  prove every group in 0..count { group_sum(@ratios(), groups, group) > 0 }
+
+  @limbs = table.add_up(@limbs, @width(), groups, count)
+}
+
+// Shares out each row of `totals` among a group of these rows, in proportion. To be whole numbers,
+// the shares are multiplied by a scale, which is returned with them. It's none if that would have
+// more than `max_bits` even after cancelling.
+internal fn Batch.scaled_to(self, totals: Batch, groups: [Row], max_bits: Size) -> (Batch, Nat)? {
+  proved require groups.size == @tops().size, fills_groups(groups, totals.tops().size)
+
+  var sums = copy self
+  sums.add_up(groups, totals.count())
+  gains = List.filled_by(totals.count(), at => Fraction(totals.ratio(at), sums.ratio(at)))
+  scale = try @scale_for(gains, groups, totals.factor, max_bits)
+  total = totals.total.mul(scale)
+  width = total.limbs.size
+  proof fits_its_limbs(total)
+  var limbs = List<u64>()
+  for row, group in groups {
+    invariant is_table(limbs, width) and numbers(limbs, width).size == row
+    invariant every k in 0..row {
+      numbers(limbs, width)[k] * sums.ratios()[groups[k]]
+        == @ratios()[k] * (totals.ratios()[groups[k]] * scale.value())
+    }
+
+    gain = gains[group]
+    ratio = divide_exactly(@ratio(row).mul(gain.numerator).mul(scale), gain.denominator)
+    proof {
+      row_is_in_its_group(@ratios(), groups, row)
+      prove totals.ratios()[group] <= totals.total.value()
+      gaining(
+        ratio.value(),
+        @ratios()[row],
+        gain,
+        totals.ratios()[group],
+        sums.ratios()[group],
+        scale.value(),
+      )
+    }
+
+    prove ratio.value() <= total.value()
+    push_row(edit limbs, width, ratio)
+  }
+
+  (Batch { ..totals, total, limbs }, scale)
+}
+
+// Returns the least number that makes each ratio times its group's gain a whole number. Every group
+// can add to it, so this gives up as soon as it's too long, even if all of `factor` cancels.
+fn Batch.scale_for(self, gains: [Fraction], groups: [Row], factor: Nat, max_bits: Size) -> Nat? {
+  proved require groups.size == @ratios().size, every group in groups { group < gains.size }
+  claim if result is some(scale) { scale.value() > 0 }
+
+  var scale = Nat.from_u64(1)
+  for row, group in groups {
+    divisor = gains[group].denominator
+    scale = scale.mul(divide_exactly(divisor, divisor.gcd(@ratio(row).mul(scale))))
+    if scale.bit_length() > max_bits and scale.shr(max_bits).compare(factor) >= 0 { return none }
+  }
+
+  scale
+}
+
+fn push_row(edit limbs: List<u64>, width: Size, number: Nat) {
+  proved require is_table(limbs, width), width <= Size.max_items(), number.value() < capacity(width)
+  claim is_table(limbs, width)
+    and numbers(limbs, width) == numbers(old limbs, width) + [number.value()]
+
+  padded = number.low_limbs(width)
+  proof big.limb_place_value(width)
+  prove limbs_value(padded) == number.value()
+  proof table.one_more_row(limbs, padded)
+  limbs.extend(padded)
+}
+
+// `bits` is the length that the total is about to have.
+fn Batch.factor_if_due(edit self, bits: Int) {
+  claim @tops() == (old self).tops()
+
+  width = @width()
+  if bits > @search.past_bits {
+    // Factors build up as choices are merged away. A very short one isn't worth a long division.
+    @factor_out(min(4 * width, 64))
+    @search.past_bits = max(64, 2 * @total.bit_length())
+  } else if @search.after_rows > @count() {
+    @search.after_rows -= @count()
+  } else if width > 1 {
+    // A long factor can also come at once, when the fish that many observations told about stops
+    // mattering. Each search for one is followed by several times its cost in other work.
+    @factor_out(@total.bit_length() / 2)
+    @search.after_rows = 16 * (64 + width + if @width() < width { @limbs.size } else { 0 })
+  }
+}
+
+// Moves the ratios' greatest common divisor to the factor. If that takes long division, it's only
+// done for a divisor of more than `too_few` bits.
+pub fn Batch.factor_out(edit self, too_few: Int) {
+  claim @tops() == (old self).tops()
+
+  if @width() == 1 { @factor_out_narrow() } else { @factor_out_wide(too_few) }
+}
+
+fn Batch.factor_out_narrow(edit self) {
+  proved require @total.limbs.size == 1
+  claim @tops() == (old self).tops()
+
+  proof table.narrow_numbers(@limbs)
+  var common = @total.limbs[0]
+  for row, ratio in @limbs {
+    // It divides every ratio so far.
+    invariant common > 0 and every k in 0..row { @limbs[k] % common == 0 }
+
+    if ratio % common != 0 {
+      smaller = common_factor(common, ratio)
+
+      // So does any factor of it.
+      prove every k in 0..row { @limbs[k] % smaller == 0 } by {
+        factor_of_factor(@limbs[k], common, smaller)
+      }
+
+      common = smaller
+    }
+
+    if common == 1 { return }
+  }
+
+  limbs = @limbs.map(ratio => ratio / common)
+  proof table.narrow_numbers(limbs)
+  divisor = Nat.from_u64(common)
+  total = divide_exactly(@total, divisor)
+  proof {
+    fits_its_limbs(@total)
+    fits_its_limbs(total)
+  }
+
+  @move_to_factor(divisor, total, limbs)
+}
+
+// std's `gcd` doesn't claim that its result divides both numbers.
+fn common_factor(first: u64, second: u64) -> u64 {
+  proved require first > 0
+  claim result > 0 and first % result == 0 and second % result == 0
+
+  var a = first, b = second
+  while b != 0 { (a, b) = (b, a % b) }
+
+  proof euclid_divides(first, second)
+  a
+}
+
+fn Batch.factor_out_wide(edit self, too_few: Int) {
+  claim @tops() == (old self).tops()
+
+  // If there's none, the total and the rows at each end nearly always show that.
+  var common = @total.gcd(@ratio(@count() - 1))
+  for row in 0..@count() {
+    common = common.gcd(@ratio(row))
+    if common.bit_length() <= too_few { return }
+  }
+
+  total = divide_exactly(@total, common)
+  width = total.limbs.size
+  proof fits_its_limbs(total)
+  var limbs = List<u64>()
+  for row in 0..@count() {
+    invariant is_table(limbs, width) and numbers(limbs, width).size == row
+    invariant every k in 0..row { numbers(limbs, width)[k] * common.value() == @ratios()[k] }
+
+    ratio = divide_exactly(@ratio(row), common)
+    prove @ratios()[row] <= @total.value()
+    prove ratio.value() <= total.value()
+    push_row(edit limbs, width, ratio)
+  }
+
+  @move_to_factor(common, total, limbs)
+}
+
+// `total` and `limbs` are this batch's, divided by `common`.
+fn Batch.move_to_factor(edit self, common: Nat, take total: Nat, take limbs: List<u64>) {
+  spec ratios = numbers(old limbs, (old total).limbs.size)
+  proved require is_table(limbs, total.limbs.size), total.value() * common.value() == @total.value()
+  proved require scaled(ratios, common.value()) == @ratios()
+  claim @tops() == (old self).tops()
+
+  proof scaling_twice(ratios, common.value(), @factor.value())
+  search = Search { ..@search, past_bits: max(64, 2 * total.bit_length()), has_found: true }
+  self = Batch { factor: common.mul(@factor), total, limbs, search }
+}
+
+// Returns the greatest common divisor of the batches' factors.
+pub fn shared_factor(batches: [Batch]) -> Nat {
+  var common = Nat.zero()
+  for batch in batches { common = common.gcd(batch.factor) }
+
+  common
+}
