@@ -248,7 +248,101 @@ fn any_work_after_a_spawn() {
   }
 }
 
+// The weights of a white fry and of a red one, for each kind of parents.
+const guesses: List<(Int, Int)> = [(3, 1), (2, 1), (1, 1), (1, 2), (1, 3)]
+
+fn choose_red(edit plan: Program, guess: (Int, Int)) -> Variable {
+  plan.choose("red", [(0, guess.0), (1, guess.1)])
+}
+
+fn count_red(edit plan: Program, reds: Variable, guess: (Int, Int)) {
+  plan.set(reds, reds.plus(choose_red(edit plan, guess)))
+}
+
+// Adds a branch for each value of `kind` below `kinds`, one after another.
+fn by_kind(
+  edit plan: Program,
+  kind: Variable,
+  kinds: Size,
+  body: fn(edit Program, Size) fails odds.Mistake,
+) {
+  for value in 0..kinds {
+    plan.when(kind.equals(value), (edit theirs) => body(edit theirs, value))
+  }
+}
+
+type Nesting = loop_in_branches | branches_in_loop
+
+fn five_kinds_of_parents(size: Size, nesting: Nesting) -> Question {
+  var plan = Program()
+  copies = plan.choose("parents' copies", [(0, 1), (1, 4), (2, 6), (3, 4), (4, 1)])
+  reds = plan.define("reds", 0)
+  match nesting {
+    :loop_in_branches => by_kind(edit plan, copies, 5, (edit theirs, kind) => {
+      theirs.repeat(size, (edit fry) => count_red(edit fry, reds, guesses[kind]))
+    })
+    :branches_in_loop => plan.repeat(size, (edit fry) => {
+      by_kind(
+        edit fry,
+        copies,
+        5,
+        (edit theirs, kind) => count_red(edit theirs, reds, guesses[kind]),
+      )
+    })
+  }
+
+  Question { plan, reported: [reds] }
+}
+
+fn is_about(chance: Fraction, decimal: Str) -> Bool { chance.to_float()?.to_fixed(11) == decimal }
+
+fn a_branch_for_each_kind_of_parents() {
+  found = about_as_fast(
+    "five branches for each fry",
+    five_kinds_of_parents(2000, :branches_in_loop),
+    five_kinds_of_parents(2000, :loop_in_branches),
+  )
+
+  (of_two, _) = five_kinds_of_parents(2, :branches_in_loop).timed()
+  if found.outcomes.size != 2001
+      or not is_about(found.chance_of([1000]), "0.00668962918")
+      or found.peak_states != 12_004
+      or of_two.outcomes.map(each => "{each.chance}").join(" ") != "313/1152 263/576 313/1152" {
+    fail Wrong { what: "the chances of five branches for each fry" }
+  }
+}
+
+fn a_branch_for_each_mother() {
+  var in_a_row = Program()
+  (mother, reds) = (in_a_row.choose_evenly("mother", [0, 1]), in_a_row.define("reds", 0))
+  var two_sided = copy in_a_row
+  in_a_row.repeat(2000, (edit fry) => {
+    by_kind(edit fry, mother, 2, (edit hers, kind) => count_red(edit hers, reds, (1, 3 - kind)))
+  })
+
+  two_sided.repeat(
+    2000,
+    (edit fry) => fry.when_else(
+      mother.equals(0),
+      (edit hers) => count_red(edit hers, reds, (1, 3)),
+      (edit hers) => count_red(edit hers, reds, (1, 2)),
+    ),
+  )
+
+  found = about_as_fast(
+    "two branches for each fry",
+    Question { plan: in_a_row, reported: [reds] },
+    Question { plan: two_sided, reported: [reds] },
+  )
+
+  if not is_about(found.chance_of([1500]), "0.01029878572") or found.peak_states != 6001 {
+    fail Wrong { what: "the chances of two branches for each fry" }
+  }
+}
+
 fn main() {
+  a_branch_for_each_kind_of_parents()
+  a_branch_for_each_mother()
   any_work_after_a_spawn()
   crosses_after_a_spawn()
   any_loop_at_its_limit()
