@@ -2,6 +2,7 @@
 
 import big { Nat }
 import odds { Fraction, Limits, Odds, Program, Stopped, Variable }
+import random
 
 data Wrong { what: Text }
 data Question { plan: Program, reported: List<Variable>, limits: Limits = Limits {} }
@@ -340,7 +341,56 @@ fn a_branch_for_each_mother() {
   }
 }
 
+// What a fry's steps have beside the choice that depends on its parents.
+type Extra = nothing | observation | second_choice
+
+fn add_extra(edit plan: Program, extra: Extra, reds: Variable) {
+  match extra {
+    :nothing => {}
+    :observation => observe_red(edit plan, 1, 1)
+    :second_choice => count_red(edit plan, reds, (1, 1))
+  }
+}
+
+fn made_up_spawn(weights: [(Int, Int)], extra: Extra, nesting: Nesting) -> Question {
+  var plan = Program()
+  kind = plan.choose_evenly("kind", List.filled_by(weights.size, n => n))
+  reds = plan.define("reds", 0)
+  match nesting {
+    :loop_in_branches => by_kind(edit plan, kind, weights.size, (edit theirs, value) => {
+      theirs.repeat(600, (edit fry) => {
+        count_red(edit fry, reds, weights[value])
+        add_extra(edit fry, extra, reds)
+      })
+    })
+    :branches_in_loop => plan.repeat(600, (edit fry) => {
+      by_kind(edit fry, kind, weights.size, (edit theirs, value) => {
+        count_red(edit theirs, reds, weights[value])
+      })
+
+      add_extra(edit fry, extra, reds)
+    })
+  }
+
+  Question { plan, reported: [reds] }
+}
+
+fn any_branches_in_a_loop() {
+  var rng = random.new(1)
+  for kinds in 2..=4 {
+    for extra in Extra.all {
+      weights = List.filled_by(kinds, _ => (1 + rng.below(6), 1 + rng.below(6)))
+      _ = about_as_fast(
+        "branches for {weights} with {extra}",
+        made_up_spawn(weights, extra, :branches_in_loop),
+        made_up_spawn(weights, extra, :loop_in_branches),
+      )
+    }
+  }
+}
+
 fn main() {
+  any_branches_in_a_loop()
   a_branch_for_each_kind_of_parents()
   a_branch_for_each_mother()
   any_work_after_a_spawn()
