@@ -181,7 +181,8 @@ could still be reported, or read by a step that has a bearing. In a try, the sta
 from stay apart until the cull ends, so they multiply the try's own.
 
 Write your steps in the order that things happened. Observations that tell nothing about the
-variables that are still alive don't slow the steps after them.
+variables that are still alive don't slow the steps after them. A loop with a branch for each kind of
+parent takes about as long as a loop inside each branch.
 
 A formula holds a copy of each formula that it's made from. One that's built from itself over and
 over, as in `size = size.plus(size.divided_by(10))`, soon fills the memory. Use `define` or `set` for

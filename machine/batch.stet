@@ -19,7 +19,8 @@ pub type Batch {
   pub readonly factor: Nat,
   // The sum of the ratios.
   pub readonly total: Nat,
-  limbs: List<u64>,
+  // A copy of the batch shares these.
+  limbs: Frozen<List<u64>>,
   search: Search = Search {},
 }
   claim is_table(@limbs, @total.limbs.size) and @factor.value() > 0
@@ -53,10 +54,12 @@ pub spec fn Batch.tops(self) -> [Int] {
 pub fn Batch.one() -> Batch {
   claim result.tops() == [1]
 
-  Batch { factor: Nat.from_u64(1), total: Nat.from_u64(1), limbs: [1] }
+  Batch { factor: Nat.from_u64(1), total: Nat.from_u64(1), limbs: Frozen.of([1]) }
 }
 
 fn Batch.width(self) -> Size { @total.limbs.size }
+
+pub fn Batch.limb_count(self) -> Size { @limbs.size }
 
 pub fn Batch.count(self) -> Size {
   claim result == @tops().size and result == @ratios().size
@@ -119,7 +122,7 @@ internal fn Batch.fork(edit self, shares: [u64], sum: Nat) {
     splitting_scaled(@ratios(), @factor.value(), shares)
   }
 
-  self = Batch { ..self, total, limbs }
+  self = Batch { ..self, total, limbs: Frozen.of(limbs) }
 }
 
 // The numerators of the first batch, then those of the second, and so on.
@@ -128,6 +131,12 @@ pub spec fn tops_of(batches: [Batch]) -> [Int] {
 
   last = batches.last() else return []
   tops_of(batches[..batches.size - 1]) + last.tops()
+}
+
+pub fn count_of(batches: [Batch]) -> Size {
+  claim result == tops_of(batches).size
+
+  table.checked_size(batches.sum(batch => i128(batch.count())))
 }
 
 // Returns one batch with the rows of them all.
@@ -142,19 +151,17 @@ internal fn join(batches: [Batch]) -> Batch {
 
   width = total.limbs.size
   var limbs = List<u64>(), search = batches[0].search
+  limbs.reserve(table.table_size(count_of(batches), width))
   for at, batch in batches {
     push_scaled(edit limbs, width, batch.limbs, batch.width(), multipliers[at].limbs)
     search = search.joined_with(batch.search)
   }
 
-  var joined = Batch { factor, total, limbs, search }
-  joined.factor_if_due(total.bit_length())
-  joined
+  Batch { factor, total, limbs: Frozen.of(limbs), search }
 }
 
-// Joining puts back the factors that only some rows have. So if any were found, all the rows are
-// searched at once, which puts off the next search. Otherwise a branch in a loop would take out the
-// same factor on every pass.
+// Joining puts back the factors that were found in only some of the rows, so then a search of them
+// all is due.
 fn Search.joined_with(self, other: Search) -> Search {
   Search {
     past_bits: if @has_found or other.has_found { 64 } else { min(@past_bits, other.past_bits) },
@@ -178,7 +185,7 @@ internal fn Batch.select(self, rows: [Row]) -> Batch {
   proof some_rows_weigh_less(@ratios(), rows)
   total = Nat.from_limbs(table.sum(limbs, @width()))
   table.narrow(edit limbs, @width(), total.limbs.size)
-  Batch { ..self, total, limbs }
+  Batch { ..self, total, limbs: Frozen.of(limbs) }
 }
 
 // Removes a row, and moves the last one into its place.
@@ -188,8 +195,11 @@ internal fn Batch.swap_remove(edit self, row: Size) {
 
   width = @width()
   total = @total.checked_sub(@ratio(row)) else never
-  table.swap_remove(edit @limbs, width, row)
-  table.narrow(edit @limbs, width, total.limbs.size)
+  @limbs.edit_value((edit limbs) => {
+    table.swap_remove(edit limbs, width, row)
+    table.narrow(edit limbs, width, total.limbs.size)
+  })
+
   @total = total
 }
 
@@ -209,7 +219,7 @@ internal fn Batch.add_up(edit self, groups: [Row], count: Size) {
   proof fits_its_limbs(@total)
   prove every group in 0..count { group_sum(@ratios(), groups, group) > 0 }
 
-  @limbs = table.add_up(@limbs, @width(), groups, count)
+  @limbs = Frozen.of(table.add_up(@limbs, @width(), groups, count))
 }
 
 // Shares out each row of `totals` among a group of these rows, in proportion. To be whole numbers,
@@ -252,7 +262,7 @@ internal fn Batch.scaled_to(self, totals: Batch, groups: [Row], max_bits: Size) 
     push_row(edit limbs, width, ratio)
   }
 
-  (Batch { ..totals, total, limbs }, scale)
+  (Batch { ..totals, total, limbs: Frozen.of(limbs) }, scale)
 }
 
 // Returns the least number that makes each ratio times its group's gain a whole number. Every group
@@ -283,8 +293,8 @@ fn push_row(edit limbs: List<u64>, width: Size, number: Nat) {
   limbs.extend(padded)
 }
 
-// `bits` is the length that the total is about to have.
-fn Batch.factor_if_due(edit self, bits: Int) {
+// `bits` is the length that the total has, or is about to have.
+pub fn Batch.factor_if_due(edit self, bits: Int) {
   claim @tops() == (old self).tops()
 
   width = @width()
@@ -394,13 +404,15 @@ fn Batch.move_to_factor(edit self, common: Nat, take total: Nat, take limbs: Lis
 
   proof scaling_twice(ratios, common.value(), @factor.value())
   search = Search { ..@search, past_bits: max(64, 2 * total.bit_length()), has_found: true }
-  self = Batch { factor: common.mul(@factor), total, limbs, search }
+  self = Batch { factor: common.mul(@factor), total, limbs: Frozen.of(limbs), search }
 }
 
 // Returns the greatest common divisor of the batches' factors.
 pub fn shared_factor(batches: [Batch]) -> Nat {
   var common = Nat.zero()
-  for batch in batches { common = common.gcd(batch.factor) }
+  for batch in batches {
+    if batch.factor != common { common = common.gcd(batch.factor) }
+  }
 
   common
 }

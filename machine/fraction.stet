@@ -84,6 +84,7 @@ pub fn shares(weights: [Nat]) -> List<Fraction>? {
 pub fn divide_exactly(number: Nat, divisor: Nat) -> Nat {
   claim divisor.value() > 0 and result.value() * divisor.value() == number.value()
 
+  if divisor.to_u64() == 1 { return number }
   division = number.div_rem(divisor) else panic("the divisor is never zero")
   if not division.remainder.is_zero() { panic("the divisor is always a factor") }
   division.quotient

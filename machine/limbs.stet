@@ -176,6 +176,11 @@ internal fn push_scaled(
   claim is_table(limbs, width)
   claim numbers(limbs, width) == numbers(old limbs, width) + scaled(items, limbs_value(factor))
 
+  if factor is [1] and width == source_width {
+    proof tables_join(limbs, source, width)
+    return limbs.extend(source)
+  }
+
   count = source.size / source_width
   start = limbs.size
   limbs.grow_by(table_size(count, width), 0)
@@ -227,11 +232,18 @@ fn fill_scaled(
       row_is_number(products, width, row)
     }
 
-    multiply(edit products.chunk(row, width), source.chunk(row, source_width), factor)
+    number = source.chunk(row, source_width)
+    if factor.size <= source_width {
+      multiply(edit products.chunk(row, width), number, factor)
+    } else {
+      multiply(edit products.chunk(row, width), factor, number)
+    }
+
     proof one_row_changed(before, products, width, row)
   }
 }
 
+// This makes a pass over `product` for each limb of `factor`, so that should be the shorter one.
 inline fn multiply(edit product: [u64], number: [u64], factor: [u64]) {
   proved require limbs_value(product) == 0, number.size + factor.size - 1 <= product.size
   proved require limbs_value(number) * limbs_value(factor) < capacity(product.size)
@@ -251,7 +263,13 @@ inline fn multiply(edit product: [u64], number: [u64], factor: [u64]) {
 pub fn table_size(rows: Size, width: Size) -> Size {
   claim result == rows * width
 
-  Size.of(i128(rows) * i128(width)) else panic("no machine has room for 2^56 items")
+  checked_size(i128(rows) * i128(width))
+}
+
+pub fn checked_size(size: i128) -> Size {
+  claim result == size
+
+  Size.of(size) else panic("no machine has room for 2^56 items")
 }
 
 // Adds `number` times `factor` to `sum`.

@@ -316,7 +316,7 @@ fn Machine.choose(edit self, edit states: States, target: Symbol, choice: Choice
     evaluate(option, states, edit @values)
   }
 
-  states.fork(choice.shares, target.slot, @values)
+  states.fork_by_runs(choice.shares, target.slot, @values)
 }
 
 // Checks that there's room for this many states beside the waiting ones, before they're made.
@@ -394,15 +394,18 @@ fn Machine.observe(edit self, take states: States, next: Address, dead: [Slot]) 
 fn Machine.branch(edit self, take states: States, next: Address, to: Address, deaths: Deaths)
     fails Reason {
   spec was = old self
+  spec whole = (old states).weights.mass()
   proved require @values.size == states.size(), @has_room_for(states)
   proved require @can_send(states, next, deaths.going_on), @can_send(states, to, deaths.jumping)
   claim @continues(was) and not fails :impossible
-  claim if succeeds { @has_received(was, states.weights.mass()) }
+  claim if succeeds { @has_received(was, whole) }
 
   holding = @values.count(value => value != 0)
   if holding == states.count() { return @send(states, next, deaths.going_on) }
   if holding == 0 { return @send(states, to, deaths.jumping) }
 
+  states.settle()
+  proof regrouping(@waiting.mass(), states.weights.mass(), @waiting.mass(), whole)
   spec (yes, no) = (chance_where(states, @values, true), chance_where(states, @values, false))
   proof splitting(@waiting.mass(), states, @values)
   @send(states.select(rows_where(@values, false)), to, deaths.jumping)
@@ -413,6 +416,12 @@ fn Machine.branch(edit self, take states: States, next: Address, to: Address, de
     @waiting.mass(),
     halfway.plus(yes),
     was.waiting.mass().plus(states.weights.mass()),
+  )
+
+  proof chance.sameness_chains(
+    @waiting.mass(),
+    was.waiting.mass().plus(states.weights.mass()),
+    was.waiting.mass().plus(whole),
   )
 }
 

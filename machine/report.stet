@@ -154,7 +154,7 @@ fn count_up(take states: States, reported: [Slot]) -> Tally {
   states.merge()
   proof chance_of_anything(states)
 
-  numerators = states.weights.numerators
+  numerators = states.weights.numerators()
   rows = sorted_rows(states, reported)
   spec (all_rows, tops) = (rows, states.weights.tops())
   var values = List<List<Int>>(), weights = List<Nat>()

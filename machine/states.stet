@@ -289,6 +289,45 @@ internal fn States.fork(edit self, shares: [u64], slot: Slot, values: [Int]) {
   @may_repeat = not will_differ
 }
 
+// Makes the same states as `fork`, but in an order that keeps each run of the weights together.
+internal fn States.fork_by_runs(edit self, shares: [u64], slot: Slot, values: [Int]) {
+  spec was = old self
+  proved require shares.size > 0, every share in shares { share > 0 }
+  proved require values.size == @size() * shares.size, values.size <= max_rows
+  claim @size() == values.size and @weights.mass().is_same_as(was.weights.mass())
+  claim every other: Slot { @has(other) == (was.has(other) or other == slot) }
+
+  sizes = @weights.runs()
+  if sizes.size == 1 { return @fork(shares, slot, values) }
+
+  var forked = @forked_rows(0, sizes[0], shares, slot, values), done = sizes[0]
+  for size in sizes[1..] {
+    forked.append(@forked_rows(done, done + size, shares, slot, values))
+    done += size
+  }
+
+  self = forked
+}
+
+// Returns what `fork` makes of the rows from `start` to `end`.
+fn States.forked_rows(
+  self,
+  start: Size,
+  end: Size,
+  shares: [u64],
+  slot: Slot,
+  values: [Int],
+) -> States {
+  var own_values = List<Int>()
+  for option in 0..shares.size {
+    own_values.extend(values.chunk(option, @count())[start..end])
+  }
+
+  var forked = @select(List.filled_by(end - start, at => Row(start + at)))
+  forked.fork(shares, slot, own_values)
+  forked
+}
+
 // Makes a copy of every state for each share.
 fn States.repeat(edit self, shares: [u64]) {
   spec was = old self
@@ -530,7 +569,7 @@ pub fn States.clear_all(edit self, slots: [Slot]) {
 }
 
 // Adds the rows of `other`, which keeps every variable in the same bits.
-fn States.append_packed(edit self, other: States) {
+fn States.append_packed(edit self, take other: States) {
   spec was = old self
   proved require every slot: Slot { @fields.get(slot) == other.fields.get(slot) }
   proved require @size() + other.size() <= max_rows
@@ -541,9 +580,10 @@ fn States.append_packed(edit self, other: States) {
   proof layout_follows_fields(self, other)
   for at, column in other.columns { @columns[at].words.extend(column.words) }
 
-  @weights.append(other.weights)
+  spec added = other
+  @weights.append(take other.weights)
   @may_repeat = true
-  proof joining_columns(was, other, @columns)
+  proof joining_columns(was, added, @columns)
 }
 
 // Guesses whether a merge would leave under half of the states, by whether a few of them each have
@@ -608,5 +648,19 @@ pub fn States.reduce(edit self) {
   prove every event: Event { @chance_of(event).is_same_as(merged.chance_of(event)) } by {
     prove @marks(event) == merged.marks(event)
     marked_in_proportion(@weights, merged.weights.tops(), merged.weights.bottom(), @marks(event))
+  }
+}
+
+// Gets the chances ready for the set to be split.
+pub fn States.settle(edit self) {
+  spec was = old self
+  claim every event: Event { @chance_of(event).is_same_as(was.chance_of(event)) }
+  claim @weights.mass().is_same_as(was.weights.mass())
+  claim @has_variables_of(was) and @size() == was.size()
+
+  @weights.settle()
+  prove every event: Event { @chance_of(event).is_same_as(was.chance_of(event)) } by {
+    prove @marks(event) == was.marks(event)
+    marked_in_proportion(@weights, was.weights.tops(), was.weights.bottom(), @marks(event))
   }
 }

@@ -1,15 +1,15 @@
 import ./fraction { Fraction }
 
 // Lists each state's values for these variables, with its chance.
-fn States.shown(self, slots: [Slot]) -> Text {
-  numerators = @weights.numerators
-  rows = List.filled_by(@count(), row => {
+fn States.rows(self, slots: [Slot]) -> List<Text> {
+  numerators = @weights.numerators()
+  List.filled_by(@count(), row => {
     chance = Fraction(numerators.ratio(row).mul(numerators.factor), @weights.denominator)
     "{slots.map(slot => @values(slot)[row])}={chance}"
   })
-
-  rows.join(" ")
 }
+
+fn States.shown(self, slots: [Slot]) -> Text { @rows(slots).join(" ") }
 
 fn three_states() -> States {
   var states = States.start()
@@ -93,4 +93,22 @@ test "packed variables agree with plain lists" (changes: List<Change>) {
     for slot, values in model { expect states.values(slot) == values }
     for column in states.columns { expect column.words.all(word => (word & ~column.used) == 0) }
   }
+}
+
+test "forking by runs makes the same states as a plain fork" {
+  var all = States.start()
+  all.fork(
+    List.filled_by(1000, row => u64.max_value() - u64(row)),
+    0,
+    List.filled_by(1000, row => row),
+  )
+  var plain = all.select(List.filled_by(400, row => Row(600 + row)))
+  plain.append(all.select(List.filled_by(600, row => Row(row))))
+  expect plain.weights.runs() == [400, 600]
+
+  var by_runs = copy plain
+  values = List.filled_by(2000, at => at)
+  plain.fork([1, 2], 1, values)
+  by_runs.fork_by_runs([1, 2], 1, values)
+  expect by_runs.rows([0, 1]).sorted() == plain.rows([0, 1]).sorted()
 }

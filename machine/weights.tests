@@ -1,12 +1,21 @@
 import ./fraction { Fraction }
 
-fn Weights.numerator(self, row: Size) -> Nat { @numerators.ratio(row).mul(@numerators.factor) }
+fn Weights.numerator(self, row: Size) -> Nat {
+  numerators = @numerators()
+  numerators.ratio(row).mul(numerators.factor)
+}
 
 fn Weights.chances(self) -> List<Fraction> {
   List.filled_by(@count(), row => Fraction(@numerator(row), @denominator))
 }
 
 fn Weights.shown(self) -> Text { @chances().map(chance => "{chance}").join(" ") }
+
+fn Weights.is_in_lowest_terms(self) -> Bool {
+  var common = @denominator
+  for row in 0..@count() { common = common.gcd(@numerator(row)) }
+  common.to_u64() == 1
+}
 
 fn times(a: Fraction, b: Fraction) -> Fraction {
   Fraction(a.numerator.mul(b.numerator), a.denominator.mul(b.denominator))
@@ -65,9 +74,7 @@ test "weights of any width agree with plain fractions" (steps: Steps) {
     weights.add_up([0, 1, 2, 3, 3, 2, 1, 0], 4)
     if step.reduces {
       weights.reduce()
-      var common = weights.denominator
-      for row in 0..4 { common = common.gcd(weights.numerator(row)) }
-      expect common.to_u64() == 1
+      expect weights.is_in_lowest_terms()
     }
 
     model = List.filled_by(4, row => plus(joined[row], joined[7 - row]))
@@ -111,4 +118,47 @@ test "a factor that every row has can cancel too" {
   kept = totals.select([0, 1])
   totals.add_up([0, 0, 0], 1)
   expect kept.scaled_to(totals, [0, 0], 1)?.shown() == "1/8 3/4"
+}
+
+// Each step forks a run of the rows, which then go to the end. Its sums may take in other runs'
+// rows.
+data RunStep { start: u8, size: u8, shares: [Share; 2], mixes: Bool, reduces: Bool }
+type RunSteps = List<RunStep> where it.size <= 5
+
+test "weights in several batches agree with plain fractions" (steps: RunSteps) {
+  var weights = Weights.certain()
+  weights.fork(List.filled_by(12, row => u64(row + 1)))
+  var model = weights.chances()
+  for step in steps {
+    (start, size) = (Int(step.start) % 6, 1 + Int(step.size) % 6)
+    rows = List.filled_by(12, row => Row(row))
+    var run = weights.select(rows[start..start + size])
+    weights = weights.select(rows[..start] + rows[start + size..])
+    run.fork(step.shares)
+    weights.append_apart(run)
+    joined =
+      model[..start] + model[start + size..] + forked(model[start..start + size], step.shares)
+    expect weights.select([11, 0]).chances() == [joined[11], joined[0]]
+
+    targets = List.filled_by(size, at => Row(if step.mixes { at } else { 11 - at }))
+    weights.add_up(rows + targets, 12)
+    expect (weights.batches.size == 1) == step.mixes
+    if step.reduces {
+      weights.reduce()
+      expect weights.is_in_lowest_terms()
+    }
+
+    model = copy joined[..12]
+    for at, target in targets { model[target] = plus(model[target], joined[12 + at]) }
+    expect weights.chances() == model
+  }
+}
+
+// `append` would join batches as small as a test's.
+fn Weights.append_apart(edit self, take other: Weights) {
+  multiplier = copy other.denominator
+  other.expand(@denominator)
+  @expand(multiplier)
+  @batches.append(take other.batches)
+  @cancel()
 }
