@@ -15,6 +15,9 @@ import ./limbs as table { capacity, group_sum, is_table, numbers, push_scaled, s
 
 pub type Row = u32
 
+// Multiplying a ratio of this many limbs by a long factor takes about as long as a merge does.
+const short_width = 2
+
 pub type Batch {
   pub readonly factor: Nat,
   // The sum of the ratios.
@@ -104,7 +107,12 @@ internal fn Batch.fork(edit self, shares: [u64], sum: Nat) {
   proved require shares.size > 0, sum.value() == shares.sum(), every share in shares { share > 0 }
   claim @tops() == split((old self).tops(), shares)
 
-  @factor_if_due(@total.mul(sum).bit_length())
+  // Rows of one limb are much the fastest, so this is the last chance to keep them that way.
+  if @width() == 1 and @total.mul(sum).limbs.size > 1 {
+    @factor_out_narrow()
+    @search.past_bits = max(64, 2 * @total.bit_length())
+  }
+
   total = @total.mul(sum)
   width = total.limbs.size
   proof product_has_room(@total, sum, total)
@@ -293,31 +301,31 @@ fn push_row(edit limbs: List<u64>, width: Size, number: Nat) {
   limbs.extend(padded)
 }
 
-// `bits` is the length that the total has, or is about to have.
-pub fn Batch.factor_if_due(edit self, bits: Int) {
+// Takes out a factor of the ratios, if it's time to look for one. If they'd still be long without
+// it, it has to divide `multiple` too, as any number divides 0.
+pub fn Batch.factor_if_due(edit self, multiple: Nat) {
   claim @tops() == (old self).tops()
 
   width = @width()
-  if bits > @search.past_bits {
+  if @total.bit_length() > @search.past_bits {
     // Factors build up as choices are merged away. A very short one isn't worth a long division.
-    @factor_out(min(4 * width, 64))
+    @factor_out_wide(min(4 * width, 64), multiple)
     @search.past_bits = max(64, 2 * @total.bit_length())
   } else if @search.after_rows > @count() {
     @search.after_rows -= @count()
   } else if width > 1 {
     // A long factor can also come at once, when the fish that many observations told about stops
     // mattering. Each search for one is followed by several times its cost in other work.
-    @factor_out(@total.bit_length() / 2)
+    @factor_out_wide(@total.bit_length() / 2, multiple)
     @search.after_rows = 16 * (64 + width + if @width() < width { @limbs.size } else { 0 })
   }
 }
 
-// Moves the ratios' greatest common divisor to the factor. If that takes long division, it's only
-// done for a divisor of more than `too_few` bits.
-pub fn Batch.factor_out(edit self, too_few: Int) {
+// Moves the ratios' greatest common divisor to the factor.
+pub fn Batch.factor_out(edit self) {
   claim @tops() == (old self).tops()
 
-  if @width() == 1 { @factor_out_narrow() } else { @factor_out_wide(too_few) }
+  if @width() == 1 { @factor_out_narrow() } else { @factor_out_wide(1, Nat.zero()) }
 }
 
 fn Batch.factor_out_narrow(edit self) {
@@ -368,11 +376,13 @@ fn common_factor(first: u64, second: u64) -> u64 {
   a
 }
 
-fn Batch.factor_out_wide(edit self, too_few: Int) {
+// This leaves a factor that has no more than `too_few` bits.
+fn Batch.factor_out_wide(edit self, too_few: Int, multiple: Nat) {
   claim @tops() == (old self).tops()
 
   // If there's none, the total and the rows at each end nearly always show that.
   var common = @total.gcd(@ratio(@count() - 1))
+  if @width() - common.limbs.size > short_width { common = common.gcd(multiple) }
   for row in 0..@count() {
     common = common.gcd(@ratio(row))
     if common.bit_length() <= too_few { return }

@@ -308,6 +308,8 @@ fn Machine.choose(edit self, edit states: States, target: Symbol, choice: Choice
 
   states.merge()
   proof chance_of_anything(states)
+  states.settle(@waiting.state_count == 0)
+  spec settled = states.weights.mass()
 
   @make_room(table_size(states.count(), choice.options.size))
   for at, option in choice.options {
@@ -317,6 +319,7 @@ fn Machine.choose(edit self, edit states: States, target: Symbol, choice: Choice
   }
 
   states.fork_by_runs(choice.shares, target.slot, @values)
+  proof chance.sameness_chains(states.weights.mass(), settled, before.weights.mass())
 }
 
 // Checks that there's room for this many states beside the waiting ones, before they're made.
@@ -404,7 +407,8 @@ fn Machine.branch(edit self, take states: States, next: Address, to: Address, de
   if holding == states.count() { return @send(states, next, deaths.going_on) }
   if holding == 0 { return @send(states, to, deaths.jumping) }
 
-  states.settle()
+  // Otherwise one side would take out factors of its own, on every pass of a loop.
+  states.settle(@waiting.state_count == 0)
   proof regrouping(@waiting.mass(), states.weights.mass(), @waiting.mass(), whole)
   spec (yes, no) = (chance_where(states, @values, true), chance_where(states, @values, false))
   proof splitting(@waiting.mass(), states, @values)

@@ -651,14 +651,14 @@ pub fn States.reduce(edit self) {
   }
 }
 
-// Gets the chances ready for the set to be split.
-pub fn States.settle(edit self) {
+// Shortens the chances if that's due. The set `is_alone` if no other states are waiting.
+pub fn States.settle(edit self, is_alone: Bool) {
   spec was = old self
   claim every event: Event { @chance_of(event).is_same_as(was.chance_of(event)) }
   claim @weights.mass().is_same_as(was.weights.mass())
   claim @has_variables_of(was) and @size() == was.size()
 
-  @weights.settle()
+  @weights.settle(is_alone)
   prove every event: Event { @chance_of(event).is_same_as(was.chance_of(event)) } by {
     prove @marks(event) == was.marks(event)
     marked_in_proportion(@weights, was.weights.tops(), was.weights.bottom(), @marks(event))

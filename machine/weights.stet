@@ -253,16 +253,17 @@ internal fn Weights.scaled_to(self, totals: Weights, groups: [Row], max_bits: Si
 pub fn Weights.reduce(edit self) {
   claim @has_chances((old self).tops(), (old self).bottom())
 
-  for edit each in @batches { each.factor_out(1) }
+  for edit each in @batches { each.factor_out() }
   @cancel()
 }
 
-// Looks for the factors that are due to be taken out. A set should do that before it's split.
-// Otherwise one side would take out its own, and on every pass of a loop they'd be put back.
-pub fn Weights.settle(edit self) {
+// Takes out the factors that are due. Unless the set `is_alone`, it may have to put them back for
+// each set that it meets, so those that would be slow to put back are only taken if they cancel.
+pub fn Weights.settle(edit self, is_alone: Bool) {
   claim @has_chances((old self).tops(), (old self).bottom())
 
-  for edit each in @batches { each.factor_if_due(each.total.bit_length()) }
+  multiple = if is_alone { Nat.zero() } else { copy @denominator }
+  for edit each in @batches { each.factor_if_due(multiple) }
   if @denominator.bit_length() > @cancel_past { @cancel() }
 }
 

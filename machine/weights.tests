@@ -162,3 +162,16 @@ fn Weights.append_apart(edit self, take other: Weights) {
   @batches.append(take other.batches)
   @cancel()
 }
+
+test "a factor of long ratios that won't cancel is only taken out of a set that's alone" {
+  var weights = Weights.certain()
+  weights.fork([1, 1])
+  for _ in 0..200 {
+    weights.fork([7 * 3, 7 * 5, 8])
+    weights = weights.select([0, 3])
+  }
+
+  (is_alone, before) = (each(false, true), weights.numerators().factor)
+  weights.settle(is_alone)
+  expect weights.numerators().factor == if is_alone { Nat.from_u64(7).pow(200) } else { before }
+}
