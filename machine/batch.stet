@@ -48,7 +48,7 @@ pub spec fn Batch.ratios(self) -> [Int] { numbers(@limbs, @total.limbs.size) }
 
 // Each row's numerator.
 pub spec fn Batch.tops(self) -> [Int] {
-  claim are_parts(result, @total.value() * @factor.value())
+  claim are_parts(result, @total.value() * @factor.value()) and result.size == @ratios().size
 
   scaled(@ratios(), @factor.value())
 }
@@ -136,6 +136,7 @@ internal fn Batch.fork(edit self, shares: [u64], sum: Nat) {
 // The numerators of the first batch, then those of the second, and so on.
 pub spec fn tops_of(batches: [Batch]) -> [Int] {
   claim result.size >= batches.size and every top in result { top > 0 }
+  claim result.size == batches.sum(batch => batch.tops().size)
 
   last = batches.last() else return []
   tops_of(batches[..batches.size - 1]) + last.tops()
@@ -155,16 +156,44 @@ internal fn join(batches: [Batch]) -> Batch {
   factor = shared_factor(batches)
   multipliers = batches.map(batch => divide_exactly(batch.factor, factor))
   var total = Nat.zero()
-  for at, batch in batches { total = total.add(batch.total.mul(multipliers[at])) }
+  for at, batch in batches {
+    invariant total.value() * factor.value() == tops_of(batches[..at]).sum()
+    invariant every k in 0..at {
+      batches[k].total.value() * multipliers[k].value() <= total.value()
+    }
 
+    proof batch_in_place(batches, at)
+    prove batch.total.value() * multipliers[at].value() * factor.value() == batch.tops().sum()
+    total = total.add(batch.total.mul(multipliers[at]))
+  }
+
+  prove factor.value() > 0 and multipliers[0].value() > 0
+  proof fits_its_limbs(total)
   width = total.limbs.size
   var limbs = List<u64>(), search = batches[0].search
   limbs.reserve(table.table_size(count_of(batches), width))
   for at, batch in batches {
-    push_scaled(edit limbs, width, batch.limbs, batch.width(), multipliers[at].limbs)
+    invariant is_table(limbs, width)
+    invariant scaled(numbers(limbs, width), factor.value()) == tops_of(batches[..at])
+
+    multiplier = multipliers[at]
+    proof {
+      product_has_room(batch.total, multiplier, total)
+      products_fit(batch.ratios(), batch.total.value(), multiplier.value(), total)
+      batch_in_place(batches, at)
+      scaling_twice(batch.ratios(), multiplier.value(), factor.value())
+      scaling_joined(
+        numbers(limbs, width),
+        scaled(batch.ratios(), multiplier.value()),
+        factor.value(),
+      )
+    }
+
+    push_scaled(edit limbs, width, batch.limbs, batch.width(), multiplier.limbs)
     search = search.joined_with(batch.search)
   }
 
+  proof unscaled_parts(numbers(limbs, width), total.value(), factor.value())
   Batch { factor, total, limbs: Frozen.of(limbs), search }
 }
 
@@ -189,9 +218,17 @@ internal fn Batch.select(self, rows: [Row]) -> Batch {
   proved require rows.size > 0, are_rows(rows, @tops().size)
   claim result.tops() == rows.map(row => @tops()[row])
 
+  if rows.size == @count() and rows.size.all_below(at => rows[at] == at) { return self }
+
   var limbs = table.select(@limbs, @width(), rows)
-  proof some_rows_weigh_less(@ratios(), rows)
+  prove numbers(limbs, @width()) == rows.map(row => @ratios()[row])
+  proof {
+    some_rows_weigh_less(@ratios(), rows)
+    fits_its_limbs(@total)
+  }
+
   total = Nat.from_limbs(table.sum(limbs, @width()))
+  proof smaller_total(numbers(limbs, @width()), total, @total)
   table.narrow(edit limbs, @width(), total.limbs.size)
   Batch { ..self, total, limbs: Frozen.of(limbs) }
 }
@@ -203,6 +240,9 @@ internal fn Batch.swap_remove(edit self, row: Size) {
 
   width = @width()
   total = @total.checked_sub(@ratio(row)) else never
+  spec rest = @ratios().swap_removed(row)
+  proof smaller_total(rest, total, @total)
+  prove scaled(rest, @factor.value()) == @tops().swap_removed(row)
   @limbs.edit_value((edit limbs) => {
     table.swap_remove(edit limbs, width, row)
     table.narrow(edit limbs, width, total.limbs.size)
@@ -221,13 +261,41 @@ pub spec fn fills_groups(groups: [Row], count: Int) -> Bool {
 // Replaces the rows by `count` sums, with each row added to the one that `groups` names for it.
 internal fn Batch.add_up(edit self, groups: [Row], count: Size) {
   proved require groups.size == @tops().size, fills_groups(groups, count)
-  claim @tops().size == count and @tops().sum() == (old self).tops().sum()
+  claim @factor == old @factor
+    and @tops().size == count
+    and @tops().sum() == (old self).tops().sum()
   claim every group, top in @tops() { top == group_sum((old self).tops(), groups, group) }
+
+  if count == groups.size and count.all_below(row => groups[row] == row) {
+    prove every row, top in @tops() { top == group_sum(@tops(), groups, row) } by {
+      group_of_one(@tops(), groups, row)
+    }
+
+    return
+  }
 
   proof fits_its_limbs(@total)
   prove every group in 0..count { group_sum(@ratios(), groups, group) > 0 }
+  prove every group in 0..count {
+    group_sum(@tops(), groups, group) == group_sum(@ratios(), groups, group) * @factor.value()
+  } by {
+    scaled_group(@ratios(), groups, group, @factor.value())
+  }
 
   @limbs = Frozen.of(table.add_up(@limbs, @width(), groups, count))
+}
+
+// Whether each of `totals` is shared among a group of rows, in the proportions that they had
+// `before`.
+pub spec fn is_sharing(shares: [Int], totals: [Int], before: [Int], groups: [Row]) -> Bool {
+  shares.size == groups.size
+    and before.size == groups.size
+    and shares.sum() == totals.sum()
+    and (every group, total in totals { group_sum(shares, groups, group) == total })
+    and every row, group in groups {
+      shares[row] * group_sum(before, groups, group)
+        == before[row] * group_sum(shares, groups, group)
+    }
 }
 
 // Shares out each row of `totals` among a group of these rows, in proportion. To be whole numbers,
@@ -235,9 +303,18 @@ internal fn Batch.add_up(edit self, groups: [Row], count: Size) {
 // more than `max_bits` even after cancelling.
 internal fn Batch.scaled_to(self, totals: Batch, groups: [Row], max_bits: Size) -> (Batch, Nat)? {
   proved require groups.size == @tops().size, fills_groups(groups, totals.tops().size)
+  claim if result is some((shares, scale)) {
+    scale.value() > 0
+      and is_sharing(shares.tops(), scaled(totals.tops(), scale.value()), @tops(), groups)
+  }
 
   var sums = copy self
   sums.add_up(groups, totals.count())
+  prove every group, sum in sums.ratios() { sum == group_sum(@ratios(), groups, group) } by {
+    scaled_group(@ratios(), groups, group, @factor.value())
+    prove sums.tops()[group] == sum * @factor.value()
+  }
+
   gains = List.filled_by(totals.count(), at => Fraction(totals.ratio(at), sums.ratio(at)))
   scale = try @scale_for(gains, groups, totals.factor, max_bits)
   total = totals.total.mul(scale)
@@ -268,6 +345,20 @@ internal fn Batch.scaled_to(self, totals: Batch, groups: [Row], max_bits: Size) 
 
     prove ratio.value() <= total.value()
     push_row(edit limbs, width, ratio)
+  }
+
+  proof {
+    scaling_groups(numbers(limbs, width), @ratios(), groups, sums.ratios(), totals, scale.value())
+    sharing_scaled(
+      numbers(limbs, width),
+      scaled(totals.ratios(), scale.value()),
+      totals.factor.value(),
+      @ratios(),
+      @factor.value(),
+      groups,
+    )
+    scaling_twice(totals.ratios(), scale.value(), totals.factor.value())
+    scaling_twice(totals.ratios(), totals.factor.value(), scale.value())
   }
 
   (Batch { ..totals, total, limbs: Frozen.of(limbs) }, scale)
@@ -412,7 +503,11 @@ fn Batch.move_to_factor(edit self, common: Nat, take total: Nat, take limbs: Lis
   proved require scaled(ratios, common.value()) == @ratios()
   claim @tops() == (old self).tops()
 
-  proof scaling_twice(ratios, common.value(), @factor.value())
+  proof {
+    scaling_twice(ratios, common.value(), @factor.value())
+    unscaled_parts(ratios, total.value(), common.value())
+  }
+
   search = Search { ..@search, past_bits: max(64, 2 * total.bit_length()), has_found: true }
   self = Batch { factor: common.mul(@factor), total, limbs: Frozen.of(limbs), search }
 }

@@ -80,6 +80,12 @@ internal fn narrow(edit limbs: List<u64>, width: Size, new_width: Size) {
   for row in 0..wide.size / width {
     invariant is_table(limbs, new_width) and numbers(limbs, new_width) == items[..row]
 
+    proof {
+      row_is_number(wide, width, row)
+      high_limbs_are_zero(limbs_at(wide, width, row), new_width)
+      one_more_row(limbs, limbs_at(wide, width, row)[..new_width])
+    }
+
     limbs.extend(wide.chunk(row, width)[..new_width])
   }
 }
@@ -90,7 +96,10 @@ internal fn sum(limbs: [u64], width: Size) -> List<u64> {
   proved require is_table(limbs, width), items.sum() < capacity(width)
   claim limbs_value(result) == items.sum()
 
-  if width == 1 { return [limbs.sum()] }
+  if width == 1 {
+    proof narrow_sum(limbs)
+    return [limbs.sum()]
+  }
 
   var total = List.filled(width, u64(0))
   proof big.value_of_zeros(total)

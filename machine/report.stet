@@ -6,6 +6,7 @@ import big { Nat }
 import ./fraction {
   Fraction, add_up_to_one, divide_exactly, numerators_add_up, order_of_numerators, shares,
 }
+import ./limbs { scaled }
 import ./percentage { Percentage, Places }
 import ./rounding { apportion }
 import ./states { Slot, States, chance_of_a_state, chance_of_anything, event_of, values_tell_apart }
@@ -135,8 +136,13 @@ internal fn report(take states: States, reported: [Slot], peak_states: Int) -> O
   Odds { outcomes, evidence: tally.evidence, peak_states }
 }
 
-// The outcomes in order, with a weight for each.
-data Tally { values: List<List<Int>>, weights: List<Nat>, evidence: Fraction }
+// The outcomes in order, with a weight for each. Those leave out a `factor` that they all have.
+data Tally {
+  values: List<List<Int>>,
+  weights: List<Nat>,
+  factor: ProofOnly<Nat>,
+  evidence: Fraction,
+}
 
 // This takes the states, so that their memory is free before the fractions need it.
 fn count_up(take states: States, reported: [Slot]) -> Tally {
@@ -144,11 +150,14 @@ fn count_up(take states: States, reported: [Slot]) -> Tally {
   spec whole = finished.weights.mass()
   proved require every slot: Slot { states.has(slot) == reported.has(slot) }
   claim result.evidence.is_ratio(whole.top, whole.bottom)
-  claim result.weights.sum(weight => weight.value()) == whole.top and whole.top > 0
+  claim result.weights.sum(weight => weight.value()) * result.factor.value() == whole.top
+    and whole.top > 0
   claim result.values.size == result.weights.size and are_ascending(result.values)
   claim every at, values in result.values {
     values.size == reported.size
-      and 0 < result.weights[at].value() == finished.chance_of(event_of(reported, values)).top
+      and 0
+        < result.weights[at].value() * result.factor.value()
+        == finished.chance_of(event_of(reported, values)).top
   }
 
   states.merge()
@@ -156,26 +165,28 @@ fn count_up(take states: States, reported: [Slot]) -> Tally {
 
   numerators = states.weights.numerators()
   rows = sorted_rows(states, reported)
-  spec (all_rows, tops) = (rows, states.weights.tops())
+  spec (all_rows, ratios) = (rows, numerators.ratios())
+  proof sum_of_ratios(rows, ratios, numerators.factor.value())
   var values = List<List<Int>>(), weights = List<Nat>()
   for at, (row_values, row) in take rows {
     invariant values == all_rows[..at].map(each => each.0) and weights.size == at
-    invariant every k, weight in weights { weight.value() == tops[all_rows[k].1] }
+    invariant every k, weight in weights { weight.value() == ratios[all_rows[k].1] }
     invariant weights.sum(weight => weight.value())
-      == all_rows[..at].sum(each => tops.get(each.1) else 0)
+      == all_rows[..at].sum(each => ratios.get(each.1) else 0)
 
     values.push(row_values)
     weights.push(numerators.ratio(row))
   }
 
   prove every at, row_values in values {
-    weights[at].value() == states.chance_of(event_of(reported, row_values)).top
+    weights[at].value() * numerators.factor.value()
+      == states.chance_of(event_of(reported, row_values)).top
   } by {
     chance_of_a_state(states, reported, all_rows[at].1)
   }
 
   evidence = Fraction(numerators.total.mul(numerators.factor), states.weights.denominator)
-  Tally { values, weights, evidence }
+  Tally { values, weights, factor: proof_only(numerators.factor), evidence }
 }
 
 // Returns each state's values, in ascending order, with its row.
@@ -227,4 +238,12 @@ fn sorted_rows(states: States, reported: [Slot]) -> List<(List<Int>, Int)> {
 proof fn order_of_rows(a: (List<Int>, Int), b: (List<Int>, Int)) {
   require a.0 != b.0, not (b < a)
   claim a.0 < b.0
+}
+
+proof fn sum_of_ratios(rows: [(List<Int>, Int)], ratios: [Int], factor: Int) {
+  decreases rows.size
+  claim rows.sum(each => scaled(ratios, factor).get(each.1) else 0)
+    == rows.sum(each => ratios.get(each.1) else 0) * factor
+
+  if rows.size > 0 { sum_of_ratios(rows[..rows.size - 1], ratios, factor) }
 }

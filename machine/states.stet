@@ -301,9 +301,27 @@ internal fn States.fork_by_runs(edit self, shares: [u64], slot: Slot, values: [I
   if sizes.size == 1 { return @fork(shares, slot, values) }
 
   var forked = @forked_rows(0, sizes[0], shares, slot, values), done = sizes[0]
-  for size in sizes[1..] {
-    forked.append(@forked_rows(done, done + size, shares, slot, values))
-    done += size
+  for at in 1..sizes.size {
+    invariant done == sizes[..at].sum() and forked.is_fork_of(self, 0, done, shares.size, slot)
+
+    end = done + sizes[at]
+    prove end == sizes[..at + 1].sum() and end <= @size()
+    run = @forked_rows(done, end, shares, slot, values)
+    spec (before, added) = (forked, run)
+    proof two_runs(self, done, end, before.weights.mass(), added.weights.mass())
+    forked.append(run)
+    proof {
+      chance_of_anything(before)
+      chance_of_anything(added)
+      chance_of_anything(forked)
+      chance.sameness_chains(
+        forked.weights.mass(),
+        before.weights.mass().plus(added.weights.mass()),
+        @chance_of_rows(0, end),
+      )
+    }
+
+    done = end
   }
 
   self = forked
@@ -318,12 +336,19 @@ fn States.forked_rows(
   slot: Slot,
   values: [Int],
 ) -> States {
+  proved require start < end <= @size(), shares.size > 0, every share in shares { share > 0 }
+  proved require values.size == @size() * shares.size, values.size <= max_rows
+  claim result.is_fork_of(self, start, end, shares.size, slot)
+
   var own_values = List<Int>()
   for option in 0..shares.size {
+    invariant own_values.size == (end - start) * option
+
     own_values.extend(values.chunk(option, @count())[start..end])
   }
 
   var forked = @select(List.filled_by(end - start, at => Row(start + at)))
+  prove forked.weights.tops() == @weights.tops()[start..end]
   forked.fork(shares, slot, own_values)
   forked
 }

@@ -12,7 +12,7 @@ import big { Nat }
 import ./batch { Batch, Row, are_rows, count_of, fills_groups, join, shared_factor, split, tops_of }
 import ./chance { Chance }
 import ./fraction { divide_exactly }
-import ./limbs { group_sum, scaled }
+import ./limbs { checked_size, group_sum, scaled }
 
 // Batches with fewer limbs than this, on average, take longer to keep apart than to join.
 const limbs_per_batch = 256
@@ -75,7 +75,8 @@ pub fn Weights.numerators(self) -> Batch {
 }
 
 fn Weights.join_batches(edit self) {
-  claim @batches.size == 1
+  claim @denominator == old @denominator
+    and @batches.size == 1
     and @batches[0].tops() == (old self).tops()
     and @tops() == (old self).tops()
 
@@ -97,8 +98,11 @@ internal fn Weights.fork(edit self, shares: [u64]) {
 
   @join_batches()
   @batches[0].fork(shares, total)
+  prove tops_of(@batches) == @batches[0].tops()
   @denominator = @denominator.mul(total)
+  spec forked = self
   if @denominator.bit_length() > @cancel_past { @cancel() }
+  proof chance.sameness_chains(@mass(), forked.mass(), (old self).mass())
 }
 
 // Whether the rows' chances are those of `first`, and then those of `second`.
@@ -112,14 +116,20 @@ pub spec fn Weights.is_join_of(self, first: Weights, second: Weights) -> Bool {
 // Adds the rows of `other` at the end.
 internal fn Weights.append(edit self, take other: Weights) {
   spec own = old self
+  spec added = old other
   proved require @mass().plus(other.mass()).is_at_most_one()
-  claim @is_join_of(own, other)
+  claim @is_join_of(own, added)
 
   if @denominator != other.denominator {
     common = @denominator.gcd(other.denominator)
     own_multiplier = divide_exactly(other.denominator, common)
     other.expand(divide_exactly(@denominator, common))
     @expand(own_multiplier)
+  }
+
+  proof {
+    joining_keeps_chances(self, other, own, added)
+    joining_batches(@batches, other.batches)
   }
 
   @batches.append(take other.batches)
@@ -132,11 +142,16 @@ internal fn Weights.append(edit self, take other: Weights) {
 // Multiplies the denominator and every numerator.
 fn Weights.expand(edit self, multiplier: Nat) {
   proved require multiplier.value() > 0
-  claim @tops() == scaled((old self).tops(), multiplier.value())
+  claim @has_chances((old self).tops(), (old self).bottom())
   claim @bottom() == (old self).bottom() * multiplier.value()
 
   if multiplier.to_u64() == 1 { return }
   for edit each in @batches { each.scale(multiplier) }
+  proof {
+    batch.scaling_batches(@batches, old @batches, multiplier.value())
+    batch.scaling_twice((old self).tops(), multiplier.value(), (old self).bottom())
+  }
+
   @denominator = @denominator.mul(multiplier)
 }
 
@@ -146,26 +161,39 @@ internal fn Weights.select(self, rows: [Row]) -> Weights {
   claim result.tops() == rows.map(row => @tops()[row]) and result.bottom() == @bottom()
 
   proof batch.some_rows_weigh_less(@tops(), rows)
-  if @batches is [only] { return Weights { ..self, batches: [only.select(rows)] } }
-  if not rows.is_sorted() {
-    return Weights { ..self, batches: [join(@batches).select(rows)] }
-  }
+  Weights { ..self, batches: select_rows(@batches, rows) }
+}
 
-  var batches = List<Batch>(), start = 0, done = 0
-  for each in @batches {
-    end = start + each.count()
-    own = rows[done..rows.partition_point(row => row < end)]
-    if own.size == each.count() {
-      batches.push(each)
-    } else if not own.is_empty() {
-      batches.push(each.select(own.map(row => Row(row - start))))
+fn select_rows(batches: [Batch], rows: [Row]) -> List<Batch> {
+  spec tops = tops_of(batches)
+  proved require rows.size > 0, are_rows(rows, tops.size)
+  claim tops_of(result) == rows.map(row => tops[row])
+
+  if batches is [only] { return [only.select(rows)] }
+  if not rows.is_sorted() { return [join(batches).select(rows)] }
+
+  var selected = List<Batch>(), start = 0, done = 0
+  for at, each in batches {
+    invariant start == tops_of(batches[..at]).size and is_first_from(rows, done, start)
+    invariant tops_of(selected) == rows[..done].map(row => tops[row])
+
+    proof batch.batch_in_place(batches, at)
+    end = checked_size(i128(start) + each.count())
+    next = rows.partition_point(row => row < end)
+    prove done <= next and is_first_from(rows, next, end)
+    if next > done {
+      own = rows[done..next].map(row => Row(row - start))
+      prove are_rows(own, each.tops().size)
+      prove own.map(row => each.tops()[row]) == rows[done..next].map(row => tops[row])
+      spec before = selected
+      selected.push(each.select(own))
+      prove selected[..selected.size - 1] == before
     }
 
-    start = end
-    done += own.size
+    (start, done) = (end, next)
   }
 
-  Weights { ..self, batches }
+  selected
 }
 
 // Removes a row, and moves the last one into its place.
@@ -184,7 +212,7 @@ internal fn Weights.add_up(edit self, groups: [Row], count: Size) {
   claim every group, top in @tops() { top == group_sum((old self).tops(), groups, group) }
 
   if @batches.size > 1 and are_apart(@batches, groups) {
-    @batches = add_up_apart(@batches, groups)
+    @batches = add_up_apart(@batches, groups, proof_only(count))
   } else {
     @join_batches()
     @batches[0].add_up(groups, count)
@@ -193,10 +221,19 @@ internal fn Weights.add_up(edit self, groups: [Row], count: Size) {
 
 // Whether each batch's groups all come after those of the one before.
 fn are_apart(batches: [Batch], groups: [Row]) -> Bool {
+  proved require groups.size == tops_of(batches).size
+  claim if result { rise_between(batches, groups, batches.size) }
+
   var start = 0, first = 0
-  for each in batches {
+  for at, each in batches {
+    invariant start == tops_of(batches[..at]).size and start <= groups.size
+    invariant every row in 0..start { groups[row] < first }
+    invariant rise_between(batches, groups[..start], at)
+
+    proof batch.batch_in_place(batches, at)
     own = groups[start..start + each.count()]
     if own.any(group => group < first) { return false }
+    proof one_more_rise(batches, groups, at, first)
     start += own.size
     first = Int(own.max() else never) + 1
   }
@@ -204,18 +241,34 @@ fn are_apart(batches: [Batch], groups: [Row]) -> Bool {
   true
 }
 
-fn add_up_apart(batches: [Batch], groups: [Row]) -> List<Batch> {
-  var sums = List<Batch>(), start = 0, first = 0
-  for each in batches {
-    own = groups[start..start + each.count()].map(group => Row(group - first))
-    var sum = copy each
-    if not own.size.all_below(row => own[row] == row) {
-      sum.add_up(own, Int(own.max() else never) + 1)
-    }
+fn add_up_apart(batches: [Batch], groups: [Row], count: ProofOnly<Size>) -> List<Batch> {
+  spec tops = tops_of(batches)
+  proved require groups.size == tops.size, fills_groups(groups, count)
+  proved require rise_between(batches, groups, batches.size)
+  claim tops_of(result).size == count and tops_of(result).sum() == tops.sum()
+  claim every group, top in tops_of(result) { top == group_sum(tops, groups, group) }
 
-    start += own.size
-    first += sum.count()
+  var sums = List<Batch>(), start = 0, first = 0
+  for at, each in batches {
+    invariant start == tops_of(batches[..at]).size and is_first_from(groups, start, first)
+    invariant first == tops_of(sums).size and first <= count
+    invariant tops_of(sums).sum() == tops_of(batches[..at]).sum()
+    invariant every group, top in tops_of(sums) { top == group_sum(tops, groups, group) }
+
+    proof batch.batch_in_place(batches, at)
+    end = start + each.count()
+    next = Int(groups[start..end].max() else never) + 1
+    own = groups[start..end].map(group => Row(group - first))
+    prove rises_at(groups, end)
+    prove is_first_from(groups, end, next)
+    proof groups_of_a_run(tops, groups, own, start, first, next, count)
+
+    var sum = copy each
+    sum.add_up(own, next - first)
+    proof joining_batches(sums, [sum])
+    prove tops_of([sum]) == sum.tops()
     sums.push(sum)
+    (start, first) = (end, next)
   }
 
   sums
@@ -254,6 +307,7 @@ pub fn Weights.reduce(edit self) {
   claim @has_chances((old self).tops(), (old self).bottom())
 
   for edit each in @batches { each.factor_out() }
+  proof batch.same_batches(@batches, old @batches)
   @cancel()
 }
 
@@ -264,6 +318,7 @@ pub fn Weights.settle(edit self, is_alone: Bool) {
 
   multiple = if is_alone { Nat.zero() } else { copy @denominator }
   for edit each in @batches { each.factor_if_due(multiple) }
+  proof batch.same_batches(@batches, old @batches)
   if @denominator.bit_length() > @cancel_past { @cancel() }
 }
 
@@ -274,5 +329,10 @@ fn Weights.cancel(edit self) {
   common = @denominator.gcd(shared_factor(@batches))
   for edit each in @batches { each.cancel(common) }
   @denominator = divide_exactly(@denominator, common)
+  proof {
+    batch.scaling_batches(old @batches, @batches, common.value())
+    cancelling(old self, tops_of(@batches), @denominator.value(), common.value())
+  }
+
   @cancel_past = max(64, 2 * @denominator.bit_length())
 }

@@ -19,7 +19,7 @@ proof fn capacity_grows(narrow: Int, wide: Int) {
 }
 
 proof fn product_has_room(a: Nat, b: Nat, product: Nat) {
-  require a.value() > 0, b.value() > 0, product.value() == a.value() * b.value()
+  require a.value() > 0, b.value() > 0, product.value() >= a.value() * b.value()
   claim b.limbs.size > 0 and a.limbs.size + b.limbs.size - 1 <= product.limbs.size
 
   fits_its_limbs(a)
@@ -46,11 +46,6 @@ proof fn splitting_keeps_parts(tops: [Int], bottom: Int, shares: [u64]) {
   if shares.size > 1 {
     splitting_keeps_parts(tops, bottom, shares[..shares.size - 1])
   }
-}
-
-internal proof fn scaling_keeps_positive(items: [Int], factor: Int) {
-  require factor > 0, every item in items { item > 0 }
-  claim every item in scaled(items, factor) { item > 0 }
 }
 
 internal proof fn scaling_twice(items: [Int], first: Int, second: Int) {
@@ -168,7 +163,7 @@ proof fn scaling_groups(
     after[row] * sums[group] == before[row] * (totals.ratios()[group] * scale)
   }
 
-  claim every group, total in totals.ratios() { group_sum(after, groups, group) == total * scale }
+  claim is_sharing(after, wanted, before, groups)
   claim are_parts(after, totals.total.value() * scale)
 
   prove every group, total in wanted { group_sum(after, groups, group) == total } by {
@@ -176,4 +171,106 @@ proof fn scaling_groups(
   }
 
   groups_have_every_row(after, groups, wanted)
+}
+
+proof fn scaled_group(items: [Int], groups: [Row], group: Int, factor: Int) {
+  require items.size == groups.size
+  claim group_sum(scaled(items, factor), groups, group) == group_sum(items, groups, group) * factor
+
+  scaling_a_group(scaled(items, factor), items, groups, group, 1, factor)
+}
+
+proof fn sharing_scaled(
+  shares: [Int],
+  totals: [Int],
+  factor: Int,
+  before: [Int],
+  other_factor: Int,
+  groups: [Row],
+) {
+  require is_sharing(shares, totals, before, groups)
+
+  spec (after, earlier) = (scaled(shares, factor), scaled(before, other_factor))
+  claim is_sharing(after, scaled(totals, factor), earlier, groups)
+
+  prove every group, total in scaled(totals, factor) {
+    group_sum(after, groups, group) == total
+  } by {
+    scaled_group(shares, groups, group, factor)
+  }
+
+  prove every row, group in groups {
+    after[row] * group_sum(earlier, groups, group) == earlier[row] * group_sum(after, groups, group)
+  } by {
+    scaled_group(shares, groups, group, factor)
+    scaled_group(before, groups, group, other_factor)
+    prove shares[row] * group_sum(before, groups, group)
+      == before[row] * group_sum(shares, groups, group)
+  }
+}
+
+proof fn group_of_one(items: [Int], groups: [Row], row: Int) {
+  require items.size == groups.size, row >= 0, every at, group in groups { group == at }
+  decreases items.size
+  claim group_sum(items, groups, row) == (items.get(row) else 0)
+
+  if items.size > 0 {
+    group_of_one(items[..items.size - 1], groups[..items.size - 1], row)
+  }
+}
+
+internal proof fn unscaled_parts(parts: [Int], whole: Int, factor: Int) {
+  require factor > 0, are_parts(scaled(parts, factor), whole * factor)
+  claim are_parts(parts, whole)
+
+  prove every at, each in parts { each > 0 } by { prove scaled(parts, factor)[at] > 0 }
+}
+
+proof fn smaller_total(parts: [Int], total: Nat, larger: Nat) {
+  require are_parts(parts, total.value()), total.value() <= larger.value()
+  claim 0 < total.limbs.size <= larger.limbs.size
+  claim every each in parts { each < capacity(total.limbs.size) }
+
+  fits_its_limbs(total)
+  fits_its_limbs(larger)
+  if larger.limbs.size < total.limbs.size {
+    capacity_grows(larger.limbs.size, total.limbs.size - 1)
+  }
+}
+
+// A batch's rows come just after those of the earlier ones.
+internal proof fn batch_in_place(batches: [Batch], at: Int) {
+  require 0 <= at < batches.size
+  decreases batches.size
+
+  spec (earlier, own) = (tops_of(batches[..at]), batches[at].tops())
+  claim tops_of(batches[..at + 1]) == earlier + own
+  claim earlier.size + own.size <= tops_of(batches).size
+    and tops_of(batches)[earlier.size..earlier.size + own.size] == own
+
+  prove batches[..at + 1][..at] == batches[..at]
+  if at + 1 < batches.size {
+    batch_in_place(batches[..batches.size - 1], at)
+    prove batches[..batches.size - 1][..at] == batches[..at]
+  }
+}
+
+internal proof fn scaling_batches(larger: [Batch], smaller: [Batch], factor: Int) {
+  require larger.size == smaller.size
+  require every at, batch in larger { batch.tops() == scaled(smaller[at].tops(), factor) }
+  decreases larger.size
+  claim tops_of(larger) == scaled(tops_of(smaller), factor)
+
+  if larger.size > 0 {
+    last = larger.size - 1
+    scaling_batches(larger[..last], smaller[..last], factor)
+    scaling_joined(tops_of(smaller[..last]), smaller[last].tops(), factor)
+  }
+}
+
+internal proof fn same_batches(a: [Batch], b: [Batch]) {
+  require a.size == b.size, every at, batch in a { batch.tops() == b[at].tops() }
+  claim tops_of(a) == tops_of(b)
+
+  scaling_batches(a, b, 1)
 }

@@ -19,6 +19,20 @@ internal proof fn narrow_numbers(limbs: [u64]) {
   claim capacity(1) == 1 << 64
 }
 
+proof fn narrow_sum(limbs: [u64]) {
+  claim numbers(limbs, 1).sum() == limbs.sum() and capacity(1) == 1 << 64
+
+  narrow_numbers(limbs)
+  prove numbers(limbs, 1) == limbs.map(limb => Int(limb))
+}
+
+proof fn high_limbs_are_zero(limbs: [u64], kept: Int) {
+  require 0 <= kept <= limbs.size, limbs_value(limbs) < capacity(kept)
+  claim limbs_value(limbs[..kept]) == limbs_value(limbs)
+
+  big.value_of_concat(limbs[..kept], limbs[kept..])
+}
+
 proof fn tables_join(a: [u64], b: [u64], width: Int) {
   require is_table(a, width), is_table(b, width)
   claim is_table(a + b, width)

@@ -723,6 +723,45 @@ proof fn joining_adds_chances(joined: States, first: States, second: States, eve
   marked_scaled(second.weights.tops(), second.marks(event), first.weights.bottom())
 }
 
+// Forking by runs
+
+spec fn States.chance_of_rows(self, start: Int, end: Int) -> Chance {
+  require 0 <= start <= end <= @size()
+
+  Chance { top: @weights.tops()[start..end].sum(), bottom: @weights.bottom() }
+}
+
+// These are as many states as a choice makes of some rows of `whole`, and have the same chance.
+spec fn States.is_fork_of(
+  self,
+  whole: States,
+  start: Int,
+  end: Int,
+  options: Int,
+  slot: Slot,
+) -> Bool {
+  0 <= start <= end <= whole.size()
+    and @size() == (end - start) * options
+    and @weights.mass().is_same_as(whole.chance_of_rows(start, end))
+    and every other: Slot { @has(other) == (whole.has(other) or other == slot) }
+}
+
+proof fn two_runs(whole: States, middle: Int, end: Int, first: Chance, second: Chance) {
+  require 0 <= middle <= end <= whole.size()
+
+  spec (a, b) = (whole.chance_of_rows(0, middle), whole.chance_of_rows(middle, end))
+  spec both = whole.chance_of_rows(0, end)
+
+  require first.is_same_as(a), second.is_same_as(b)
+
+  claim first.plus(second).is_same_as(both) and first.plus(second).is_at_most_one()
+
+  prove a.top + b.top == both.top
+  prove both.top <= whole.weights.tops().sum()
+  prove first.plus(second).is_same_as(both)
+  chance.order_chains(first.plus(second), both, chance.certainty())
+}
+
 // Taking rows
 
 spec fn States.has_row_of(self, other: States, row: Int, source: Int) -> Bool {
@@ -794,6 +833,9 @@ proof fn chance_without_row(after: States, before: States, row: Int, event: Even
   }
 
   prove range_list(0, after.size()).map(k => after.share_of(event, k)) == shares.swap_removed(row)
+  prove before.chance_of(event).top == shares.sum()
+  prove after.chance_of(event).top == shares.swap_removed(row).sum()
+  sum_swapped_out(shares, row, share => share)
 }
 
 proof fn one_more_taken(after: States, before: States, whole: States, taken: [Row]) {
