@@ -1,9 +1,7 @@
 # Notes
 
 ## Open questions about the spec
-1. Is it all right for equally likely outcomes to show percentages that are one unit apart? Rule 1 was
-   taken to cover percentages, and that outranks the preference for the nearer figure. So three even
-   chances show as 34%, 33% and 33%, since 33% for each would add up to 99%.
+None.
 
 ## Rules that must always hold
 1. The chances that I'm given add up to exactly one. As percentages, they add up to exactly 100%.
@@ -25,6 +23,8 @@
 10. Asking for percentages changes nothing else: not the fractions, the evidence or the most states
     held.
 11. An explanation never blames a variable that I didn't misuse, or a loop that wasn't under way.
+12. The most states held is the lowest `max_states` that would do. A limit that's enough never changes
+    an answer, and takes about as long as a roomy one.
 
 ## Other rules
 - In a step that has a bearing, overflow or division by zero in any state ends the run, even if a
@@ -32,7 +32,8 @@
   `and_also` or `or_else` that isn't taken doesn't count, and nor does an option whose weight is 0.
 - Division rounds down, and `modulo` has the divisor's sign.
 - Weights are whole numbers that are fixed when the program is built. `choose` refuses a negative
-  one, or a list with no weight at all. For odds that depend on a variable, choose inside a branch.
+  one, or a list with no weight at all. For odds that depend on a variable, choose inside a branch,
+  which can be inside a loop or around it.
 - Impossible observations are reported by the one that dropped the last state. An earlier one may be
   the one that's wrong.
 - `max_states` and `peak_states` count a choice's states before they merge, together with those that

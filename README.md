@@ -201,7 +201,8 @@ These times are from [bench/main.stet](bench/main.stet), on one core:
 
 A run at both default limits, with a million outcomes of 8,000 bits each, takes about two minutes
 and 3 GB, and its percentages take about 3 s more. No limit counts the variables, which take memory
-too: a million outcomes with 100 large values each take 2.4 GB.
+too: a million outcomes with 100 large values each take 2.4 GB. Thousands of variables, each tested in
+its own branch, can take gigabytes even with a few states.
 
 ## What's proved, and what's tested
 **Proved,** for every program:
@@ -256,7 +257,10 @@ become the right instructions, or that each instruction uses the right operation
   compared with handing out one unit at a time (machine/rounding.tests).
 - That a faulty program is refused, such as one with an observation in a try, and a sound one isn't.
   A run that always failed would meet every claim.
-- That a run ends.
+- That an explanation names a variable that was misused, or a loop that was under way
+  (tests/refusals.tests and tests/endless_loops.tests).
+- That a run ends, and that a tight limit, an earlier observation or a branch in a loop doesn't make
+  it much slower. Such runs are timed against others that give the same odds (test/waits.stet).
 
 **Checked on every run.** Fractions are reduced by `big`'s greatest common divisor, which isn't
 proved. So each division that relies on it is checked, and panics if the divisor is 0 or leaves a
