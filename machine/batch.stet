@@ -82,7 +82,6 @@ internal fn Batch.scale(edit self, multiplier: Nat) {
   proved require multiplier.value() > 0
   claim @tops() == scaled((old self).tops(), multiplier.value())
 
-  proof scaling_twice(@ratios(), @factor.value(), multiplier.value())
   @factor = @factor.mul(multiplier)
 }
 
@@ -91,7 +90,6 @@ pub fn Batch.cancel(edit self, divisor: Nat) {
   claim scaled(@tops(), divisor.value()) == (old self).tops()
 
   @factor = divide_exactly(@factor, divisor)
-  proof scaling_twice(@ratios(), @factor.value(), divisor.value())
 }
 
 // Each numerator times the first share, then each times the second, and so on.
@@ -163,7 +161,6 @@ internal fn join(batches: [Batch]) -> Batch {
     }
 
     proof batch_in_place(batches, at)
-    prove batch.total.value() * multipliers[at].value() * factor.value() == batch.tops().sum()
     total = total.add(batch.total.mul(multipliers[at]))
   }
 
@@ -173,7 +170,6 @@ internal fn join(batches: [Batch]) -> Batch {
   var limbs = List<u64>(), search = batches[0].search
   limbs.reserve(table.table_size(count_of(batches), width))
   for at, batch in batches {
-    invariant is_table(limbs, width)
     invariant scaled(numbers(limbs, width), factor.value()) == tops_of(batches[..at])
 
     multiplier = multipliers[at]
@@ -242,7 +238,6 @@ internal fn Batch.swap_remove(edit self, row: Size) {
   total = @total.checked_sub(@ratio(row)) else never
   spec rest = @ratios().swap_removed(row)
   proof smaller_total(rest, total, @total)
-  prove scaled(rest, @factor.value()) == @tops().swap_removed(row)
   @limbs.edit_value((edit limbs) => {
     table.swap_remove(edit limbs, width, row)
     table.narrow(edit limbs, width, total.limbs.size)
@@ -388,7 +383,6 @@ fn push_row(edit limbs: List<u64>, width: Size, number: Nat) {
   padded = number.low_limbs(width)
   proof big.limb_place_value(width)
   prove limbs_value(padded) == number.value()
-  proof table.one_more_row(limbs, padded)
   limbs.extend(padded)
 }
 
@@ -433,9 +427,7 @@ fn Batch.factor_out_narrow(edit self) {
       smaller = common_factor(common, ratio)
 
       // So does any factor of it.
-      prove every k in 0..row { @limbs[k] % smaller == 0 } by {
-        factor_of_factor(@limbs[k], common, smaller)
-      }
+      prove every k in 0..row { @limbs[k] % smaller == 0 }
 
       common = smaller
     }
@@ -489,7 +481,6 @@ fn Batch.factor_out_wide(edit self, too_few: Int, multiple: Nat) {
 
     ratio = divide_exactly(@ratio(row), common)
     prove @ratios()[row] <= @total.value()
-    prove ratio.value() <= total.value()
     push_row(edit limbs, width, ratio)
   }
 

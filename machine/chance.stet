@@ -49,9 +49,6 @@ internal proof fn handing_over(a: Chance, b: Chance, less: Chance, more: Chance,
   require a.is_same_as(less.plus(moved)), more.is_same_as(b.plus(moved))
   claim less.plus(more).is_same_as(a.plus(b))
 
-  adding_the_same(less, more, b.plus(moved))
-  adding_in_any_order(less, b, moved)
-  adding_the_same(b, a, less.plus(moved))
   sameness_chains(less.plus(more), less.plus(moved).plus(b), a.plus(b))
 }
 
@@ -61,6 +58,4 @@ internal proof fn part_fits(whole: Chance, rest: Chance, piece: Chance, other: C
 
   handing_over(whole, other, rest, other.plus(piece), piece)
   parts_are_smaller(rest, other.plus(piece))
-  order_chains(other.plus(piece), rest.plus(other.plus(piece)), whole.plus(other))
-  order_chains(other.plus(piece), whole.plus(other), certainty())
 }

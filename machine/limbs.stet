@@ -61,7 +61,6 @@ internal fn swap_remove(edit limbs: List<u64>, width: Size, row: Size) {
   claim is_table(limbs, width)
   claim numbers(limbs, width) == numbers(old limbs, width).swap_removed(row)
 
-  proof row_is_number(limbs, width, row)
   last = limbs.size - width
   limbs.copy_items(last, row * width, width)
   limbs.truncate(last)
@@ -78,8 +77,6 @@ internal fn narrow(edit limbs: List<u64>, width: Size, new_width: Size) {
   if new_width == width { return }
   wide = limbs.take()
   for row in 0..wide.size / width {
-    invariant is_table(limbs, new_width) and numbers(limbs, new_width) == items[..row]
-
     proof {
       row_is_number(wide, width, row)
       high_limbs_are_zero(limbs_at(wide, width, row), new_width)
@@ -102,7 +99,6 @@ internal fn sum(limbs: [u64], width: Size) -> List<u64> {
   }
 
   var total = List.filled(width, u64(0))
-  proof big.value_of_zeros(total)
   for row in 0..limbs.size / width {
     invariant total.size == width and limbs_value(total) == items[..row].sum()
 

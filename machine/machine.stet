@@ -309,7 +309,6 @@ fn Machine.choose(edit self, edit states: States, target: Symbol, choice: Choice
   states.merge()
   proof chance_of_anything(states)
   states.settle(@waiting.state_count == 0)
-  spec settled = states.weights.mass()
 
   @make_room(table_size(states.count(), choice.options.size))
   for at, option in choice.options {
@@ -319,7 +318,6 @@ fn Machine.choose(edit self, edit states: States, target: Symbol, choice: Choice
   }
 
   states.fork_by_runs(choice.shares, target.slot, @values)
-  proof chance.sameness_chains(states.weights.mass(), settled, before.weights.mass())
 }
 
 // Checks that there's room for this many states beside the waiting ones, before they're made.
@@ -377,7 +375,6 @@ fn Machine.observe(edit self, take states: States, next: Address, dead: [Slot]) 
     == (was.waiting.state_count == 0 and every value in was.values { value == 0 })
 
   spec (yes, no) = (chance_where(states, @values, true), chance_where(states, @values, false))
-  spec whole = states.weights.mass()
   rows = rows_where(@values, true)
   proof splitting(@waiting.mass(), states, @values)
   if rows.size == states.count() {
@@ -388,7 +385,6 @@ fn Machine.observe(edit self, take states: States, next: Address, dead: [Slot]) 
     fail :impossible
   }
 
-  proof ruling_out(@waiting.mass(), was.waiting.mass(), yes, no, whole, @ruled_out)
   @ruled_out = proof_only(@ruled_out.plus(no))
 }
 
@@ -420,12 +416,6 @@ fn Machine.branch(edit self, take states: States, next: Address, to: Address, de
     @waiting.mass(),
     halfway.plus(yes),
     was.waiting.mass().plus(states.weights.mass()),
-  )
-
-  proof chance.sameness_chains(
-    @waiting.mass(),
-    was.waiting.mass().plus(states.weights.mass()),
-    was.waiting.mass().plus(whole),
   )
 }
 

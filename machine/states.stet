@@ -305,15 +305,12 @@ internal fn States.fork_by_runs(edit self, shares: [u64], slot: Slot, values: [I
     invariant done == sizes[..at].sum() and forked.is_fork_of(self, 0, done, shares.size, slot)
 
     end = done + sizes[at]
-    prove end == sizes[..at + 1].sum() and end <= @size()
     run = @forked_rows(done, end, shares, slot, values)
     spec (before, added) = (forked, run)
     proof two_runs(self, done, end, before.weights.mass(), added.weights.mass())
     forked.append(run)
     proof {
       chance_of_anything(before)
-      chance_of_anything(added)
-      chance_of_anything(forked)
       chance.sameness_chains(
         forked.weights.mass(),
         before.weights.mass().plus(added.weights.mass()),

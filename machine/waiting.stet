@@ -93,6 +93,7 @@ internal fn Waiting.add(edit self, at: Address, take states: States) {
   // like size, since joining two sets takes time for every state in both.
   var end = @entries.partition_point(entry => entry.at >= at)
   while @can_join(end) and @entries[end - 1].at == at and @are_alike(end) {
+    // Joining and merging change no chance, and the new set still belongs at `end`.
     invariant 0 <= end <= @entries.size and @is_rearranged(was)
     invariant end == 0 or @entries[end - 1].at >= at
     invariant end == @entries.size or @entries[end].at < at
@@ -103,17 +104,11 @@ internal fn Waiting.add(edit self, at: Address, take states: States) {
     end -= 1
     spec joined = self
     @merge(end - 1)
-    proof {
-      rearranging_chains(self, joined, apart)
-      rearranging_chains(self, apart, was)
-    }
+    proof rearranging_chains(self, joined, apart)
   }
 
   spec (before, entry) = (self, Entry { at, states })
-  proof {
-    inserting(before, was, end, entry)
-    counts_are_positive(@entries)
-  }
+  proof inserting(before, was, end, entry)
 
   @state_count += states.count()
   @entries.insert(end, Entry { at, states })
@@ -174,8 +169,6 @@ pub fn Waiting.merge_newcomers(edit self) {
 
   // This leaves each entry larger than all the later ones at its address together.
   for position in reverse 0..@entries.size {
-    invariant @is_rearranged(was) and position <= @entries.size
-
     spec before = self
     @merge_with_next_if_alike(position)
     proof rearranging_chains(self, before, was)
@@ -200,10 +193,7 @@ fn Waiting.merge_with_next_if_alike(edit self, position: Size) {
   @join(position + 2)
   spec joined = self
   @merge(position)
-  proof {
-    rearranging_chains(self, joined, apart)
-    rearranging_chains(self, apart, was)
-  }
+  proof rearranging_chains(self, joined, apart)
 }
 
 // Merges into an entry the copies of its states that earlier ones have. The other way round, a
@@ -215,12 +205,11 @@ fn Waiting.collect_copies(edit self, position: Size) {
 
   index = Set.of(@entries[position].states.fingerprints())
   for earlier in reverse 0..position {
+    // States only move between entries at one address, which changes no chance.
     invariant @is_rearranged(was) and @entries.size == was.entries.size
 
     if @entries[earlier].at != @entries[position].at { break }
-    spec before = self
     @move(index, earlier, position)
-    proof rearranging_chains(self, before, was)
   }
 
   spec unmerged = self
@@ -230,7 +219,6 @@ fn Waiting.collect_copies(edit self, position: Size) {
   proof {
     replacing(merged, @entries, position)
     rearranging_chains(merged, unmerged, was)
-    rearranging_chains(self, merged, was)
   }
 }
 

@@ -230,10 +230,8 @@ fn are_apart(batches: [Batch], groups: [Row]) -> Bool {
     invariant every row in 0..start { groups[row] < first }
     invariant rise_between(batches, groups[..start], at)
 
-    proof batch.batch_in_place(batches, at)
     own = groups[start..start + each.count()]
     if own.any(group => group < first) { return false }
-    proof one_more_rise(batches, groups, at, first)
     start += own.size
     first = Int(own.max() else never) + 1
   }
@@ -260,7 +258,6 @@ fn add_up_apart(batches: [Batch], groups: [Row], count: ProofOnly<Size>) -> List
     next = Int(groups[start..end].max() else never) + 1
     own = groups[start..end].map(group => Row(group - first))
     prove rises_at(groups, end)
-    prove is_first_from(groups, end, next)
     proof groups_of_a_run(tops, groups, own, start, first, next, count)
 
     var sum = copy each

@@ -78,11 +78,6 @@ internal proof fn some_rows_weigh_less(tops: [Int], rows: [Row]) {
   }
 }
 
-proof fn factor_of_factor(number: Int, factor: Int, smaller: Int) {
-  require number >= 0, factor > 0, smaller > 0, number % factor == 0, factor % smaller == 0
-  claim number % smaller == 0
-}
-
 spec fn euclid(a: Int, b: Int) -> Int {
   require a >= 0, b >= 0
   decreases b
@@ -193,11 +188,7 @@ proof fn sharing_scaled(
   spec (after, earlier) = (scaled(shares, factor), scaled(before, other_factor))
   claim is_sharing(after, scaled(totals, factor), earlier, groups)
 
-  prove every group, total in scaled(totals, factor) {
-    group_sum(after, groups, group) == total
-  } by {
-    scaled_group(shares, groups, group, factor)
-  }
+  prove every group, total in scaled(totals, factor) { group_sum(after, groups, group) == total }
 
   prove every row, group in groups {
     after[row] * group_sum(earlier, groups, group) == earlier[row] * group_sum(after, groups, group)
@@ -222,8 +213,6 @@ proof fn group_of_one(items: [Int], groups: [Row], row: Int) {
 internal proof fn unscaled_parts(parts: [Int], whole: Int, factor: Int) {
   require factor > 0, are_parts(scaled(parts, factor), whole * factor)
   claim are_parts(parts, whole)
-
-  prove every at, each in parts { each > 0 } by { prove scaled(parts, factor)[at] > 0 }
 }
 
 proof fn smaller_total(parts: [Int], total: Nat, larger: Nat) {
@@ -248,11 +237,7 @@ internal proof fn batch_in_place(batches: [Batch], at: Int) {
   claim earlier.size + own.size <= tops_of(batches).size
     and tops_of(batches)[earlier.size..earlier.size + own.size] == own
 
-  prove batches[..at + 1][..at] == batches[..at]
-  if at + 1 < batches.size {
-    batch_in_place(batches[..batches.size - 1], at)
-    prove batches[..batches.size - 1][..at] == batches[..at]
-  }
+  if at + 1 < batches.size { batch_in_place(batches[..batches.size - 1], at) }
 }
 
 internal proof fn scaling_batches(larger: [Batch], smaller: [Batch], factor: Int) {
@@ -271,6 +256,4 @@ internal proof fn scaling_batches(larger: [Batch], smaller: [Batch], factor: Int
 internal proof fn same_batches(a: [Batch], b: [Batch]) {
   require a.size == b.size, every at, batch in a { batch.tops() == b[at].tops() }
   claim tops_of(a) == tops_of(b)
-
-  scaling_batches(a, b, 1)
 }

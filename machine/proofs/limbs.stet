@@ -23,14 +23,11 @@ proof fn narrow_sum(limbs: [u64]) {
   claim numbers(limbs, 1).sum() == limbs.sum() and capacity(1) == 1 << 64
 
   narrow_numbers(limbs)
-  prove numbers(limbs, 1) == limbs.map(limb => Int(limb))
 }
 
 proof fn high_limbs_are_zero(limbs: [u64], kept: Int) {
   require 0 <= kept <= limbs.size, limbs_value(limbs) < capacity(kept)
   claim limbs_value(limbs[..kept]) == limbs_value(limbs)
-
-  big.value_of_concat(limbs[..kept], limbs[kept..])
 }
 
 proof fn tables_join(a: [u64], b: [u64], width: Int) {
@@ -85,15 +82,8 @@ proof fn last_row_moved(before: [u64], after: [u64], width: Int, row: Int) {
 
   last = before.size / width - 1
   prove after.size == last * width
-  prove after.size / width == last
   prove every k in 0..last {
     numbers(after, width)[k] == numbers(before, width)[if k == row { last } else { k }]
-  } by {
-    source = if k == row { last } else { k }
-    row_is_number(after, width, k)
-    row_is_number(before, width, source)
-    prove k == row or k * width + width <= row * width or row * width + width <= k * width
-    prove limbs_at(after, width, k) == limbs_at(before, width, source)
   }
 }
 

@@ -81,7 +81,6 @@ proof fn splitting(others: Chance, set: States, conditions: [Int]) {
 
   matching_weights(tops, conditions, true)
   matching_weights(tops, conditions, false)
-  prove tops[..conditions.size] == tops
 }
 
 proof fn second_part(
@@ -97,19 +96,6 @@ proof fn second_part(
     first.top + second.top == whole.top
   claim halfway.plus(second).is_same_as(others.plus(whole))
     and halfway.plus(second).is_at_most_one()
-}
-
-proof fn ruling_out(
-  kept: Chance,
-  others: Chance,
-  yes: Chance,
-  no: Chance,
-  whole: Chance,
-  out: Chance,
-) {
-  require kept.is_same_as(others.plus(yes)), others.plus(whole).is_at_most_one()
-  require yes.bottom == whole.bottom, no.bottom == whole.bottom, yes.top + no.top == whole.top
-  claim kept.plus(out.plus(no)).is_same_as(others.plus(whole).plus(out))
 }
 
 // Two chances that are each written another way have the same sum.

@@ -701,7 +701,6 @@ proof fn joining_adds_chances(joined: States, first: States, second: States, eve
 
   a = scaled(first.weights.tops(), second.weights.bottom())
   b = scaled(second.weights.tops(), first.weights.bottom())
-  prove joined.size() == first.size() + second.size()
   prove every row in 0..joined.size() {
     joined.is_in(event, row)
       == if row < first.size() {
@@ -756,10 +755,7 @@ proof fn two_runs(whole: States, middle: Int, end: Int, first: Chance, second: C
 
   claim first.plus(second).is_same_as(both) and first.plus(second).is_at_most_one()
 
-  prove a.top + b.top == both.top
-  prove both.top <= whole.weights.tops().sum()
   prove first.plus(second).is_same_as(both)
-  chance.order_chains(first.plus(second), both, chance.certainty())
 }
 
 // Taking rows
@@ -832,8 +828,6 @@ proof fn chance_without_row(after: States, before: States, row: Int, event: Even
     after.share_of(event, k) == before.share_of(event, if k == row { after.size() } else { k })
   }
 
-  prove range_list(0, after.size()).map(k => after.share_of(event, k)) == shares.swap_removed(row)
-  prove before.chance_of(event).top == shares.sum()
   prove after.chance_of(event).top == shares.swap_removed(row).sum()
   sum_swapped_out(shares, row, share => share)
 }
@@ -858,8 +852,6 @@ proof fn chance_of_a_selection(selected: States, whole: States, rows: [Row], eve
   claim selected.chance_of(event).top == rows.sum(row => whole.share_of(event, row))
 
   chance_by_rows(selected, event)
-  prove range_list(0, rows.size).map(at => selected.share_of(event, at))
-    == rows.map(row => whole.share_of(event, row))
 }
 
 // Merging

@@ -39,8 +39,6 @@ proof fn rearranging_chains(a: Waiting, b: Waiting, c: Waiting) {
   prove every query: Query { a.chance_of(query).is_same_as(c.chance_of(query)) }
 }
 
-proof fn counts_are_positive(entries: [Entry]) { claim count_in(entries) >= entries.size }
-
 proof fn share_of_everything(at: Address, set: States) {
   claim everything().share_of(at, set) == set.weights.mass()
 }
@@ -153,8 +151,6 @@ proof fn setting_two_aside(entries: [Entry], a: Int, b: Int, query: Query) {
 
   setting_aside(entries, b, query)
   setting_aside(entries.without(b), a, query)
-  sum_without(entries, b, entry => entry.states.size())
-  sum_without(entries.without(b), a, entry => entry.states.size())
 }
 
 proof fn entries_fit(waiting: Waiting, a: Int, b: Int) {
@@ -225,7 +221,6 @@ proof fn moved_states_fit(waiting: Waiting, from: Int, to: Int, rest: States, mo
 
   entries_fit(waiting, from, to)
   chance_of_anything(source)
-  chance_of_anything(moved)
   chance.part_fits(
     source.weights.mass(),
     rest.chance_of(anything()),

@@ -10,10 +10,7 @@ proof fn joining_batches(first: [Batch], second: [Batch]) {
   decreases second.size
   claim tops_of(first + second) == tops_of(first) + tops_of(second)
 
-  if second.size > 0 {
-    joining_batches(first, second[..second.size - 1])
-    prove (first + second)[..first.size + second.size - 1] == first + second[..second.size - 1]
-  }
+  if second.size > 0 { joining_batches(first, second[..second.size - 1]) }
 }
 
 // `first` and `second` have the chances of `a` and `b`, over one denominator.
@@ -59,17 +56,6 @@ spec fn rises_at(groups: [Row], row: Int) -> Bool {
 spec fn rise_between(batches: [Batch], groups: [Row], count: Int) -> Bool {
   count <= batches.size
     and every at in 0..count { rises_at(groups, tops_of(batches[..at + 1]).size) }
-}
-
-proof fn one_more_rise(batches: [Batch], groups: [Row], at: Int, first: Int) {
-  require 0 <= at < batches.size
-
-  spec (start, end) = (tops_of(batches[..at]).size, tops_of(batches[..at + 1]).size)
-
-  require start <= end <= groups.size, is_first_from(groups[..end], start, first)
-  require rise_between(batches, groups[..start], at)
-
-  claim rise_between(batches, groups[..end], at + 1)
 }
 
 // The rows from `start` have the groups from `first` to `next` to themselves, and `own` numbers
