@@ -1,5 +1,5 @@
 import odds { Mistake, Program, Stopped, Variable }
-import ./helpers { shown }
+import ./helpers { shown, shown_rounded }
 
 test "the two sides of a branch can make different choices" {
   var fry = Program()
@@ -47,10 +47,40 @@ test "states meet again after each branch, and merge" {
   expect "{found.chance_of([25])}" == "15801325804719/140737488355328" and found.peak_states == 100
 }
 
+test "a spawn with a branch for each kind of mother tells which she is" {
+  var plan = Program()
+  (mother, reds) = (plan.choose("mother", [(0, 1), (1, 2), (2, 1)]), plan.define("reds", 0))
+  plan.repeat(400, (edit fry) => {
+    for kind, (white, red) in [(6, 5), (1, 1), (6, 7)] {
+      fry.when(mother.equals(kind), (edit hers) => {
+        hers.set(reds, hers.choose("reds", [(reds, white), (reds.plus(1), red)]))
+      })
+    }
+  })
+
+  plan.observe("200 are red", reds.equals(200))
+  found = plan.run([mother])
+  expect shown_rounded(found, 6) == "[0]=7.621599% [1]=80.149529% [2]=12.228872%"
+  expect found.peak_states == 1602
+}
+
 test "a variable can't be read outside the block that made it" {
   var program = Program(), escaped = List<Variable>()
   program.when(1, (edit then) => escaped.push(then.define("inner", 5)))
   expect program.run(escaped) fails Mistake.unset_variable("inner")
+}
+
+test "a variable can be read outside its block once both sides of a branch have set it" {
+  var two_sided = Program(), escaped = List<Variable>()
+  is_one = two_sided.choose("coin", [(0, 1), (1, 2)]).equals(1)
+  two_sided.when(is_one, (edit then) => escaped.push(then.define("size", 1)))
+  size = escaped[0]
+  var one_sided = copy two_sided
+  two_sided.when_else(is_one, (edit then) => then.set(size, 5), (edit other) => other.set(size, 6))
+  expect shown(two_sided.run([size])) == "[5]=2/3 [6]=1/3"
+
+  one_sided.when(is_one, (edit then) => then.set(size, 5))
+  expect one_sided.run([size]) fails Mistake.unset_variable("size")
 }
 
 test "a block that fails adds nothing to the program" {

@@ -205,6 +205,17 @@ test "an observation at any depth in a try is refused, whether or not the cull h
   }
 }
 
+test "the first observation in a try is the one that's named, though it's never reached" {
+  var plan = Program()
+  is_found = plan.cull("found", (edit spawn) => {
+    spawn.when(0, observe_swimming)
+    spawn.observe("it eats", 1)
+    1
+  })
+
+  expect plan.run([is_found]) fails Mistake.observation_in_try("it swims")
+}
+
 fn is_white(edit spawn: Program, mother: Variable, fry: Variable) -> Formula {
   spawn.set(fry, fry_of(edit spawn, mother, odds.number(1)))
   fry.equals(2)

@@ -1,6 +1,7 @@
 // What an overflow's explanation says about the loops around it.
 
 import odds { Limits, Program, Stopped, Variable }
+import ./helpers { shown }
 
 fn bought(edit plan: Program) -> Variable { plan.choose("gene", [(0, 1), (1, 2), (2, 1)]) }
 
@@ -54,6 +55,26 @@ test "neither a loop that has ended nor one with a fixed count is said to have n
   expect explanation(plan, reds, Limits { max_bits: 819 })
     == `the run stopped while choosing "red": `
       + "the chances' denominator overflowed max_bits, which is 819"
+}
+
+test "a loop with a count is named when its chances overflow, but not for too many states" {
+  var plan = Program()
+  (white, seen) = (plan.define("white", 0), plan.define("seen", 0))
+  plan.repeat_while(white.equals(0).and_also(seen.less_than(4)), (edit fry) => {
+    look(edit fry, white)
+    fry.set(seen, seen.plus(1))
+  })
+
+  found = plan.run([white], Limits { max_bits: 9 })
+  expect shown(found) == "[0]=81/256 [1]=175/256" and found.peak_states == 3
+  expect explanation(plan, white, Limits { max_bits: 8 })
+    == `the run stopped while choosing "is white" (the loop that tests "white", "seen" may never `
+      + "end, so give it a count or use a cull): "
+      + "the chances' denominator overflowed max_bits, which is 8"
+
+  told = shown(plan.run([white], Limits { max_states: 2 })) catch Stopped(stopped) { "{stopped}" }
+  expect told
+    == `the run stopped while choosing "is white": it needs 3 states at once, and max_states is 2`
 }
 
 type Layer = when | otherwise | repeat | repeat_while | cull

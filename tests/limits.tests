@@ -146,3 +146,21 @@ test "chances that fit in a try can overflow when they're shared out, but only i
     activity: `culling for "found"`,
   }
 }
+
+test "a program with no steps runs within the least of limits" {
+  found = Program().run([], Limits { max_states: 1, max_bits: 1, max_passes: 0 })
+  expect shown(found) == "[]=1" and "{found.evidence}" == "1" and found.peak_states == 1
+}
+
+test "all of a run's loops share its limit on passes" {
+  var plan = Program()
+  first = plan.choose_evenly("first", [1, 3])
+  plan.repeat_while(first.differs_from(0), (edit pass) => pass.set(first, first.minus(1)))
+  second = plan.define("second", 2)
+  plan.repeat_while(second.differs_from(0), (edit pass) => pass.set(second, second.minus(1)))
+  expect shown(plan.run([second], Limits { max_passes: 5 })) == "[0]=1"
+  expect plan.run([second], Limits { max_passes: 4 }) fails Stopped {
+    reason: :too_many_passes(4),
+    activity: `repeating the loop that tests "second"`,
+  }
+}
