@@ -214,9 +214,7 @@ its own branch, can take gigabytes even with a few states.
 - **Merging never alters a chance.** For any variables and any values, their chance in a set of
   states is the same after it's merged or its denominator is reduced. Where branches meet, it's the
   sum of their chances in each. A merge leaves no two states the same.
-- **A choice splits each state's chance in exact proportion,** however long the numbers are. Some sets
-  are split a part at a time. Then that's proved of each part, and the parts are proved to have the
-  set's whole chance, but giving each one its own states and values is only tested.
+- **A choice splits each state's chance in exact proportion,** however long the numbers are.
 - **A cull moves chance only among the tries of one state.** When it drops some, anything that's
   true in all of a state's tries or in none keeps its chance. The arithmetic that scales up the
   tries that are left keeps them in exact proportion.

@@ -44,6 +44,11 @@ internal proof fn sameness_chains(a: Chance, b: Chance, c: Chance) {
   claim a.is_same_as(c)
 }
 
+internal proof fn cancelling(a: Chance, b: Chance, factor: Int) {
+  require factor > 0, a.top * (b.bottom * factor) == b.top * factor * a.bottom
+  claim a.is_same_as(b)
+}
+
 // What one chance loses, another gains.
 internal proof fn handing_over(a: Chance, b: Chance, less: Chance, more: Chance, moved: Chance) {
   require a.is_same_as(less.plus(moved)), more.is_same_as(b.plus(moved))

@@ -317,7 +317,7 @@ fn Machine.choose(edit self, edit states: States, target: Symbol, choice: Choice
     evaluate(option, states, edit @values)
   }
 
-  states.fork_by_runs(choice.shares, target.slot, @values)
+  states.fork(choice.shares, target.slot, @values)
 }
 
 // Checks that there's room for this many states beside the waiting ones, before they're made.

@@ -260,10 +260,121 @@ simd fn Column.remove(edit self, field: Field) {
   for edit word in @words { word &= others }
 }
 
+// A choice that the states `before` make, in the terms that `fork` is given.
+pub spec data Fork { before: States, shares: List<u64>, slot: Slot, values: List<Int> }
+  where shares.sum() > 0
+
+// Where a new state comes from: a row of the set before the choice, and the option that it took.
+pub spec data Source { row: Int, option: Int }
+
+// The source of each row after a choice.
+pub spec data Order { sources: List<Source> }
+
+// The option's exact share of the state's chance.
+pub spec fn Fork.chance_of(self, source: Source) -> Chance {
+  require 0 <= source.row < @before.size(), 0 <= source.option < @shares.size
+
+  whole = @before.weights.chance_of_row(source.row)
+  Chance { top: whole.top * @shares[source.option], bottom: whole.bottom * @shares.sum() }
+}
+
+// Whether a row is what its source becomes. It has that exact chance, the option's value for the
+// chosen variable, and the state's own values for all the others.
+pub spec fn States.comes_from(self, row: Int, source: Source, fork: Fork) -> Bool {
+  before = fork.before
+  0 <= row < @size()
+    and 0 <= source.row < before.size()
+    and 0 <= source.option < fork.shares.size
+    and @weights.chance_of_row(row).is_same_as(fork.chance_of(source))
+    and fork.values.get(source.option * before.size() + source.row) == @value(fork.slot, row)
+    and every other: Slot {
+      other == fork.slot or @value(other, row) == before.value(other, source.row)
+    }
+}
+
+// Whether every row comes from its source in this order, and no two have the same one.
+pub spec fn States.is_forked_in(self, order: Order, fork: Fork) -> Bool {
+  order.sources.size == @size()
+    and (every row, source in order.sources { @comes_from(row, source, fork) })
+    and every b in 0..@size() {
+      every a in 0..b { order.sources[a] != order.sources[b] }
+    }
+}
+
 // Splits every state in proportion to `shares`, and sets a variable in each of the new ones.
 // `values` has its value in all the rows for the first share, then in those for the second, and so
 // on.
 internal fn States.fork(edit self, shares: [u64], slot: Slot, values: [Int]) {
+  spec was = old self
+  spec fork = Fork { before: was, shares, slot, values }
+  proved require shares.size > 0, every share in shares { share > 0 }
+  proved require values.size == @size() * shares.size, values.size <= max_rows
+  claim @weights.mass().is_same_as(was.weights.mass())
+  claim every other: Slot { @has(other) == (was.has(other) or other == slot) }
+
+  // Each state and option give just one new state, with its own values and its exact share.
+  claim @size() == values.size and any order: Order { @is_forked_in(order, fork) }
+
+  sizes = @weights.part_sizes()
+  if sizes.size == 1 {
+    @fork_whole(shares, slot, values)
+    proof forking_a_part(self, fork, 0, was.size(), was, values)
+    return
+  }
+
+  var forked = @forked_part(0, sizes[0], shares, slot, values), done = sizes[0]
+  spec var order = order_of_part(0, done, shares.size)
+  for at in 1..sizes.size {
+    invariant done == sizes[..at].sum() and forked.is_fork_of_part(fork, 0, done, order)
+
+    end = done + sizes[at]
+    next = @forked_part(done, end, shares, slot, values)
+    spec (first, second) = (forked, next)
+    spec second_order = order_of_part(done, end, shares.size)
+    proof chance_of_two_parts(self, done, end, first.weights.mass(), second.weights.mass())
+    forked.append(next)
+    proof joining_parts(forked, fork, done, end, first, order, second, second_order)
+    spec order = Order { sources: order.sources + second_order.sources }
+    done = end
+  }
+
+  self = forked
+}
+
+// Returns what `fork` makes of the rows from `start` to `end`.
+fn States.forked_part(
+  self,
+  start: Size,
+  end: Size,
+  shares: [u64],
+  slot: Slot,
+  values: [Int],
+) -> States {
+  spec fork = Fork { before: self, shares, slot, values }
+  proved require start < end <= @size(), shares.size > 0, every share in shares { share > 0 }
+  proved require values.size == @size() * shares.size, values.size <= max_rows
+  claim result.is_fork_of_part(fork, start, end, order_of_part(start, end, shares.size))
+
+  var own_values = List<Int>()
+  for option in 0..shares.size {
+    invariant own_values.size == (end - start) * option
+    invariant fork.has_values_of_part(start, end, own_values)
+
+    spec earlier = own_values
+    own_values.extend(values.chunk(option, @count())[start..end])
+    proof one_more_option(fork, start, end, option, earlier, own_values)
+  }
+
+  var forked = @select(List.filled_by(end - start, at => Row(start + at)))
+  prove forked.weights.tops() == @weights.tops()[start..end]
+  spec selected = forked
+  forked.fork_whole(shares, slot, own_values)
+  proof forking_a_part(forked, fork, start, end, selected, own_values)
+  forked
+}
+
+// Forks all the rows at once. The new ones are in the same order as `values`.
+fn States.fork_whole(edit self, shares: [u64], slot: Slot, values: [Int]) {
   spec was = old self
   proved require shares.size > 0, every share in shares { share > 0 }
   proved require values.size == @size() * shares.size, values.size <= max_rows
@@ -287,67 +398,6 @@ internal fn States.fork(edit self, shares: [u64], slot: Slot, values: [Int]) {
   @store(slot, values)
   prove if will_differ { @all_differ() } by { options_tell_apart(before, self, slot, values) }
   @may_repeat = not will_differ
-}
-
-// Makes the same states as `fork`, but in an order that keeps each run of the weights together.
-internal fn States.fork_by_runs(edit self, shares: [u64], slot: Slot, values: [Int]) {
-  spec was = old self
-  proved require shares.size > 0, every share in shares { share > 0 }
-  proved require values.size == @size() * shares.size, values.size <= max_rows
-  claim @size() == values.size and @weights.mass().is_same_as(was.weights.mass())
-  claim every other: Slot { @has(other) == (was.has(other) or other == slot) }
-
-  sizes = @weights.runs()
-  if sizes.size == 1 { return @fork(shares, slot, values) }
-
-  var forked = @forked_rows(0, sizes[0], shares, slot, values), done = sizes[0]
-  for at in 1..sizes.size {
-    invariant done == sizes[..at].sum() and forked.is_fork_of(self, 0, done, shares.size, slot)
-
-    end = done + sizes[at]
-    run = @forked_rows(done, end, shares, slot, values)
-    spec (before, added) = (forked, run)
-    proof two_runs(self, done, end, before.weights.mass(), added.weights.mass())
-    forked.append(run)
-    proof {
-      chance_of_anything(before)
-      chance.sameness_chains(
-        forked.weights.mass(),
-        before.weights.mass().plus(added.weights.mass()),
-        @chance_of_rows(0, end),
-      )
-    }
-
-    done = end
-  }
-
-  self = forked
-}
-
-// Returns what `fork` makes of the rows from `start` to `end`.
-fn States.forked_rows(
-  self,
-  start: Size,
-  end: Size,
-  shares: [u64],
-  slot: Slot,
-  values: [Int],
-) -> States {
-  proved require start < end <= @size(), shares.size > 0, every share in shares { share > 0 }
-  proved require values.size == @size() * shares.size, values.size <= max_rows
-  claim result.is_fork_of(self, start, end, shares.size, slot)
-
-  var own_values = List<Int>()
-  for option in 0..shares.size {
-    invariant own_values.size == (end - start) * option
-
-    own_values.extend(values.chunk(option, @count())[start..end])
-  }
-
-  var forked = @select(List.filled_by(end - start, at => Row(start + at)))
-  prove forked.weights.tops() == @weights.tops()[start..end]
-  forked.fork(shares, slot, own_values)
-  forked
 }
 
 // Makes a copy of every state for each share.
@@ -539,6 +589,8 @@ internal fn States.append(edit self, take other: States) {
   proved require @has_variables_of(other), @size() + other.size() <= max_rows
   proved require @weights.mass().plus(other.weights.mass()).is_at_most_one()
   claim @has_variables_of(was) and @size() == was.size() + other.size()
+  claim @weights.is_join_of(was.weights, other.weights)
+  claim every slot: Slot { @joins_values(was, other, slot) }
 
   // Where two branches meet, the chance of anything is the sum of its chances in each.
   claim every event: Event {

@@ -95,7 +95,7 @@ test "packed variables agree with plain lists" (changes: List<Change>) {
   }
 }
 
-test "forking by runs makes the same states as a plain fork" {
+test "forking a set in parts makes the same states as forking it whole" {
   var all = States.start()
   all.fork(
     List.filled_by(1000, row => u64.max_value() - u64(row)),
@@ -104,11 +104,11 @@ test "forking by runs makes the same states as a plain fork" {
   )
   var plain = all.select(List.filled_by(400, row => Row(600 + row)))
   plain.append(all.select(List.filled_by(600, row => Row(row))))
-  expect plain.weights.runs() == [400, 600]
+  expect plain.weights.part_sizes() == [400, 600]
 
-  var by_runs = copy plain
+  var in_parts = copy plain
   values = List.filled_by(2000, at => at)
-  plain.fork([1, 2], 1, values)
-  by_runs.fork_by_runs([1, 2], 1, values)
-  expect by_runs.rows([0, 1]).sorted() == plain.rows([0, 1]).sorted()
+  plain.fork_whole([1, 2], 1, values)
+  in_parts.fork([1, 2], 1, values)
+  expect in_parts.rows([0, 1]).sorted() == plain.rows([0, 1]).sorted()
 }

@@ -35,6 +35,12 @@ pub spec fn Weights.tops(self) -> [Int] { tops_of(@batches) }
 
 pub spec fn Weights.bottom(self) -> Int { @denominator.value() }
 
+pub spec fn Weights.chance_of_row(self, row: Int) -> Chance {
+  require 0 <= row < @tops().size
+
+  Chance { top: @tops()[row], bottom: @bottom() }
+}
+
 // The chance of all the rows together.
 pub spec fn Weights.mass(self) -> Chance { Chance { top: @tops().sum(), bottom: @bottom() } }
 
@@ -58,9 +64,9 @@ pub fn Weights.count(self) -> Size {
 
 fn Weights.limb_count(self) -> i128 { @batches.sum(each => i128(each.limb_count())) }
 
-// Returns the sizes of the runs of rows that a choice should split one at a time. That keeps the
+// Returns the sizes of the parts that a choice should split one at a time, in order. That keeps the
 // batches apart, which pays for copying the states once their ratios are long.
-pub fn Weights.runs(self) -> List<Size> {
+pub fn Weights.part_sizes(self) -> List<Size> {
   claim result.sum() == @tops().size and every size in result { size > 0 }
 
   if @limb_count() < i128(@count()) * i128(@batches.size) { return [@count()] }

@@ -48,6 +48,20 @@ proof fn splitting_keeps_parts(tops: [Int], bottom: Int, shares: [u64]) {
   }
 }
 
+internal proof fn row_of_a_split(tops: [Int], shares: [u64], row: Int) {
+  require tops.size > 0, 0 <= row < tops.size * shares.size
+  decreases shares.size
+  claim row / tops.size < shares.size
+    and split(tops, shares)[row] == tops[row % tops.size] * shares[row / tops.size]
+
+  last = shares.size - 1
+  if row < tops.size * last {
+    row_of_a_split(tops, shares[..last], row)
+  } else {
+    prove row / tops.size == last and row % tops.size == row - tops.size * last
+  }
+}
+
 internal proof fn scaling_twice(items: [Int], first: Int, second: Int) {
   claim scaled(scaled(items, first), second) == scaled(items, first * second)
 }

@@ -722,7 +722,7 @@ proof fn joining_adds_chances(joined: States, first: States, second: States, eve
   marked_scaled(second.weights.tops(), second.marks(event), first.weights.bottom())
 }
 
-// Forking by runs
+// Forking in parts
 
 spec fn States.chance_of_rows(self, start: Int, end: Int) -> Chance {
   require 0 <= start <= end <= @size()
@@ -730,22 +730,106 @@ spec fn States.chance_of_rows(self, start: Int, end: Int) -> Chance {
   Chance { top: @weights.tops()[start..end].sum(), bottom: @weights.bottom() }
 }
 
-// These are as many states as a choice makes of some rows of `whole`, and have the same chance.
-spec fn States.is_fork_of(
-  self,
-  whole: States,
-  start: Int,
-  end: Int,
-  options: Int,
-  slot: Slot,
-) -> Bool {
-  0 <= start <= end <= whole.size()
-    and @size() == (end - start) * options
-    and @weights.mass().is_same_as(whole.chance_of_rows(start, end))
-    and every other: Slot { @has(other) == (whole.has(other) or other == slot) }
+// These are the states that a choice makes of the rows from `start` to `end`.
+spec fn States.is_fork_of_part(self, fork: Fork, start: Int, end: Int, order: Order) -> Bool {
+  0 <= start <= end <= fork.before.size()
+    and @size() == (end - start) * fork.shares.size
+    and @weights.mass().is_same_as(fork.before.chance_of_rows(start, end))
+    and (every other: Slot {
+      @has(other) == (fork.before.has(other) or other == fork.slot)
+    })
+    and @is_forked_in(order, fork)
+    and every source in order.sources { start <= source.row < end }
 }
 
-proof fn two_runs(whole: States, middle: Int, end: Int, first: Chance, second: Chance) {
+// All of a part's rows take the first option, then all take the second, and so on.
+spec fn source_in_part(start: Int, end: Int, row: Int) -> Source {
+  require start < end
+
+  Source { row: start + row % (end - start), option: row / (end - start) }
+}
+
+spec fn order_of_part(start: Int, end: Int, options: Int) -> Order {
+  require start < end, options >= 0
+  claim result.sources.size == (end - start) * options
+  claim every row, source in result.sources { source == source_in_part(start, end, row) }
+
+  Order {
+    sources: range_list(0, (end - start) * options).map(row => source_in_part(start, end, row)),
+  }
+}
+
+spec fn Fork.has_values_of_part(self, start: Int, end: Int, own: [Int]) -> Bool {
+  start < end and every row, value in own {
+    source = source_in_part(start, end, row)
+    @values.get(source.option * @before.size() + source.row) == value
+  }
+}
+
+proof fn one_more_option(
+  fork: Fork,
+  start: Int,
+  end: Int,
+  option: Int,
+  earlier: [Int],
+  own: [Int],
+) {
+  spec offset = option * fork.before.size()
+
+  require 0 <= start < end, option >= 0, offset + end <= fork.values.size
+  require earlier.size == (end - start) * option, fork.has_values_of_part(start, end, earlier)
+  require own == earlier + fork.values[offset + start..offset + end]
+
+  claim fork.has_values_of_part(start, end, own)
+
+  prove every row in earlier.size..own.size {
+    source_in_part(start, end, row) == Source { row: start + row - earlier.size, option }
+  }
+}
+
+// `forked` is what `fork_whole` made of `selected`, which has the part's rows.
+proof fn forking_a_part(
+  forked: States,
+  fork: Fork,
+  start: Int,
+  end: Int,
+  selected: States,
+  own: [Int],
+) {
+  spec (whole, shares, count) = (fork.before, fork.shares, end - start)
+
+  require 0 <= start < end <= whole.size(), selected.has_variables_of(whole)
+  require selected.weights.tops() == whole.weights.tops()[start..end]
+  require selected.weights.bottom() == whole.weights.bottom()
+  require every slot: Slot {
+    every row in 0..count { selected.value(slot, row) == whole.value(slot, start + row) }
+  }
+
+  require own.size == count * shares.size, fork.has_values_of_part(start, end, own)
+  require forked.size() == own.size, forked.weights.mass().is_same_as(selected.weights.mass())
+  require forked.weights.has_chances(
+    split(selected.weights.tops(), shares),
+    selected.weights.bottom() * shares.sum(),
+  )
+
+  require forked.has(fork.slot), every row, value in own { forked.value(fork.slot, row) == value }
+  require every other: Slot {
+    other == fork.slot
+      or (forked.has(other) == selected.has(other) and every row in 0..own.size {
+        forked.value(other, row) == selected.value(other, row % count)
+      })
+  }
+
+  claim forked.is_fork_of_part(fork, start, end, order_of_part(start, end, shares.size))
+
+  prove every row in 0..own.size {
+    forked.comes_from(row, source_in_part(start, end, row), fork)
+  } by {
+    batch.row_of_a_split(selected.weights.tops(), shares, row)
+  }
+}
+
+proof fn chance_of_two_parts(whole: States, middle: Int, end: Int, first: Chance, second: Chance) {
   require 0 <= middle <= end <= whole.size()
 
   spec (a, b) = (whole.chance_of_rows(0, middle), whole.chance_of_rows(middle, end))
@@ -756,6 +840,62 @@ proof fn two_runs(whole: States, middle: Int, end: Int, first: Chance, second: C
   claim first.plus(second).is_same_as(both) and first.plus(second).is_at_most_one()
 
   prove first.plus(second).is_same_as(both)
+}
+
+proof fn joining_keeps_a_source(
+  joined: States,
+  first: States,
+  second: States,
+  row: Int,
+  source: Source,
+  fork: Fork,
+) {
+  require joined.weights.is_join_of(first.weights, second.weights)
+  require every slot: Slot { joined.joins_values(first, second, slot) }
+  require first.comes_from(row, source, fork) or second.comes_from(row - first.size(), source, fork)
+  claim joined.comes_from(row, source, fork)
+
+  (side, at) = if row < first.size() { (first, row) } else { (second, row - first.size()) }
+  weights.row_of_a_join(joined.weights, first.weights, second.weights, row)
+  chance.sameness_chains(
+    joined.weights.chance_of_row(row),
+    side.weights.chance_of_row(at),
+    fork.chance_of(source),
+  )
+}
+
+proof fn joining_parts(
+  joined: States,
+  fork: Fork,
+  middle: Int,
+  end: Int,
+  first: States,
+  first_order: Order,
+  second: States,
+  second_order: Order,
+) {
+  require first.is_fork_of_part(fork, 0, middle, first_order)
+  require second.is_fork_of_part(fork, middle, end, second_order)
+  require joined.has_variables_of(first), joined.weights.is_join_of(first.weights, second.weights)
+  require every slot: Slot { joined.joins_values(first, second, slot) }
+
+  spec order = Order { sources: first_order.sources + second_order.sources }
+  claim joined.is_fork_of_part(fork, 0, end, order)
+
+  prove every row, source in order.sources { joined.comes_from(row, source, fork) } by {
+    joining_keeps_a_source(joined, first, second, row, source, fork)
+  }
+
+  joining_adds_chances(joined, first, second, anything())
+  chance_of_anything(joined)
+  chance_of_anything(first)
+  chance_of_anything(second)
+  chance_of_two_parts(fork.before, middle, end, first.weights.mass(), second.weights.mass())
+  chance.sameness_chains(
+    joined.weights.mass(),
+    first.weights.mass().plus(second.weights.mass()),
+    fork.before.chance_of_rows(0, end),
+  )
 }
 
 // Taking rows

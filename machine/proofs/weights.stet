@@ -40,6 +40,32 @@ proof fn joining_keeps_chances(first: Weights, second: Weights, a: Weights, b: W
   )
 }
 
+internal proof fn row_of_a_join(joined: Weights, first: Weights, second: Weights, row: Int) {
+  spec count = first.tops().size
+
+  require joined.is_join_of(first, second), 0 <= row < count + second.tops().size
+
+  claim joined.tops().size == count + second.tops().size
+  claim if row < count {
+    joined.chance_of_row(row).is_same_as(first.chance_of_row(row))
+  }
+
+  claim if row >= count {
+    joined.chance_of_row(row).is_same_as(second.chance_of_row(row - count))
+  }
+
+  (a, b) = (first.bottom(), second.bottom())
+  tops = scaled(first.tops(), b) + scaled(second.tops(), a)
+  prove scaled(joined.tops(), a * b)[row] == scaled(tops, joined.bottom())[row]
+  if row < count {
+    prove tops[row] == first.tops()[row] * b
+    chance.cancelling(joined.chance_of_row(row), first.chance_of_row(row), b)
+  } else {
+    prove tops[row] == second.tops()[row - count] * a
+    chance.cancelling(joined.chance_of_row(row), second.chance_of_row(row - count), a)
+  }
+}
+
 // The numbers before position `at` are below `least`, and the others aren't.
 spec fn is_first_from(numbers: [Row], at: Int, least: Int) -> Bool {
   0 <= at <= numbers.size and every k, number in numbers { (number < least) == (k < at) }
