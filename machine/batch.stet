@@ -3,7 +3,8 @@
 // Only the ratios cost anything for each row, so what's the same in all the rows, such as the
 // chance of an observation that tells nothing about them, is moved to the factor. Every ratio, and
 // every sum of them, fits in as many 64-bit limbs as their total has. That lets them lie side by
-// side in one list, with the lowest limb of each first.
+// side in one list, with the lowest limb of each first. shortening.stet says when the factor is
+// looked for.
 
 must only panic explicitly
 
@@ -12,11 +13,9 @@ part proofs/batch
 import big { Nat, limbs_value }
 import ./fraction { Fraction, divide_exactly }
 import ./limbs as table { capacity, group_sum, is_table, numbers, push_scaled, scaled }
+import ./shortening { Schedule, Wanted }
 
 pub type Row = u32
-
-// Multiplying a ratio of this many limbs by a long factor takes about as long as a merge does.
-const short_width = 2
 
 pub type Batch {
   pub readonly factor: Nat,
@@ -24,20 +23,10 @@ pub type Batch {
   pub readonly total: Nat,
   // A copy of the batch shares these.
   limbs: Frozen<List<u64>>,
-  search: Search = Search {},
+  schedule: Schedule = Schedule(),
 }
   claim is_table(@limbs, @total.limbs.size) and @factor.value() > 0
   claim are_parts(numbers(@limbs, @total.limbs.size), @total.value())
-
-// When to look for a factor of the ratios again.
-type Search {
-  // The length in bits that their total may reach first.
-  past_bits: Int = 64,
-  // How many rows may be worked on first.
-  after_rows: Size = 0,
-  // Whether one has been found since the rows were last joined with others.
-  has_found: Bool = false,
-}
 
 // There's a row, every row has something, and together they have the whole.
 pub spec fn are_parts(parts: [Int], whole: Int) -> Bool {
@@ -86,7 +75,7 @@ internal fn Batch.scale(edit self, multiplier: Nat) {
 }
 
 // Divides every numerator by a divisor of the factor.
-pub fn Batch.cancel(edit self, divisor: Nat) {
+pub fn Batch.divide(edit self, divisor: Nat) {
   claim scaled(@tops(), divisor.value()) == (old self).tops()
 
   @factor = divide_exactly(@factor, divisor)
@@ -108,7 +97,7 @@ internal fn Batch.fork(edit self, shares: [u64], sum: Nat) {
   // Rows of one limb are much the fastest, so this is the last chance to keep them that way.
   if @width() == 1 and @total.mul(sum).limbs.size > 1 {
     @factor_out_narrow()
-    @search.past_bits = max(64, 2 * @total.bit_length())
+    @schedule.wait_for_growth(@total)
   }
 
   total = @total.mul(sum)
@@ -167,7 +156,7 @@ internal fn join(batches: [Batch]) -> Batch {
   prove factor.value() > 0 and multipliers[0].value() > 0
   proof fits_its_limbs(total)
   width = total.limbs.size
-  var limbs = List<u64>(), search = batches[0].search
+  var limbs = List<u64>(), schedule = batches[0].schedule
   limbs.reserve(table.table_size(count_of(batches), width))
   for at, batch in batches {
     invariant scaled(numbers(limbs, width), factor.value()) == tops_of(batches[..at])
@@ -186,20 +175,11 @@ internal fn join(batches: [Batch]) -> Batch {
     }
 
     push_scaled(edit limbs, width, batch.limbs, batch.width(), multiplier.limbs)
-    search = search.joined_with(batch.search)
+    schedule = schedule.joined_with(batch.schedule)
   }
 
   proof unscaled_parts(numbers(limbs, width), total.value(), factor.value())
-  Batch { factor, total, limbs: Frozen.of(limbs), search }
-}
-
-// Joining puts back the factors that were found in only some of the rows, so then a search of them
-// all is due.
-fn Search.joined_with(self, other: Search) -> Search {
-  Search {
-    past_bits: if @has_found or other.has_found { 64 } else { min(@past_bits, other.past_bits) },
-    after_rows: max(@after_rows, other.after_rows),
-  }
+  Batch { factor, total, limbs: Frozen.of(limbs), schedule }
 }
 
 // Whether these are some of `count` rows, with none twice.
@@ -386,31 +366,24 @@ fn push_row(edit limbs: List<u64>, width: Size, number: Nat) {
   limbs.extend(padded)
 }
 
-// Takes out a factor of the ratios, if it's time to look for one. If they'd still be long without
-// it, it has to divide `multiple` too, as any number divides 0.
-pub fn Batch.factor_if_due(edit self, multiple: Nat) {
+// Moves a divisor of the ratios to the factor, if it's time to look for one.
+pub fn Batch.factor_out_if_due(edit self, wanted: Wanted) {
   claim @tops() == (old self).tops()
 
+  search = @schedule.advance(@total, @count()) else return
   width = @width()
-  if @total.bit_length() > @search.past_bits {
-    // Factors build up as choices are merged away. A very short one isn't worth a long division.
-    @factor_out_wide(min(4 * width, 64), multiple)
-    @search.past_bits = max(64, 2 * @total.bit_length())
-  } else if @search.after_rows > @count() {
-    @search.after_rows -= @count()
-  } else if width > 1 {
-    // A long factor can also come at once, when the fish that many observations told about stops
-    // mattering. Each search for one is followed by several times its cost in other work.
-    @factor_out_wide(@total.bit_length() / 2, multiple)
-    @search.after_rows = 16 * (64 + width + if @width() < width { @limbs.size } else { 0 })
+  @factor_out_wide(search.too_few_bits(@total), wanted)
+  match search {
+    :after_growth => @schedule.wait_for_growth(@total)
+    :after_rest => @schedule.rest(width, if @width() < width { @limbs.size } else { 0 })
   }
 }
 
 // Moves the ratios' greatest common divisor to the factor.
-pub fn Batch.factor_out(edit self) {
+pub fn Batch.factor_out_fully(edit self) {
   claim @tops() == (old self).tops()
 
-  if @width() == 1 { @factor_out_narrow() } else { @factor_out_wide(1, Nat.zero()) }
+  if @width() == 1 { @factor_out_narrow() } else { @factor_out_wide(1, :any_divisor) }
 }
 
 fn Batch.factor_out_narrow(edit self) {
@@ -459,16 +432,15 @@ fn common_factor(first: u64, second: u64) -> u64 {
   a
 }
 
-// This leaves a factor that has no more than `too_few` bits.
-fn Batch.factor_out_wide(edit self, too_few: Int, multiple: Nat) {
+// This leaves the ratios alone if the divisor has no more than `too_few_bits`.
+fn Batch.factor_out_wide(edit self, too_few_bits: Int, wanted: Wanted) {
   claim @tops() == (old self).tops()
 
   // If there's none, the total and the rows at each end nearly always show that.
-  var common = @total.gcd(@ratio(@count() - 1))
-  if @width() - common.limbs.size > short_width { common = common.gcd(multiple) }
+  var common = wanted.part_of(@total.gcd(@ratio(@count() - 1)), @width())
   for row in 0..@count() {
     common = common.gcd(@ratio(row))
-    if common.bit_length() <= too_few { return }
+    if common.bit_length() <= too_few_bits { return }
   }
 
   total = divide_exactly(@total, common)
@@ -499,8 +471,8 @@ fn Batch.move_to_factor(edit self, common: Nat, take total: Nat, take limbs: Lis
     unscaled_parts(ratios, total.value(), common.value())
   }
 
-  search = Search { ..@search, past_bits: max(64, 2 * total.bit_length()), has_found: true }
-  self = Batch { factor: common.mul(@factor), total, limbs: Frozen.of(limbs), search }
+  @schedule.note_found(total)
+  self = Batch { factor: common.mul(@factor), total, limbs: Frozen.of(limbs), schedule: @schedule }
 }
 
 // Returns the greatest common divisor of the batches' factors.

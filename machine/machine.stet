@@ -308,7 +308,7 @@ fn Machine.choose(edit self, edit states: States, target: Symbol, choice: Choice
 
   states.merge()
   proof chance_of_anything(states)
-  states.settle(@waiting.state_count == 0)
+  states.shorten_if_due(is_alone: @waiting.state_count == 0)
 
   @make_room(table_size(states.count(), choice.options.size))
   for at, option in choice.options {
@@ -404,7 +404,7 @@ fn Machine.branch(edit self, take states: States, next: Address, to: Address, de
   if holding == 0 { return @send(states, to, deaths.jumping) }
 
   // Otherwise one side would take out factors of its own, on every pass of a loop.
-  states.settle(@waiting.state_count == 0)
+  states.shorten_if_due(is_alone: @waiting.state_count == 0)
   proof regrouping(@waiting.mass(), states.weights.mass(), @waiting.mass(), whole)
   spec (yes, no) = (chance_where(states, @values, true), chance_where(states, @values, false))
   proof splitting(@waiting.mass(), states, @values)
@@ -492,7 +492,7 @@ fn check_length(edit states: States, max_bits: Size) fails Reason {
   claim states.has_variables_of(was) and states.size() <= was.size()
   claim if fails { fails :chance_overflow(_) }
 
-  if states.weights.denominator.bit_length() > max_bits { states.reduce() }
+  if states.weights.denominator.bit_length() > max_bits { states.shorten_fully() }
   proof chance_of_anything(was)
 
   if states.weights.denominator.bit_length() > max_bits { fail :chance_overflow(max_bits) }

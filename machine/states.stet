@@ -711,14 +711,14 @@ pub fn States.merge(edit self) {
 }
 
 // Makes the chances' denominator as short as it can be.
-pub fn States.reduce(edit self) {
+pub fn States.shorten_fully(edit self) {
   spec was = old self
   claim every event: Event { @chance_of(event).is_same_as(was.chance_of(event)) }
   claim @has_variables_of(was) and @size() <= was.size()
 
   @merge()
   spec merged = self
-  @weights.reduce()
+  @weights.shorten_fully()
   prove every event: Event { @chance_of(event).is_same_as(merged.chance_of(event)) } by {
     prove @marks(event) == merged.marks(event)
     marked_in_proportion(@weights, merged.weights.tops(), merged.weights.bottom(), @marks(event))
@@ -726,13 +726,13 @@ pub fn States.reduce(edit self) {
 }
 
 // Shortens the chances if that's due. The set `is_alone` if no other states are waiting.
-pub fn States.settle(edit self, is_alone: Bool) {
+pub fn States.shorten_if_due(edit self, is_alone: Bool) {
   spec was = old self
   claim every event: Event { @chance_of(event).is_same_as(was.chance_of(event)) }
   claim @weights.mass().is_same_as(was.weights.mass())
   claim @has_variables_of(was) and @size() == was.size()
 
-  @weights.settle(is_alone)
+  @weights.shorten_if_due(is_alone)
   prove every event: Event { @chance_of(event).is_same_as(was.chance_of(event)) } by {
     prove @marks(event) == was.marks(event)
     marked_in_proportion(@weights, was.weights.tops(), was.weights.bottom(), @marks(event))

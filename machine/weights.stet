@@ -13,6 +13,7 @@ import ./batch { Batch, Row, are_rows, count_of, fills_groups, join, shared_fact
 import ./chance { Chance }
 import ./fraction { divide_exactly }
 import ./limbs { checked_size, group_sum, scaled }
+import ./shortening { Allowance, Wanted }
 
 // Batches with fewer limbs than this, on average, take longer to keep apart than to join.
 const limbs_per_batch = 256
@@ -20,8 +21,8 @@ const limbs_per_batch = 256
 pub type Weights {
   batches: List<Batch>,
   pub readonly denominator: Nat,
-  // The length in bits that the denominator may reach before it's worth cancelling again.
-  cancel_past: Int = 64,
+  // How long the denominator may get before it's worth cancelling again.
+  allowance: Allowance = Allowance.least(),
 }
   // There's a row, every row has some chance, and together they have no more than one.
   claim are_chances(tops_of(@batches), @denominator.value())
@@ -107,7 +108,7 @@ internal fn Weights.fork(edit self, shares: [u64]) {
   prove tops_of(@batches) == @batches[0].tops()
   @denominator = @denominator.mul(total)
   spec forked = self
-  if @denominator.bit_length() > @cancel_past { @cancel() }
+  if @allowance.is_outgrown_by(@denominator) { @cancel_shared_factor() }
   proof chance.sameness_chains(@mass(), forked.mass(), (old self).mass())
 }
 
@@ -140,9 +141,7 @@ internal fn Weights.append(edit self, take other: Weights) {
 
   @batches.append(take other.batches)
   if @limb_count() < limbs_per_batch * @batches.size { @join_batches() }
-
-  // If just one side has cancelled, that has been undone, so it's due for them both.
-  if @cancel_past != other.cancel_past { @cancel_past = 64 }
+  @allowance = @allowance.after_meeting(other.allowance)
 }
 
 // Multiplies the denominator and every numerator.
@@ -209,6 +208,12 @@ internal fn Weights.swap_remove(edit self, row: Size) {
 
   @join_batches()
   @batches[0].swap_remove(row)
+
+  // The rows that are left have less chance together. This takes a long search without the steps.
+  proof {
+    prove tops_of(@batches) == (old self).tops().swap_removed(row)
+    sum_swapped_out((old self).tops(), row, top => top)
+  }
 }
 
 // Replaces the rows by `count` sums, with each row added to the one that `groups` names for it.
@@ -301,41 +306,40 @@ internal fn Weights.scaled_to(self, totals: Weights, groups: [Row], max_bits: Si
   Weights {
     batches: [numerators],
     denominator: totals.denominator.mul(scale),
-    cancel_past: @cancel_past,
+    allowance: @allowance,
   }
 }
 
 // Cancels every factor that the denominator shares with all the numerators.
-pub fn Weights.reduce(edit self) {
+pub fn Weights.shorten_fully(edit self) {
   claim @has_chances((old self).tops(), (old self).bottom())
 
-  for edit each in @batches { each.factor_out() }
+  for edit each in @batches { each.factor_out_fully() }
   proof batch.same_batches(@batches, old @batches)
-  @cancel()
+  @cancel_shared_factor()
 }
 
-// Takes out the factors that are due. Unless the set `is_alone`, it may have to put them back for
-// each set that it meets, so those that would be slow to put back are only taken if they cancel.
-pub fn Weights.settle(edit self, is_alone: Bool) {
+// Does just the shortening that's worth its time by now.
+pub fn Weights.shorten_if_due(edit self, is_alone: Bool) {
   claim @has_chances((old self).tops(), (old self).bottom())
 
-  multiple = if is_alone { Nat.zero() } else { copy @denominator }
-  for edit each in @batches { each.factor_if_due(multiple) }
+  wanted = Wanted.for_set(is_alone, @denominator)
+  for edit each in @batches { each.factor_out_if_due(wanted) }
   proof batch.same_batches(@batches, old @batches)
-  if @denominator.bit_length() > @cancel_past { @cancel() }
+  if @allowance.is_outgrown_by(@denominator) { @cancel_shared_factor() }
 }
 
-// Cancels what it can without looking at any row.
-fn Weights.cancel(edit self) {
+// Cancels what the denominator shares with the batches' factors, without looking at any row.
+fn Weights.cancel_shared_factor(edit self) {
   claim @has_chances((old self).tops(), (old self).bottom())
 
   common = @denominator.gcd(shared_factor(@batches))
-  for edit each in @batches { each.cancel(common) }
+  for edit each in @batches { each.divide(common) }
   @denominator = divide_exactly(@denominator, common)
   proof {
     batch.scaling_batches(old @batches, @batches, common.value())
     cancelling(old self, tops_of(@batches), @denominator.value(), common.value())
   }
 
-  @cancel_past = max(64, 2 * @denominator.bit_length())
+  @allowance = Allowance.after_trying(@denominator)
 }

@@ -50,7 +50,7 @@ test "choices that have been merged away don't lengthen the denominator" {
 type Share = u64 where it > 0
 
 // Each step forks the two halves of the rows in its own way, joins them, and adds them up to four.
-data Step { left: [Share; 2], right: [Share; 2], reduces: Bool }
+data Step { left: [Share; 2], right: [Share; 2], shortens: Bool }
 type Steps = List<Step> where it.size <= 8
 
 fn forked(chances: [Fraction], shares: [Share; 2]) -> List<Fraction> {
@@ -72,8 +72,8 @@ test "weights of any width agree with plain fractions" (steps: Steps) {
     expect weights.chances() == joined
 
     weights.add_up([0, 1, 2, 3, 3, 2, 1, 0], 4)
-    if step.reduces {
-      weights.reduce()
+    if step.shortens {
+      weights.shorten_fully()
       expect weights.is_in_lowest_terms()
     }
 
@@ -113,7 +113,7 @@ test "a factor that every row has can cancel too" {
   var totals = Weights.certain()
   totals.fork([7, 1])
   totals = totals.select([0])
-  totals.reduce()
+  totals.shorten_fully()
   totals.fork([1, 6, 1])
   kept = totals.select([0, 1])
   totals.add_up([0, 0, 0], 1)
@@ -122,7 +122,7 @@ test "a factor that every row has can cancel too" {
 
 // Each step forks a run of the rows, which then go to the end. Its sums may take in other runs'
 // rows.
-data RunStep { start: u8, size: u8, shares: [Share; 2], mixes: Bool, reduces: Bool }
+data RunStep { start: u8, size: u8, shares: [Share; 2], mixes: Bool, shortens: Bool }
 type RunSteps = List<RunStep> where it.size <= 5
 
 test "weights in several batches agree with plain fractions" (steps: RunSteps) {
@@ -143,8 +143,8 @@ test "weights in several batches agree with plain fractions" (steps: RunSteps) {
     targets = List.filled_by(size, at => Row(if step.mixes { at } else { 11 - at }))
     weights.add_up(rows + targets, 12)
     expect (weights.batches.size == 1) == step.mixes
-    if step.reduces {
-      weights.reduce()
+    if step.shortens {
+      weights.shorten_fully()
       expect weights.is_in_lowest_terms()
     }
 
@@ -160,7 +160,7 @@ fn Weights.append_apart(edit self, take other: Weights) {
   other.expand(@denominator)
   @expand(multiplier)
   @batches.append(take other.batches)
-  @cancel()
+  @cancel_shared_factor()
 }
 
 test "a factor of long ratios that won't cancel is only taken out of a set that's alone" {
@@ -172,6 +172,6 @@ test "a factor of long ratios that won't cancel is only taken out of a set that'
   }
 
   (is_alone, before) = (each(false, true), weights.numerators().factor)
-  weights.settle(is_alone)
+  weights.shorten_if_due(is_alone)
   expect weights.numerators().factor == if is_alone { Nat.from_u64(7).pow(200) } else { before }
 }
