@@ -39,6 +39,10 @@ const instructions_per_merge = 64
 // Sampling the states for copies takes about as long as one or two of a formula's ops.
 const ops_per_sample = 32
 
+// Merging all the waiting states adds little to a choice, unless there are more than this many of
+// them for each state that it makes.
+const crowd_ratio = 4
+
 type Machine {
   limits: Limits,
   waiting: Waiting,
@@ -335,10 +339,10 @@ fn Machine.make_room(edit self, count: Size) fails Reason {
   if needed > @limits.max_states { fail :too_many_states(needed, @limits.max_states) }
 
   // Identical waiting states count once, so the peak doesn't depend on when they're merged. Merging
-  // them is the faster way to count, unless they far outnumber the choice's.
+  // them is the faster way to count, unless they're a crowd.
   if needed > @peak_states {
     spec unmerged = @waiting.mass()
-    if @waiting.state_count <= 4 * count { @waiting.merge_all() }
+    if not @has_crowd_beside(count) { @waiting.merge_all() }
     spec merged = @waiting.mass()
     @peak_states = max(@peak_states, count + @waiting.count_different())
     proof { chance.sameness_chains(@waiting.mass(), merged, unmerged) }
@@ -350,11 +354,16 @@ fn Machine.merge_for_room(edit self, count: Size) {
   spec was = old self
   claim @continues(was) and @values == was.values and @waiting.mass().is_same_as(was.waiting.mass())
 
-  // A loop can need room on every pass, so a crowd that far outnumbers its states is left alone.
-  if @waiting.state_count > 4 * count { @waiting.merge_newcomers() }
+  // A loop can need room on every pass, so a crowd isn't merged whole if less will do.
+  if @has_crowd_beside(count) { @waiting.merge_newcomers() }
   spec halfway = @waiting.mass()
   if count + @waiting.state_count > @limits.max_states { @waiting.merge_all() }
   proof chance.sameness_chains(@waiting.mass(), halfway, was.waiting.mass())
+}
+
+// Whether the waiting states far outnumber this many new ones.
+fn Machine.has_crowd_beside(self, count: Size) -> Bool {
+  @waiting.state_count > crowd_ratio * count
 }
 
 // Sends on the states in which the condition holds. `values` has its value in each.

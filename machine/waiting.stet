@@ -3,6 +3,17 @@
 // The earliest instruction always runs next. So both sides of a branch finish before anything after
 // it starts, and their states go on as one set, in which they can merge. In the same way, the
 // states that have left a loop wait for the rest.
+//
+// A loop can't afford to join all of those on each pass, so two jobs find identical states by their
+// fingerprints instead. Each keeps them in the shape that it needs:
+//
+// - Counting, for the most states held, only asks how many differ. So `counted` has one set for a
+//   whole address, which stays true however its entries are joined or merged. No state is moved.
+// - Merging, to make room at the limit, has to find the very row that holds a copy. So each entry
+//   has an `index`, which is lost whenever a join adds rows to it.
+//
+// Counting could be done by merging, but then runs that are nowhere near their limit would also pay
+// to index entries again, and to move chances between them.
 
 must only panic explicitly
 
@@ -17,16 +28,18 @@ import ./states { Event, Slot, States, anything, chance_of_anything }
 type Entry {
   at: Address,
   states: States,
-  is_fingerprinted: Bool = false,
-  // The rows' fingerprints, in order. It's empty until `merge_newcomers` has seen these rows.
-  index: Set<u64> = Set(),
+  // Whether all of these states' fingerprints are in `counted`.
+  is_counted: Bool = false,
+  // Each row's fingerprint, at that row's position. It's none until `merge_newcomers` has seen
+  // them.
+  index: Set<u64>? = none,
 }
 
 pub type Waiting {
   entries: List<Entry>,
   pub readonly state_count: Size,
-  // For each address, those of the states in its entries that have been fingerprinted.
-  fingerprints: Map<Address, Set<u64>> = Map(),
+  // For each address, the fingerprints of the states that `count_different` has seen there.
+  counted: Map<Address, Set<u64>> = Map(),
   // The variables that the states at each address have.
   pub readonly live: ProofOnly<List<Set<Slot>>>,
 }
@@ -100,11 +113,9 @@ internal fn Waiting.add(edit self, at: Address, take states: States) {
     decreases end
 
     spec apart = self
-    @join(end)
+    @join_and_merge(end)
+    proof rearranging_chains(self, apart, was)
     end -= 1
-    spec joined = self
-    @merge(end - 1)
-    proof rearranging_chains(self, joined, apart)
   }
 
   spec (before, entry) = (self, Entry { at, states })
@@ -138,7 +149,7 @@ internal fn Waiting.take_next(edit self) -> States {
 
   entry = @entries.pop() else never
   @state_count -= entry.states.count()
-  @fingerprints.swap_remove(entry.at)
+  @counted.swap_remove(entry.at)
   entry.states
 }
 
@@ -176,7 +187,7 @@ pub fn Waiting.merge_newcomers(edit self) {
 
   for position in 0..@entries.size {
     spec before = self
-    if @entries[position].index.is_empty() { @collect_copies(position) }
+    if @entries[position].index is none { @collect_copies(position) }
     proof rearranging_chains(self, before, was)
   }
 }
@@ -187,13 +198,7 @@ fn Waiting.merge_with_next_if_alike(edit self, position: Size) {
   claim @is_rearranged(was) and position < @entries.size
 
   @merge(position)
-  if not @can_join(position + 2) or not @are_alike(position + 2) { return }
-
-  spec apart = self
-  @join(position + 2)
-  spec joined = self
-  @merge(position)
-  proof rearranging_chains(self, joined, apart)
+  if @can_join(position + 2) and @are_alike(position + 2) { @join_and_merge(position + 2) }
 }
 
 // Merges into an entry the copies of its states that earlier ones have. The other way round, a
@@ -222,17 +227,18 @@ fn Waiting.collect_copies(edit self, position: Size) {
   }
 }
 
-// Moves the states that have these fingerprints from one entry to another.
+// Moves to another entry the states that one entry's index has under these fingerprints.
 fn Waiting.move(edit self, fingerprints: Set<u64>, from: Size, to: Size) {
   spec was = old self
   proved require from < to < @entries.size, @entries[from].at == @entries[to].at
   claim @is_rearranged(was) and @entries.size == was.entries.size
 
-  rows = @entries[from].rows_with(fingerprints)
+  edit source = @entries[from]
+  edit index = source.index else return
+  rows = rows_with(fingerprints, index, source.states.count())
   if rows.is_empty() { return }
 
-  edit source = @entries[from]
-  for row in reverse rows { source.index.swap_remove(source.index.key_at(row)) }
+  for row in reverse rows { index.swap_remove(index.key_at(row)) }
   copies = source.states.take_rows(rows)
   proof moved_states_fit(was, from, to, @entries[from].states, copies)
   spec moved = copies
@@ -240,13 +246,14 @@ fn Waiting.move(edit self, fingerprints: Set<u64>, from: Size, to: Size) {
   proof moving(was, @entries, from, to, moved)
 }
 
-// Returns the rows that have these fingerprints, in order.
-fn Entry.rows_with(self, fingerprints: Set<u64>) -> List<Row> {
-  claim result.size < @states.size() and result.is_sorted()
-  claim are_rows(result, min(@states.size(), @index.size))
+// Returns the rows that have these fingerprints, in order, from the index of `count` states.
+fn rows_with(fingerprints: Set<u64>, index: Set<u64>, count: Size) -> List<Row> {
+  proved require count <= max_rows
+  claim result.size < count and result.is_sorted()
+  claim are_rows(result, min(count, index.size))
 
-  found = Set.of(fingerprints.filter_map(fingerprint => @index.position(fingerprint)))
-  if found.size >= @states.count() or @index.size > @states.count() {
+  found = Set.of(fingerprints.filter_map(fingerprint => index.position(fingerprint)))
+  if found.size >= count or index.size > count {
     panic("an entry has the rows in its index, and is larger than those that take from it")
   }
 
@@ -267,7 +274,7 @@ pub fn Waiting.count_different(edit self) -> Size {
       @merge(position)
       total += @entries[position].states.count()
     } else {
-      so_far = @fingerprint(position)
+      so_far = @count_entry(position)
       if is_last { total += so_far }
     }
 
@@ -278,15 +285,15 @@ pub fn Waiting.count_different(edit self) -> Size {
 }
 
 // Adds an entry's fingerprints to those for its address, and returns how many those now are.
-fn Waiting.fingerprint(edit self, position: Size) -> Size {
+fn Waiting.count_entry(edit self, position: Size) -> Size {
   spec was = old self
   proved require position < @entries.size
   claim @is_rearranged(was) and @entries.size == was.entries.size
 
   edit entry = @entries[position]
-  edit known = @fingerprints.get_or_insert(entry.at, Set())
-  if not entry.is_fingerprinted { known.extend(entry.states.fingerprints()) }
-  entry.is_fingerprinted = true
+  edit known = @counted.get_or_insert(entry.at, Set())
+  if not entry.is_counted { known.extend(entry.states.fingerprints()) }
+  entry.is_counted = true
   proof replacing(was, @entries, position)
   known.size
 }
@@ -316,6 +323,21 @@ fn Waiting.are_alike(self, end: Int) -> Bool {
   @entries[end - 2].states.count() <= 2 * @entries[end - 1].states.count()
 }
 
+// Makes one entry of the two before `end`, in which no two states are the same.
+fn Waiting.join_and_merge(edit self, end: Int) {
+  spec was = old self
+  proved require @can_join(end)
+  claim @is_rearranged(was) and @entries.size == was.entries.size - 1
+  claim every k, entry in @entries {
+    entry.at == was.entries[if k < end - 1 { k } else { k + 1 }].at
+  }
+
+  @join(end)
+  spec joined = self
+  @merge(end - 2)
+  proof rearranging_chains(self, joined, was)
+}
+
 fn Waiting.join(edit self, end: Int) {
   spec was = old self
   proved require @can_join(end)
@@ -326,8 +348,8 @@ fn Waiting.join(edit self, end: Int) {
 
   proof entries_fit(was, end - 2, end - 1)
   later = @entries.remove(end - 1)
-  if not later.is_fingerprinted { @entries[end - 2].is_fingerprinted = false }
-  @entries[end - 2].index = Set()
+  if not later.is_counted { @entries[end - 2].is_counted = false }
+  @entries[end - 2].index = none
   @entries[end - 2].states.append(later.states)
   proof joining(was, @entries, end)
 }
