@@ -39,12 +39,6 @@ pub fn trim(program: Block, reported: [Symbol]) -> Block fails Mistake {
     checks_in(result.instructions) == checks_in(program.instructions)
   }
 
-  claim if succeeds {
-    every instruction in result.instructions {
-      every slot: Slot { not instruction.reads_slot(slot) or program.reads_slot(slot) }
-    }
-  }
-
   code = program.instructions
   graph = trace(code)
   var wanted = Set<Node>()

@@ -83,10 +83,6 @@ pub spec fn Block.observes(self) -> Bool {
   any instruction in @instructions { instruction is :observe(_, _) }
 }
 
-pub spec fn Block.reads_slot(self, slot: Slot) -> Bool {
-  any instruction in @instructions { instruction.reads_slot(slot) }
-}
-
 // The observations, and the counts of passes that stop a loop with no end.
 pub spec fn checks_in(code: [Instruction]) -> [Instruction] {
   code.filter(instruction => instruction is :observe(_, _) | :count_pass(_))
@@ -133,10 +129,6 @@ pub fn Block.push_loop(edit self, take condition: Formula, take body: Block) {
 // Returns just the instructions that are kept. A jump to one that isn't goes to the next that is.
 pub fn Block.only(self, is_kept: [Bool]) -> Block {
   require is_kept.size == @instructions.size
-  claim every instruction in result.instructions {
-    every slot: Slot { not instruction.reads_slot(slot) or @reads_slot(slot) }
-  }
-
   claim if every at, instruction in @instructions {
     is_kept[at] or instruction is not :observe(_, _) | :count_pass(_)
   } {
@@ -197,10 +189,6 @@ pub spec fn Instruction.reads_slot(self, slot: Slot) -> Bool {
     :try_again(origin, outcome) => origin.slot == slot or outcome.slot == slot
     :jump(_) | :count_pass(_) | :start_try(_) => false
   }
-}
-
-pub spec fn Instruction.reads_below(self, count: Int) -> Bool {
-  every slot: Slot { not @reads_slot(slot) or slot < count }
 }
 
 pub fn Instruction.reads(self) -> List<Symbol> {

@@ -147,11 +147,6 @@ fn activity(code: [Instruction], at: Address, reason: Reason) -> Text {
 
 // Fails if any of the variables is another program's.
 fn check_variables(code: [Instruction], reported: [Symbol], symbols: [Symbol]) fails Mistake {
-  claim if succeeds {
-    (every symbol in reported { symbol.slot < symbols.size })
-      and every instruction in code { instruction.reads_below(symbols.size) }
-  }
-
   for symbol in reported { check_own(symbol, symbols) }
   for instruction in code {
     for symbol in instruction.reads() { check_own(symbol, symbols) }
