@@ -10,7 +10,8 @@ pub module
 
 must only panic explicitly
 
-import ./machine/bytecode { Block, Choice, subject }
+import ./machine/activity { subject }
+import ./machine/bytecode { Block, Choice }
 import ./machine/failures
 import ./machine/formula { Symbol, symbol_of }
 import ./machine/fraction

@@ -1,9 +1,10 @@
-// Leaves out the instructions that have no bearing on what a run reports or observes.
+// Leaves out the instructions that have no bearing on what a run reports or observes, and refuses a
+// program that could read a variable where it has no value. refusals.stet has the other refusals.
 //
 // One pass through the code notes what each instruction needs: those that may have set the values
-// that it reads, and the branch, loop or cull that it's in. Those needs are then followed back.
-// Going round each loop until nothing changed would be simpler, but would take a sweep for each
-// variable that a value is handed through.
+// that it reads, and the branch, loop or cull that it's in. A read that may have no source is
+// refused, and the needs are then followed back. Going round each loop until nothing changed would
+// be simpler, but would take a sweep for each variable that a value is handed through.
 
 must only panic explicitly
 

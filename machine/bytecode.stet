@@ -47,7 +47,7 @@ pub type Instruction =
   | observe(Text, Formula)
   | jump(Int)
   | jump_unless(Formula, Int)
-  // Counts a pass of a loop that might never end. It has the `subject` of the loop's condition.
+  // Counts a pass of a loop that might never end. It has the `activity.subject` of its condition.
   | count_pass(Text)
   // Gives each different state its own number, as the origin of the tries that it's about to make.
   | start_try(Symbol)
@@ -229,39 +229,4 @@ pub fn Instruction.formula_size(self) -> Size {
       value.code.size
     :choose(_, _) | :jump(_) | :count_pass(_) | :start_try(_) | :try_again(_, _) => 0
   }
-}
-
-// Says what the instruction does, to complete "The run stopped while…".
-pub fn Instruction.activity(self) -> Text {
-  match self {
-    :set(target, _) | :save(target, _) => "setting \"{target.name}\""
-    :choose(target, _) => "choosing \"{target.name}\""
-    :observe(label, _) => "observing \"{label}\""
-    :jump(_) => "leaving a block"
-    :jump_unless(condition, _) => "testing {subject(condition)}"
-    :count_pass(tested) => "repeating the loop that tests {tested}"
-    :start_try(origin) | :try_again(origin, _) => "culling for \"{origin.name}\""
-  }
-}
-
-// Returns what's tested by the innermost loop that might never end, if the address is in the body
-// of one. A loop's own test doesn't count, since states can stop there only before their first
-// pass.
-pub fn loop_around(code: [Instruction], at: Address) -> read Text? {
-  require at < code.size
-
-  for start in reverse 0..at {
-    if code[start..] is [:jump_unless(_, distance), :count_pass(tested), ..]
-        and at - start < distance {
-      return tested
-    }
-  }
-
-  none
-}
-
-// A condition has no name, so it's known by the variables in it.
-pub fn subject(condition: Formula) -> Text {
-  names = Set.of(condition.symbols()).map(symbol => "\"{symbol.name}\"")
-  if names.is_empty() { "a constant" } else { names.join(", ") }
 }

@@ -4,9 +4,10 @@ must only panic explicitly
 
 part proofs/machine
 
+import ./activity { activity_at }
 import ./batch { Row, are_rows }
 import ./bearing { trim }
-import ./bytecode { Address, Block, Choice, Instruction, loop_around }
+import ./bytecode { Address, Block, Choice, Instruction }
 import ./chance { Chance, certainty, nothing }
 import ./evaluate { can_evaluate, evaluate }
 import ./failures { Mistake, Reason, Stopped }
@@ -14,6 +15,7 @@ import ./formula { Formula, Symbol }
 import ./groups { max_rows }
 import ./limbs { table_size }
 import ./liveness { Deaths, find_lifetimes }
+import ./refusals { check_tries, check_variables }
 import ./report { Odds, report }
 import ./states { Event, Slot, States, anything, chance_of_anything }
 import ./waiting { Waiting }
@@ -92,7 +94,7 @@ pub fn run(program: Block, reported: [Symbol], symbols: [Symbol], limits: Limits
 
     spec before = machine
     work = machine.execute(code[at], at, lifetimes.deaths[at]) catch reason {
-      fail Stopped { reason, activity: activity(code, at, reason) }
+      fail Stopped { reason, activity: activity_at(code, at, reason) }
     }
 
     proof chance.sameness_chains(machine.accounted_for(), before.accounted_for(), certainty())
@@ -130,42 +132,6 @@ pub fn run(program: Block, reported: [Symbol], symbols: [Symbol], limits: Limits
   )
 
   machine.finish(finished, slots)
-}
-
-// Says what the run was doing when it stopped. A loop with no end lengthens its chances on each
-// pass, so it usually overflows long before it reaches `max_passes`.
-fn activity(code: [Instruction], at: Address, reason: Reason) -> Text {
-  proved require at < code.size
-
-  doing = code[at].activity()
-  if reason is :chance_overflow(_) and loop_around(code, at) is some(tested) {
-    "{doing} (the loop that tests {tested} may never end, so give it a count or use a cull)"
-  } else {
-    doing
-  }
-}
-
-// Fails if any of the variables is another program's.
-fn check_variables(code: [Instruction], reported: [Symbol], symbols: [Symbol]) fails Mistake {
-  for symbol in reported { check_own(symbol, symbols) }
-  for instruction in code {
-    for symbol in instruction.reads() { check_own(symbol, symbols) }
-    if instruction.target() is some(target) { check_own(target, symbols) }
-  }
-}
-
-fn check_own(symbol: Symbol, symbols: [Symbol]) fails Mistake {
-  if symbols.get(symbol.slot) != symbol { fail :foreign_variable(symbol.name) }
-}
-
-// Fails if there's an observation in a cull's try, at any depth.
-fn check_tries(code: [Instruction]) fails Mistake {
-  var depth = 0
-  for instruction in code {
-    if instruction is :start_try(_) { depth += 1 }
-    if instruction is :try_again(_, _) { depth -= 1 }
-    if instruction is :observe(label, _) and depth > 0 { fail :observation_in_try(label) }
-  }
 }
 
 fn Machine.finish(self, take finished: States, reported: [Slot]) -> Odds {
