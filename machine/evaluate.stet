@@ -1,6 +1,6 @@
 // Works out a formula in every state of a set.
 //
-// Each op runs on a batch of states at once, one in each lane, so it's decoded once for the batch
+// Each op runs on many states at once, one in each lane, so it's decoded once for them all
 // and its loop is a tight one. Values on the stack never become part of a state.
 
 must only panic explicitly
@@ -10,7 +10,7 @@ import ./formula { Formula, Op, Operator, formulas_run_cleanly, runs_cleanly, sh
 import ./states { Slot, States }
 
 // This many keeps a stack of ordinary depth in the fastest cache.
-const batch_size = 256
+const max_lanes = 256
 
 // Both sides of a conditional run in every lane. This is a side that's running now, with the place
 // on the stack where its condition's lanes start.
@@ -27,14 +27,14 @@ internal fn evaluate(formula: Formula, states: States, edit values: List<Int>) f
   proof formulas_run_cleanly(formula)
   count = states.count()
   depth = greatest_depth(formula.code)
-  var stack = List.filled(depth * min(count, batch_size), 0)
+  var stack = List.filled(depth * min(count, max_lanes), 0)
   values.reserve(count)
-  for first in 0..count by batch_size {
+  for first in 0..count by max_lanes {
     invariant values.size == old values.size + min(first, count)
 
-    lanes = min(count - first, batch_size)
+    lanes = min(count - first, max_lanes)
 
-    run_batch(formula.code, states, first, lanes, edit stack)
+    evaluate_lanes(formula.code, states, first, lanes, edit stack)
     values.extend(stack[..lanes])
   }
 }
@@ -65,7 +65,7 @@ fn greatest_depth(code: [Op]) -> Size {
   greatest
 }
 
-simd fn run_batch(code: [Op], states: States, first: Size, lanes: Size, edit stack: [Int]) {
+simd fn evaluate_lanes(code: [Op], states: States, first: Size, lanes: Size, edit stack: [Int]) {
   proved require runs_cleanly(code), lanes > 0, first + lanes <= states.size()
   proved require every op in code { op is not :load(symbol) or states.has(symbol.slot) }
   proved require every at in 0..=code.size { shape_at(code, at).depth * lanes <= stack.size }

@@ -48,7 +48,7 @@ test "only the side of a conditional that's taken can be a fault" {
   expect over([0, 4], x().then_else(1, 2).plus(ratio)) fails :division_by_zero
 }
 
-test "every state gets its own value, however the batches fall" {
+test "every state gets its own value, whether or not the states fill the lanes" {
   xs = List.filled_by(each(255, 256, 257, 1000), i => i)
   expect over(xs, x().modulo(3).then_else(x().divided_by(x().modulo(3)), -1))
     == xs.map(n => if n % 3 == 0 { -1 } else { n / (n % 3) })

@@ -269,7 +269,7 @@ fn add_up_apart(batches: [Batch], groups: [Row], count: ProofOnly<Size>) -> List
     next = Int(groups[start..end].max() else never) + 1
     own = groups[start..end].map(group => Row(group - first))
     prove rises_at(groups, end)
-    proof groups_of_a_run(tops, groups, own, start, first, next, count)
+    proof groups_of_a_batch(tops, groups, own, start, first, next, count)
 
     var sum = copy each
     sum.add_up(own, next - first)

@@ -120,22 +120,21 @@ test "a factor that every row has can cancel too" {
   expect kept.scaled_to(totals, [0, 0], 1)?.shown() == "1/8 3/4"
 }
 
-// Each step forks a run of the rows, which then go to the end. Its sums may take in other runs'
-// rows.
-data RunStep { start: u8, size: u8, shares: [Share; 2], mixes: Bool, shortens: Bool }
-type RunSteps = List<RunStep> where it.size <= 5
+// Each step forks a part of the rows, which then go to the end. Its sums may take in other rows.
+data PartStep { start: u8, size: u8, shares: [Share; 2], mixes: Bool, shortens: Bool }
+type PartSteps = List<PartStep> where it.size <= 5
 
-test "weights in several batches agree with plain fractions" (steps: RunSteps) {
+test "weights in several batches agree with plain fractions" (steps: PartSteps) {
   var weights = Weights.certain()
   weights.fork(List.filled_by(12, row => u64(row + 1)))
   var model = weights.chances()
   for step in steps {
     (start, size) = (Int(step.start) % 6, 1 + Int(step.size) % 6)
     rows = List.filled_by(12, row => Row(row))
-    var run = weights.select(rows[start..start + size])
+    var moved = weights.select(rows[start..start + size])
     weights = weights.select(rows[..start] + rows[start + size..])
-    run.fork(step.shares)
-    weights.append_apart(run)
+    moved.fork(step.shares)
+    weights.append_apart(moved)
     joined =
       model[..start] + model[start + size..] + forked(model[start..start + size], step.shares)
     expect weights.select([11, 0]).chances() == [joined[11], joined[0]]

@@ -86,7 +86,7 @@ spec fn rise_between(batches: [Batch], groups: [Row], count: Int) -> Bool {
 
 // The rows from `start` have the groups from `first` to `next` to themselves, and `own` numbers
 // those from 0.
-proof fn groups_of_a_run(
+proof fn groups_of_a_batch(
   tops: [Int],
   groups: [Row],
   own: [Row],
@@ -105,7 +105,7 @@ proof fn groups_of_a_run(
   claim every group in first..next {
     group_sum(tops[start..end], own, group - first) == group_sum(tops, groups, group)
   } by {
-    sum_of_a_run(tops, groups, own, start, first, group)
+    sum_of_a_batch(tops, groups, own, start, first, group)
   }
 
   prove every group in 0..next - first {
@@ -117,7 +117,14 @@ proof fn groups_of_a_run(
   }
 }
 
-proof fn sum_of_a_run(tops: [Int], groups: [Row], own: [Row], start: Int, first: Int, group: Int) {
+proof fn sum_of_a_batch(
+  tops: [Int],
+  groups: [Row],
+  own: [Row],
+  start: Int,
+  first: Int,
+  group: Int,
+) {
   spec end = start + own.size
 
   require tops.size == groups.size, 0 <= start, end <= groups.size
@@ -129,8 +136,8 @@ proof fn sum_of_a_run(tops: [Int], groups: [Row], own: [Row], start: Int, first:
 
   last = groups.size - 1
   if end < groups.size {
-    sum_of_a_run(tops[..last], groups[..last], own, start, first, group)
+    sum_of_a_batch(tops[..last], groups[..last], own, start, first, group)
   } else if own.size > 0 {
-    sum_of_a_run(tops[..last], groups[..last], own[..own.size - 1], start, first, group)
+    sum_of_a_batch(tops[..last], groups[..last], own[..own.size - 1], start, first, group)
   }
 }
