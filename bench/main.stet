@@ -1,42 +1,16 @@
 // Times the machine on loads that come close to its default limits.
 
 import odds { Program, Variable }
+import /support/koi { carriers, cross_siblings, inherit, survivor }
 
-fn inherit(edit plan: Program, mother: Variable, father: Variable) -> Variable {
-  egg = plan.choose_evenly("egg", [mother.at_least(1), mother.equals(2)])
-  sperm = plan.choose_evenly("sperm", [father.at_least(1), father.equals(2)])
-  plan.define("copies", egg.plus(sperm))
-}
-
-// Two copies of the gene are lethal.
-fn survivor(edit plan: Program, mother: Variable, father: Variable) -> Variable {
-  fry = plan.define("fry", -1)
-  _ = plan.cull("it lives", (edit spawn) => {
-    spawn.set(fry, inherit(edit spawn, mother, father))
-    fry.less_than(2)
-  })
-
-  fry
-}
-
-// Crosses siblings for several generations, and asks how many genes the last mother has fixed.
+// Crosses siblings for ten generations, and asks how many genes the last mother has fixed.
 fn line_breeding(
   edit plan: Program,
   genes: Size,
-  generations: Size,
   breed: fn(edit Program, Variable, Variable) -> Variable fails odds.Mistake,
 ) -> List<Variable> {
-  pairs = List.filled_by(genes, _ => (plan.define("mother", 1), plan.define("father", 1)))
-  plan.repeat(generations, (edit generation) => {
-    for (mother, father) in pairs {
-      sister = breed(edit generation, mother, father)
-      generation.set(father, breed(edit generation, mother, father))
-      generation.set(mother, sister)
-    }
-  })
-
-  fixed = plan.define("fixed genes", 0)
-  for (mother, _) in pairs { plan.set(fixed, fixed.plus(mother.differs_from(1))) }
+  (pairs, fixed) = (carriers(edit plan, genes), plan.define("fixed genes", 0))
+  cross_siblings(edit plan, pairs, fixed, breed)
   [fixed]
 }
 
@@ -87,9 +61,9 @@ fn time_percentages() {
 }
 
 fn main() {
-  time("3 genes, 10 generations", (edit plan) => line_breeding(edit plan, 3, 10, inherit))
-  time("5 genes, 10 generations", (edit plan) => line_breeding(edit plan, 5, 10, inherit))
-  time("7 lethal genes, 10 generations", (edit plan) => line_breeding(edit plan, 7, 10, survivor))
+  time("3 genes, 10 generations", (edit plan) => line_breeding(edit plan, 3, inherit))
+  time("5 genes, 10 generations", (edit plan) => line_breeding(edit plan, 5, inherit))
+  time("7 lethal genes, 10 generations", (edit plan) => line_breeding(edit plan, 7, survivor))
   time("a spawn of 2,000", (edit plan) => large_spawn(edit plan, 2000))
   time("a million outcomes", (edit plan) => many_outcomes(edit plan, 6))
   time("an uneven loop", (edit plan) => uneven_loop(edit plan, 1_000_000))

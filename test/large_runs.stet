@@ -1,11 +1,8 @@
 // Checks runs that are far larger than the made-up programs, against answers from a formula.
 
-import big { Nat }
 import odds { Fraction, Limits, Odds, Places, Program, Stopped, Variable }
-
-data Wrong { what: Text }
-
-fn nat(number: Int) -> Nat { Nat.from_u64(u64(number)) }
+import /support/koi { bought, fry_of }
+import /support/scripts { Wrong, nat }
 
 // The default limit holds exactly these states. Each digit's weight is one more than the digit.
 fn a_million_outcomes() {
@@ -100,13 +97,9 @@ fn a_large_spawn(size: Size) {
 // generations there are, they need no more states than one does.
 fn many_generations(genes: Size, generations: Size) -> Int {
   var plan = Program()
-  fish: List<Variable> = List.filled_by(genes, _ => plan.choose("copies", [(0, 1), (1, 2), (2, 1)]))
+  fish: List<Variable> = List.filled_by(genes, _ => bought(edit plan))
   plan.repeat(generations, (edit young) => {
-    for copies in fish {
-      alleles = [copies.at_least(1), copies.equals(2)]
-      egg = young.choose_evenly("egg", alleles)
-      young.set(copies, egg.plus(young.choose_evenly("sperm", alleles)))
-    }
+    for copies in fish { young.set(copies, fry_of(edit young, copies, copies)) }
   })
 
   found = plan.run(fish)

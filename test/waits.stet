@@ -1,13 +1,11 @@
 // Times runs against others that do the same work, so that the machine's speed doesn't matter.
 
-import big { Nat }
 import odds { Fraction, Limits, Odds, Program, Stopped, Variable }
 import random
+import /support/koi { bought, carriers, cross_siblings, inherit, survivor }
+import /support/scripts { Wrong, nat }
 
-data Wrong { what: Text }
 data Question { plan: Program, reported: List<Variable>, limits: Limits = Limits {} }
-
-fn nat(number: Int) -> Nat { Nat.from_u64(u64(number)) }
 
 fn Question.timed(self) -> (Odds, Duration) {
   start = Clock.monotonic()
@@ -49,7 +47,7 @@ fn at_its_limit(title: Str, roomy: Question, needed: odds.StateLimit) -> Odds {
 
 fn the_fry_of_a_pure_fish() {
   var plan = Program()
-  genes: List<Variable> = List.filled_by(13, _ => plan.choose("gene", [(0, 1), (1, 2), (2, 1)]))
+  genes: List<Variable> = List.filled_by(13, _ => bought(edit plan))
   is_pure = plan.define("is pure", 1)
   for gene in genes { plan.set(is_pure, is_pure.and_also(gene.equals(2))) }
   (white, seen) = (plan.define("white", 0), plan.define("seen", 0))
@@ -125,35 +123,6 @@ fn any_loop_at_its_limit() {
   }
 }
 
-fn inherit(edit plan: Program, mother: Variable, father: Variable) -> Variable {
-  egg = plan.choose_evenly("egg", [mother.at_least(1), mother.equals(2)])
-  sperm = plan.choose_evenly("sperm", [father.at_least(1), father.equals(2)])
-  plan.define("copies", egg.plus(sperm))
-}
-
-// Crosses siblings for ten generations, and sets `fixed` to how many genes the last mother has
-// fixed. Each pair has the mother's and the father's copies of one gene.
-fn cross_siblings(
-  edit plan: Program,
-  pairs: [(Variable, Variable)],
-  fixed: Variable,
-  breed: fn(edit Program, Variable, Variable) -> Variable fails odds.Mistake,
-) {
-  plan.repeat(10, (edit generation) => {
-    for (mother, father) in pairs {
-      sister = breed(edit generation, mother, father)
-      generation.set(father, breed(edit generation, mother, father))
-      generation.set(mother, sister)
-    }
-  })
-
-  for (mother, _) in pairs { plan.set(fixed, fixed.plus(mother.differs_from(1))) }
-}
-
-fn carriers(edit plan: Program, genes: Size) -> List<(Variable, Variable)> {
-  List.filled_by(genes, _ => (plan.define("mother", 1), plan.define("father", 1)))
-}
-
 fn observe_red(edit plan: Program, white: Int, red: Int) {
   plan.observe("it's red", plan.choose("red", [(0, white), (1, red)]))
 }
@@ -203,24 +172,13 @@ fn observe_spawn(edit plan: Program, spawn: Spawn) {
   }
 }
 
-// Two copies of the gene are lethal.
-fn survivor(edit plan: Program, mother: Variable, father: Variable) -> Variable {
-  fry = plan.define("fry", -1)
-  _ = plan.cull("it lives", (edit spawn) => {
-    spawn.set(fry, inherit(edit spawn, mother, father))
-    fry.less_than(2)
-  })
-
-  fry
-}
-
 type Work = crosses | crosses_in_a_branch | culled_crosses
 
-// `bought` is how many of the first mother's genes are chosen before any observation.
-fn a_spawn_and_work(spawn: Spawn, bought: Size, work: Work, order: Order) -> Question {
+// `chosen` is how many of the first mother's genes are chosen before any observation.
+fn a_spawn_and_work(spawn: Spawn, chosen: Size, work: Work, order: Order) -> Question {
   var plan = Program()
   (pairs, fixed) = (carriers(edit plan, 5), plan.define("fixed genes", 0))
-  for (mother, _) in pairs[..bought] { plan.set(mother, plan.choose("gene", [(0, 1), (1, 2)])) }
+  for (mother, _) in pairs[..chosen] { plan.set(mother, plan.choose("gene", [(0, 1), (1, 2)])) }
   if order == :observed_first { observe_spawn(edit plan, spawn) }
 
   match work {
@@ -239,11 +197,11 @@ fn a_spawn_and_work(spawn: Spawn, bought: Size, work: Work, order: Order) -> Que
 
 fn any_work_after_a_spawn() {
   for spawn in Spawn.all {
-    for bought in [0, 3] {
+    for chosen in [0, 3] {
       for work in Work.all {
-        first = a_spawn_and_work(spawn, bought, work, :observed_first)
-        last = a_spawn_and_work(spawn, bought, work, :observed_last)
-        _ = about_as_fast("{work} after {bought} genes and a spawn with a {spawn}", first, last)
+        first = a_spawn_and_work(spawn, chosen, work, :observed_first)
+        last = a_spawn_and_work(spawn, chosen, work, :observed_last)
+        _ = about_as_fast("{work} after {chosen} genes and a spawn with a {spawn}", first, last)
       }
     }
   }

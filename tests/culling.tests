@@ -1,15 +1,8 @@
 // A cull makes its try until one is kept, which says nothing about the fish that it started from.
 
 import odds { Formula, Limits, Mistake, Program, Stopped, Variable }
+import /support/koi { bought, fry_of }
 import ./helpers { shown, shown_rounded }
-
-fn bought(edit plan: Program) -> Variable { plan.choose("bought", [(0, 1), (1, 2), (2, 1)]) }
-
-fn fry_of(edit plan: Program, mother: Formula, father: Formula) -> Formula {
-  egg = plan.choose_evenly("egg", [mother.at_least(1), mother.equals(2)])
-  sperm = plan.choose_evenly("sperm", [father.at_least(1), father.equals(2)])
-  egg.plus(sperm)
-}
 
 // Returns the cull's result, and the gene of the fry that it kept, which is -1 if there's none.
 fn cull_fry(

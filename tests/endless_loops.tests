@@ -1,9 +1,8 @@
 // What an overflow's explanation says about the loops around it.
 
 import odds { Limits, Program, Stopped, Variable }
+import /support/koi { bought }
 import ./helpers { shown }
-
-fn bought(edit plan: Program) -> Variable { plan.choose("gene", [(0, 1), (1, 2), (2, 1)]) }
 
 fn look(edit plan: Program, white: Variable) {
   plan.set(white, plan.choose("is white", [(0, 3), (1, 1)]))

@@ -1,5 +1,6 @@
 import big { Nat }
 import odds { Fraction, Mistake, Program, Variable }
+import /support/koi { bought }
 import ./helpers { shown }
 
 test "selfing halves the mixed fish in each of 500 generations, with no growth in states" {
@@ -67,9 +68,7 @@ test "a fry from one copy of a plan isn't mistaken for the other copy's fry" {
 test "states that have become identical go through a loop with no choice as one" {
   var pond = Program()
   var total = odds.number(0)
-  for _ in 0..10 {
-    total = total.plus(pond.choose("gene", [(0, 1), (1, 2), (2, 1)]))
-  }
+  for _ in 0..10 { total = total.plus(bought(edit pond)) }
 
   growth = pond.define("growth", total)
   size = pond.define("size", 0)
