@@ -1,7 +1,7 @@
 // Times the machine on loads that come close to its default limits.
 
 import odds { Program, Variable }
-import /support/koi { carriers, cross_siblings, inherit, survivor }
+import /support/koi { Guess, carriers, cross_siblings, inherit, reds_in_spawn, survivor }
 
 // Crosses siblings for ten generations, and asks how many genes the last mother has fixed.
 fn line_breeding(
@@ -16,9 +16,7 @@ fn line_breeding(
 
 // Counts the red fry in a spawn, which takes long fractions.
 fn large_spawn(edit plan: Program, size: Size) -> List<Variable> {
-  reds = plan.define("reds", 0)
-  plan.repeat(size, (edit fry) => fry.set(reds, reds.plus(fry.choose("red", [(0, 7), (1, 3)]))))
-  [reds]
+  [reds_in_spawn(edit plan, size, Guess { white: 7, red: 3 })]
 }
 
 fn many_outcomes(edit plan: Program, digits: Size) -> List<Variable> {

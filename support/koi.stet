@@ -54,3 +54,47 @@ pub fn cross_siblings(
 
   for (mother, _) in pairs { plan.set(fixed, fixed.plus(mother.differs_from(1))) }
 }
+
+// A guess about a spawn: the weight of a white fry, and that of a red one.
+pub data Guess { white: Int, red: Int }
+
+const one_white_in_four = Guess { white: 1, red: 3 }
+
+pub fn is_red(edit plan: Program, guess: Guess) -> Variable {
+  plan.choose("red", [(0, guess.white), (1, guess.red)])
+}
+
+// Adds one fry to `reds`, if it's red.
+pub fn count_red(edit plan: Program, reds: Variable, guess: Guess) {
+  plan.set(reds, reds.plus(is_red(edit plan, guess)))
+}
+
+// The number of red fry in a spawn of this size.
+pub fn reds_in_spawn(edit plan: Program, size: Size, guess: Guess) -> Variable {
+  reds = plan.define("reds", 0)
+  plan.repeat(size, (edit fry) => count_red(edit fry, reds, guess))
+  reds
+}
+
+// Sets `white` to whether one more fry is white.
+pub fn look_at_fry(edit plan: Program, white: Variable, guess: Guess = one_white_in_four) {
+  plan.set(white, plan.choose("is white", [(0, guess.red), (1, guess.white)]))
+}
+
+// Looks at fry until one is white, or `most` have been seen. The states in which `only_if` doesn't
+// hold skip the loop. Returns the variables "white" and "seen".
+pub fn look_for_white(
+  edit plan: Program,
+  most: Int,
+  only_if: Formula = odds.number(1),
+  guess: Guess = one_white_in_four,
+) -> (Variable, Variable) {
+  (white, seen) = (plan.define("white", 0), plan.define("seen", 0))
+  is_looking = only_if.and_also(white.is_false()).and_also(seen.less_than(most))
+  plan.repeat_while(is_looking, (edit fry) => {
+    look_at_fry(edit fry, white, guess)
+    fry.set(seen, seen.plus(1))
+  })
+
+  (white, seen)
+}

@@ -1,7 +1,7 @@
 // Checks runs that are far larger than the made-up programs, against answers from a formula.
 
 import odds { Fraction, Limits, Odds, Places, Program, Stopped, Variable }
-import /support/koi { bought, fry_of }
+import /support/koi { Guess, bought, fry_of, look_for_white, reds_in_spawn }
 import /support/scripts { Wrong, nat }
 
 // The default limit holds exactly these states. Each digit's weight is one more than the digit.
@@ -63,8 +63,7 @@ fn a_million_even_percentages() {
 // The two chances have over 6,000 bits above the line.
 fn percentages_of_long_fractions() {
   var plan = Program()
-  reds = plan.define("reds", 0)
-  plan.repeat(2000, (edit fry) => fry.set(reds, reds.plus(fry.choose("red", [(0, 7), (1, 3)]))))
+  reds = reds_in_spawn(edit plan, 2000, Guess { white: 7, red: 3 })
   found = plan.run([plan.define("enough", reds.at_least(600))])
   rounded = found.percentages(4) + found.percentages(12)
   shown = rounded.map(outcome => "{outcome.values}={outcome.percentage}").join(" ")
@@ -76,8 +75,7 @@ fn percentages_of_long_fractions() {
 // The chances are binomial, and their denominators have thousands of bits.
 fn a_large_spawn(size: Size) {
   var plan = Program()
-  reds = plan.define("reds", 0)
-  plan.repeat(size, (edit fry) => fry.set(reds, reds.plus(fry.choose("red", [(0, 7), (1, 3)]))))
+  reds = reds_in_spawn(edit plan, size, Guess { white: 7, red: 3 })
   found = plan.run([reds])
 
   // `ways` over `orders` is the binomial coefficient.
@@ -145,14 +143,8 @@ fn a_million_tries() {
 // The loop on a condition has ended by the time that the spawn's chances overflow.
 fn an_overflow_after_a_loop() {
   var plan = Program()
-  (white, seen) = (plan.define("white", 0), plan.define("seen", 0))
-  plan.repeat_while(white.equals(0).and_also(seen.less_than(3)), (edit fry) => {
-    fry.set(white, fry.choose("white", [(0, 3), (1, 1)]))
-    fry.set(seen, seen.plus(1))
-  })
-
-  reds = plan.define("reds", 0)
-  plan.repeat(4200, (edit fry) => fry.set(reds, reds.plus(fry.choose("red", [(0, 1), (1, 3)]))))
+  _ = look_for_white(edit plan, 3)
+  reds = reds_in_spawn(edit plan, 4200, Guess { white: 1, red: 3 })
   _ = plan.run([reds]) catch Stopped(stopped) {
     if stopped.reason == :chance_overflow(8192) and stopped.activity == `choosing "red"` { return }
     fail Wrong { what: "the explanation that {stopped}" }

@@ -2,7 +2,9 @@
 
 import odds { Fraction, Limits, Odds, Program, Stopped, Variable }
 import random
-import /support/koi { bought, carriers, cross_siblings, inherit, survivor }
+import /support/koi {
+  Guess, bought, carriers, count_red, cross_siblings, inherit, is_red, look_for_white, survivor,
+}
 import /support/scripts { Wrong, nat }
 
 data Question { plan: Program, reported: List<Variable>, limits: Limits = Limits {} }
@@ -50,14 +52,7 @@ fn the_fry_of_a_pure_fish() {
   genes: List<Variable> = List.filled_by(13, _ => bought(edit plan))
   is_pure = plan.define("is pure", 1)
   for gene in genes { plan.set(is_pure, is_pure.and_also(gene.equals(2))) }
-  (white, seen) = (plan.define("white", 0), plan.define("seen", 0))
-  plan.repeat_while(
-    is_pure.and_also(white.is_false()).and_also(seen.less_than(1000)),
-    (edit fry) => {
-      fry.set(white, fry.choose("white", [(0, 3), (1, 1)]))
-      fry.set(seen, seen.plus(1))
-    },
-  )
+  (white, _) = look_for_white(edit plan, 1000, only_if: is_pure)
 
   roomy = Question { plan, reported: genes + [white], limits: Limits { max_states: 2_000_000 } }
   found = at_its_limit("a pure fish's fry", roomy, 1_594_325)
@@ -124,7 +119,7 @@ fn any_loop_at_its_limit() {
 }
 
 fn observe_red(edit plan: Program, white: Int, red: Int) {
-  plan.observe("it's red", plan.choose("red", [(0, white), (1, red)]))
+  plan.observe("it's red", is_red(edit plan, Guess { white, red }))
 }
 
 type Order = observed_first | observed_last
@@ -207,16 +202,14 @@ fn any_work_after_a_spawn() {
   }
 }
 
-// The weights of a white fry and of a red one, for each kind of parents.
-const guesses: List<(Int, Int)> = [(3, 1), (2, 1), (1, 1), (1, 2), (1, 3)]
-
-fn choose_red(edit plan: Program, guess: (Int, Int)) -> Variable {
-  plan.choose("red", [(0, guess.0), (1, guess.1)])
-}
-
-fn count_red(edit plan: Program, reds: Variable, guess: (Int, Int)) {
-  plan.set(reds, reds.plus(choose_red(edit plan, guess)))
-}
+// There's one for each kind of parents.
+const guesses: List<Guess> = [
+  Guess { white: 3, red: 1 },
+  Guess { white: 2, red: 1 },
+  Guess { white: 1, red: 1 },
+  Guess { white: 1, red: 2 },
+  Guess { white: 1, red: 3 },
+]
 
 // Adds a branch for each value of `kind` below `kinds`, one after another.
 fn by_kind(
@@ -276,15 +269,18 @@ fn a_branch_for_each_mother() {
   (mother, reds) = (in_a_row.choose_evenly("mother", [0, 1]), in_a_row.define("reds", 0))
   var two_sided = copy in_a_row
   in_a_row.repeat(2000, (edit fry) => {
-    by_kind(edit fry, mother, 2, (edit hers, kind) => count_red(edit hers, reds, (1, 3 - kind)))
+    by_kind(edit fry, mother, 2, (edit hers, kind) => count_red(edit hers, reds, Guess {
+      white: 1,
+      red: 3 - kind,
+    }))
   })
 
   two_sided.repeat(
     2000,
     (edit fry) => fry.when_else(
       mother.equals(0),
-      (edit hers) => count_red(edit hers, reds, (1, 3)),
-      (edit hers) => count_red(edit hers, reds, (1, 2)),
+      (edit hers) => count_red(edit hers, reds, Guess { white: 1, red: 3 }),
+      (edit hers) => count_red(edit hers, reds, Guess { white: 1, red: 2 }),
     ),
   )
 
@@ -306,11 +302,11 @@ fn add_extra(edit plan: Program, extra: Extra, reds: Variable) {
   match extra {
     :nothing => {}
     :observation => observe_red(edit plan, 1, 1)
-    :second_choice => count_red(edit plan, reds, (1, 1))
+    :second_choice => count_red(edit plan, reds, Guess { white: 1, red: 1 })
   }
 }
 
-fn made_up_spawn(weights: [(Int, Int)], extra: Extra, nesting: Nesting) -> Question {
+fn made_up_spawn(weights: [Guess], extra: Extra, nesting: Nesting) -> Question {
   var plan = Program()
   kind = plan.choose_evenly("kind", List.filled_by(weights.size, n => n))
   reds = plan.define("reds", 0)
@@ -337,7 +333,7 @@ fn any_branches_in_a_loop() {
   var rng = random.new(1)
   for kinds in 2..=4 {
     for extra in Extra.all {
-      weights = List.filled_by(kinds, _ => (1 + rng.below(6), 1 + rng.below(6)))
+      weights = List.filled_by(kinds, _ => Guess { white: 1 + rng.below(6), red: 1 + rng.below(6) })
       _ = about_as_fast(
         "branches for {weights} with {extra}",
         made_up_spawn(weights, extra, :branches_in_loop),

@@ -1,12 +1,8 @@
 // What an overflow's explanation says about the loops around it.
 
 import odds { Limits, Program, Stopped, Variable }
-import /support/koi { bought }
+import /support/koi { Guess, bought, look_at_fry, look_for_white, reds_in_spawn }
 import ./helpers { shown }
-
-fn look(edit plan: Program, white: Variable) {
-  plan.set(white, plan.choose("is white", [(0, 3), (1, 1)]))
-}
 
 // The explanation of a run whose chances have to overflow.
 fn explanation(plan: Program, reported: Variable, limits: Limits = Limits {}) -> Text {
@@ -24,11 +20,11 @@ test "a loop with no end is named when its chances overflow" {
   var plan = Program()
   (gene, white) = (bought(edit plan), plan.define("white", 0))
   plan.repeat_while(white.equals(0), (edit fry) => match each(Place.all) {
-    :in_the_loop => look(edit fry, white)
-    :in_a_branch => fry.when(1, (edit then) => look(edit then, white))
+    :in_the_loop => look_at_fry(edit fry, white)
+    :in_a_branch => fry.when(1, (edit then) => look_at_fry(edit then, white))
     :in_a_cull => {
       _ = fry.cull("it lives", (edit spawn) => {
-        look(edit spawn, white)
+        look_at_fry(edit spawn, white)
         1
       })
     }
@@ -42,15 +38,10 @@ test "a loop with no end is named when its chances overflow" {
 
 test "neither a loop that has ended nor one with a fixed count is said to have no end" {
   var plan = Program()
-  (white, seen) = (plan.define("white", 0), plan.define("seen", 0))
-  plan.repeat_while(white.equals(0).and_also(seen.less_than(3)), (edit fry) => {
-    look(edit fry, white)
-    fry.set(seen, seen.plus(1))
-  })
+  _ = look_for_white(edit plan, 3)
 
   // test/large_runs.stet has this at the default limit.
-  reds = plan.define("reds", 0)
-  plan.repeat(420, (edit fry) => fry.set(reds, reds.plus(fry.choose("red", [(0, 1), (1, 3)]))))
+  reds = reds_in_spawn(edit plan, 420, Guess { white: 1, red: 3 })
   expect explanation(plan, reds, Limits { max_bits: 819 })
     == `the run stopped while choosing "red": `
       + "the chances' denominator overflowed max_bits, which is 819"
@@ -58,12 +49,7 @@ test "neither a loop that has ended nor one with a fixed count is said to have n
 
 test "a loop with a count is named when its chances overflow, but not for too many states" {
   var plan = Program()
-  (white, seen) = (plan.define("white", 0), plan.define("seen", 0))
-  plan.repeat_while(white.equals(0).and_also(seen.less_than(4)), (edit fry) => {
-    look(edit fry, white)
-    fry.set(seen, seen.plus(1))
-  })
-
+  (white, _) = look_for_white(edit plan, 4)
   found = plan.run([white], Limits { max_bits: 9 })
   expect shown(found) == "[0]=81/256 [1]=175/256" and found.peak_states == 3
   expect explanation(plan, white, Limits { max_bits: 8 })

@@ -1,4 +1,5 @@
 import odds { Limits, Mistake, Program, Stopped, Variable }
+import /support/koi { Guess, look_for_white }
 import ./helpers { shown }
 
 test "a repeat counts the red fry in a spawn" {
@@ -10,31 +11,20 @@ test "a repeat counts the red fry in a spawn" {
     == "[0]=27/64 [1]=27/64 [2]=9/64 [3]=1/64"
 }
 
-// Crosses until a white fry hatches, or for this many tries.
-fn cross_until_white(most_tries: Int) -> (Program, Variable) {
-  var plan = Program()
-  tries = plan.define("tries", 0)
-  is_white = plan.define("is white", 0)
-  plan.repeat_while(is_white.is_false().and_also(tries.less_than(most_tries)), (edit pass) => {
-    pass.set(is_white, pass.choose("is white", [(0, 3), (1, 1)]))
-    pass.set(tries, tries.plus(1))
-  })
-
-  (plan, tries)
-}
-
 test "each state leaves a loop in its own time" {
-  (plan, tries) = cross_until_white(4)
-  expect shown(plan.run([tries], Limits { max_passes: 4 })) == "[1]=1/4 [2]=3/16 [3]=9/64 [4]=27/64"
-  expect plan.run([tries], Limits { max_passes: 3 }) fails Stopped {
+  var plan = Program()
+  (_, seen) = look_for_white(edit plan, 4)
+  expect shown(plan.run([seen], Limits { max_passes: 4 })) == "[1]=1/4 [2]=3/16 [3]=9/64 [4]=27/64"
+  expect plan.run([seen], Limits { max_passes: 3 }) fails Stopped {
     reason: :too_many_passes(3),
-    activity: `repeating the loop that tests "is white", "tries"`,
+    activity: `repeating the loop that tests "white", "seen"`,
   }
 }
 
 test "a loop that may go on forever gets an explanation, however small what's left is" {
-  (plan, tries) = cross_until_white(Int.max_value())
-  expect plan.run([tries], Limits { max_bits: 512 }) fails Stopped {
+  var plan = Program()
+  (_, seen) = look_for_white(edit plan, Int.max_value())
+  expect plan.run([seen], Limits { max_bits: 512 }) fails Stopped {
     reason: :chance_overflow(512),
     ..,
   }
@@ -45,7 +35,8 @@ test "a loop that may go on forever gets an explanation, however small what's le
 }
 
 test "states that have left a loop merge while they wait" {
-  (plan, _) = cross_until_white(300)
+  var plan = Program()
+  _ = look_for_white(edit plan, 300)
   expect plan.run([]).peak_states <= 5
 }
 
@@ -102,12 +93,7 @@ test "identical states that have left a loop in different passes count once" {
 test "a few states that stay in a loop don't pay for all that have left" {
   var plan = Program()
   fish = plan.choose_evenly("fish", List.filled_by(100_000, n => n))
-  (is_white, tries) = (plan.define("is white", fish), plan.define("tries", 0))
-  plan.repeat_while(is_white.is_false().and_also(tries.less_than(8000)), (edit pass) => {
-    pass.set(is_white, pass.choose_evenly("is white", [0, 1]))
-    pass.set(tries, tries.plus(1))
-  })
-
+  _ = look_for_white(edit plan, 8000, only_if: fish.equals(0), guess: Guess { white: 1, red: 1 })
   found = plan.run([plan.define("is odd", fish.modulo(2))])
   expect shown(found) == "[0]=1/2 [1]=1/2" and found.peak_states == 100_002
 }
