@@ -1,5 +1,5 @@
 import odds { Mistake, Program, Stopped, Variable }
-import ./helpers { shown, shown_rounded }
+import ./helpers { BlockKind, add_block, shown, shown_rounded }
 
 test "the two sides of a branch can make different choices" {
   var fry = Program()
@@ -105,27 +105,11 @@ test "a block gives no odds for a plan whose observations can't be true" {
   })
 }
 
-fn add_block<E>(edit plan: Program, kind: Int, body: fn(edit Program) fails E) {
-  match kind {
-    0 => plan.when(1, body)
-    1 => plan.when_else(1, body, (edit _) => {})
-    2 => plan.when_else(0, (edit _) => {}, body)
-    3 => plan.repeat(1, body)
-    4 => plan.repeat_while(0, body)
-    else => {
-      _ = plan.cull("found", (edit spawn) => {
-        body(edit spawn)
-        1
-      })
-    }
-  }
-}
-
 test "only a whole plan has odds, and no block or copy of one does" {
   var plan = Program(), parts = List<Program>()
-  add_block(edit plan, each(0..6), (edit outer) => {
+  add_block(edit plan, each(BlockKind.all), (edit outer) => {
     parts.push(outer)
-    add_block(edit outer, each(0..6), (edit inner) => parts.push(inner))
+    add_block(edit outer, each(BlockKind.all), (edit inner) => parts.push(inner))
     parts.push(outer)
   })
 
@@ -136,8 +120,12 @@ test "only a whole plan has odds, and no block or copy of one does" {
 test "no step may read a variable outside its block, though nothing needs that step" {
   var plan = Program(), escaped = List<Variable>()
   is_read_in_outer = each(true, false)
-  add_block(edit plan, each(0..6), (edit outer) => {
-    add_block(edit outer, each(0..6), (edit inner) => escaped.push(inner.define("inner", 5)))
+  add_block(edit plan, each(BlockKind.all), (edit outer) => {
+    add_block(
+      edit outer,
+      each(BlockKind.all),
+      (edit inner) => escaped.push(inner.define("inner", 5)),
+    )
     if is_read_in_outer { _ = outer.choose_evenly("unread", escaped) }
   })
 
@@ -183,8 +171,8 @@ test "the results of two culls that differ only in their conditions aren't mista
 test "a block can set a variable that an earlier one made, and that has no value until then" {
   var plan = Program(), escaped = List<Variable>()
   size = plan.define("size", 1)
-  add_block(edit plan, each(0..6), (edit first) => escaped.push(first.define("inner", 5)))
-  kind = each(0, 1, 2, 3, 5)  // The other one's loop makes no pass.
+  add_block(edit plan, each(BlockKind.all), (edit first) => escaped.push(first.define("inner", 5)))
+  kind = each(BlockKind.all.filter(other => other != :loop_with_no_pass))
   add_block(edit plan, kind, (edit second) => {
     second.set(escaped[0], 7)
     second.set(size, escaped[0])

@@ -27,34 +27,54 @@ fn formulas(parents: Parents) -> List<Formula> {
   ]
 }
 
-const kinds_of_step = 18
+// How a variable is made, or what comes before it.
+type FryKind =
+  | defined
+  | chosen_evenly
+  | chosen_unevenly
+  | chosen_in_reverse
+  | after_setting_mother
+  | after_setting_father
+  | after_observation
+  | after_observation_with_other_label
+  | after_branch
+  | after_branch_with_other_value
+  | after_first_side
+  | after_second_side
+  | after_loop
+  | after_empty_branch
+  | in_branch
+  | in_loop
+  | in_one_pass
+  | in_two_passes
 
 // Adds steps that make one variable called "fry", and returns it. No two kinds are the same.
-fn add_fry(edit plan: Program, parents: Parents, kind: Int, value: Formula) -> Variable {
+fn add_fry(edit plan: Program, parents: Parents, kind: FryKind, value: Formula) -> Variable {
   [mother, father] = parents
   var made = List<Variable>()
   match kind {
-    0 => return plan.define("fry", value)
-    1 => return plan.choose("fry", [(value, 1), (odds.number(7), 1)])
-    2 => return plan.choose("fry", [(value, 1), (odds.number(7), 2)])
-    3 => return plan.choose("fry", [(odds.number(7), 1), (value, 2)])
-    4 => plan.set(mother, value)
-    5 => plan.set(father, value)
-    6 => plan.observe("seen", value)
-    7 => plan.when(value, (edit block) => block.set(mother, 0))
-    8 => plan.when(value, (edit block) => block.set(mother, 1))
-    9 => plan.when_else(value, (edit block) => block.set(mother, 0), (edit _) => {})
-    10 => plan.when_else(value, (edit _) => {}, (edit block) => block.set(mother, 0))
-    11 => plan.repeat_while(value, (edit block) => block.set(mother, 0))
-    12 => {
+    :defined => return plan.define("fry", value)
+    :chosen_evenly => return plan.choose("fry", [(value, 1), (odds.number(7), 1)])
+    :chosen_unevenly => return plan.choose("fry", [(value, 1), (odds.number(7), 2)])
+    :chosen_in_reverse => return plan.choose("fry", [(odds.number(7), 1), (value, 2)])
+    :after_setting_mother => plan.set(mother, value)
+    :after_setting_father => plan.set(father, value)
+    :after_observation => plan.observe("seen", value)
+    :after_observation_with_other_label => plan.observe("heard", value)
+    :after_branch => plan.when(value, (edit block) => block.set(mother, 0))
+    :after_branch_with_other_value => plan.when(value, (edit block) => block.set(mother, 1))
+    :after_first_side => plan.when_else(value, (edit block) => block.set(mother, 0), (edit _) => {})
+    :after_second_side =>
+      plan.when_else(value, (edit _) => {}, (edit block) => block.set(mother, 0))
+    :after_loop => plan.repeat_while(value, (edit block) => block.set(mother, 0))
+    :after_empty_branch => {
       plan.when(value, (edit _) => {})
       plan.set(mother, 0)
     }
-    13 => plan.when(value, (edit block) => made.push(block.define("fry", mother)))
-    14 => plan.repeat_while(value, (edit block) => made.push(block.define("fry", mother)))
-    15 => plan.repeat(1, (edit block) => made.push(block.define("fry", value)))
-    16 => plan.repeat(2, (edit block) => made.push(block.define("fry", value)))
-    else => plan.observe("heard", value)
+    :in_branch => plan.when(value, (edit block) => made.push(block.define("fry", mother)))
+    :in_loop => plan.repeat_while(value, (edit block) => made.push(block.define("fry", mother)))
+    :in_one_pass => plan.repeat(1, (edit block) => made.push(block.define("fry", value)))
+    :in_two_passes => plan.repeat(2, (edit block) => made.push(block.define("fry", value)))
   }
 
   made.pop() else plan.define("fry", mother)
@@ -73,7 +93,7 @@ fn is_refused(take plan: Program, variable: Variable) -> Bool {
 test "copies of a plan share the variables from before they differed, and no others" {
   (shared, parents) = start()
   var copies = List<(Program, Variable)>()
-  for kind in 0..kinds_of_step {
+  for kind in FryKind.all {
     for value in formulas(parents) {
       var plan = copy shared
       fry = add_fry(edit plan, parents, kind, value)
