@@ -1,6 +1,6 @@
 // Only the steps that have a bearing on what's reported or observed are run.
 
-import odds { Limits, Mistake, Program, Stopped, Variable }
+import odds { Limits, Program, Stopped, Variable }
 import /support/koi { bought, inherit }
 import ./helpers { shown }
 
@@ -97,18 +97,6 @@ test "a loop that may never end always has a bearing" {
   }
 
   expect plan.run([x]) fails Stopped { reason: :too_many_passes(_), .. }
-}
-
-test "a mistake is refused, even in a step with no bearing" {
-  var plan = Program(), other = Program(), escaped = List<Variable>()
-  x = plan.choose_evenly("x", [0, 1])
-  var mixed = copy plan
-  _ = mixed.define("y", other.define("theirs", 1))
-  expect mixed.run([x]) fails Mistake.foreign_variable("theirs")
-
-  plan.when(x, (edit then) => escaped.push(then.define("inner", 1)))
-  _ = plan.define("y", escaped[0])
-  expect plan.run([x]) fails Mistake.unset_variable("inner")
 }
 
 test "a value that's replaced on every way has no bearing, but a loop may not run" {

@@ -2,7 +2,7 @@
 
 import odds { Formula, Limits, Mistake, Program, Stopped, Variable }
 import /support/koi { bought, fry_of }
-import ./helpers { shown, shown_rounded }
+import ./helpers { Sums, cull_sums, shown, shown_rounded }
 
 // Returns the cull's result, and the gene of the fry that it kept, which is -1 if there's none.
 fn cull_fry(
@@ -140,36 +140,11 @@ test "a rare fry takes no passes, but its chance has to fit" {
   expect plan.run([n], Limits { max_bits: 64 }) fails Stopped { reason: :chance_overflow(64), .. }
 }
 
-data Sums { plan: Program, x: Variable, y: Variable, z: Variable, a: Variable }
-
-// The try divides by a sum that it's rejected for if that's 0. `more` adds steps at its end.
-fn cull_sums(more: fn(edit Program)) -> Sums {
-  var plan = Program(), made = List<Variable>()
-  x = plan.choose_evenly("x", [0, 1])
-  (y, z) = (plan.define("y", 0), plan.define("z", 0))
-  _ = plan.cull("found", (edit spawn) => {
-    (a, b) = (spawn.choose_evenly("a", [0, 1]), spawn.choose_evenly("b", [0, 1]))
-    made.push(a)
-    spawn.set(y, a)
-    spawn.set(z, odds.number(1).divided_by(a.plus(b)))
-    more(edit spawn)
-    a.plus(b).at_least(1)
-  })
-
-  Sums { plan, x, y, z, a: made[0] }
-}
-
 test "only the steps of a try that have a bearing are run, and they count even if it's rejected" {
   Sums { plan, x, y, z, .. } = cull_sums((edit _) => {})
   expect told(plan, [x]) == "[0]=1/2 [1]=1/2" and plan.run([x]).peak_states == 2
   expect told(plan, [y]) == "[0]=1/3 [1]=2/3"
   expect plan.run([z]) fails Stopped { reason: :division_by_zero, activity: `setting "z"` }
-}
-
-test "a try's own variable can't be read after the cull" {
-  var sums = cull_sums((edit _) => {})
-  _ = sums.plan.define("later", sums.a)
-  expect sums.plan.run([sums.x]) fails Mistake.unset_variable("a")
 }
 
 type Place = in_the_try | in_a_branch | in_a_loop | in_a_cull | after_a_cull

@@ -1,4 +1,4 @@
-import odds { Odds, Places, Program }
+import odds { Odds, Places, Program, Variable }
 
 // Lists each outcome's values and its chance, as in "[0, 1]=3/4 [1, 1]=1/4".
 pub fn shown(found: Odds) -> Text {
@@ -27,4 +27,23 @@ pub fn add_block<E>(edit plan: Program, kind: BlockKind, body: fn(edit Program) 
       })
     }
   }
+}
+
+pub data Sums { plan: Program, x: Variable, y: Variable, z: Variable, a: Variable }
+
+// The try divides by a sum that it's rejected for if that's 0. `more` adds steps at its end.
+pub fn cull_sums(more: fn(edit Program)) -> Sums {
+  var plan = Program(), made = List<Variable>()
+  x = plan.choose_evenly("x", [0, 1])
+  (y, z) = (plan.define("y", 0), plan.define("z", 0))
+  _ = plan.cull("found", (edit spawn) => {
+    (a, b) = (spawn.choose_evenly("a", [0, 1]), spawn.choose_evenly("b", [0, 1]))
+    made.push(a)
+    spawn.set(y, a)
+    spawn.set(z, odds.number(1).divided_by(a.plus(b)))
+    more(edit spawn)
+    a.plus(b).at_least(1)
+  })
+
+  Sums { plan, x, y, z, a: made[0] }
 }

@@ -1,4 +1,4 @@
-import odds { Limits, Mistake, Program, Stopped, Variable }
+import odds { Limits, Program, Stopped, Variable }
 import /support/koi { Guess, look_for_white }
 import ./helpers { shown }
 
@@ -54,12 +54,6 @@ test "a variable that only a later pass reads stays alive, through nested loops"
   })
 
   expect shown(program.run([total])) == "[1]=1/3 [10]=2/3"
-}
-
-test "a variable from one pass can't be read after the loop" {
-  var program = Program(), escaped = List<Variable>()
-  program.repeat(2, (edit pass) => escaped.push(pass.define("inner", 5)))
-  expect program.run(escaped) fails Mistake.unset_variable("inner")
 }
 
 // In each pass, the states of one tank leave, with sizes that overlap those of the tank before.

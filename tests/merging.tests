@@ -1,5 +1,5 @@
 import big { Nat }
-import odds { Fraction, Mistake, Program, Variable }
+import odds { Fraction, Program, Variable }
 import /support/koi { bought }
 import ./helpers { shown }
 
@@ -40,29 +40,6 @@ test "a variable is dead from its last read until it's set again" {
 
   found = program.run([reused])
   expect found.outcomes.size == 6 and found.peak_states == 6
-}
-
-test "another program's variable isn't mistaken for one of this one's" {
-  var pond = Program(), other = Program()
-  color = pond.define("color", 1)
-  scales = other.define("scales", 2)
-  expect pond.run([scales]) fails Mistake.foreign_variable("scales")
-  pond.set(scales, 3)
-  expect pond.run([color]) fails Mistake.foreign_variable("scales")
-  expect Program().run([color]) fails Mistake.foreign_variable("color")
-  expect other.run([other.define("sum", scales.plus(color))]) fails Mistake.foreign_variable(
-    "color"
-  )
-}
-
-test "a fry from one copy of a plan isn't mistaken for the other copy's fry" {
-  var with_taro = Program()
-  egg = with_taro.choose_evenly("egg", [0, 1])
-  var with_jiro = copy with_taro
-  _ = with_taro.define("fry", egg.plus(0))
-  jiros_fry = with_jiro.define("fry", egg.plus(1))
-  expect shown(with_jiro.run([jiros_fry])) == "[1]=1/2 [2]=1/2"
-  expect with_taro.run([jiros_fry]) fails Mistake.foreign_variable("fry")
 }
 
 test "states that have become identical go through a loop with no choice as one" {

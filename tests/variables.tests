@@ -1,6 +1,50 @@
-// Which programs a variable can be used with.
+// Which programs a variable can be used with. unset_variables.tests has where it can be read.
 
 import odds { Formula, Mistake, Program, Variable }
+import ./helpers { shown }
+
+test "another program's variable isn't mistaken for one of this one's" {
+  var pond = Program(), other = Program()
+  color = pond.define("color", 1)
+  scales = other.define("scales", 2)
+  expect pond.run([scales]) fails Mistake.foreign_variable("scales")
+  pond.set(scales, 3)
+  expect pond.run([color]) fails Mistake.foreign_variable("scales")
+  expect Program().run([color]) fails Mistake.foreign_variable("color")
+  expect other.run([other.define("sum", scales.plus(color))]) fails Mistake.foreign_variable(
+    "color"
+  )
+}
+
+test "a fry from one copy of a plan isn't mistaken for the other copy's fry" {
+  var with_taro = Program()
+  egg = with_taro.choose_evenly("egg", [0, 1])
+  var with_jiro = copy with_taro
+  _ = with_taro.define("fry", egg.plus(0))
+  jiros_fry = with_jiro.define("fry", egg.plus(1))
+  expect shown(with_jiro.run([jiros_fry])) == "[1]=1/2 [2]=1/2"
+  expect with_taro.run([jiros_fry]) fails Mistake.foreign_variable("fry")
+}
+
+test "the results of two culls that differ only in their conditions aren't mistaken" {
+  var easy = Program(), hard = Program()
+  _ = easy.cull("found", (edit _) => 1)
+  expect easy.run([hard.cull("found", (edit _) => 0)]) fails Mistake.foreign_variable("found")
+}
+
+test "a cull's condition can't read a variable of another plan" {
+  var plan = Program(), other = Program()
+  theirs = other.define("theirs", 1)
+  _ = plan.cull("found", (edit _) => theirs)
+  expect plan.run([]) fails Mistake.foreign_variable("theirs")
+}
+
+test "another program's variable is refused, even in a step with no bearing" {
+  var plan = Program(), other = Program()
+  x = plan.choose_evenly("x", [0, 1])
+  _ = plan.define("y", other.define("theirs", 1))
+  expect plan.run([x]) fails Mistake.foreign_variable("theirs")
+}
 
 type Parents = [Variable; 2]
 

@@ -1,12 +1,95 @@
-// Which variable a refusal names, when one is read outside the block that made it.
+// A variable can't be read outside the block that made it until it's set again, and the refusal
+// names one that was.
 
 import odds { Mistake, Program, Variable }
 import random
+import ./helpers { BlockKind, add_block, cull_sums, shown }
 
 fn made_in_a_branch(edit plan: Program, condition: Variable, name: Str, value: Int) -> Variable {
   var made = List<Variable>()
   plan.when(condition, (edit then) => made.push(then.define(name, value)))
   made[0]
+}
+
+test "a variable can't be read outside the block that made it" {
+  var program = Program(), escaped = List<Variable>()
+  program.when(1, (edit then) => escaped.push(then.define("inner", 5)))
+  expect program.run(escaped) fails Mistake.unset_variable("inner")
+}
+
+test "a variable from one pass can't be read after the loop" {
+  var program = Program(), escaped = List<Variable>()
+  program.repeat(2, (edit pass) => escaped.push(pass.define("inner", 5)))
+  expect program.run(escaped) fails Mistake.unset_variable("inner")
+}
+
+test "a try's own variable can't be read after the cull" {
+  var sums = cull_sums((edit _) => {})
+  _ = sums.plan.define("later", sums.a)
+  expect sums.plan.run([sums.x]) fails Mistake.unset_variable("a")
+}
+
+test "a cull's condition can't read a variable of a block in its try" {
+  var plan = Program(), escaped = List<Variable>()
+  _ = plan.cull("found", (edit spawn) => {
+    spawn.when(1, (edit then) => escaped.push(then.define("inner", 5)))
+    escaped[0]
+  })
+
+  expect plan.run([]) fails Mistake.unset_variable("inner")
+}
+
+test "a read outside the block is refused, even in a step with no bearing" {
+  var plan = Program()
+  x = plan.choose_evenly("x", [0, 1])
+  _ = plan.define("y", made_in_a_branch(edit plan, x, "inner", 1))
+  expect plan.run([x]) fails Mistake.unset_variable("inner")
+}
+
+test "no step may read a variable outside its block, though nothing needs that step" {
+  var plan = Program(), escaped = List<Variable>()
+  is_read_in_outer = each(true, false)
+  add_block(edit plan, each(BlockKind.all), (edit outer) => {
+    add_block(
+      edit outer,
+      each(BlockKind.all),
+      (edit inner) => escaped.push(inner.define("inner", 5)),
+    )
+    if is_read_in_outer { _ = outer.choose_evenly("unread", escaped) }
+  })
+
+  if not is_read_in_outer {
+    plan.when(escaped[0], (edit _) => {})
+  }
+
+  expect plan.run([]) fails Mistake.unset_variable("inner")
+}
+
+test "a variable can be read outside its block once both sides of a branch have set it" {
+  var two_sided = Program(), escaped = List<Variable>()
+  is_one = two_sided.choose("coin", [(0, 1), (1, 2)]).equals(1)
+  two_sided.when(is_one, (edit then) => escaped.push(then.define("size", 1)))
+  size = escaped[0]
+  var one_sided = copy two_sided
+  two_sided.when_else(is_one, (edit then) => then.set(size, 5), (edit other) => other.set(size, 6))
+  expect shown(two_sided.run([size])) == "[5]=2/3 [6]=1/3"
+
+  one_sided.when(is_one, (edit then) => then.set(size, 5))
+  expect one_sided.run([size]) fails Mistake.unset_variable("size")
+}
+
+test "a block can set a variable that an earlier one made, and that has no value until then" {
+  var plan = Program(), escaped = List<Variable>()
+  size = plan.define("size", 1)
+  add_block(edit plan, each(BlockKind.all), (edit first) => escaped.push(first.define("inner", 5)))
+  kind = each(BlockKind.all.filter(other => other != :loop_with_no_pass))
+  add_block(edit plan, kind, (edit second) => {
+    second.set(escaped[0], 7)
+    second.set(size, escaped[0])
+  })
+
+  expect shown(plan.run([size])) == "[7]=1"
+  expect plan.run(escaped) fails Mistake.unset_variable("inner")
 }
 
 test "a variable that a try only sets isn't blamed for another that's read" {
