@@ -1,16 +1,19 @@
 # odds
 
-A Stet package that gives the exact chance of every outcome of a program with random choices. You
-build the program by calls, from weighted choices, loops, culls and observations. A bytecode machine
-then runs the steps that bear on your question. It follows every branch, clears the variables that
-nothing will read again, and merges the states that have become identical. You get fractions or an
-explanation, and never an estimate.
+This Stet package works out the exact odds of a planned cross of koi. You write down your guesses
+about how traits pass from parent to young, and what you've seen of your fish. It follows every way
+that things could go, and gives you the chance of each outcome as an exact fraction. You can also ask
+for percentages, which are rounded from those fractions. If it can't find the exact odds, it tells
+you why, and doesn't offer an estimate in their place.
 
-It was made for planning crosses of koi, but it knows no genetics: the guesses are all yours.
+The package knows no genetics, so the odds are only as good as your guesses.
 
-## Start here
-Add this folder to your project with `stet add DIR pond/odds`. Say that mirror scales are recessive,
-and both of Hana's parents are carriers. Hana is fully scaled. What will she give with a mirror male?
+## Working out a cross
+Add this folder to your project with `stet add DIR pond/odds`, where DIR is the folder's path.
+
+Say that mirror scales are recessive, and both of Hana's parents are carriers. Hana is fully scaled.
+If you cross her with a mirror male, how many of three fry will be mirrors? Put this in your
+project's src/main.stet, and run it with `stet run src/main.stet`.
 
 ```stet
 import pond/odds
@@ -38,10 +41,20 @@ fn main() {
 2 of 3 fry are mirrors: 1/4
 3 of 3 fry are mirrors: 1/12
 ```
-[demo/main.stet](demo/main.stet) follows two genes through six generations, and culls a breeder.
-Build it with `stet build demo/main.stet -o tmp/demo`.
 
-## Building a program
+A plan is a `Program`, and each call adds one step to it. This one goes as follows:
+1. **Choose what you don't know.** Each parent gave Hana one of two alleles, with even chances. Each
+   `choose_evenly` returns a variable that stands for the allele that she got.
+2. **Observe what you do know.** Hana is fully scaled, which rules out her having two mirror alleles.
+3. **Make the cross.** Each egg has one of Hana's two alleles. The male always gives a mirror allele,
+   so a fry is a mirror just when its egg has one too.
+4. **Run the plan.** Give `run` the variables that you want reported. Each outcome has a value for
+   each of them, and its chance. Nothing is worked out until then.
+
+For a larger example, [demo/main.stet](demo/main.stet) follows two genes through six generations, and
+culls a breeder. Build it with `stet build demo/main.stet -o tmp/demo`.
+
+## Building a plan
 | Call | What it adds |
 |-|-|
 | `define(name, value)` | A new variable, which it returns |
@@ -59,16 +72,17 @@ a formula by calling these on a variable, on another formula or on `odds.number(
 - `equals`, `differs_from`, `less_than`, `at_most`, `more_than` and `at_least`, which give 1 or 0
 - `is_false`, `and_also`, `or_else` and `then_else(yes, no)`
 
-A list's items must have one type, so write `odds.number(0)` for a constant beside a formula. A
-program is a plain value: copy it to try several plans on the same fish. Use a variable only with
-the program that made it, or a later copy of that. Any other refuses it, unless both had been given
-the very same calls when it was made, and then it means that program's own variable.
+A list's items must have one type, so write `odds.number(0)` for a constant beside a formula.
 
-## Running it
+## Running a plan
+A run keeps track of *states*. A state is one way that your variables could be, with its chance. The
+run forgets each variable once nothing will read it again, and merges the states that have become
+identical, which is what keeps many generations manageable.
+
 `run(variables)` returns the `outcomes` that can happen, in order of their values, and
 `chance_of(values)` looks one up. `evidence` is the chance that your guesses gave to your
-observations, so you can compare two guesses, and `peak_states` is the most states held at once,
-which is the lowest `max_states` that would do. Any limit that's enough takes about as long.
+observations, so you can use it to compare two guesses. `peak_states` is the most states that the run
+held at once.
 
 A chance is a `Fraction`. Its `to_float()` is for display, and gives 0 for anything below about
 10^-324, as the evidence of a thousand or two observations can be. `a.compare(b)` is exact, and
@@ -79,7 +93,8 @@ if one_guess.evidence.compare(another.evidence) > 0 { Console.print("The first g
 chances.sort_with((a, b) => a.compare(b) < 0)  // The smallest comes first.
 ```
 
-A faulty program fails with `Mistake`. Otherwise a run that has no odds fails with `Stopped`, which
+## When there are no odds
+A faulty plan fails with `Mistake`. Otherwise a run that has no odds fails with `Stopped`, which
 prints as in `the run stopped while observing "Hana is red": the observations can't all be true`.
 
 | Its `reason` | When | Default limit |
@@ -90,16 +105,22 @@ prints as in `the run stopped while observing "Hana is red": the observations ca
 | `too_many_states` | A choice would make too many states | `max_states: 1_000_000` |
 | `too_many_passes` | The `repeat_while` loops haven't ended | `max_passes: 100_000` |
 
-To change a limit, write `plan.run([mirrors], odds.Limits { max_states: 5_000_000 })`.
+To change a limit, write `plan.run([mirrors], odds.Limits { max_states: 5_000_000 })`. A run's
+`peak_states` is the lowest `max_states` that would do, and any limit that's enough takes about as long.
 
 **Give every loop an end.** One that could go on forever runs until it reaches a limit, so with many
 states its explanation can take minutes. If the chances overflow while a `repeat_while` is under way,
 the explanation names the variables that the innermost one tests, and says that it may never end.
 Give that loop a count before you raise `max_bits`. To look at fry until one is white, cull.
 
+**A few mistakes panic instead of failing:**
+- You give a formula in place of a variable, to `run` or as what `set` sets. `define` it first.
+- You give `repeat` a negative count, or give `Limits` or `percentages` a number that's out of range.
+- You give `chance_of` the wrong number of values, or give `Fraction` a denominator of 0.
+
 ## Percentages
 `percentages(places)` gives every outcome in the usual order, with its `values` and its `percentage`,
-to any number of decimal places from 0 to 12. For Hana's fry above:
+to any number of decimal places from 0 to 12. For Hana's fry, put this in place of the last loop:
 
 ```stet
 for outcome in plan.run([mirrors]).percentages(1) {
@@ -128,17 +149,27 @@ condition for keeping it, which can read the try's own variables. Say that a fis
 an allele is white, the father has one, and the mother has one or two:
 
 ```stet
-var plan = odds.Program()
-mother = plan.choose("mother", [(1, 2), (2, 1)])  // She's just a carrier with chance 2/3.
-fry = plan.define("fry", -1)
-is_found = plan.cull("a white fry", (edit spawn) => {
-  egg = spawn.choose_evenly("egg", [odds.number(1), mother.equals(2)])
-  sperm = spawn.choose_evenly("sperm", [0, 1])
-  spawn.set(fry, egg.plus(sperm))
-  fry.equals(2)
-})
+import pond/odds
 
-found = plan.run([mother, is_found, fry])  // [1, 1, 2] has 2/3, and [2, 1, 2] has 1/3.
+fn main() {
+  var plan = odds.Program()
+  mother = plan.choose("mother", [(1, 2), (2, 1)])  // She's just a carrier with chance 2/3.
+  fry = plan.define("fry", -1)
+  is_found = plan.cull("a white fry", (edit spawn) => {
+    egg = spawn.choose_evenly("egg", [odds.number(1), mother.equals(2)])
+    sperm = spawn.choose_evenly("sperm", [0, 1])
+    spawn.set(fry, egg.plus(sperm))
+    fry.equals(2)
+  })
+
+  for outcome in plan.run([mother, is_found, fry]).outcomes {
+    Console.print("{outcome.values} has {outcome.chance}")
+  }
+}
+```
+```text
+[1, 1, 2] has 2/3
+[2, 1, 2] has 1/3
 ```
 
 - Each state keeps its whole chance. That's shared among the tries that could be kept, in proportion
@@ -174,7 +205,12 @@ a try, or none. An option whose weight is 0 reads nothing.
 The other steps aren't run. They add nothing to `peak_states`, count toward no limit, and can't
 overflow or divide by zero. A `Mistake` in one of them is still refused.
 
-## Speed
+## Copies of a plan
+A plan is a plain value, so you can copy it to try several crosses on the same fish. Use a variable
+only with the plan that made it, or a later copy of that. Any other plan refuses it, unless both had
+been given the very same calls when it was made, and then it means that plan's own variable.
+
+## Speed and memory
 Each generation adds to the work, but each variable that's alive multiplies it. So finish with one
 gene or one fish before you start on the next, where you can. A variable is alive while its value
 could still be reported, or read by a step that has a bearing. In a try, the states that it started
@@ -204,75 +240,65 @@ and 3 GB, and its percentages take about 3 s more. No limit counts the variables
 too: a million outcomes with 100 large values each take 2.4 GB. Thousands of variables, each tested in
 its own branch, can take gigabytes even with a few states.
 
-## What's proved, and what's tested
-**Proved,** for every program:
-- **The chances add up to exactly one.** Each is the share of the final states that have that
-  outcome's values. None is zero, and the outcomes are listed once each, in order.
-- **No chance is lost or doubled on the way.** After every instruction, the chance that's left and
-  the chance that observations have ruled out add up to exactly one. What's left at the end is the
-  `evidence`, so with no observations that's exactly 1.
-- **Merging never alters a chance.** For any variables and any values, their chance in a set of
-  states is the same after it's merged or its denominator is reduced. Where branches meet, it's the
-  sum of their chances in each. A merge leaves no two states the same.
-- **A choice splits each state's chance in exact proportion,** however long the numbers are.
-- **A cull moves chance only among the tries of one state.** When it drops some, anything that's
-  true in all of a state's tries or in none keeps its chance. The arithmetic that scales up the
-  tries that are left keeps them in exact proportion.
-- **Packing and clearing lose nothing that's needed.** Setting or clearing a variable leaves the
-  other variables and the chances alone, a value reads back as it was set, and no instruction finds
-  that a variable it reads has been cleared.
-- **An observation leaves the right total chance,** which is that of the states in which its
-  condition isn't 0. The run is `impossible` exactly when an observation leaves no state anywhere.
-- **No observation is left out of a run,** whatever you report, and nor is a `repeat_while`'s check
-  against `max_passes`.
+## What you can rely on
+### What's proved
+The compiler has proved these for every plan:
+- **The chances add up to exactly one.** Each outcome is listed once, in order, and has the share of
+  the final states that have its values. That's never zero.
+- **No chance is lost or counted twice.** After every step, the chance that's left and the chance that
+  your observations have ruled out add up to exactly one. What's left at the end is the `evidence`,
+  so with no observations that's exactly 1.
+- **A choice gives each option its exact share.** Every state becomes one new state for each option.
+  That one has the option's value and its share of the state's chance, and keeps all its other values.
+- **Merging never alters a chance,** and nor does shortening a fraction. A merge leaves no two states
+  the same. Where branches meet, the chance of anything is the sum of its chances in each.
+- **None of your observations is skipped,** whatever you report. Each leaves just the total chance of
+  the states that agree with it, and a run is `impossible` exactly when one leaves no state at all.
+- **A cull moves chance only among the tries of one state.** When it drops some, anything that's true
+  in all of a state's tries or in none keeps its chance. The arithmetic that scales up the other tries
+  keeps them in exact proportion.
+- **No value that's needed gets lost.** A variable reads back as it was set, and no step finds that
+  one it reads has been forgotten. Setting or forgetting one leaves the others and the chances alone.
+- **The percentages add up to exactly 100%.** Each is less than one unit of its last place from the
+  exact chance. Every outcome is listed in order, and a likelier one never has less.
 - **Two fractions compare as their exact values do.**
-- **The percentages add up to exactly 100%,** and each is less than one unit of its last place from
-  its outcome's chance. Every outcome is listed in order, and a likelier one never has less.
-- **No instruction leaves more than `max_states` states,** and `peak_states` is within that too.
-- **No index, sum or conversion in the package's own code can panic.** That leaves out `big` and
-  std, running out of memory, and the checks below.
+- **No step leaves more than `max_states` states,** and `peak_states` is within that too. No
+  `repeat_while` loses its check against `max_passes`, whatever you report.
+- **No index, sum or conversion in the package's own code can panic.** That leaves out Stet's
+  libraries, running out of memory, and the checks below.
 
-**Where the proofs stop.** They all rely on Stet's own libraries, std and `big`, and take a few facts
-about those on trust, such as that a sort compares only the items that it's given. They cover the
-machine's operations on its states, such as splitting and merging. They don't say that your calls
-become the right instructions, or that each instruction uses the right operations. So these are
-**only tested:**
-- That each chance is the one you'd get by writing out every branch. That takes in a formula's
+### What's only tested
+The proofs cover each thing that a run does to its states, such as splitting and merging them. They
+don't say that your calls lead to the right ones, and a run that always failed would meet them all. So
+the rest is only tested, mostly on made-up plans:
+- **Each chance is the one that you'd get by writing out every branch.** That takes in a formula's
   value, its overflow and division by zero, which option gets which weight, which states go on after
-  an observation, and which way a branch or a loop goes. Made-up programs are compared with a plain
-  version that merges nothing (tests/model.tests), and a few large runs with a formula
-  (test/large_runs.stet).
-- That a cull keeps just the right tries and gives each its own share, that a rejected one leaves no
-  trace, and that a try changes only what it sets. The made-up programs have culls, and adding one
-  has to leave the evidence and the other variables' odds alone.
-- That the steps which are run are just those with a bearing, which takes in what an observation
-  reads and the branches that it's in. Made-up programs are compared with a plain reading of that
-  rule (tests/pruning.tests), and have to give the very same answer with more steps that have none.
-- That variables which no longer matter cost nothing, and that `peak_states` is right. Each made-up
-  program has to run with exactly the number of states that a plain count gives
-  (tests/census.tests), and stop with one fewer.
-- That fractions are in lowest terms, that `chance_of` finds its outcome, that `max_bits` and
-  `max_passes` stop a run when they should, and that a tight limit never changes an answer.
-- That a percentage prints as it should, and which chances go to the farther figure. The rounding is
-  compared with handing out one unit at a time (machine/rounding.tests).
-- That a faulty program is refused, such as one with an observation in a try, and a sound one isn't.
-  A run that always failed would meet every claim.
-- That an explanation names a variable that was misused, or a loop that was under way
-  (tests/refusals.tests and tests/endless_loops.tests).
-- That a run ends, and that a tight limit, an earlier observation or a branch in a loop doesn't make
-  it much slower. Such runs are timed against others that give the same odds (test/waits.stet).
+  an observation, and which way a branch or a loop goes.
+- **A cull keeps just the right tries,** and gives each its own share. A rejected try leaves no trace,
+  and a try changes only what it sets.
+- **Just the steps that have a bearing are run.** That takes in the steps that an observation reads
+  from, and the branches that it's in.
+- **Variables that no longer matter cost nothing,** and `peak_states` is right.
+- **`max_bits` and `max_passes` stop a run when they should,** and a tight limit never changes an answer.
+- **The answers come in the right form.** Fractions are in lowest terms, `chance_of` finds its outcome,
+  a percentage prints as it should, and the right chances go to the farther figure.
+- **A faulty plan is refused, and a sound one isn't.** An explanation names only a variable that was
+  misused, or a loop that was under way.
+- **A run ends,** and a tight limit, an earlier observation or a branch in a loop doesn't make it much
+  slower.
 
-**Checked on every run.** Fractions are reduced by `big`'s greatest common divisor, which isn't
-proved. So each division that relies on it is checked, and panics if the divisor is 0 or leaves a
-remainder. The machine also panics on a table of more than 2^56 items, or if it finds a slip in its
-own record of branches, variables or waiting states.
+### What's taken on trust, or checked on every run
+The proofs rely on Stet's own libraries, std and `big`. They take a few facts about those on trust,
+such as that a sort compares only the items that it's given.
 
-**These mistakes of yours panic too:**
-- A formula in place of a variable, for `run` or as what `set` sets. `define` it first.
-- A negative count for `repeat`, or a number out of range for `Limits` or `percentages`.
-- The wrong number of values for `chance_of`, or a denominator of 0 for `Fraction`.
+Fractions are reduced by `big`'s greatest common divisor, which isn't proved. So each division that
+relies on it is checked, and panics if the divisor is 0 or leaves a remainder. A run also panics on a
+table of more than 2^56 items, or if it finds a slip in its own record of branches, variables or
+waiting states.
 
-`stet add` proves the guards again, which takes about a minute the first time. It reports those 7
-calls of `panic`, and 1 unproved guard. That's std's check on the size of a repeated list, which
-can't fail here, since the list is proved to have at most 2^31 items.
-slow/as_a_dependency.sh tries the package as a user would, and isn't part of the gate.
+`stet add` proves again that no index, sum or conversion can panic, which takes about a minute the
+first time. It reports those 7 calls of `panic`, and 1 unproved guard. That's std's check on the size
+of a repeated list, which can't fail here, since the list is proved to have at most 2^31 items.
+
+[NOTES.md](NOTES.md) has the finer rules, and [AGENTS.md](AGENTS.md) says where the code and the
+tests are.
