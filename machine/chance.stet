@@ -53,8 +53,6 @@ internal proof fn cancelling(a: Chance, b: Chance, factor: Int) {
 internal proof fn handing_over(a: Chance, b: Chance, less: Chance, more: Chance, moved: Chance) {
   require a.is_same_as(less.plus(moved)), more.is_same_as(b.plus(moved))
   claim less.plus(more).is_same_as(a.plus(b))
-
-  sameness_chains(less.plus(more), less.plus(moved).plus(b), a.plus(b))
 }
 
 internal proof fn part_fits(whole: Chance, rest: Chance, piece: Chance, other: Chance) {

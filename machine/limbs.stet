@@ -64,7 +64,6 @@ internal fn swap_remove(edit limbs: List<u64>, width: Size, row: Size) {
   last = limbs.size - width
   limbs.copy_items(last, row * width, width)
   limbs.truncate(last)
-  proof last_row_moved(old limbs, limbs, width, row)
 }
 
 // Drops the highest limbs of each row, which are zero.

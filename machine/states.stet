@@ -357,8 +357,9 @@ fn States.forked_part(
 
   var own_values = List<Int>()
   for option in 0..shares.size {
+    // It has each of the part's rows' values for the options so far.
     invariant own_values.size == (end - start) * option
-    invariant fork.has_values_of_part(start, end, own_values)
+      and fork.has_values_of_part(start, end, own_values)
 
     spec earlier = own_values
     own_values.extend(values.chunk(option, @count())[start..end])

@@ -106,10 +106,12 @@ internal fn Waiting.add(edit self, at: Address, take states: States) {
   // like size, since joining two sets takes time for every state in both.
   var end = @entries.partition_point(entry => entry.at >= at)
   while @can_join(end) and @entries[end - 1].at == at and @are_alike(end) {
-    // Joining and merging change no chance, and the new set still belongs at `end`.
+    // Joining and merging change no chance.
     invariant 0 <= end <= @entries.size and @is_rearranged(was)
-    invariant end == 0 or @entries[end - 1].at >= at
-    invariant end == @entries.size or @entries[end].at < at
+
+    // The new set still belongs at `end`.
+    invariant (end == 0 or @entries[end - 1].at >= at)
+      and (end == @entries.size or @entries[end].at < at)
     decreases end
 
     spec apart = self
@@ -123,7 +125,6 @@ internal fn Waiting.add(edit self, at: Address, take states: States) {
 
   @state_count += states.count()
   @entries.insert(end, Entry { at, states })
-  prove @entries == with_entry(before.entries, end, entry)
 }
 
 // Removes all the states at the next address.

@@ -55,11 +55,7 @@ internal proof fn row_of_a_split(tops: [Int], shares: [u64], row: Int) {
     and split(tops, shares)[row] == tops[row % tops.size] * shares[row / tops.size]
 
   last = shares.size - 1
-  if row < tops.size * last {
-    row_of_a_split(tops, shares[..last], row)
-  } else {
-    prove row / tops.size == last and row % tops.size == row - tops.size * last
-  }
+  if row < tops.size * last { row_of_a_split(tops, shares[..last], row) }
 }
 
 internal proof fn scaling_twice(items: [Int], first: Int, second: Int) {
@@ -201,8 +197,6 @@ proof fn sharing_scaled(
 
   spec (after, earlier) = (scaled(shares, factor), scaled(before, other_factor))
   claim is_sharing(after, scaled(totals, factor), earlier, groups)
-
-  prove every group, total in scaled(totals, factor) { group_sum(after, groups, group) == total }
 
   prove every row, group in groups {
     after[row] * group_sum(earlier, groups, group) == earlier[row] * group_sum(after, groups, group)

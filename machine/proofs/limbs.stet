@@ -69,24 +69,6 @@ proof fn one_row_changed(before: [u64], after: [u64], width: Int, row: Int) {
     == numbers(before, width).with_item_at(row, limbs_value(limbs_at(after, width, row)))
 }
 
-proof fn last_row_moved(before: [u64], after: [u64], width: Int, row: Int) {
-  require is_table(before, width), 0 <= row < before.size / width, after.size == before.size - width
-  require every at, limb in after {
-    limb
-      == before[
-        if row * width <= at < row * width + width { after.size + at - row * width } else { at }
-      ]
-  }
-
-  claim is_table(after, width) and numbers(after, width) == numbers(before, width).swap_removed(row)
-
-  last = before.size / width - 1
-  prove after.size == last * width
-  prove every k in 0..last {
-    numbers(after, width)[k] == numbers(before, width)[if k == row { last } else { k }]
-  }
-}
-
 // `sums` has the rows that `groups` covers.
 spec fn is_partly_added(sums: [Int], items: [Int], groups: [u32], count: Int) -> Bool {
   sums.size == count

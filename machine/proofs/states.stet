@@ -781,10 +781,6 @@ proof fn one_more_option(
   require own == earlier + fork.values[offset + start..offset + end]
 
   claim fork.has_values_of_part(start, end, own)
-
-  prove every row in earlier.size..own.size {
-    source_in_part(start, end, row) == Source { row: start + row - earlier.size, option }
-  }
 }
 
 // `forked` is what `fork_whole` made of `selected`, which has the part's rows.
@@ -888,8 +884,6 @@ proof fn joining_parts(
 
   joining_adds_chances(joined, first, second, anything())
   chance_of_anything(joined)
-  chance_of_anything(first)
-  chance_of_anything(second)
   chance_of_two_parts(fork.before, middle, end, first.weights.mass(), second.weights.mass())
   chance.sameness_chains(
     joined.weights.mass(),

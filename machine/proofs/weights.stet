@@ -61,7 +61,6 @@ internal proof fn row_of_a_join(joined: Weights, first: Weights, second: Weights
     prove tops[row] == first.tops()[row] * b
     chance.cancelling(joined.chance_of_row(row), first.chance_of_row(row), b)
   } else {
-    prove tops[row] == second.tops()[row - count] * a
     chance.cancelling(joined.chance_of_row(row), second.chance_of_row(row - count), a)
   }
 }
